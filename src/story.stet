@@ -1,0 +1,34 @@
+// What the site says about a story: its contents listing, and the comments on its chapters.
+import json { Json }
+
+pub type StoryId = distinct Int
+
+// A chapter keeps its id when it moves or is revised.
+pub type ChapterId = distinct Int
+
+// Where a chapter is in its story at the moment, counting from 1.
+pub type Position = Int where it >= 1
+
+// The site raises a story's version whenever a chapter is inserted, deleted, moved or revised.
+pub type Version = Int where it >= 0
+
+// One line of a contents listing. `last_comment` is the id of the chapter's newest comment.
+pub data Entry { id: ChapterId, revision: Int, title: Text, last_comment: Int? = none }
+
+// A listing with no chapters is refused, so that a site that's being emptied can't replace a good
+// edition with a blank one.
+pub data Contents { version: Version, title: Text, authors: List<Text>, chapters: List<Entry> }
+  where not chapters.is_empty(), "has no chapters",
+    has_distinct_ids(chapters), "lists a chapter twice"
+
+// `parent` is the id of the comment that this one replies to.
+pub data Comment { id: Int, parent: Int? = none, author: Text, text: Text }
+
+pub Contents is Json { is_saved = true }
+pub Comment is Json
+
+fn has_distinct_ids(chapters: [Entry]) -> Bool {
+  Set.of(chapters.map(entry => entry.id)).size == chapters.size
+}
+
+pub fn Contents.entry_at(self, position: Position) -> read Entry? { @chapters.get(position - 1) }
