@@ -31,4 +31,15 @@ fn has_distinct_ids(chapters: [Entry]) -> Bool {
   Set.of(chapters.map(entry => entry.id)).size == chapters.size
 }
 
+// Returns none if the chapters don't make a listing.
+pub fn Contents.checked(
+  version: Version,
+  take title: Text,
+  take authors: List<Text>,
+  take chapters: List<Entry>,
+) -> Contents? {
+  if chapters.is_empty() or not has_distinct_ids(chapters) { return none }
+  Contents { version, title, authors, chapters }
+}
+
 pub fn Contents.entry_at(self, position: Position) -> read Entry? { @chapters.get(position - 1) }

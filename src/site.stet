@@ -1,0 +1,92 @@
+// The fiction site's pages, which README.md describes.
+import json { Json }
+import web
+import ./story { Comment, Contents, Entry, Position, StoryId, Version }
+
+pub type Site { api: web.Client }
+
+// What a contents page says. A listing is only given out while every author consents.
+pub type Standing = listed(Contents) | withdrawn
+
+// A page that couldn't be fetched, or that makes no sense.
+pub data Trouble { reason: Text }
+
+data Author { name: Text = "", consents: Bool? = none }
+data Byline { authors: List<Author> }
+data Listing { version: Version, title: Text, chapters: List<Entry> }
+data ChapterPage { text: Text }
+data CommentsPage { comments: List<Comment>, more: Bool }
+
+Byline is Json
+Listing is Json
+ChapterPage is Json
+CommentsPage is Json
+
+pub fn at(url: Url) -> Site {
+  // A cached page could come from before the listings that are read around it.
+  headers: List<(Text, Text)> = [("user-agent", "save-the-serials"), ("cache-control", "no-cache")]
+  Site { api: web.Client { site: web.site(url), timeout: 1m, headers } }
+}
+
+fn Site.get(self, path: Url) -> List<u8> {
+  response = @api.request(path, web.Request { decompress: true }) catch e {
+    fail Trouble { reason: e.operator_message() }
+  }
+
+  response.body
+}
+
+fn parse<T: Json + Owned>(page: [u8]) -> T {
+  json.decode<T>(page) catch e { fail Trouble { reason: "the page can't be understood: {e}" } }
+}
+
+// Returns the authors' names if they all consent, or none if any of them has withdrawn. Silence is
+// neither: it's no permission to copy, and no reason to remove a copy.
+fn consenting_names(authors: [Author]) -> List<Text>? {
+  claim (succeeds and result is none) == any author in authors { author.consents == false }
+  claim (succeeds and result is not none)
+    == (not authors.is_empty() and every author in authors { author.consents == true })
+
+  if authors.any(author => author.consents == false) { return none }
+  if authors.is_empty() or authors.any(author => author.consents is none) {
+    fail Trouble { reason: "the page doesn't give every author's consent" }
+  }
+
+  authors.map(author => author.name)
+}
+
+pub fn Site.contents(self, story: StoryId) -> Standing {
+  page = @get("/stories/{Int(story)}")
+
+  // Consent is read first and by itself, since a withdrawn story's page may have nothing else.
+  authors = consenting_names(parse<Byline>(page).authors) else return :withdrawn
+  Listing { version, title, chapters } = parse<Listing>(page)
+  contents = Contents.checked(version, title, authors, chapters)
+    else fail Trouble { reason: "the page lists no chapters, or lists one twice" }
+  :listed(contents)
+}
+
+// Returns the text of whichever chapter is at this position now.
+pub fn Site.text(self, story: StoryId, position: Position) -> Text {
+  parse<ChapterPage>(@get("/stories/{Int(story)}/chapters/{position}")).text
+}
+
+// Returns all the comments at this position, oldest first. The chapter there may change from one
+// page of them to the next.
+pub fn Site.comments(self, story: StoryId, position: Position) -> List<Comment> {
+  var comments = List<Comment>(), newest = 0
+  loop {
+    path: Url = "/stories/{Int(story)}/chapters/{position}/comments?after={newest}"
+    CommentsPage { comments: batch, more } = parse<CommentsPage>(@get(path))
+
+    // Without these two tests, a site that kept sending the same page would be asked forever.
+    if more and batch.is_empty() { fail Trouble { reason: "a page of comments is empty" } }
+    for comment in take batch {
+      if comment.id <= newest { fail Trouble { reason: "the comments are out of order" } }
+      newest = comment.id
+      comments.push(comment)
+    }
+
+    if not more { return comments }
+  }
+}

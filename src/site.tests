@@ -1,0 +1,63 @@
+import web
+import ./story { ChapterId }
+
+const story_id = StoryId(7)
+const ann = `{"name": "Ann", "consents": true}`
+const one_chapter = `{"id": 10, "revision": 2, "title": "One"}`
+
+fn contents_page(authors: Str, chapters: Str) -> Text {
+  `{"version": 3, "title": "T", "authors": [` + authors + `], "chapters": [` + chapters + "]}"
+}
+
+fn read_contents(page: Str) -> Standing {
+  with Http = web.FakeHttp { replies: [web.reply(200, page)] } {
+    at("https://fic.example").contents(story_id)
+  }
+}
+
+fn comments_page(ids: [Int], more: Bool) -> Text {
+  comments = ids.map(id => Comment { id, author: "Cy", text: "hi" })
+  json.encode(CommentsPage { comments, more })
+}
+
+fn read_comment_ids(pages: [Text]) -> List<Int> {
+  with Http = web.FakeHttp { replies: pages.map(page => web.reply(200, page)) } {
+    at("https://fic.example").comments(story_id, 1).map(comment => comment.id)
+  }
+}
+
+test "a contents page gives a listing while every author consents" {
+  chapters: List<Entry> = [Entry { id: ChapterId(10), revision: 2, title: "One" }]
+  expect read_contents(contents_page(ann, one_chapter))
+    == :listed(Contents { version: 3, title: "T", authors: ["Ann"], chapters })
+}
+
+test "one coauthor's withdrawal counts, whatever else the page has or lacks" {
+  bo = `{"name": "Bo", "consents": false}`
+  expect read_contents(contents_page("{ann}, {bo}", one_chapter)) is :withdrawn
+  expect read_contents(`{"authors": [{"name": "Cy"}, {"consents": false}]}`) is :withdrawn
+}
+
+test "a page that's silent about consent gives neither a listing nor a withdrawal" {
+  authors = each("", `{"name": "Bo"}`, `{"name": "Bo", "consents": null}`, `{"consents": "no"}`)
+  expect read_contents(contents_page(authors, one_chapter)) fails Trouble { .. }
+}
+
+test "a listing has to have chapters, and each only once" {
+  expect read_contents(contents_page(ann, "")) fails Trouble { .. }
+  expect read_contents(contents_page(ann, "{one_chapter}, {one_chapter}")) fails Trouble { .. }
+  expect read_contents("<html>We have closed</html>") fails Trouble { .. }
+}
+
+test "comments are read page by page, until there are no more" {
+  expect read_comment_ids([comments_page([1, 4], true), comments_page([9], false)]) == [1, 4, 9]
+  expect read_comment_ids([comments_page([], false)]).is_empty()
+}
+
+test "pages of comments that never move on are refused" {
+  page = comments_page([1, 4], true)
+  expect read_comment_ids([page, page]) fails Trouble { reason: "the comments are out of order" }
+  expect read_comment_ids([comments_page([], true)]) fails Trouble {
+    reason: "a page of comments is empty",
+  }
+}
