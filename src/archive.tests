@@ -1,0 +1,41 @@
+import system { FakeDisk }
+import ./samples { holding, listing, text_piece, thread_piece }
+
+with Fs, Disk, FileInfo, FileControl = FakeDisk.new()
+
+const story_id = StoryId(7)
+
+fn archive_with(contents: Contents, pieces: [Piece]) -> Archive {
+  archive = create("out")
+  archive.save_listing(story_id, contents)
+  for piece in pieces { archive.save_piece(story_id, piece) }
+  archive
+}
+
+test "what's saved is loaded again, and a revision replaces the one before" {
+  contents = listing(3, [(10, 2), (20, 1)])
+  archive = archive_with(contents, [text_piece(10, 1), thread_piece(10, [4]), text_piece(10, 2)])
+
+  saved = archive.load(story_id)
+  expect saved.contents == contents
+  expect saved.held.texts == holding([text_piece(10, 2)]).texts
+  expect saved.held.threads == holding([thread_piece(10, [4])]).threads
+  expect archive.load(StoryId(8)).contents is none
+}
+
+test "a damaged file is reported, and isn't taken for a missing one" {
+  archive = archive_with(listing(1, [(10, 1)]), [text_piece(10, 1)])
+  io.save("out/stories/7/held/text-10.json", "\{")
+  expect archive.load(story_id) fails DiskError { .. }
+}
+
+test "publishing drops the chapters that the edition doesn't have" {
+  contents = listing(2, [(20, 1)])
+  pieces = [text_piece(10, 1), thread_piece(10, []), text_piece(20, 1), thread_piece(20, [])]
+  archive = archive_with(contents, pieces)
+
+  archive.publish(story_id, edition.assemble(contents, holding(pieces)) else panic("it's all held"))
+  expect io.read_text("out/stories/7/edition.json").contains("text 20.1")
+  expect io.list_names("out/stories/7/held")
+    == ["comments-20.json", "contents.json", "text-20.json"]
+}
