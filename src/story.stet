@@ -24,6 +24,9 @@ pub data Contents { version: Version, title: Text, authors: List<Text>, chapters
 // `parent` is the id of the comment that this one replies to.
 pub data Comment { id: Int, parent: Int? = none, author: Text, text: Text }
 
+// A coauthor no longer consents to the story being copied.
+pub data Withdrawn {}
+
 pub Contents is Json { is_saved = true }
 pub Comment is Json
 

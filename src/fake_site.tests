@@ -1,0 +1,56 @@
+// A fiction site for the scenario tests. Each text and comment says which chapter it belongs to, so
+// a test can see one that's misfiled. The program never looks inside them.
+import json
+import server/scenarios { FakeResponse, PeerRequest }
+
+pub data Chapter { id: Int, revision: Int = 1, comments: Int = 0 }
+
+pub data Story { chapters: List<Chapter>, version: Int = 1, coauthor_consents: Bool = true }
+
+// A story whose chapters have the ids 1 to `size`, and this many comments each.
+pub fn story_of(size: Int, comments: Int = 0) -> Story {
+  Story { chapters: List.filled_by(size, index => Chapter { id: index + 1, comments }) }
+}
+
+pub fn Chapter.text(self) -> Text { "text {@id}.{@revision}" }
+
+pub fn Chapter.comment_text(self, number: Int) -> Text { "comment {number} on {@id}" }
+
+fn Story.contents_page(self) -> Text {
+  entries = @chapters.map(chapter => {
+    last_comment = if chapter.comments == 0 { "null" } else { "{chapter.comments}" }
+    """
+      \{"id": {chapter.id}, "revision": {chapter.revision}, "title": "Part {chapter.id}",
+      "last_comment": {last_comment}\}
+      """
+  })
+
+  """
+    \{"version": {@version}, "title": "The Long Way", "chapters": [{entries.join(",")}], "authors":
+    [\{"name": "Ann", "consents": true\}, \{"name": "Bo", "consents": {@coauthor_consents}\}]\}
+    """
+}
+
+// Comments come two to a page.
+fn Chapter.comments_page(self, after: Int) -> Text {
+  var comments = List<Text>()
+  for number in after + 1..=min(after + 2, @comments) {
+    text = @comment_text(number)
+    comments.push(json.object().put("id", number).put("author", "Cy").put("text", text).finish())
+  }
+
+  json.object().raw_list("comments", comments).put("more", after + 2 < @comments).finish()
+}
+
+pub fn Story.respond(self, request: PeerRequest) -> FakeResponse {
+  not_found = FakeResponse { status: 404 }
+  ["GET", "stories", _, "chapters", position, ..] = request.route
+    else return FakeResponse { body: @contents_page() }
+  chapter = @chapters.get((position.to_int() else return not_found) - 1) else return not_found
+
+  if request.query.get("after")?.to_int() is some(after) {
+    FakeResponse { body: chapter.comments_page(after) }
+  } else {
+    FakeResponse { body: json.object().put("text", chapter.text()).finish() }
+  }
+}

@@ -1,0 +1,55 @@
+// How a story's rescue ended, and how that's told to the volunteer.
+import printf
+import ./story { Position, StoryId }
+
+// `trouble` is why the site couldn't bring the story up to date.
+pub data Outcome { story: StoryId, state: State, trouble: Text? = none }
+
+pub type State =
+  | complete(chapters: Int)
+  | partial(chapters: Int, missing: List<Position>)
+  | not_started
+  | withdrawn
+  | disk_failed(reason: Text)
+
+pub fn Outcome.exit_code(self) -> u8 {
+  match @state {
+    :complete(_) | :withdrawn => if @trouble is none { 0 } else { 1 }
+    :partial(_, _) | :not_started => 1
+    :disk_failed(_) => 3
+  }
+}
+
+pub fn Outcome.line(self) -> Text {
+  state = match @state {
+    :complete(chapters) => {
+      caveat = if @trouble is none { "" } else { ", but may be out of date" }
+      "complete, {chapters.with_noun("chapter", "chapters")}{caveat}"
+    }
+    :partial(chapters, missing) => {
+      "partial, {chapters - missing.size} of {chapters} chapters, missing {ranges(missing)}"
+    }
+    :not_started => "partial, nothing rescued"
+    :withdrawn => "withdrawn, no copy kept"
+    :disk_failed(reason) => "failed, {reason}"
+  }
+
+  why = if @trouble is some(reason) { " ({reason})" } else { "" }
+  printf.replace_control_chars("{Int(@story)}: {state}{why}")
+}
+
+// Writes rising positions as in "2-4, 7".
+fn ranges(positions: [Position]) -> Text {
+  var runs = List<(Position, Position)>()
+  for position in positions {
+    if edit runs.last() is some(run) and run.1 == position - 1 {
+      run.1 = position
+    } else {
+      runs.push((position, position))
+    }
+  }
+
+  runs.map(((first, last)) => if first == last { "{first}" } else { "{first}-{last}" }).join(", ")
+}
+
+expect ranges([2, 3, 4, 7, 9, 10]) == "2-4, 7, 9-10"
