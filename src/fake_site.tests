@@ -12,6 +12,31 @@ pub fn story_of(size: Int, comments: Int = 0) -> Story {
   Story { chapters: List.filled_by(size, index => Chapter { id: index + 1, comments }) }
 }
 
+// An index counts from 0, and wraps around so that any edit fits any story.
+pub type Edit =
+  | insert(index: u8)
+  | delete(index: u8)
+  | revise(index: u8)
+  | move(from: u8, to: u8)
+  | comment(index: u8)
+
+pub fn Story.apply(edit self, change: Edit) {
+  size = @chapters.size
+  match change {
+    :insert(at) =>
+      @chapters.insert(Int(at) % (size + 1), Chapter { id: 1000 + @version, comments: 1 })
+    :delete(at) => if size > 1 { _ = @chapters.remove(Int(at) % size) }
+    :revise(at) => @chapters[Int(at) % size].revision += 1
+    :move(from, to) => {
+      chapter = @chapters.remove(Int(from) % size)
+      @chapters.insert(Int(to) % size, chapter)
+    }
+    :comment(at) => @chapters[Int(at) % size].comments += 1
+  }
+
+  if change is not :comment(_) { @version += 1 }
+}
+
 pub fn Chapter.text(self) -> Text { "text {@id}.{@revision}" }
 
 pub fn Chapter.comment_text(self, number: Int) -> Text { "comment {number} on {@id}" }

@@ -3,25 +3,36 @@ import json
 import server/scenarios {
   CommandResult, FakeResponse, PeerRequest, Peers, peer_address, read_file, run_command, write_file,
 }
-import ./fake_site { Chapter, Story, story_of }
+import ./fake_site { Chapter, Edit, Story, story_of }
 
 with scenarios
 
-// `paths` has every request so far. `broken` has the paths that are answered with 404.
+// An edit that story 1's author makes once the site has answered this many requests.
+data Planned { after: Int, change: Edit }
+
+// `paths` has every request so far. `broken` has the paths that are answered with 404. `listings`
+// has the chapters of each contents page that was served.
 shared type FakeSite {
   stories: Map<Int, Story> = Map(),
   paths: List<Text> = [],
   broken: Set<Text> = Set(),
+  plan: List<Planned> = [],
+  listings: List<List<Chapter>> = [],
 }
 
 FakeSite is Peers {
   fn respond(edit self, request: PeerRequest) -> FakeResponse {
+    for planned in @plan {
+      if planned.after == @paths.size { @stories[1].apply(planned.change) }
+    }
+
     path = request.route[1..].join("/")
     @paths.push(path)
     if @broken.has(path) { return FakeResponse { status: 404 } }
 
     id = request.route[2].to_int() else panic("a story's id is a number")
     story = @stories.get(id) else return FakeResponse { status: 404 }
+    if request.route.size == 3 { @listings.push(story.chapters) }
     story.respond(request)
   }
 }
@@ -66,6 +77,15 @@ fn edition_of(story: Int) -> List<Chapter>? {
 }
 
 fn is_up_to_date(story: Int) -> Bool { edition_of(story) == Peers.stories[story].chapters }
+
+fn revisions(chapters: [Chapter]) -> List<(Int, Int)> {
+  chapters.map(chapter => (chapter.id, chapter.revision))
+}
+
+fn was_listed(edition: List<Chapter>?) -> Bool {
+  edition is some(chapters)
+    and Peers.listings.any(listed => revisions(listed) == revisions(chapters))
+}
 
 // ## Stories that are left alone
 
@@ -115,5 +135,97 @@ test "a mistake in the list or the address is refused before anything is fetched
     expect run_rescue()
       == CommandResult { exit_code: 2, stderr: "serials: list: line 2 isn't a story's number\n" }
     expect Peers.paths.is_empty()
+  })
+}
+
+// ## Stories that change
+
+test "an insertion costs one batch, and what's held is realigned" {
+  with_stories([story_of(40, comments: 1)], () => {
+    Peers.plan = [Planned { after: 60, change: :insert(0) }]  // This is in the fourth batch.
+    expect run_rescue() == CommandResult { stdout: "1: complete, 41 chapters\n" }
+    expect is_up_to_date(1) and text_requests().size == 41 + 8
+  })
+}
+
+test "a chapter that's inserted and deleted again within a batch misleads nothing" {
+  with_stories([story_of(4, comments: 1)], () => {
+    Peers.plan = [
+      Planned { after: 2, change: :insert(0) },
+      Planned { after: 7, change: :delete(0) },
+    ]
+    expect run_rescue().exit_code == 0 and is_up_to_date(1)
+  })
+}
+
+test "a position that a deletion has emptied isn't a missing chapter" {
+  with_stories([story_of(3)], () => {
+    Peers.plan = [Planned { after: 1, change: :delete(0) }]
+    expect run_rescue() == CommandResult { stdout: "1: complete, 2 chapters\n" }
+    expect is_up_to_date(1)
+  })
+}
+
+test "a later run fetches only what has changed" {
+  with_stories([story_of(6, comments: 1)], () => {
+    expect run_rescue().exit_code == 0
+    changes: [Edit] = [:delete(0), :move(4, 0), :revise(2), :comment(4)]
+    for change in changes { Peers.stories[1].apply(change) }
+
+    Peers.paths.clear()
+    expect run_rescue().exit_code == 0 and is_up_to_date(1)
+    expect Peers.paths.sorted()
+      == ["stories/1", "stories/1", "stories/1/chapters/3", "stories/1/chapters/5/comments"]
+  })
+}
+
+test "batches shrink to fit between a busy author's edits" {
+  with_stories([story_of(10)], () => {
+    Peers.plan = List.filled_by(100, n => Planned { after: n * 7, change: :move(0, 9) })
+    expect run_rescue().exit_code == 0 and was_listed(edition_of(1))
+  })
+}
+
+test "a story that never holds still is given up on, and keeps its earlier edition" {
+  with_stories([story_of(2)], () => {
+    expect run_rescue().exit_code == 0
+    Peers.paths.clear()
+    Peers.plan = List.filled_by(100, n => Planned { after: n, change: :revise(1) })
+
+    expect run_rescue("--patience 3") == CommandResult {
+      exit_code: 1,
+      stdout: "1: partial, 1 of 2 chapters, missing 2 (the story keeps changing)\n",
+    }
+
+    expect Peers.paths.size == 9 and edition_of(1) == story_of(2).chapters
+  })
+}
+
+test "a contents page from the past doesn't bring an old edition back" {
+  with_stories([story_of(2)], () => {
+    Peers.stories[1].apply(:revise(0))
+    expect run_rescue().exit_code == 0
+    newest = edition_of(1)
+
+    Peers.stories[1] = story_of(2)
+    expect run_rescue().stdout.contains("the page is older") and edition_of(1) == newest
+  })
+}
+
+type Gap = Int where 0 <= it <= 12
+type Edits = List<(Gap, Edit)> where it.size <= 12
+
+test "whatever the author does meanwhile, the edition is one that the site listed" (edits: Edits) {
+  with_stories([story_of(5, comments: 3)], () => {
+    var after = 0
+    for (gap, change) in edits {
+      after += gap
+      Peers.plan.push(Planned { after, change })
+    }
+
+    expect run_rescue().exit_code == 0 and was_listed(edition_of(1))
+
+    Peers.plan.clear()
+    expect run_rescue().exit_code == 0 and is_up_to_date(1)
   })
 }
