@@ -7,7 +7,7 @@ import json { Json }
 import ./alignment { Piece }
 import ./edition { Edition }
 import ./holdings { Holdings }
-import ./story { ChapterId, Contents, StoryId }
+import ./story { ChapterId, Contents, StoryId, Withdrawn, parse_id }
 
 pub type Archive { root: Path }
 
@@ -19,17 +19,23 @@ pub data DiskError { reason: Text }
 
 // Opens the archive in this folder, and makes it if it's new.
 pub fn create(root: Path) -> Archive {
-  on_disk(() => io.make_folders("{root}/stories"))
+  on_disk(() => {
+    io.make_folders("{root}/withdrawn")
+    io.make_folders("{root}/stories")
+  })
+
   Archive { root }
 }
 
-fn on_disk<T>(work: fn() -> T fails io.Error) -> T {
-  work() catch e { fail DiskError { reason: e.unquoted() } }
+fn on_disk<T, E>(work: fn() -> T fails E | io.Error) -> T {
+  work() catch io.Error(e) { fail DiskError { reason: e.unquoted() } }
 }
 
 fn Archive.folder(self, story: StoryId) -> Path { "{@root}/stories/{Int(story)}" }
 
 fn Archive.held_folder(self, story: StoryId) -> Path { "{@folder(story)}/held" }
+
+fn Archive.withdrawal_file(self, story: StoryId) -> Path { "{@root}/withdrawn/{Int(story)}" }
 
 const listing_name = "contents.json"
 
@@ -52,6 +58,11 @@ fn read_saved<T: Json + Owned>(file: Path) -> T {
   json.decode_saved<T>(bytes) catch e { fail DiskError { reason: "{file.text()} is damaged: {e}" } }
 }
 
+// Returns every story that has a folder, whether or not it's complete.
+pub fn Archive.stories(self) -> List<StoryId> {
+  names_in("{@root}/stories").filter_map(name => parse_id(name)).sorted_by(story => Int(story))
+}
+
 pub fn Archive.load(self, story: StoryId) -> Saved {
   folder = @held_folder(story)
   var saved = Saved { contents: none, held: Holdings.new() }
@@ -65,9 +76,14 @@ pub fn Archive.load(self, story: StoryId) -> Saved {
 
 // ## Saving
 
-// Every file of a story is written here.
+// Every file of a story is written here. `withdraw` takes the same lock, so a save either ends
+// before the copy is removed, or sees the withdrawal.
 fn Archive.save(self, story: StoryId, file: Path, text: Str) {
+  claim before io.save(_, _, _) { last Archive.is_withdrawn(story: story) returned false }
+
   on_disk(() => {
+    _lock = io.lock("{@root}/")
+    if @is_withdrawn(story) { fail Withdrawn {} }
     io.make_folders(@held_folder(story))
     io.save(file, text)
   })
@@ -101,4 +117,36 @@ pub fn Archive.publish(self, story: StoryId, edition: Edition) {
   for name in names_in(folder) {
     if is_piece_name(name) and not needed.has(name) { on_disk(() => io.remove("{folder}/{name}")) }
   }
+}
+
+// ## Withdrawing
+
+pub fn Archive.is_withdrawn(self, story: StoryId) -> Bool {
+  on_disk(() => io.exists(@withdrawal_file(story)))
+}
+
+// Records the withdrawal, and removes all that was saved of the story. The record comes first, so
+// that if this is cut short, the next run finishes it.
+pub fn Archive.withdraw(self, story: StoryId) {
+  claim if succeeds { Archive.remove_copy(story: story) returned _ }
+  claim if succeeds { Archive.record_withdrawal(story: story) returned _ }
+
+  @record_withdrawal(story) catch _ {
+    // The copy has to go even if the disk is too full for the record, and that may make room.
+    @remove_copy(story)
+    @record_withdrawal(story)
+  }
+
+  @remove_copy(story)
+}
+
+fn Archive.record_withdrawal(self, story: StoryId) {
+  on_disk(() => io.save(@withdrawal_file(story), ""))
+}
+
+fn Archive.remove_copy(self, story: StoryId) {
+  on_disk(() => {
+    _lock = io.lock("{@root}/")
+    io.remove_tree(@folder(story))
+  })
 }

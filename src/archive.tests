@@ -39,3 +39,17 @@ test "publishing drops the chapters that the edition doesn't have" {
   expect io.list_names("out/stories/7/held")
     == ["comments-20.json", "contents.json", "text-20.json"]
 }
+
+test "nothing more is saved of a withdrawn story" {
+  archive = archive_with(listing(1, [(10, 1)]), [text_piece(10, 1)])
+  archive.withdraw(story_id)
+  expect archive.save_piece(story_id, thread_piece(10, [])) fails Withdrawn {}
+  expect archive.stories().is_empty()
+}
+
+test "the copy is removed even if the withdrawal can't be recorded" {
+  archive = archive_with(listing(1, [(10, 1)]), [text_piece(10, 1)])
+  Fs.denied = ["out/withdrawn/7"]
+  expect archive.withdraw(story_id) fails DiskError { .. }
+  expect archive.stories().is_empty()
+}

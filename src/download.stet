@@ -23,11 +23,15 @@ type Progress {
   first_trouble: Trouble? = none,
 }
 
-// Fails with Trouble if the site left anything missing or out of date. `saved` then still has all
-// that was rescued. `patience` is how many rounds may get the story no closer to complete.
-pub fn update(site: Site, archive: Archive, story: StoryId, patience: Int, edit saved: Saved) {
+// Fails with Trouble if the site left anything missing or out of date. All that was rescued
+// until then is saved. `patience` is how many rounds may get the story no closer to complete.
+pub fn update(site: Site, archive: Archive, story: StoryId, patience: Int) {
+  // The site is asked before the archive is read, so that a damaged file can't hide a withdrawal.
+  var before = read_listing(site, story)
+  var saved = archive.load(story)
+  keep_listing(archive, story, before, edit saved)
+
   var progress = Progress {}, setbacks = 0, wanted_before: Int? = none
-  var before = read_listing(site, archive, story, edit saved)
   loop {
     wants = saved.held.wants(before).filter(want => not progress.settled.has(want.part))
     if wants.is_empty() { break }
@@ -54,7 +58,8 @@ fn run_round(
   edit progress: Progress,
 ) -> Contents {
   results = tasks.map(batch, want => fetch(site, story, want))
-  after = read_listing(site, archive, story, edit saved)
+  after = read_listing(site, story)
+  keep_listing(archive, story, after, edit saved)
 
   for index, fetched in take results {
     want = batch[index]
@@ -96,11 +101,15 @@ fn fetch(site: Site, story: StoryId, want: Want) -> Fetched {
   :page(page)
 }
 
-// Reads the story's contents, and saves them as its newest listing.
-fn read_listing(site: Site, archive: Archive, story: StoryId, edit saved: Saved) -> Contents {
+// Fails with Withdrawn unless every author still consents.
+pub fn read_listing(site: Site, story: StoryId) -> Contents {
   standing = site.contents(story) catch e { fail Trouble { reason: "contents: {e.reason}" } }
   :listed(contents) = standing else fail Withdrawn {}
+  contents
+}
 
+// Makes this the story's newest listing.
+fn keep_listing(archive: Archive, story: StoryId, contents: Contents, edit saved: Saved) {
   if saved.contents is some(known) and contents.version < known.version {
     fail Trouble { reason: "contents: the page is older than one that was read before" }
   }
@@ -109,6 +118,4 @@ fn read_listing(site: Site, archive: Archive, story: StoryId, edit saved: Saved)
     archive.save_listing(story, contents)
     saved.contents = contents
   }
-
-  contents
 }

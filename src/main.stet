@@ -36,13 +36,18 @@ fn read_list(file: cli.File) -> List<StoryId> {
 fn rescue_list(list: cli.File, folder: Path, options: Fetching) -> u8 {
   url = settings.parse_url(options.site.setting())
     else fail BadInput { reason: "--site has to be an http or https address" }
-  stories = read_list(list)
+  listed = Set.of(read_list(list))
   source = site.at(url) catch e { fail BadInput { reason: "--site: {e.operator_message()}" } }
   destination = archive.create(folder)
 
   var exit_code: u8 = 0
-  for story in stories {
-    outcome = rescue.rescue_story(source, destination, story, options.patience)
+  for story in listed.union(Set.of(destination.stories())) {
+    outcome = if listed.has(story) {
+      rescue.rescue_story(source, destination, story, options.patience)
+    } else {
+      rescue.check_consent(source, destination, story)
+    }
+
     Console.print(outcome.line())
     exit_code = max(exit_code, outcome.exit_code())
   }

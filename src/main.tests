@@ -1,7 +1,8 @@
 // These tests run the real main against a fake site, on a simulated disk, network and clock.
 import json
 import server/scenarios {
-  CommandResult, FakeResponse, PeerRequest, Peers, peer_address, read_file, run_command, write_file,
+  CommandResult, FakeResponse, PeerRequest, Peers, main_host, peer_address, read_file, remove_file,
+  run_command, write_file,
 }
 import ./fake_site { Chapter, Edit, Story, story_of }
 
@@ -11,13 +12,15 @@ with scenarios
 data Planned { after: Int, change: Edit }
 
 // `paths` has every request so far. `broken` has the paths that are answered with 404. `listings`
-// has the chapters of each contents page that was served.
+// has the chapters of each contents page that was served. Story 1's coauthor withdraws once
+// `withdraws_after` requests have been answered.
 shared type FakeSite {
   stories: Map<Int, Story> = Map(),
   paths: List<Text> = [],
   broken: Set<Text> = Set(),
   plan: List<Planned> = [],
   listings: List<List<Chapter>> = [],
+  withdraws_after: Int? = none,
 }
 
 FakeSite is Peers {
@@ -25,6 +28,8 @@ FakeSite is Peers {
     for planned in @plan {
       if planned.after == @paths.size { @stories[1].apply(planned.change) }
     }
+
+    if @withdraws_after == @paths.size { @stories[1].coauthor_consents = false }
 
     path = request.route[1..].join("/")
     @paths.push(path)
@@ -227,5 +232,54 @@ test "whatever the author does meanwhile, the edition is one that the site liste
 
     Peers.plan.clear()
     expect run_rescue().exit_code == 0 and is_up_to_date(1)
+  })
+}
+
+// ## Withdrawals
+
+// Whether any file on the disk, even a temporary one, is in the story's folder.
+fn has_copy(story: Int) -> Bool {
+  main_host().edit_disk(disk => disk.files.any((name, _) => name.contains("stories/{story}/")))
+}
+
+test "a withdrawal at any point stops the fetching within a batch, and leaves no copy" {
+  with_stories([story_of(20)], () => {
+    withdraws_after = each(0, 1, 10, 17, 18, 43)
+    Peers.withdraws_after = withdraws_after
+    expect run_rescue() == CommandResult { stdout: "1: withdrawn, no copy kept\n" }
+    expect not has_copy(1) and Peers.paths.size <= withdraws_after + 17
+  })
+}
+
+test "a withdrawal removes that story's finished edition, even if it's unlisted or damaged" {
+  with_stories([story_of(2), story_of(2)], () => {
+    expect run_rescue().exit_code == 0 and has_copy(1)
+    write_file("list", each("1\n2\n", "2\n"))
+    if each(false, true) { write_file("out/stories/1/held/contents.json", "damaged") }
+
+    Peers.stories[1].coauthor_consents = false
+    expect run_rescue().exit_code == 0 and not has_copy(1) and is_up_to_date(2)
+  })
+}
+
+test "a withdrawn story isn't asked for again, until a volunteer deletes its record" {
+  with_stories([Story { ..story_of(2), coauthor_consents: false }], () => {
+    expect run_rescue().exit_code == 0 and Peers.paths == ["stories/1"]
+    Peers.stories[1].coauthor_consents = true
+    expect run_rescue().exit_code == 0 and Peers.paths == ["stories/1"] and not has_copy(1)
+
+    remove_file("out/withdrawn/1")
+    expect run_rescue().exit_code == 0 and is_up_to_date(1)
+  })
+}
+
+test "a story that's taken off the list is kept as it is" {
+  with_stories([story_of(2)], () => {
+    expect run_rescue().exit_code == 0
+    write_file("list", "")
+    Peers.stories[1].apply(:insert(0))
+    Peers.paths.clear()
+    expect run_rescue() == CommandResult { stdout: "1: complete, 2 chapters\n" }
+    expect Peers.paths == ["stories/1"]
   })
 }

@@ -30,6 +30,8 @@ pub data Withdrawn {}
 pub Contents is Json { is_saved = true }
 pub Comment is Json
 
+pub fn parse_id(text: Str) -> StoryId? { text.parse_digits(10).map(number => StoryId(number)) }
+
 fn has_distinct_ids(chapters: [Entry]) -> Bool {
   Set.of(chapters.map(entry => entry.id)).size == chapters.size
 }

@@ -1,9 +1,7 @@
 // The volunteers' list: a story's number on each line. A # begins a comment.
-import ./story { StoryId }
+import ./story { StoryId, parse_id }
 
 pub data BadLine { number: Int }
-
-pub fn parse_id(text: Str) -> StoryId? { text.parse_digits(10).map(number => StoryId(number)) }
 
 // Returns each story once, in the list's order.
 pub fn parse(list: Str) -> List<StoryId> {
