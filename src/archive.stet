@@ -27,6 +27,18 @@ pub fn create(root: Path) -> Archive {
   Archive { root }
 }
 
+// Returns none if there's no archive here, so that a mistyped name isn't taken for an empty one.
+pub fn open(root: Path) -> Archive? {
+  if on_disk(() => io.exists("{root}/stories")) { create(root) } else { none }
+}
+
+// Keeps other runs out until the result is dropped, or returns none if one is under way. Two at
+// once would double the load on the site, and could replace a listing with an older one. A
+// withdrawal doesn't need this, and so needn't wait for a run to end.
+pub fn Archive.reserve(self) -> io.Lock? {
+  on_disk(() => io.lock("{@root}/stories/", 0s) catch io.Error { reason: :busy, .. } { none })
+}
+
 fn on_disk<T, E>(work: fn() -> T fails E | io.Error) -> T {
   work() catch io.Error(e) { fail DiskError { reason: e.unquoted() } }
 }

@@ -1,11 +1,12 @@
 // serials rescue ARCHIVE LIST --site URL
+// serials withdraw ARCHIVE STORY
 //
 // Copies consenting authors' stories from a closing fiction site.
 import cli
 import io
 import settings
 import system
-import ./archive { DiskError }
+import ./archive { Archive, DiskError }
 import ./rescue
 import ./site
 import ./story { StoryId }
@@ -14,6 +15,7 @@ import ./story_list
 // Copies consenting authors' stories from a closing fiction site.
 type Command =
   | rescue(archive: cli.File, list: cli.File, Fetching)  // fetch the listed stories, or catch up
+  | withdraw(archive: cli.File, story: Size)             // remove a story, and never fetch it again
 
 data Fetching {
   site: cli.Setting,    // the site's address
@@ -23,22 +25,31 @@ data Fetching {
 Command is cli.Cli
 Fetching is cli.Cli { site as "--site URL" }
 
-// The command line or the list is wrong.
-data BadInput { reason: Text }
+// The command can't start, because of its arguments, its list or another run.
+data Refusal { reason: Text }
 
 fn read_list(file: cli.File) -> List<StoryId> {
-  text = io.read_text(file.path()) catch e { fail BadInput { reason: e.unquoted() } }
+  text = io.read_text(file.path()) catch e { fail Refusal { reason: e.unquoted() } }
   story_list.parse(text) catch e {
-    fail BadInput { reason: "{file.text()}: line {e.number} isn't a story's number" }
+    fail Refusal { reason: "{file.text()}: line {e.number} isn't a story's number" }
   }
+}
+
+fn open_archive(folder: Path) -> Archive {
+  archive.open(folder) else fail Refusal { reason: "{folder.text()} isn't an archive" }
+}
+
+fn reserve(destination: Archive) -> io.Lock {
+  destination.reserve() else fail Refusal { reason: "another run is using this archive" }
 }
 
 fn rescue_list(list: cli.File, folder: Path, options: Fetching) -> u8 {
   url = settings.parse_url(options.site.setting())
-    else fail BadInput { reason: "--site has to be an http or https address" }
+    else fail Refusal { reason: "--site has to be an http or https address" }
   listed = Set.of(read_list(list))
-  source = site.at(url) catch e { fail BadInput { reason: "--site: {e.operator_message()}" } }
+  source = site.at(url) catch e { fail Refusal { reason: "--site: {e.operator_message()}" } }
   destination = archive.create(folder)
+  _reservation = reserve(destination)
 
   var exit_code: u8 = 0
   for story in listed.union(Set.of(destination.stories())) {
@@ -55,9 +66,20 @@ fn rescue_list(list: cli.File, folder: Path, options: Fetching) -> u8 {
   exit_code
 }
 
+fn withdraw(folder: Path, story: StoryId) -> u8 {
+  destination = open_archive(folder)
+  had_copy = destination.stories().has(story)
+  destination.withdraw(story)
+
+  what_became = if had_copy { "its copy is removed" } else { "there was no copy" }
+  Console.print("{Int(story)}: withdrawn, {what_became}")
+  0
+}
+
 fn run(command: Command) -> u8 {
   match command {
     :rescue(folder, list, options) => rescue_list(list, folder.path(), options)
+    :withdraw(folder, story) => withdraw(folder.path(), StoryId(story))
   }
 }
 
@@ -69,7 +91,7 @@ fn main() -> u8 {
   command = cli.read<Command>("serials") catch e { return cli.report(e) }
   run(command) catch e {
     match e {
-      BadInput(bad) => report_error(2, bad.reason)
+      Refusal(refusal) => report_error(2, refusal.reason)
       DiskError(error) => report_error(3, error.reason)
     }
   }

@@ -2,7 +2,7 @@
 import json
 import server/scenarios {
   CommandResult, FakeResponse, PeerRequest, Peers, main_host, peer_address, read_file, remove_file,
-  run_command, write_file,
+  run_command, set_peer, start_command, wait, write_file,
 }
 import ./fake_site { Chapter, Edit, Story, story_of }
 
@@ -52,7 +52,8 @@ fn with_stories(stories: [Story], scene: fn()) {
     list.add("{index + 1}\n")
   }
 
-  scenarios.run(main, autostart: false, files: [("list", list)], scene)
+  _ = peer_address("site")
+  scenarios.run(main, autostart: false, files: [("list", list), ("empty", "")], scene)
 }
 
 fn rescue_command(options: Str = "") -> Text {
@@ -281,5 +282,59 @@ test "a story that's taken off the list is kept as it is" {
     Peers.paths.clear()
     expect run_rescue() == CommandResult { stdout: "1: complete, 2 chapters\n" }
     expect Peers.paths == ["stories/1"]
+  })
+}
+
+test "a volunteer can withdraw a story after the site has closed" {
+  with_stories([story_of(2), story_of(2)], () => {
+    expect run_rescue().exit_code == 0
+    set_peer("site", :down, optional: true)
+
+    expect run_command("withdraw out 1")
+      == CommandResult { stdout: "1: withdrawn, its copy is removed\n" }
+    expect not has_copy(1) and is_up_to_date(2)
+    expect run_command("withdraw out 1")
+      == CommandResult { stdout: "1: withdrawn, there was no copy\n" }
+    expect run_command("withdraw elsewhere 2")
+      == CommandResult { exit_code: 2, stderr: "serials: elsewhere isn't an archive\n" }
+  })
+}
+
+test "a withdrawal stops a rescue that's under way, even in the middle of a long thread" {
+  with_stories([story_of(1, comments: 500)], () => {
+    set_peer("site", :slow(300ms))
+    running = start_command(rescue_command())
+    wait(5s)
+    expect has_copy(1)
+
+    expect run_command("withdraw out 1").exit_code == 0 and not has_copy(1)
+    expect running.wait_for_exit(1100ms) == 0
+    expect running.stdout() == "1: withdrawn, no copy kept\n" and not has_copy(1)
+  })
+}
+
+// ## Several runs at once
+
+test "a second rescue of the same archive is refused" {
+  with_stories([story_of(1)], () => {
+    set_peer("site", :slow(1s))
+    first = start_command(rescue_command())
+    wait(500ms)
+    expect run_rescue()
+      == CommandResult { exit_code: 2, stderr: "serials: another run is using this archive\n" }
+    expect first.wait_for_exit(1m) == 0 and is_up_to_date(1)
+  })
+}
+
+test "however a withdrawal and a rescue overlap, no copy is there once it's done" {
+  with_stories([story_of(2)], () => {
+    expect run_command("rescue out empty --site {peer_address("site")}").exit_code == 0
+    delay = 20ms * each(0..12)
+    simulate(only: [], () => {
+      running = start_command(rescue_command())
+      wait(delay)
+      expect run_command("withdraw out 1").exit_code == 0 and not has_copy(1)
+      expect running.wait_for_exit(1m) == 0 and not has_copy(1)
+    })
   })
 }

@@ -1,4 +1,5 @@
 // Takes stories from the site to the archive.
+import tasks
 import ./archive { Archive, DiskError }
 import ./download
 import ./edition
@@ -22,12 +23,22 @@ fn visit(
   story: StoryId,
   fetch: fn() fails Trouble | Withdrawn | DiskError,
 ) -> Outcome {
-  (fetch_and_publish(archive, story, fetch) catch Withdrawn(_) {
-    archive.withdraw(story)
-    Outcome { story, state: :withdrawn }
-  }) catch DiskError(e) {
-    Outcome { story, state: :disk_failed(e.reason) }
+  outcome = fetch_and_publish(archive, story, fetch) catch e {
+    match e {
+      Withdrawn(_) => Outcome { story, state: :withdrawn }
+      DiskError(error) => Outcome { story, state: :disk_failed(error.reason) }
+    }
   }
+
+  honor_withdrawal(archive, outcome) catch e { Outcome { story, state: :disk_failed(e.reason) } }
+}
+
+// A `withdraw` command may have canceled a request or removed a file under the run, so the record
+// of a withdrawal overrules any other outcome.
+fn honor_withdrawal(archive: Archive, take outcome: Outcome) -> Outcome {
+  if outcome.state is not :withdrawn and not archive.is_withdrawn(outcome.story) { return outcome }
+  archive.withdraw(outcome.story)
+  Outcome { story: outcome.story, state: :withdrawn }
 }
 
 fn fetch_and_publish(
@@ -38,8 +49,19 @@ fn fetch_and_publish(
   if archive.is_withdrawn(story) { fail Withdrawn {} }
 
   var trouble: Text? = none
-  fetch() catch Trouble(e) { trouble = e.reason }
+  tasks.cancel_when(fetch, () => wait_for_withdrawal(archive, story)) catch Trouble(e) {
+    trouble = e.reason
+  }
+
   Outcome { story, state: publish(archive, story), trouble }
+}
+
+// Returns once a `withdraw` command, in another process, has named this story. It also returns if
+// that can't be told any more, since it isn't safe to go on fetching then.
+fn wait_for_withdrawal(archive: Archive, story: StoryId) {
+  while tasks.sleep(1s) is :woke {
+    if archive.is_withdrawn(story) catch _ { true } { return }
+  }
 }
 
 // Saves the story's edition if it's complete by its newest listing.
