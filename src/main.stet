@@ -3,9 +3,12 @@
 //
 // Copies consenting authors' stories from a closing fiction site.
 import cli
+import client
 import io
+import semaphore
 import settings
 import system
+import tasks
 import ./archive { Archive, DiskError }
 import ./rescue
 import ./site
@@ -18,9 +21,13 @@ type Command =
   | withdraw(archive: cli.File, story: Size)             // remove a story, and never fetch it again
 
 data Fetching {
-  site: cli.Setting,    // the site's address
-  patience: Size = 20,  // how many times a story's edits may set it back
+  site: cli.Setting,          // the site's address
+  delay: site.Delay = 500ms,  // the least time from one request to the next
+  parallel: Parallel = 4,     // the most requests at once
+  patience: Size = 20,        // how many times a story's edits may set it back
 }
+
+type Parallel = Size where it >= 1, "has to be at least 1"
 
 Command is cli.Cli
 Fetching is cli.Cli { site as "--site URL" }
@@ -47,23 +54,30 @@ fn rescue_list(list: cli.File, folder: Path, options: Fetching) -> u8 {
   url = settings.parse_url(options.site.setting())
     else fail Refusal { reason: "--site has to be an http or https address" }
   listed = Set.of(read_list(list))
-  source = site.at(url) catch e { fail Refusal { reason: "--site: {e.operator_message()}" } }
-  destination = archive.create(folder)
-  _reservation = reserve(destination)
-
-  var exit_code: u8 = 0
-  for story in listed.union(Set.of(destination.stories())) {
-    outcome = if listed.has(story) {
-      rescue.rescue_story(source, destination, story, options.patience)
-    } else {
-      rescue.check_consent(source, destination, story)
-    }
-
-    Console.print(outcome.line())
-    exit_code = max(exit_code, outcome.exit_code())
+  source = site.at(url, options.delay) catch e {
+    fail Refusal { reason: "--site: {e.operator_message()}" }
   }
 
-  exit_code
+  destination = archive.create(folder)
+  _reservation = reserve(destination)
+  stories = listed.union(Set.of(destination.stories())).keys()
+
+  // Each outcome gives its own reasons, so the client needn't log them too.
+  with Http = client.new_pool(quiet: true),
+      site.Connections = semaphore.Semaphore.new(options.parallel) {
+    outcomes = tasks.map(stories, max_tasks: options.parallel, story => {
+      outcome = if listed.has(story) {
+        rescue.rescue_story(source, destination, story, options.patience)
+      } else {
+        rescue.check_consent(source, destination, story)
+      }
+
+      Console.print(outcome.line())
+      outcome
+    })
+
+    outcomes.map(outcome => outcome.exit_code()).max() else 0
+  }
 }
 
 fn withdraw(folder: Path, story: StoryId) -> u8 {

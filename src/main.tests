@@ -1,5 +1,6 @@
 // These tests run the real main against a fake site, on a simulated disk, network and clock.
 import json
+import sim
 import server/scenarios {
   CommandResult, FakeResponse, PeerRequest, Peers, main_host, peer_address, read_file, remove_file,
   run_command, set_peer, start_command, wait, write_file,
@@ -11,16 +12,19 @@ with scenarios
 // An edit that story 1's author makes once the site has answered this many requests.
 data Planned { after: Int, change: Edit }
 
-// `paths` has every request so far. `broken` has the paths that are answered with 404. `listings`
-// has the chapters of each contents page that was served. Story 1's coauthor withdraws once
-// `withdraws_after` requests have been answered.
+// `paths` and `times` have every request so far. `broken` has the paths that are answered with 404.
+// `listings` has the chapters of each contents page that was served. Story 1's coauthor withdraws
+// once `withdraws_after` requests have been answered.
 shared type FakeSite {
   stories: Map<Int, Story> = Map(),
   paths: List<Text> = [],
+  times: List<Moment> = [],
   broken: Set<Text> = Set(),
   plan: List<Planned> = [],
   listings: List<List<Chapter>> = [],
   withdraws_after: Int? = none,
+  refusals: Map<Int, FakeResponse> = Map(),  // by the request's number, from 1
+  delay_ms: Int = 0,
 }
 
 FakeSite is Peers {
@@ -33,12 +37,14 @@ FakeSite is Peers {
 
     path = request.route[1..].join("/")
     @paths.push(path)
+    @times.push(request.at)
+    if @refusals.get(@paths.size) is some(refusal) { return refusal }
     if @broken.has(path) { return FakeResponse { status: 404 } }
 
     id = request.route[2].to_int() else panic("a story's id is a number")
     story = @stories.get(id) else return FakeResponse { status: 404 }
     if request.route.size == 3 { @listings.push(story.chapters) }
-    story.respond(request)
+    FakeResponse { ..story.respond(request), delay_ms: @delay_ms }
   }
 }
 
@@ -302,7 +308,6 @@ test "a volunteer can withdraw a story after the site has closed" {
 
 test "a withdrawal stops a rescue that's under way, even in the middle of a long thread" {
   with_stories([story_of(1, comments: 500)], () => {
-    set_peer("site", :slow(300ms))
     running = start_command(rescue_command())
     wait(5s)
     expect has_copy(1)
@@ -313,11 +318,59 @@ test "a withdrawal stops a rescue that's under way, even in the middle of a long
   })
 }
 
+// ## Politeness
+
+// The most requests that began within any period of this length.
+fn busiest(period: Duration) -> Int? {
+  Peers.times.map(start => Peers.times.count(time => start <= time < start + period)).max()
+}
+
+test "requests are spaced out, across all stories" {
+  with_stories([story_of(5), story_of(5), story_of(5)], () => {
+    sim.set_max_delay(0ms)
+    expect run_rescue("--delay 2s").exit_code == 0
+    expect busiest(2s) == 1 and busiest(20s) == 10
+  })
+}
+
+test "requests run in parallel up to the limit, within a story and across stories" {
+  with_stories(List.filled(each(1, 5), story_of(4)), () => {
+    Peers.delay_ms = 10_000
+    expect run_rescue("--delay 1ms --parallel 3").exit_code == 0
+    expect busiest(10s) == 3
+  })
+}
+
+test "when the site asks for a pause, every story waits" {
+  with_stories([story_of(3), story_of(3)], () => {
+    Peers.refusals[5] = FakeResponse { status: each(429, 503), headers: [("retry-after", "120")] }
+    expect run_rescue().exit_code == 0 and is_up_to_date(1) and is_up_to_date(2)
+    expect Peers.times[5] - Peers.times[4] >= 2m
+  })
+}
+
+test "a request that fails is tried five times, and no more" {
+  with_stories([story_of(1)], () => {
+    failures = each(4, 5)
+    for number in 1..=failures { Peers.refusals[number] = FakeResponse { status: 500 } }
+    if failures == 4 {
+      expect run_rescue().exit_code == 0
+    } else {
+      expect run_rescue().exit_code == 1 and Peers.paths.size == 5
+    }
+  })
+}
+
+test "a pace that can't be kept is refused" {
+  with_stories([story_of(1)], () => {
+    expect run_rescue(each("--parallel 0", "--delay 0s", "--patience -1")).exit_code == 2
+  })
+}
+
 // ## Several runs at once
 
 test "a second rescue of the same archive is refused" {
   with_stories([story_of(1)], () => {
-    set_peer("site", :slow(1s))
     first = start_command(rescue_command())
     wait(500ms)
     expect run_rescue()
@@ -331,7 +384,7 @@ test "however a withdrawal and a rescue overlap, no copy is there once it's done
     expect run_command("rescue out empty --site {peer_address("site")}").exit_code == 0
     delay = 20ms * each(0..12)
     simulate(only: [], () => {
-      running = start_command(rescue_command())
+      running = start_command(rescue_command("--delay 1ms"))
       wait(delay)
       expect run_command("withdraw out 1").exit_code == 0 and not has_copy(1)
       expect running.wait_for_exit(1m) == 0 and not has_copy(1)

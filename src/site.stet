@@ -1,7 +1,13 @@
 // The fiction site's pages, which README.md describes.
 import json { Json }
+import rate_limit
+import semaphore
+import tasks
 import web
 import ./story { Comment, Contents, Entry, Position, StoryId, Version }
+
+// Has a permit for each request that may be under way, across all stories.
+pub shared port Connections = semaphore.Semaphore
 
 pub type Site { api: web.Client }
 
@@ -10,6 +16,8 @@ pub type Standing = listed(Contents) | withdrawn
 
 // A page that couldn't be fetched, or that makes no sense.
 pub data Trouble { reason: Text }
+
+pub type Delay = Duration where 1ms <= it <= 24h, "has to be from 1ms to 24h"
 
 data Author { name: Text = "", consents: Bool? = none }
 data Byline { authors: List<Author> }
@@ -22,18 +30,30 @@ Listing is Json
 ChapterPage is Json
 CommentsPage is Json
 
-pub fn at(url: Url) -> Site {
+// Requests begin at least `delay` apart, retries included. If the site answers one with a
+// Retry-After, they all wait.
+pub fn at(url: Url, delay: Delay) -> Site {
   // A cached page could come from before the listings that are read around it.
   headers: List<(Text, Text)> = [("user-agent", "save-the-serials"), ("cache-control", "no-cache")]
-  Site { api: web.Client { site: web.site(url), timeout: 1m, headers } }
+  retry = web.Retry {
+    max_attempts: 5,
+    statuses: [429, 500, 502, 503, 504],
+    first_delay: 2s,
+    max_delay: 30s,
+  }
+
+  max_rate = rate_limit.WindowLimit { n: 1, per: delay }
+  Site { api: web.Client { site: web.site(url), timeout: 1m, headers, retry, max_rate } }
 }
 
 fn Site.get(self, path: Url) -> List<u8> {
-  response = @api.request(path, web.Request { decompress: true }) catch e {
-    fail Trouble { reason: e.operator_message() }
+  semaphore.with_permit(Connections, () => {
+    @api.request(path, web.Request { decompress: true }).body catch e {
+      fail Trouble { reason: e.operator_message() }
+    }
+  }) catch tasks.CancelReason(_) {
+    fail Trouble { reason: "the request was canceled" }
   }
-
-  response.body
 }
 
 fn parse<T: Json + Owned>(page: [u8]) -> T {

@@ -1,6 +1,8 @@
 import web
 import ./story { ChapterId }
 
+with Connections = semaphore.Semaphore.new(1)
+
 const story_id = StoryId(7)
 const ann = `{"name": "Ann", "consents": true}`
 const one_chapter = `{"id": 10, "revision": 2, "title": "One"}`
@@ -11,7 +13,7 @@ fn contents_page(authors: Str, chapters: Str) -> Text {
 
 fn read_contents(page: Str) -> Standing {
   with Http = web.FakeHttp { replies: [web.reply(200, page)] } {
-    at("https://fic.example").contents(story_id)
+    at("https://fic.example", 1ms).contents(story_id)
   }
 }
 
@@ -22,7 +24,7 @@ fn comments_page(ids: [Int], more: Bool) -> Text {
 
 fn read_comment_ids(pages: [Text]) -> List<Int> {
   with Http = web.FakeHttp { replies: pages.map(page => web.reply(200, page)) } {
-    at("https://fic.example").comments(story_id, 1).map(comment => comment.id)
+    at("https://fic.example", 1ms).comments(story_id, 1).map(comment => comment.id)
   }
 }
 
