@@ -7,6 +7,7 @@ import json { Json }
 import ./alignment { Piece }
 import ./edition { Edition }
 import ./holdings { Holdings }
+import ./pages
 import ./story { ChapterId, Contents, StoryId, Withdrawn, parse_id }
 
 pub type Archive { root: Path }
@@ -114,10 +115,17 @@ pub fn Archive.save_piece(self, story: StoryId, piece: Piece) {
   @save(story, "{@held_folder(story)}/{name}", json.encode(piece))
 }
 
+// An edition of an earlier listing stays, since it's still a coherent one.
+pub fn Archive.publish_partial(self, story: StoryId, contents: Contents, held: Holdings) {
+  @save(story, "{@folder(story)}/partial.html", pages.partial(contents, held).text())
+}
+
 // Replaces the story's edition. The chapters that their author has deleted go only now, so that one
 // which comes back before the story is complete needn't be fetched again.
 pub fn Archive.publish(self, story: StoryId, edition: Edition) {
   @save(story, "{@folder(story)}/edition.json", json.pretty(json.encode(edition)) + "\n")
+  @save(story, "{@folder(story)}/edition.html", pages.complete(edition).text())
+  on_disk(() => io.remove("{@folder(story)}/partial.html"))
 
   var needed = Set<Text>()
   for chapter in edition.chapters {

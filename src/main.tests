@@ -118,11 +118,14 @@ test "a page that the site can't give leaves the story partial, until a later ru
     run = run_rescue()
     expect run.exit_code == 1 and edition_of(1) is none
     expect run.stdout.starts_with("1: partial, 2 of 4 chapters, missing 2-3 (chapter 2: ")
+    expect read_file("out/stories/1/partial.html")?.contains("text 4.1") == true
 
     Peers.broken.clear()
     Peers.paths.clear()
     expect run_rescue() == CommandResult { stdout: "1: complete, 4 chapters\n" }
     expect is_up_to_date(1) and text_requests() == ["stories/1/chapters/2"]
+    expect read_file("out/stories/1/edition.html")?.contains("text 2.1") == true
+    expect read_file("out/stories/1/partial.html") is none
   })
 }
 

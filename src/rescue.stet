@@ -64,7 +64,7 @@ fn wait_for_withdrawal(archive: Archive, story: StoryId) {
   }
 }
 
-// Saves the story's edition if it's complete by its newest listing.
+// Saves the story's edition if it's complete by its newest listing, or else a partial copy.
 fn publish(archive: Archive, story: StoryId) -> State {
   saved = archive.load(story)
   contents = saved.contents else return :not_started
@@ -73,6 +73,7 @@ fn publish(archive: Archive, story: StoryId) -> State {
     return :complete(complete.chapters.size)
   }
 
+  archive.publish_partial(story, contents, saved.held)
   var missing = List<Position>()
   for index, entry in contents.chapters {
     if not edition.is_rescued(entry, saved.held) { missing.push(index + 1) }
