@@ -7,6 +7,7 @@ import json { Json }
 import ./alignment { Piece }
 import ./edition { Edition }
 import ./holdings { Holdings }
+import ./outcome { Outcome, is_line_about }
 import ./pages
 import ./story { ChapterId, Contents, StoryId, Withdrawn, parse_id }
 
@@ -139,6 +140,35 @@ pub fn Archive.publish(self, story: StoryId, edition: Edition) {
   }
 }
 
+// ## The list of partial rescues
+
+fn Archive.partial_list_file(self) -> Path { "{@root}/partial-rescues.txt" }
+
+// A run begins with this, so that one which is cut short leaves no list rather than a wrong one.
+pub fn Archive.remove_partial_list(self) { on_disk(() => io.remove(@partial_list_file())) }
+
+pub fn Archive.save_partial_list(self, outcomes: [Outcome]) {
+  on_disk(() => {
+    _lock = io.lock("{@root}/")
+    var list = ""
+    for each in outcomes {
+      if each.is_unfinished() and not @is_withdrawn(each.story) { list.add("{each.line()}\n") }
+    }
+
+    io.save(@partial_list_file(), list)
+  })
+}
+
+// So that no volunteer goes looking for the rest of a story that was withdrawn.
+fn Archive.take_off_partial_list(self, story: StoryId) {
+  on_disk(() => {
+    _lock = io.lock("{@root}/")
+    list = io.read_text(@partial_list_file()) catch io.Error { reason: :missing, .. } { return }
+    others = list.lines().filter(line => not is_line_about(line, story))
+    io.save(@partial_list_file(), others.map(line => "{line}\n").join(""))
+  })
+}
+
 // ## Withdrawing
 
 pub fn Archive.is_withdrawn(self, story: StoryId) -> Bool {
@@ -158,6 +188,7 @@ pub fn Archive.withdraw(self, story: StoryId) {
   }
 
   @remove_copy(story)
+  @take_off_partial_list(story)
 }
 
 fn Archive.record_withdrawal(self, story: StoryId) {

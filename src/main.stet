@@ -1,4 +1,5 @@
 // serials rescue ARCHIVE LIST --site URL
+// serials report ARCHIVE LIST
 // serials withdraw ARCHIVE STORY
 //
 // Copies consenting authors' stories from a closing fiction site.
@@ -10,6 +11,7 @@ import settings
 import system
 import tasks
 import ./archive { Archive, DiskError }
+import ./outcome { Outcome }
 import ./rescue
 import ./site
 import ./story { StoryId }
@@ -18,6 +20,7 @@ import ./story_list
 // Copies consenting authors' stories from a closing fiction site.
 type Command =
   | rescue(archive: cli.File, list: cli.File, Fetching)  // fetch the listed stories, or catch up
+  | report(archive: cli.File, list: cli.File)            // publish what's held, without the site
   | withdraw(archive: cli.File, story: Size)             // remove a story, and never fetch it again
 
 data Fetching {
@@ -35,7 +38,7 @@ Fetching is cli.Cli { site as "--site URL" }
 // The command can't start, because of its arguments, its list or another run.
 data Refusal { reason: Text }
 
-fn read_list(file: cli.File) -> List<StoryId> {
+fn read_list(file: cli.File) -> Set<StoryId> {
   text = io.read_text(file.path()) catch e { fail Refusal { reason: e.unquoted() } }
   story_list.parse(text) catch e {
     fail Refusal { reason: "{file.text()}: line {e.number} isn't a story's number" }
@@ -46,38 +49,56 @@ fn open_archive(folder: Path) -> Archive {
   archive.open(folder) else fail Refusal { reason: "{folder.text()} isn't an archive" }
 }
 
-fn reserve(destination: Archive) -> io.Lock {
-  destination.reserve() else fail Refusal { reason: "another run is using this archive" }
+// Visits each story that's listed or already in the archive, prints how it ended, and writes the
+// list of partial rescues. Returns the exit code.
+fn visit_all(
+  destination: Archive,
+  listed: Set<StoryId>,
+  at_once: Int,
+  visit: concurrent fn(StoryId) -> Outcome,
+) -> u8 {
+  _reservation = destination.reserve()
+    else fail Refusal { reason: "another run is using this archive" }
+  destination.remove_partial_list()
+
+  stories = listed.union(Set.of(destination.stories())).keys()
+  outcomes = tasks.map(stories, max_tasks: at_once, story => {
+    ending = visit(story)
+    Console.print(ending.line())
+    ending
+  })
+
+  destination.save_partial_list(outcomes)
+  outcomes.map(ending => ending.exit_code()).max() else 0
 }
 
-fn rescue_list(list: cli.File, folder: Path, options: Fetching) -> u8 {
+fn rescue_list(folder: Path, list: cli.File, options: Fetching) -> u8 {
   url = settings.parse_url(options.site.setting())
     else fail Refusal { reason: "--site has to be an http or https address" }
-  listed = Set.of(read_list(list))
   source = site.at(url, options.delay) catch e {
     fail Refusal { reason: "--site: {e.operator_message()}" }
   }
 
+  listed = read_list(list)
   destination = archive.create(folder)
-  _reservation = reserve(destination)
-  stories = listed.union(Set.of(destination.stories())).keys()
 
   // Each outcome gives its own reasons, so the client needn't log them too.
   with Http = client.new_pool(quiet: true),
       site.Connections = semaphore.Semaphore.new(options.parallel) {
-    outcomes = tasks.map(stories, max_tasks: options.parallel, story => {
-      outcome = if listed.has(story) {
+    visit_all(destination, listed, options.parallel, story => {
+      if listed.has(story) {
         rescue.rescue_story(source, destination, story, options.patience)
       } else {
         rescue.check_consent(source, destination, story)
       }
-
-      Console.print(outcome.line())
-      outcome
     })
-
-    outcomes.map(outcome => outcome.exit_code()).max() else 0
   }
+}
+
+fn report(folder: Path, list: cli.File) -> u8 {
+  listed = read_list(list)
+  destination = open_archive(folder)
+  visit_all(destination, listed, 1, story => rescue.review(destination, story))
 }
 
 fn withdraw(folder: Path, story: StoryId) -> u8 {
@@ -92,7 +113,8 @@ fn withdraw(folder: Path, story: StoryId) -> u8 {
 
 fn run(command: Command) -> u8 {
   match command {
-    :rescue(folder, list, options) => rescue_list(list, folder.path(), options)
+    :rescue(folder, list, options) => rescue_list(folder.path(), list, options)
+    :report(folder, list) => report(folder.path(), list)
     :withdraw(folder, story) => withdraw(folder.path(), StoryId(story))
   }
 }

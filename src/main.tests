@@ -2,8 +2,8 @@
 import json
 import sim
 import server/scenarios {
-  CommandResult, FakeResponse, PeerRequest, Peers, main_host, peer_address, read_file, remove_file,
-  run_command, set_peer, start_command, wait, write_file,
+  CommandResult, FakeResponse, PeerRequest, Peers, becomes_true, main_host, peer_address, read_file,
+  remove_file, run_command, set_peer, start_command, wait, write_file,
 }
 import ./fake_site { Chapter, Edit, Story, story_of }
 
@@ -318,6 +318,55 @@ test "a withdrawal stops a rescue that's under way, even in the middle of a long
     expect run_command("withdraw out 1").exit_code == 0 and not has_copy(1)
     expect running.wait_for_exit(1100ms) == 0
     expect running.stdout() == "1: withdrawn, no copy kept\n" and not has_copy(1)
+  })
+}
+
+// ## The list of partial rescues
+
+fn partial_list() -> Text? { read_file("out/partial-rescues.txt") }
+
+test "the list has every story that's neither complete nor withdrawn" {
+  withdrawn = Story { ..story_of(1), coauthor_consents: false }
+  with_stories([story_of(3), story_of(1), withdrawn, story_of(1)], () => {
+    Peers.broken = Set.of(["stories/1/chapters/3", "stories/4"])
+    expect run_rescue().exit_code == 1
+    expect partial_list() == """
+      1: partial, 2 of 3 chapters, missing 3 (chapter 3: the site answered 404)
+      4: partial, nothing rescued (contents: the site answered 404)
+
+      """
+
+    expect run_command("withdraw out 1").exit_code == 0
+    expect partial_list() == "4: partial, nothing rescued (contents: the site answered 404)\n"
+
+    Peers.broken.clear()
+    expect run_rescue().exit_code == 0 and partial_list() == ""
+  })
+}
+
+test "a story with a damaged file is listed, and doesn't stop the others" {
+  with_stories([story_of(1), story_of(1)], () => {
+    write_file("out/stories/1/held/text-1.json", "damaged")
+    expect run_rescue().exit_code == 3 and is_up_to_date(2)
+    expect partial_list()?.starts_with("1: failed, out/stories/1/held/text-1.json is damaged")
+      == true
+  })
+}
+
+test "after a run is killed, a report gives the list without the site, and a new run resumes" {
+  with_stories([story_of(20)], () => {
+    expect run_command("rescue out empty --site {peer_address("site")}").exit_code == 0
+    running = start_command(rescue_command())
+    expect becomes_true(1m, () => Peers.paths.size >= 20)
+    running.signal(:kill)
+    expect running.wait_for_exit(1s) is not none and partial_list() is none
+
+    Peers.paths.clear()
+    expected = "1: partial, 8 of 20 chapters, missing 9-20\n"
+    expect run_command("report out list") == CommandResult { exit_code: 1, stdout: expected }
+    expect partial_list() == expected and Peers.paths.is_empty()
+
+    expect run_rescue().exit_code == 0 and is_up_to_date(1) and text_requests().size == 12
   })
 }
 

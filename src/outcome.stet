@@ -20,6 +20,11 @@ pub fn Outcome.exit_code(self) -> u8 {
   }
 }
 
+// Whether the story belongs on the list of partial rescues.
+pub fn Outcome.is_unfinished(self) -> Bool { @state is not :complete(_) | :withdrawn }
+
+pub fn is_line_about(line: Str, story: StoryId) -> Bool { line.starts_with("{Int(story)}: ") }
+
 pub fn Outcome.line(self) -> Text {
   state = match @state {
     :complete(chapters) => {

@@ -16,6 +16,11 @@ pub fn check_consent(site: Site, archive: Archive, story: StoryId) -> Outcome {
   visit(archive, story, () => { _ = download.read_listing(site, story) })
 }
 
+// Makes what it can of what's already held, without asking the site.
+pub fn review(archive: Archive, story: StoryId) -> Outcome {
+  visit(archive, story, () => {})
+}
+
 // Runs `fetch`, and then publishes the story or removes it. Whatever goes wrong is part of the
 // outcome, so that one story never stops another.
 fn visit(

@@ -2,7 +2,6 @@
 import json { Json }
 import rate_limit
 import semaphore
-import tasks
 import web
 import ./story { Comment, Contents, Entry, Position, StoryId, Version }
 
@@ -47,12 +46,16 @@ pub fn at(url: Url, delay: Delay) -> Site {
 }
 
 fn Site.get(self, path: Url) -> List<u8> {
-  semaphore.with_permit(Connections, () => {
-    @api.request(path, web.Request { decompress: true }).body catch e {
-      fail Trouble { reason: e.operator_message() }
-    }
-  }) catch tasks.CancelReason(_) {
+  sent = semaphore.with_permit(Connections, () => @api.send(path, web.Request {
+    decompress: true,
+  })) catch _ {
     fail Trouble { reason: "the request was canceled" }
+  }
+
+  match take sent {
+    :response(response) if response.status == 200 => response.body
+    :response(response) => fail Trouble { reason: "the site answered {response.status}" }
+    other => fail Trouble { reason: other.describe() }
   }
 }
 

@@ -4,7 +4,7 @@ import ./story { StoryId, parse_id }
 pub data BadLine { number: Int }
 
 // Returns each story once, in the list's order.
-pub fn parse(list: Str) -> List<StoryId> {
+pub fn parse(list: Str) -> Set<StoryId> {
   var stories = Set<StoryId>()
   for index, line in list.trim_prefix("\u{feff}").lines() {
     entry = line.cut('#').0.trim()
@@ -12,11 +12,11 @@ pub fn parse(list: Str) -> List<StoryId> {
     stories.add(parse_id(entry) else fail BadLine { number: index + 1 })
   }
 
-  stories.keys()
+  stories
 }
 
 test "comments, blank lines and repeats are skipped" {
-  expect parse("\u{feff}# Asked in May\r\n12 # Ann's\r\n\r\n  7\r\n012")
+  expect parse("\u{feff}# Asked in May\r\n12 # Ann's\r\n\r\n  7\r\n012").keys()
     == [StoryId(12), StoryId(7)]
   expect parse("").is_empty()
 }
