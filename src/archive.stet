@@ -74,6 +74,8 @@ fn read_saved<T: Json + Owned>(file: Path) -> T {
 
 // Returns every story that has a folder, whether or not it's complete.
 pub fn Archive.stories(self) -> List<StoryId> {
+  // A removal that was cut short before its sync could look finished, and be undone by a power cut.
+  on_disk(() => io.sync("{@root}/stories"))
   names_in("{@root}/stories").filter_map(name => parse_id(name)).sorted_by(story => Int(story))
 }
 
@@ -194,6 +196,8 @@ pub fn Archive.withdraw(self, story: StoryId) {
 fn Archive.record_withdrawal(self, story: StoryId) {
   on_disk(() => io.save(@withdrawal_file(story), ""))
 }
+
+pub fn Archive.has_copy(self, story: StoryId) -> Bool { on_disk(() => io.exists(@folder(story))) }
 
 fn Archive.remove_copy(self, story: StoryId) {
   on_disk(() => {

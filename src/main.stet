@@ -103,7 +103,7 @@ fn report(folder: Path, list: cli.File) -> u8 {
 
 fn withdraw(folder: Path, story: StoryId) -> u8 {
   destination = open_archive(folder)
-  had_copy = destination.stories().has(story)
+  had_copy = destination.has_copy(story)
   destination.withdraw(story)
 
   what_became = if had_copy { "its copy is removed" } else { "there was no copy" }

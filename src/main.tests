@@ -2,8 +2,8 @@
 import json
 import sim
 import server/scenarios {
-  CommandResult, FakeResponse, PeerRequest, Peers, becomes_true, main_host, peer_address, read_file,
-  remove_file, run_command, set_peer, start_command, wait, write_file,
+  CommandResult, FakeResponse, PeerRequest, Peers, becomes_true, main_host, peer_address,
+  power_loss, read_file, remove_file, run_command, set_peer, start_command, wait, write_file,
 }
 import ./fake_site { Chapter, Edit, Story, story_of }
 
@@ -441,5 +441,63 @@ test "however a withdrawal and a rescue overlap, no copy is there once it's done
       expect run_command("withdraw out 1").exit_code == 0 and not has_copy(1)
       expect running.wait_for_exit(1m) == 0 and not has_copy(1)
     })
+  })
+}
+
+// ## Crashes, power cuts and a failing disk or network
+
+test "whatever fails, an edition is whole or absent, and the next run finishes it" {
+  with_stories([story_of(2, comments: 1)], () => {
+    Peers.plan = [Planned { after: 3, change: :insert(0) }]
+    run = simulate(() => run_rescue("--delay 1ms"))
+    expect edition_of(1) is none or was_listed(edition_of(1))
+    if run.exit_code == 0 { expect is_up_to_date(1) }
+
+    expect run_rescue().exit_code == 0
+    power_loss()
+    expect is_up_to_date(1) and partial_list() == ""
+  })
+}
+
+test "whatever fails while a story is brought up to date, it has the old edition or the new" {
+  with_stories([story_of(2, comments: 1)], () => {
+    expect run_rescue().exit_code == 0
+    earlier = edition_of(1)
+    changes: [Edit] = [:delete(0), :revise(0), :insert(0)]
+    for change in changes { Peers.stories[1].apply(change) }
+
+    _ = simulate(() => run_rescue("--delay 1ms"))
+    expect edition_of(1) == earlier or is_up_to_date(1)
+    expect run_rescue().exit_code == 0 and is_up_to_date(1)
+  })
+}
+
+test "whatever fails, a withdrawal that's reported lasts, and one that's recorded gets finished" {
+  with_stories([story_of(1)], () => {
+    expect run_rescue().exit_code == 0
+    is_on_site = each(true, false)
+    Peers.stories[1].coauthor_consents = not is_on_site
+    command = if is_on_site { rescue_command() } else { "withdraw out 1" }
+
+    run = simulate(() => run_command(command))
+    if run.exit_code == 0 { power_loss() }
+    is_recorded = read_file("out/withdrawn/1") is not none
+    if run.exit_code == 0 { expect is_recorded and not has_copy(1) }
+
+    expect run_command("report out empty").exit_code == 0
+    if is_recorded { expect not has_copy(1) }
+  })
+}
+
+test "a flaky site never gets a page misfiled" {
+  with_stories([story_of(6, comments: 3), story_of(3)], () => {
+    Peers.plan = List.filled_by(4, n => Planned { after: 5 + n * 9, change: :insert(1) })
+    set_peer("site", :flaky(30))
+    _ = simulate(only: [], () => run_rescue("--delay 1ms"))
+    expect edition_of(1) is none or was_listed(edition_of(1))
+
+    set_peer("site", :ok)
+    Peers.plan.clear()
+    expect run_rescue().exit_code == 0 and is_up_to_date(1) and is_up_to_date(2)
   })
 }
