@@ -200,6 +200,8 @@ fn Archive.record_withdrawal(self, story: StoryId) {
 pub fn Archive.has_copy(self, story: StoryId) -> Bool { on_disk(() => io.exists(@folder(story))) }
 
 fn Archive.remove_copy(self, story: StoryId) {
+  claim if succeeds { io.remove_tree(_, _) returned _ }
+
   on_disk(() => {
     _lock = io.lock("{@root}/")
     io.remove_tree(@folder(story))

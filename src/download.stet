@@ -26,6 +26,15 @@ type Progress {
 // Fails with Trouble if the site left anything missing or out of date. All that was rescued
 // until then is saved. `patience` is how many rounds may get the story no closer to complete.
 pub fn update(site: Site, archive: Archive, story: StoryId, patience: Int) {
+  // Chapters and comments are only fetched once the authors' consent has been read, and never after
+  // a reading that didn't confirm it.
+  claim before fetch(_, fetched, _) {
+    fetched == story and read_listing(story: story) returned _ and read_listing never failed
+  }
+
+  claim never uses Site.text except [fetch]
+  claim never uses Site.comments except [fetch]
+
   // The site is asked before the archive is read, so that a damaged file can't hide a withdrawal.
   var before = read_listing(site, story)
   var saved = archive.load(story)
@@ -103,6 +112,9 @@ fn fetch(site: Site, story: StoryId, want: Want) -> Fetched {
 
 // Fails with Withdrawn unless every author still consents.
 pub fn read_listing(site: Site, story: StoryId) -> Contents {
+  claim if succeeds { Site.contents(story: story) returned :listed(_) }
+  claim (fails Withdrawn) == (Site.contents(story: story) returned :withdrawn)
+
   standing = site.contents(story) catch e { fail Trouble { reason: "contents: {e.reason}" } }
   :listed(contents) = standing else fail Withdrawn {}
   contents

@@ -17,6 +17,9 @@ import ./site
 import ./story { StoryId }
 import ./story_list
 
+// Only a withdrawal removes a story.
+claim never uses io.remove_tree except [Archive.withdraw]
+
 // Copies consenting authors' stories from a closing fiction site.
 type Command =
   | rescue(archive: cli.File, list: cli.File, Fetching)  // fetch the listed stories, or catch up

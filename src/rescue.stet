@@ -41,6 +41,11 @@ fn visit(
 // A `withdraw` command may have canceled a request or removed a file under the run, so the record
 // of a withdrawal overrules any other outcome.
 fn honor_withdrawal(archive: Archive, take outcome: Outcome) -> Outcome {
+  // A story is only reported as withdrawn once its copy has been removed.
+  claim if succeeds and result.state is :withdrawn {
+    Archive.withdraw(story: result.story) returned _
+  }
+
   if outcome.state is not :withdrawn and not archive.is_withdrawn(outcome.story) { return outcome }
   archive.withdraw(outcome.story)
   Outcome { story: outcome.story, state: :withdrawn }
@@ -71,6 +76,9 @@ fn wait_for_withdrawal(archive: Archive, story: StoryId) {
 
 // Saves the story's edition if it's complete by its newest listing, or else a partial copy.
 fn publish(archive: Archive, story: StoryId) -> State {
+  // A story is only reported as complete once an edition of it has been saved.
+  claim if succeeds and result is :complete(_) { Archive.publish(story: story) returned _ }
+
   saved = archive.load(story)
   contents = saved.contents else return :not_started
   if edition.assemble(contents, saved.held) is some(complete) {
