@@ -1,0 +1,79 @@
+#!/usr/bin/env python3
+# Runs the built program against the practice site, over a real socket and on a real disk.
+import json
+import os
+import pathlib
+import subprocess
+import time
+
+from practice_site import Story, chapter, practice_stories, serve
+
+stories = practice_stories()
+serve(int(os.environ["PORT"]), stories)
+
+
+def start_rescue(archive, ids, delay="1ms"):
+    pathlib.Path("list").write_text("".join(f"{id}\n" for id in ids))
+    options = ["--site", os.environ["URL"], "--delay", delay]
+    command = [os.environ["PROGRAM"], "rescue", archive, "list", *options]
+    return subprocess.Popen(command, stdout=subprocess.PIPE, text=True)
+
+
+def finish(process):
+    output, _ = process.communicate()
+    return process.returncode, sorted(output.splitlines())
+
+
+def check_edition(archive, id):
+    edition = json.loads(pathlib.Path(f"{archive}/stories/{id}/edition.json").read_text())
+    for saved in edition["chapters"]:
+        for comment in saved["comments"]:
+            comment.setdefault("parent", None)
+    assert edition["chapters"] == stories[id].chapters
+
+
+def test_practice_stories():
+    assert finish(start_rescue("practice", [1, 2, 3, 4])) == (1, [
+        "1: complete, 2 chapters",
+        "2: complete, 11 chapters",
+        "3: withdrawn, no copy kept",
+        "4: partial, nothing rescued (contents: the site answered 404)",
+    ])
+    check_edition("practice", 1)
+    check_edition("practice", 2)
+    assert sorted(os.listdir("practice/stories")) == ["1", "2"]
+    assert pathlib.Path("practice/partial-rescues.txt").read_text().startswith("4: partial")
+
+
+def test_withdrawing_during_a_rescue():
+    stories[5] = Story([chapter(n + 1) for n in range(500)])
+    running = start_rescue("withdrawing", [5], delay="50ms")
+    while not os.path.exists("withdrawing/stories/5/held/text-1.json"):
+        assert running.poll() is None
+        time.sleep(0.05)
+
+    subprocess.run([os.environ["PROGRAM"], "withdraw", "withdrawing", "5"], check=True)
+    requests_by_then = stories[5].requests
+    assert os.listdir("withdrawing/stories") == []
+    assert finish(running) == (0, ["5: withdrawn, no copy kept"])
+    assert os.listdir("withdrawing/stories") == []
+    assert stories[5].requests <= requests_by_then + 17
+
+
+def test_a_long_serial():
+    """It has three million words, and one chapter has 20,000 comments."""
+    story = stories[6] = Story([chapter(n + 1, paragraphs=400) for n in range(500)])
+    story.chapters[7] = chapter(8, comments=20_000)
+    assert finish(start_rescue("long", [6])) == (0, ["6: complete, 500 chapters"])
+
+    # Every chapter moves, and only the new one's two pages are fetched, between two listings.
+    story.insert(0, chapter(501))
+    story.requests = 0
+    assert finish(start_rescue("long", [6])) == (0, ["6: complete, 501 chapters"])
+    assert story.requests == 4
+    check_edition("long", 6)
+
+
+test_practice_stories()
+test_withdrawing_during_a_rescue()
+test_a_long_serial()
