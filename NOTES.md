@@ -14,3 +14,17 @@
 5. The site never gets requests faster, or more of them at once, than the volunteer allowed.
 6. Every story that isn't complete or withdrawn is on the list of partial rescues.
 7. A crash, a power cut or a site that has gone never spoils what was rescued before.
+
+## Other rules
+- A withdrawal on the site is noticed when the story's contents are next read: after the current batch of up to 16 texts and threads, or in the next rescue if the story is finished.
+- A story that's in the archive but off the list is kept as it is. Each rescue still checks its authors' consent, and reports on it.
+- A contents page that doesn't give every author's consent, lists no chapters, lists one twice or is older than one read before ends that story's fetching for the run, and removes nothing.
+- A story is complete or partial by the newest listing that was read. If it becomes partial, its earlier complete edition stays.
+- A chapter whose comments were never fetched keeps its story partial. If only newer comments can't be fetched, the story is "complete, but may be out of date".
+- A chapter's comments are fetched at most once in a run, and again in a later one if its newest comment has changed. So an edit or a deletion of an older comment isn't noticed until then.
+- A chapter that its author deleted leaves the archive when the next complete edition is saved.
+- A request is tried up to five times, for a minute each, if it's lost or gets a 429, 500, 502, 503 or 504. Redirects aren't followed, and a page may have up to 16 MiB.
+- Only one `rescue` or `report` can use an archive at a time. `withdraw` can run beside either.
+- A run that's cut short leaves no partial-rescues.txt, rather than an outdated one.
+- A damaged file in held/ fails its story and is never overwritten. Delete it, and the next rescue fetches it again.
+- An archive is for one site, since stories are known only by their numbers.
