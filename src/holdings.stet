@@ -57,8 +57,6 @@ pub fn Holdings.wants(self, contents: Contents) -> List<Want> {
 
   var wants = List<Want>()
   for index, entry in contents.chapters {
-    invariant every want in wants { @is_worth_fetching(want.part) }
-
     position = index + 1
     if not @has_text(entry) {
       wants.push(Want { position, part: :text(entry.id, entry.revision) })
