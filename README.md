@@ -12,7 +12,7 @@ This uses a practice site, where a chapter is inserted in story 2 during the run
     printf '1\n2\n3\n4\n' > tmp/stories.txt
     tmp/serials rescue tmp/archive tmp/stories.txt --site http://127.0.0.1:8765
 
-In half a minute it prints:
+In half a minute it prints these lines, in the order that the stories finish:
 
     4: partial, nothing rescued (contents: the site answered 404)
     1: complete, 2 chapters
@@ -52,9 +52,9 @@ The exit code is 0 if every story is complete or withdrawn, 1 if any is partial 
 
 ## How sure it is
 **Proved**
-- An edition is put together if and only if every chapter of a listing is held at its listed revision, with its comments. It has exactly those chapters, in that order, each with the text and comments that were filed under it. A story is only reported as complete once an edition has been saved.
+- An edition is put together if and only if every chapter of a listing is held at its listed revision, with its comments. It has exactly those chapters, in that order, each with the text and comments that were filed under it.
 - A page that's served between two listings is either dropped or labeled with the chapter that it really came from, whatever edits were made, provided that the site raises `version` at each one. Filing it touches no other chapter. That the command reads the listings around each page, and passes on the right position, is only tested.
-- A text that's held at the listed revision is never among the pages that a listing is found to need, wherever it has moved.
+- A text that's held at the listed revision is never among the pages that a listing is found to need, wherever it has moved. That all the missing ones are found is only tested.
 - A contents page's authors count as consenting only if each of them says so, and as withdrawn if any one refuses. A story's download fetches no chapter or comment before it has read a consenting page, or after a reading that didn't confirm consent.
 - Each save of a story's file comes after a check that found no withdrawal. That the lock keeps a withdrawal from slipping in between is only tested.
 

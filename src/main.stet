@@ -20,6 +20,14 @@ import ./story_list
 // Only a withdrawal removes a story.
 claim never uses io.remove_tree except [Archive.withdraw]
 
+// Apart from two kinds of record, all that's written goes through the check for a withdrawal.
+claim never uses io.save except [
+  Archive.save,
+  Archive.record_withdrawal,
+  Archive.save_partial_list,
+  Archive.take_off_partial_list,
+]
+
 // Copies consenting authors' stories from a closing fiction site.
 type Command =
   | rescue(archive: cli.File, list: cli.File, Fetching)  // fetch the listed stories, or catch up
