@@ -41,7 +41,7 @@ data Fetching {
   patience: Size = 20,        // how many times a story's edits may set it back
 }
 
-type Parallel = Int where it >= 1, "has to be at least 1"
+type Parallel = Int where 1 <= it <= Size.largest()
 
 Command is cli.Cli
 Fetching is cli.Cli { site as "--site URL" }

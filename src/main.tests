@@ -415,7 +415,8 @@ test "a request that fails is tried five times, and no more" {
 
 test "a pace that can't be kept is refused" {
   with_stories([story_of(1)], () => {
-    expect run_rescue(each("--parallel 0", "--delay 0s", "--patience -1")).exit_code == 2
+    option = each("--parallel 0", "--parallel 92337203685477580", "--delay 0s", "--patience -1")
+    expect run_rescue(option).exit_code == 2
   })
 }
 
