@@ -4,6 +4,7 @@
 - **What does the site serve?** The spec names no site, so the command reads three kinds of JSON page, which README.md describes. A chapter's page doesn't say which chapter it is, since the spec says that shifts are silent. So the contents page has to have a version that goes up at every edit. Without one, a chapter that's inserted and deleted again between two readings would leave no trace.
 - **How does an author withdraw?** In either of two ways: on the site, whose contents page gives each coauthor's consent, or by telling a volunteer, who runs `withdraw`. The second still works once the site has closed.
 - **Is a deleted story a withdrawal?** It's taken not to be. A closing site may answer 404 for everything, and that mustn't empty the archive. The copy is kept, and the run says that the story couldn't be checked.
+- **Should comments that were deleted on the site leave the archive?** They do, once the contents page and the comments page agree that they're gone. A closing site that blanks both can't be told from that, so it would empty a saved thread.
 - **Can consent be given again?** Not on the site alone, because a coauthor who withdraws and then leaves the story would look the same. A volunteer has to delete the story's file in withdrawn/.
 
 ## What must always hold
@@ -21,6 +22,7 @@
 - A contents page that doesn't give every author's consent, lists no chapters, lists one twice or is older than one read before ends that story's fetching for the run, and removes nothing.
 - A story is complete or partial by the newest listing that was read. If it becomes partial, its earlier complete edition stays.
 - A chapter whose comments were never fetched keeps its story partial. If only newer comments can't be fetched, the story is "complete, but may be out of date".
+- A thread that ends before the newest comment that was listed or held counts as not fetched, and nothing of it is saved, unless the next listing shows that those comments were deleted.
 - A chapter's comments are fetched at most once in a run, and again in a later one if its newest comment has changed. So an edit or a deletion of an older comment isn't noticed until then.
 - A chapter that its author deleted leaves the archive when the next complete edition is saved.
 - A request is tried up to five times, for a minute each, if it's lost or gets a 429, 500, 502, 503 or 504. Redirects aren't followed, and a page may have up to 16 MiB.

@@ -23,6 +23,11 @@ type Progress {
   first_trouble: Trouble? = none,
 }
 
+fn Progress.give_up(edit self, part: Part, take trouble: Trouble) {
+  @settled.add(part)
+  if @first_trouble is none { @first_trouble = trouble }
+}
+
 // Fails with Trouble if the site left anything missing or out of date. All that was rescued
 // until then is saved. `patience` is how many rounds may get the story no closer to complete.
 pub fn update(site: Site, archive: Archive, story: StoryId, patience: Int) {
@@ -74,6 +79,14 @@ fn run_round(
     want = batch[index]
     match take fetched {
       :page(page) => if alignment.identify(before, after, want.position, page) is some(piece) {
+        at = want.position - 1
+        if piece is :thread(thread)
+            and saved.held.is_cut_short(thread, before.chapters[at], after.chapters[at]) {
+          reason = "comments on chapter {want.position}: the site lists newer ones than it gave"
+          progress.give_up(want.part, Trouble { reason })
+          continue
+        }
+
         archive.save_piece(story, piece)
         saved.held.add(piece)
         if want.part is :thread(_) { progress.settled.add(want.part) }
@@ -81,8 +94,7 @@ fn run_round(
 
       // If the chapter moved, the failure may have been another's, or that of an empty position.
       :failed(trouble) => if alignment.steady_chapter(before, after, want.position) is not none {
-        progress.settled.add(want.part)
-        if progress.first_trouble is none { progress.first_trouble = trouble }
+        progress.give_up(want.part, trouble)
       }
     }
   }

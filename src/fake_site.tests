@@ -5,7 +5,13 @@ import server/scenarios { FakeResponse, PeerRequest }
 
 pub data Chapter { id: Int, revision: Int = 1, comments: Int = 0 }
 
-pub data Story { chapters: List<Chapter>, version: Int = 1, coauthor_consents: Bool = true }
+// With `max_served`, each thread ends after that many comments, whatever the contents page says.
+pub data Story {
+  chapters: List<Chapter>,
+  version: Int = 1,
+  coauthor_consents: Bool = true,
+  max_served: Int? = none,
+}
 
 // A story whose chapters have the ids 1 to `size`, and this many comments each.
 pub fn story_of(size: Int, comments: Int = 0) -> Story {
@@ -74,7 +80,12 @@ pub fn Story.respond(self, request: PeerRequest) -> FakeResponse {
   chapter = @chapters.get((position.to_int() else return not_found) - 1) else return not_found
 
   if request.query.get("after")?.to_int() is some(after) {
-    FakeResponse { body: chapter.comments_page(after) }
+    served = Chapter {
+      ..chapter,
+      comments: min(chapter.comments, @max_served else chapter.comments),
+    }
+
+    FakeResponse { body: served.comments_page(after) }
   } else {
     FakeResponse { body: json.object().put("text", chapter.text()).finish() }
   }

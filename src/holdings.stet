@@ -1,6 +1,6 @@
 // All that has been rescued of one story. It's kept by chapter and never by position, so
 // realigning it with a new listing is only a matter of looking each entry up.
-import ./alignment { ChapterText, Piece }
+import ./alignment { ChapterText, Piece, Thread }
 import ./story { ChapterId, Comment, Contents, Entry, Position }
 
 pub type Holdings {
@@ -48,6 +48,35 @@ pub fn Holdings.has_text(self, entry: Entry) -> Bool {
 
 fn Holdings.has_newest_comment(self, entry: Entry) -> Bool {
   @threads.get(entry.id) is some(comments) and comments.last()?.id == entry.last_comment
+}
+
+// Whether a fetched thread ends too soon, as it may on a site that's being switched off. `was` and
+// `now` are its chapter's entries from before and after the fetch. It needn't have a comment that
+// was posted meanwhile, or one that has since been deleted.
+pub fn Holdings.is_cut_short(self, thread: Thread, was: Entry, now: Entry) -> Bool {
+  // A thread that ends where the site says that it does is always accepted.
+  claim if thread.comments.last()?.id == now.last_comment { not result }
+  claim if not result { @is_safe_to_keep(thread, was, now) }
+
+  known = max(was.last_comment else 0, @threads.get(thread.chapter)?.last()?.id else 0)
+  (thread.comments.last()?.id else 0) < min(known, now.last_comment else 0)
+}
+
+// The thread gets as far as one of the two listings says that it should. And if it would take the
+// place of a longer one, the site no longer lists the comments that would go.
+pub spec fn Holdings.is_safe_to_keep(self, thread: Thread, was: Entry, now: Entry) -> Bool {
+  held_last = @threads.get(thread.chapter)?.last()?.id
+  reaches(thread, now.last_comment)
+    or (reaches(thread, was.last_comment) and reaches(thread, held_last))
+}
+
+// The site's comment ids are above 0.
+spec fn reaches(thread: Thread, comment: Int?) -> Bool {
+  if comment is some(id) and id > 0 {
+    any each in thread.comments { each.id >= id }
+  } else {
+    true
+  }
 }
 
 // Returns what is missing or out of date by this listing, in the order of its chapters.

@@ -245,6 +245,54 @@ test "whatever the author does meanwhile, the edition is one that the site liste
   })
 }
 
+// ## A site that's being switched off
+
+const cut_short = "(comments on chapter 1: the site lists newer ones than it gave)"
+
+test "a thread that ends before its listed comment doesn't replace the one that's held" {
+  with_stories([story_of(1, comments: 5)], () => {
+    expect run_rescue().exit_code == 0
+    Peers.stories[1].apply(:comment(0))
+    max_served = each(0, 2, 5)
+    Peers.stories[1].max_served = max_served
+    expect run_rescue() == CommandResult {
+      exit_code: 1,
+      stdout: "1: complete, 1 chapter, but may be out of date {cut_short}\n",
+    }
+
+    expect edition_of(1) == story_of(1, comments: 5).chapters
+
+    Peers.stories[1].max_served = none
+    expect run_rescue().exit_code == 0 and is_up_to_date(1)
+  })
+}
+
+test "a first rescue that gets fewer comments than are listed is partial" {
+  with_stories([Story { ..story_of(1, comments: 5), max_served: each(0, 4) }], () => {
+    expected = "1: partial, 0 of 1 chapters, missing 1 {cut_short}\n"
+    expect run_rescue() == CommandResult { exit_code: 1, stdout: expected }
+    expect edition_of(1) is none and partial_list() == expected
+  })
+}
+
+test "a comment that's posted just after its thread was fetched is left for the next run" {
+  with_stories([story_of(1, comments: 1)], () => {
+    Peers.plan = [Planned { after: 3, change: :comment(0) }]
+    expect run_rescue() == CommandResult { stdout: "1: complete, 1 chapter\n" }
+    expect edition_of(1) == story_of(1, comments: 1).chapters
+    expect run_rescue().exit_code == 0 and is_up_to_date(1)
+  })
+}
+
+test "comments that the listing has dropped too were deleted" {
+  with_stories([story_of(1, comments: 5)], () => {
+    expect run_rescue().exit_code == 0
+    remaining = each(4, 0)
+    Peers.stories[1].chapters[0].comments = remaining
+    expect run_rescue().exit_code == 0 and is_up_to_date(1)
+  })
+}
+
 // ## Withdrawals
 
 // Whether any file on the disk, even a temporary one, is in the story's folder.
