@@ -320,6 +320,17 @@ test "a withdrawal removes that story's finished edition, even if it's unlisted 
   })
 }
 
+test "a withdrawal removes the copy even if another author's name has been blanked" {
+  with_stories([story_of(1)], () => {
+    expect run_rescue().exit_code == 0
+    body = `{"authors": [{"name": null, "consents": true}, {"name": "Bo", "consents": false}]}`
+    next_request = Peers.paths.size + 1
+    Peers.refusals[next_request] = FakeResponse { body }
+    expect run_rescue() == CommandResult { stdout: "1: withdrawn, no copy kept\n" }
+    expect not has_copy(1)
+  })
+}
+
 test "a withdrawn story isn't asked for again, until a volunteer deletes its record" {
   with_stories([Story { ..story_of(2), coauthor_consents: false }], () => {
     expect run_rescue().exit_code == 0 and Peers.paths == ["stories/1"]

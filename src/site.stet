@@ -63,30 +63,68 @@ fn parse<T: Json + Owned>(page: [u8]) -> T {
   json.decode<T>(page) catch e { fail Trouble { reason: "the page can't be understood: {e}" } }
 }
 
-// Returns the authors' names if they all consent, or none if any of them has withdrawn. Silence is
-// neither: it's no permission to copy, and no reason to remove a copy.
-fn consenting_names(authors: [Author]) -> List<Text>? {
-  claim (succeeds and result is none) == any author in authors { author.consents == false }
-  claim (succeeds and result is not none)
-    == (not authors.is_empty() and every author in authors { author.consents == true })
+// A withdrawal has to get through, so this accepts more than `parse` does.
+const any_json = json.Options { allow_duplicates: true, keep_deeper_raw: true }
 
-  if authors.any(author => author.consents == false) { return none }
-  if authors.is_empty() or authors.any(author => author.consents is none) {
+// Whether the text is JSON, and some item of its "authors" has "consents": false.
+spec fn says_withdrawn(text: [u8]) -> Bool {
+  source = json.text_to_parse(text, any_json)
+  authors = json.last_member_offset(source, json.top_value_offset(source), "authors")
+  json.is_valid_json_for_options(text, any_json)
+    and any author in json.item_offsets(source, authors) {
+      json.bool_at(source, json.last_member_offset(source, author, "consents")) == false
+    }
+}
+
+// This looks at nothing but consent, since a withdrawn story's page may be blanked or broken in any
+// other place, even in the authors' names.
+fn has_withdrawal(text: Str) -> Bool {
+  claim result == says_withdrawn(text)
+
+  page = json.parse_with(text, any_json) catch _ { return false }
+  authors = page.at("authors").as_list() else return false
+  authors.any(author => author.at("consents").as_bool() == false)
+}
+
+// Returns the authors' names if they all consent. Silence is no permission to copy, and no reason
+// to remove a copy.
+fn consenting_names(authors: [Author]) -> List<Text> {
+  claim succeeds == (not authors.is_empty() and every author in authors { author.consents == true })
+
+  if authors.is_empty() or authors.any(author => author.consents != true) {
     fail Trouble { reason: "the page doesn't give every author's consent" }
   }
 
   authors.map(author => author.name)
 }
 
-pub fn Site.contents(self, story: StoryId) -> Standing {
-  page = @get("/stories/{Int(story)}")
+fn standing_in(page: [u8]) -> Standing {
+  claim (succeeds and result is :withdrawn) == says_withdrawn(page.utf8_lossy())
+  claim if succeeds and result is :listed(_) {
+    any byline: Byline {
+      json.means(json.unmarked(page), byline)
+        and not byline.authors.is_empty()
+        and every author in byline.authors { author.consents == true }
+    }
+  }
 
-  // Consent is read first and by itself, since a withdrawn story's page may have nothing else.
-  authors = consenting_names(parse<Byline>(page).authors) else return :withdrawn
+  if has_withdrawal(page.utf8_lossy()) { return :withdrawn }
+  authors = consenting_names(parse<Byline>(page).authors)
   Listing { version, title, chapters } = parse<Listing>(page)
   contents = Contents.checked(version, title, authors, chapters)
     else fail Trouble { reason: "the page lists no chapters, or lists one twice" }
   :listed(contents)
+}
+
+pub fn Site.contents(self, story: StoryId) -> Standing {
+  // A withdrawal is reported exactly when the site served one.
+  claim (succeeds and result is :withdrawn)
+    == any Site.get(_, _) returned page { says_withdrawn(page.utf8_lossy()) }
+  claim if succeeds {
+    any Site.get(_, _) returned page { standing_in(page) == result }
+  }
+
+  standing_in(@get("/stories/{Int(story)}"))
 }
 
 // Returns the text of whichever chapter is at this position now.

@@ -40,6 +40,39 @@ test "one coauthor's withdrawal counts, whatever else the page has or lacks" {
   expect read_contents(`{"authors": [{"name": "Cy"}, {"consents": false}]}`) is :withdrawn
 }
 
+test "no fault in another author, or in a name, hides a withdrawal" {
+  bo = `{"name": "Bo", "consents": false}`
+  other = each(
+    `{"name": null, "consents": true}`,
+    `{"name": 7, "consents": "yes"}`,
+    `{"name": "Ann", "name": "Cy"}`,
+    `{"name": "\ud83d"}`,
+    `"Ann"`,
+    "null",
+    "[".repeat(200) + "]".repeat(200),
+  )
+
+  expect read_contents(contents_page(each("{other}, {bo}", "{bo}, {other}"), "")) is :withdrawn
+}
+
+test "a withdrawal counts on a page with a byte-order mark, or a name that isn't UTF-8" {
+  expect read_contents("\u{feff}" + `{"authors": [{"name": null, "consents": false}]}`)
+    is :withdrawn
+  latin_1 = concat([`{"authors": [{"name": "Zo`, [u8(0xeb)], `", "consents": false}]}`])
+  expect standing_in(latin_1) is :withdrawn
+}
+
+test "only an author's own refusal is a withdrawal" {
+  page = each(
+    `{"consents": false}`,
+    `{"authors": {"consents": false}}`,
+    `{"authors": [false, {"consents": 0}, {"consents": "false"}]}`,
+    `{"authors": [{"name": {"consents": false}}], "chapters": [{"consents": false}]}`,
+  )
+
+  expect read_contents(page) fails Trouble { .. }
+}
+
 test "a page that's silent about consent gives neither a listing nor a withdrawal" {
   authors = each("", `{"name": "Bo"}`, `{"name": "Bo", "consents": null}`, `{"consents": "no"}`)
   expect read_contents(contents_page(authors, one_chapter)) fails Trouble { .. }
