@@ -174,6 +174,12 @@ fn Archive.take_off_partial_list(self, story: StoryId) {
 // ## Withdrawing
 
 pub fn Archive.is_withdrawn(self, story: StoryId) -> Bool {
+  claim if succeeds {
+    any io.exists(file) returned is_there {
+      file.bytes == @withdrawal_file(story).bytes and result == is_there
+    }
+  }
+
   on_disk(() => io.exists(@withdrawal_file(story)))
 }
 
@@ -182,6 +188,10 @@ pub fn Archive.is_withdrawn(self, story: StoryId) -> Bool {
 pub fn Archive.withdraw(self, story: StoryId) {
   claim if succeeds { Archive.remove_copy(story: story) returned _ }
   claim if succeeds { Archive.record_withdrawal(story: story) returned _ }
+
+  // No other story is removed, or recorded as withdrawn.
+  claim before io.remove_tree(folder, _) { folder.bytes == @folder(story).bytes }
+  claim before Archive.record_withdrawal(_, recorded) { recorded == story }
 
   @record_withdrawal(story) catch _ {
     // The copy has to go even if the disk is too full for the record, and that may make room.
@@ -194,6 +204,9 @@ pub fn Archive.withdraw(self, story: StoryId) {
 }
 
 fn Archive.record_withdrawal(self, story: StoryId) {
+  claim before io.save(file, _, _) { file.bytes == @withdrawal_file(story).bytes }
+  claim if succeeds { io.save(_, _, _) returned _ }
+
   on_disk(() => io.save(@withdrawal_file(story), ""))
 }
 

@@ -13,12 +13,34 @@ import tasks
 import ./archive { Archive, DiskError }
 import ./outcome { Outcome }
 import ./rescue
-import ./site
+import ./site { Site }
 import ./story { StoryId }
 import ./story_list
 
-// Only a withdrawal removes a story.
+// Only a withdrawal removes a story: one that the site gave for that story, one that was recorded
+// earlier, or the one that the volunteer typed.
+claim before Archive.withdraw(_, story) {
+  Site.contents(story: story) returned :withdrawn
+    or Archive.is_withdrawn(story: story) returned true
+    or any cli.read<Command>(_, _, _, _, _) returned command {
+      command is :withdraw(_, number) and story == StoryId(number)
+    }
+}
+
 claim never uses io.remove_tree except [Archive.withdraw]
+claim never uses Archive.record_withdrawal except [Archive.withdraw]
+claim never uses io.remove except [Archive.publish, Archive.remove_partial_list]
+
+// There's no other way to change a file, such as by renaming or truncating it.
+claim never uses files except [
+  files.read,
+  io.save,
+  io.remove,
+  io.remove_tree,
+  io.make_folders,
+  io.lock,
+  io.sync,
+]
 
 // Apart from two kinds of record, all that's written goes through the check for a withdrawal.
 claim never uses io.save except [

@@ -8,17 +8,30 @@ import ./site { Site, Trouble }
 import ./story { Position, StoryId, Withdrawn }
 
 pub fn rescue_story(site: Site, archive: Archive, story: StoryId, patience: Int) -> Outcome {
+  claim honors_withdrawal(story, result)
+  claim before download.update(_, _, _, _) { Archive.is_withdrawn(story: story) returned false }
+
   visit(archive, story, () => download.update(site, archive, story, patience))
 }
 
 // For a story that's in the archive but no longer on the list. Its authors can still withdraw.
 pub fn check_consent(site: Site, archive: Archive, story: StoryId) -> Outcome {
+  claim honors_withdrawal(story, result)
+
   visit(archive, story, () => { _ = download.read_listing(site, story) })
 }
 
 // Makes what it can of what's already held, without asking the site.
 pub fn review(archive: Archive, story: StoryId) -> Outcome {
   visit(archive, story, () => {})
+}
+
+// If the site said that the story is withdrawn, its removal was at least tried, and a failure to
+// remove it is reported.
+spec fn honors_withdrawal(story: StoryId, outcome: Outcome) -> Bool {
+  Site.contents(story: story) never returned :withdrawn
+    or (Archive.withdraw(story: story) returned _ and outcome.state is :withdrawn)
+    or (Archive.withdraw(story: story) failed _ and outcome.state is :disk_failed(_))
 }
 
 // Runs `fetch`, and then publishes the story or removes it. Whatever goes wrong is part of the
