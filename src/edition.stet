@@ -37,16 +37,21 @@ spec fn is_listed_chapter(chapter: Chapter, entry: Entry, held: Holdings) -> Boo
     and chapter.comments == held.threads[entry.id]
 }
 
+// Whether the edition has this listing's title, all of its authors, and exactly its chapters.
+pub spec fn is_edition_of(edition: Edition, contents: Contents, held: Holdings) -> Bool {
+  edition.title == contents.title
+    and edition.authors == contents.authors
+    and edition.version == contents.version
+    and edition.chapters.size == contents.chapters.size
+    and every index, entry in contents.chapters {
+      is_listed_chapter(edition.chapters[index], entry, held)
+    }
+}
+
 // Returns the edition that this listing describes, or none if any part of it isn't held.
 pub fn assemble(contents: Contents, held: Holdings) -> Edition? {
   claim (result is not none) == every entry in contents.chapters { is_held(entry, held) }
-  claim if result is some(edition) {
-    edition.version == contents.version
-      and edition.chapters.size == contents.chapters.size
-      and every index, entry in contents.chapters {
-        is_listed_chapter(edition.chapters[index], entry, held)
-      }
-  }
+  claim if result is some(edition) { is_edition_of(edition, contents, held) }
 
   var chapters = List<Chapter>()
   for entry in contents.chapters {

@@ -70,12 +70,17 @@ fn run_rescue(options: Str = "") -> CommandResult { run_command(rescue_command(o
 
 fn text_requests() -> List<Text> { Peers.paths.filter(path => path.count("/") == 3) }
 
-// Reads the chapters of a story's edition, and checks that each has its own text and comments.
+// Reads the chapters of a story's edition. It checks that both authors are credited, and that each
+// chapter has its own title, text and comments.
 fn edition_of(story: Int) -> List<Chapter>? {
   saved = json.parse(try read_file("out/stories/{story}/edition.json"))
+  expect saved.at("title").text() == "The Long Way"
+  expect saved.at("authors").decode<List<Text>>() == ["Ann", "Bo"]
+
   var chapters = List<Chapter>()
   for item in saved.at("chapters").items() {
     var chapter = Chapter { id: item.at("id").int(), revision: item.at("revision").int() }
+    expect item.at("title").text() == "Part {chapter.id}"
     expect item.at("text").text() == chapter.text()
     for comment in item.at("comments").items() {
       chapter.comments += 1

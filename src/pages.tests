@@ -3,12 +3,52 @@ import ./alignment
 import ./samples { holding, holding_chapters, listing, text_piece, thread_piece }
 import ./story { ChapterId }
 
+// What a reader sees from the heading to the end of the table of contents.
+fn front_matter(source: Html) -> List<Text> {
+  texts_in(source.text().cut_text("</nav>").0.cut_text("<h1>").1 else panic("each page has an h1"))
+}
+
 // What a reader sees after the table of contents.
 fn shown(source: Html) -> List<Text> {
-  tokens = html.tokens(source.text().cut_text("</nav>").1 else panic("each page has a nav"))
+  texts_in(source.text().cut_text("</nav>").1 else panic("each page has a nav"))
+}
+
+fn texts_in(source: Str) -> List<Text> {
+  tokens = html.tokens(source)
   texts =
     tokens.filter_map(token => if token is :text(text) { some(copy text.trim()) } else { none })
   texts.filter(text => not text.is_empty())
+}
+
+test "both kinds of page credit every author, and say which kind they are" {
+  contents = listing(4, [(20, 1), (10, 1)])
+  held = holding_chapters([10, 20])
+  whole = edition.assemble(contents, held) else panic("it's all held")
+  expect front_matter(complete(whole)) == [
+    "The Long Way",
+    "by Ann, Bo",
+    "A complete edition, of version 4.",
+    "Chapter 20",
+    "Chapter 10",
+  ]
+  expect front_matter(partial(contents, holding_chapters([10]))) == [
+    "The Long Way",
+    "by Ann, Bo",
+    "This is a partial rescue. What's missing is marked where it belongs.",
+    "Chapter 20",
+    "Chapter 10",
+  ]
+}
+
+test "each comment is credited to its writer, and a reply names whom it answers" {
+  comments = [
+    Comment { id: 1, author: "Cy", text: "first" },
+    Comment { id: 2, author: "Di", text: "second" },
+    Comment { id: 3, parent: 1, author: "Ed", text: "reply" },
+  ]
+
+  expect texts_in(thread(comments).text())
+    == ["3 comments", "Cy", "first", "Ed", "to Cy", "reply", "Di", "second"]
 }
 
 test "an edition shows each chapter in order, followed by its own comments" {

@@ -100,11 +100,24 @@ fn consenting_names(authors: [Author]) -> List<Text> {
 
 fn standing_in(page: [u8]) -> Standing {
   claim (succeeds and result is :withdrawn) == says_withdrawn(page.utf8_lossy())
-  claim if succeeds and result is :listed(_) {
+
+  // A listing credits every author on the page, and they all consent.
+  claim if succeeds and result is :listed(contents) {
     any byline: Byline {
       json.means(json.unmarked(page), byline)
         and not byline.authors.is_empty()
+        and contents.authors == byline.authors.map(author => author.name)
         and every author in byline.authors { author.consents == true }
+    }
+  }
+
+  // It has the page's chapters, in the page's order.
+  claim if succeeds and result is :listed(contents) {
+    any listing: Listing {
+      json.means(json.unmarked(page), listing)
+        and contents.version == listing.version
+        and contents.title == listing.title
+        and contents.chapters == listing.chapters
     }
   }
 

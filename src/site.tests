@@ -32,6 +32,10 @@ test "a contents page gives a listing while every author consents" {
   chapters: List<Entry> = [Entry { id: ChapterId(10), revision: 2, title: "One" }]
   expect read_contents(contents_page(ann, one_chapter))
     == :listed(Contents { version: 3, title: "T", authors: ["Ann"], chapters })
+
+  coauthors = `{"name": "Cy", "consents": true}, ` + ann
+  expect read_contents(contents_page(coauthors, one_chapter))
+    == :listed(Contents { version: 3, title: "T", authors: ["Cy", "Ann"], chapters })
 }
 
 test "one coauthor's withdrawal counts, whatever else the page has or lacks" {

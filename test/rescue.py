@@ -29,7 +29,12 @@ def check_edition(archive, id):
     for saved in edition["chapters"]:
         for comment in saved["comments"]:
             comment.setdefault("parent", None)
-    assert edition["chapters"] == stories[id].chapters
+    assert edition == {
+        "title": "The Lighthouse Ledger",
+        "authors": ["Ann", "Bo"],
+        "version": stories[id].version,
+        "chapters": stories[id].chapters,
+    }
 
 
 def test_practice_stories():
