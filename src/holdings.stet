@@ -83,6 +83,10 @@ spec fn reaches(thread: Thread, comment: Int?) -> Bool {
 pub fn Holdings.wants(self, contents: Contents) -> List<Want> {
   // A text that's held is never asked for again, wherever its chapter has moved to.
   claim every want in result { @is_worth_fetching(want.part) }
+  claim every want in result { want.is_listed_in(contents) }
+
+  // Every missing text is asked for, and so is every thread that's missing or out of date.
+  claim every entry in contents.chapters { @is_held_or_wanted(entry, result) }
 
   var wants = List<Want>()
   for index, entry in contents.chapters {
@@ -97,6 +101,21 @@ pub fn Holdings.wants(self, contents: Contents) -> List<Want> {
   wants
 }
 
-spec fn Holdings.is_worth_fetching(self, part: Part) -> Bool {
+// Whether the part belongs to the chapter that the listing has at this position.
+pub spec fn Want.is_listed_in(self, contents: Contents) -> Bool {
+  contents.chapters.get(@position - 1) is some(entry) and match @part {
+    :text(id, revision) => id == entry.id and revision == entry.revision
+    :thread(id) => id == entry.id
+  }
+}
+
+spec fn Holdings.is_held_or_wanted(self, entry: Entry, wants: [Want]) -> Bool {
+  has_text = @texts.get(entry.id)?.revision == entry.revision
+  has_thread = @threads.has(entry.id) and @threads[entry.id].last()?.id == entry.last_comment
+  (has_text or any want in wants { want.part == :text(entry.id, entry.revision) })
+    and (has_thread or any want in wants { want.part == :thread(entry.id) })
+}
+
+pub spec fn Holdings.is_worth_fetching(self, part: Part) -> Bool {
   if part is :text(id, revision) { @texts.get(id)?.revision != revision } else { true }
 }
