@@ -3,9 +3,9 @@
 import tasks
 import ./alignment { Page }
 import ./archive { Archive, Saved }
-import ./holdings { Part, Want }
+import ./holdings { Holdings, Part, Want }
 import ./site { Site, Trouble }
-import ./story { Contents, StoryId, Withdrawn }
+import ./story { Contents, Position, StoryId, Withdrawn }
 
 // A larger batch reads the contents less often, but loses more to an edit, and is slower to notice
 // a withdrawal.
@@ -37,8 +37,12 @@ pub fn update(site: Site, archive: Archive, story: StoryId, patience: Int) {
     fetched == story and read_listing(story: story) returned _ and read_listing never failed
   }
 
-  claim never uses Site.text except [fetch]
-  claim never uses Site.comments except [fetch]
+  // Each round starts from the listing that was read last, and no text that's held is in its batch.
+  claim before run_round(_, _, updated, listing, batch, saved, _) {
+    updated == story and last read_listing(story: story) returned listing and every want in batch {
+      want.is_listed_in(listing) and saved.held.is_worth_fetching(want.part)
+    }
+  }
 
   // The site is asked before the archive is read, so that a damaged file can't hide a withdrawal.
   var before = read_listing(site, story)
@@ -71,26 +75,42 @@ fn run_round(
   edit saved: Saved,
   edit progress: Progress,
 ) -> Contents {
+  // The second listing is asked for once every page has arrived, and no page is fetched after it.
+  claim before read_listing(_, _) {
+    every want in batch { fetch(want: want) returned _ }
+  }
+
+  claim before fetch(_, _, want) { batch.has(want) and read_listing never called }
+  claim if succeeds { last read_listing(story: story) returned result }
+
+  // Each page is judged by those two listings, at the position that it was fetched from.
+  claim before keep_page(_, kept, first, second, position, page, _, _) {
+    kept == story
+      and first == before
+      and read_listing(story: story) returned second
+      and any fetch(_, fetched, want) returned :page(served) {
+        fetched == story and want.position == position and served == page
+      }
+  }
+
   results = tasks.map(batch, want => fetch(site, story, want))
+  prove every index, each in results { fetch(story: story, want: batch[index]) returned each }
   after = read_listing(site, story)
   keep_listing(archive, story, after, edit saved)
 
   for index, fetched in take results {
     want = batch[index]
     match take fetched {
-      :page(page) => if alignment.identify(before, after, want.position, page) is some(piece) {
-        at = want.position - 1
-        if piece is :thread(thread)
-            and saved.held.is_cut_short(thread, before.chapters[at], after.chapters[at]) {
-          reason = "comments on chapter {want.position}: the site lists newer ones than it gave"
-          progress.give_up(want.part, Trouble { reason })
-          continue
-        }
-
-        archive.save_piece(story, piece)
-        saved.held.add(piece)
-        if want.part is :thread(_) { progress.settled.add(want.part) }
-      }
+      :page(page) => keep_page(
+        archive,
+        story,
+        before,
+        after,
+        want.position,
+        page,
+        edit saved.held,
+        edit progress,
+      )
 
       // If the chapter moved, the failure may have been another's, or that of an empty position.
       :failed(trouble) => if alignment.steady_chapter(before, after, want.position) is not none {
@@ -109,7 +129,60 @@ fn run_round(
   after
 }
 
+// Saves a page that was fetched between the two listings, unless its chapter is in doubt or it's a
+// thread that was cut short.
+fn keep_page(
+  archive: Archive,
+  story: StoryId,
+  before: Contents,
+  after: Contents,
+  position: Position,
+  take page: Page,
+  edit held: Holdings,
+  edit progress: Progress,
+) {
+  claim before Archive.save_piece(_, kept, piece) {
+    kept == story and alignment.identify(before, after, position, page) == piece
+  }
+
+  claim before Archive.save_piece(_, _, piece) {
+    if piece is :thread(thread) {
+      (old held).is_safe_to_keep(
+        thread,
+        before.chapters[position - 1],
+        after.chapters[position - 1],
+      )
+    }
+  }
+
+  // A piece counts as held exactly when it has been saved.
+  claim before Holdings.add(_, piece) { Archive.save_piece(piece: piece) returned _ }
+  claim after Archive.save_piece(_, _, piece) returned _ { Holdings.add(piece: piece) called }
+
+  piece = alignment.identify(before, after, position, page) else return
+  if piece is :thread(thread) {
+    if held.is_cut_short(thread, before.chapters[position - 1], after.chapters[position - 1]) {
+      reason = "comments on chapter {position}: the site lists newer ones than it gave"
+      return progress.give_up(:thread(thread.chapter), Trouble { reason })
+    }
+
+    progress.settled.add(:thread(thread.chapter))
+  }
+
+  archive.save_piece(story, piece)
+  held.add(piece)
+}
+
+spec fn was_served(story: StoryId, position: Position, page: Page) -> Bool {
+  match page {
+    :text(text) => Site.text(story: story, position: position) returned text
+    :comments(comments) => Site.comments(story: story, position: position) returned comments
+  }
+}
+
 fn fetch(site: Site, story: StoryId, want: Want) -> Fetched {
+  claim if result is :page(page) { was_served(story, want.position, page) }
+
   page: Page = match want.part {
     :text(_, _) => :text(site.text(story, want.position) catch e {
       return :failed(Trouble { reason: "chapter {want.position}: {e.reason}" })
@@ -124,7 +197,7 @@ fn fetch(site: Site, story: StoryId, want: Want) -> Fetched {
 
 // Fails with Withdrawn unless every author still consents.
 pub fn read_listing(site: Site, story: StoryId) -> Contents {
-  claim if succeeds { Site.contents(story: story) returned :listed(_) }
+  claim if succeeds { Site.contents(story: story) returned :listed(result) }
   claim (fails Withdrawn) == (Site.contents(story: story) returned :withdrawn)
 
   standing = site.contents(story) catch e { fail Trouble { reason: "contents: {e.reason}" } }

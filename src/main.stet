@@ -11,6 +11,7 @@ import settings
 import system
 import tasks
 import ./archive { Archive, DiskError }
+import ./download
 import ./outcome { Outcome }
 import ./rescue
 import ./site { Site }
@@ -49,6 +50,14 @@ claim never uses io.save except [
   Archive.save_partial_list,
   Archive.take_off_partial_list,
 ]
+
+// A page can only get from the site to the archive by way of a download's rounds.
+claim never uses Site.text except [download.fetch]
+claim never uses Site.comments except [download.fetch]
+claim never uses download.fetch except [download.run_round]
+claim never uses Archive.save_piece except [download.keep_page]
+claim never uses download.keep_page except [download.run_round]
+claim never uses download.run_round except [download.update]
 
 // Copies consenting authors' stories from a closing fiction site.
 type Command =

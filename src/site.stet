@@ -130,6 +130,8 @@ fn standing_in(page: [u8]) -> Standing {
 }
 
 pub fn Site.contents(self, story: StoryId) -> Standing {
+  claim before Site.get(_, path) { path == "/stories/{Int(story)}" }
+
   // A withdrawal is reported exactly when the site served one.
   claim (succeeds and result is :withdrawn)
     == any Site.get(_, _) returned page { says_withdrawn(page.utf8_lossy()) }
@@ -142,12 +144,25 @@ pub fn Site.contents(self, story: StoryId) -> Standing {
 
 // Returns the text of whichever chapter is at this position now.
 pub fn Site.text(self, story: StoryId, position: Position) -> Text {
+  claim before Site.get(_, path) { path == "/stories/{Int(story)}/chapters/{position}" }
+  claim if succeeds {
+    any Site.get(_, _) returned page {
+      json.means(json.unmarked(page), ChapterPage { text: result })
+    }
+  }
+
   parse<ChapterPage>(@get("/stories/{Int(story)}/chapters/{position}")).text
 }
 
 // Returns all the comments at this position, oldest first. The chapter there may change from one
 // page of them to the next.
 pub fn Site.comments(self, story: StoryId, position: Position) -> List<Comment> {
+  claim before Site.get(_, path) {
+    any id: Int {
+      path == "/stories/{Int(story)}/chapters/{position}/comments?after={id}"
+    }
+  }
+
   var comments = List<Comment>(), newest = 0
   loop {
     path: Url = "/stories/{Int(story)}/chapters/{position}/comments?after={newest}"
