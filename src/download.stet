@@ -207,12 +207,35 @@ pub fn read_listing(site: Site, story: StoryId) -> Contents {
 
 // Makes this the story's newest listing.
 fn keep_listing(archive: Archive, story: StoryId, contents: Contents, edit saved: Saved) {
-  if saved.contents is some(known) and contents.version < known.version {
-    fail Trouble { reason: "contents: the page is older than one that was read before" }
+  claim before Archive.save_listing(_, kept, listing) {
+    kept == story and listing == contents and may_replace(contents, old saved.contents)
   }
 
-  if saved.contents != contents {
-    archive.save_listing(story, contents)
-    saved.contents = contents
+  if saved.contents == contents { return }
+  if saved.contents is some(known) {
+    if contents.version < known.version {
+      fail Trouble { reason: "contents: the page is older than one that was read before" }
+    }
+
+    // No author did this, and the next edition would take the lost chapters out of the archive.
+    if contents.version == known.version and not contents.has_chapters_of(known) {
+      fail Trouble {
+        reason: "contents: the page has lost a chapter, though its version is the same",
+      }
+    }
+  }
+
+  archive.save_listing(story, contents)
+  saved.contents = contents
+}
+
+// A listed chapter can only be dropped or replaced by a later version of the story.
+spec fn may_replace(contents: Contents, earlier: Contents?) -> Bool {
+  if earlier is some(known) and contents.version <= known.version {
+    contents.version == known.version and every was in known.chapters {
+      any now in contents.chapters { now.id == was.id and now.revision == was.revision }
+    }
+  } else {
+    true
   }
 }

@@ -280,6 +280,24 @@ test "a first rescue that gets fewer comments than are listed is partial" {
   })
 }
 
+test "a contents page that has lost chapters without an edit doesn't shorten the edition" {
+  with_stories([story_of(3)], () => {
+    expect run_rescue().exit_code == 0
+    Peers.stories[1] = story_of(1)
+    expect run_rescue() == CommandResult {
+      exit_code: 1,
+      stdout: "1: complete, 3 chapters, but may be out of date "
+        + "(contents: the page has lost a chapter, though its version is the same)\n",
+    }
+
+    expect edition_of(1) == story_of(3).chapters
+
+    // If it was the first page that was short, the whole one is still welcome.
+    Peers.stories[1] = story_of(4)
+    expect run_rescue().exit_code == 0 and is_up_to_date(1)
+  })
+}
+
 test "a comment that's posted just after its thread was fetched is left for the next run" {
   with_stories([story_of(1, comments: 1)], () => {
     Peers.plan = [Planned { after: 3, change: :comment(0) }]

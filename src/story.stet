@@ -48,3 +48,9 @@ pub fn Contents.checked(
 }
 
 pub fn Contents.entry_at(self, position: Position) -> read Entry? { @chapters.get(position - 1) }
+
+// Whether this lists each chapter that the other does, at the same revision.
+pub fn Contents.has_chapters_of(self, other: Contents) -> Bool {
+  listed = Set.of(@chapters.map(entry => (entry.id, entry.revision)))
+  other.chapters.all(entry => listed.has((entry.id, entry.revision)))
+}
