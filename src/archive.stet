@@ -126,6 +126,18 @@ pub fn Archive.publish_partial(self, story: StoryId, contents: Contents, held: H
 // Replaces the story's edition. The chapters that their author has deleted go only now, so that one
 // which comes back before the story is complete needn't be fetched again.
 pub fn Archive.publish(self, story: StoryId, edition: Edition) {
+  claim if succeeds {
+    any Archive.save(_, saved, _, text) returned _ { saved == story and json.means(text, edition) }
+  }
+
+  // Nothing goes until both forms of the edition are saved, and none of its own pieces go at all.
+  claim before io.remove(_, _) { Archive.save.calls.size >= 2 and Archive.save never failed }
+  claim before Archive.remove_piece(_, _, name) {
+    every chapter in edition.chapters {
+      name != text_name(chapter.id) and name != thread_name(chapter.id)
+    }
+  }
+
   @save(story, "{@folder(story)}/edition.json", json.pretty(json.encode(edition)) + "\n")
   @save(story, "{@folder(story)}/edition.html", pages.complete(edition).text())
   on_disk(() => io.remove("{@folder(story)}/partial.html"))
@@ -136,10 +148,13 @@ pub fn Archive.publish(self, story: StoryId, edition: Edition) {
     needed.add(thread_name(chapter.id))
   }
 
-  folder = @held_folder(story)
-  for name in names_in(folder) {
-    if is_piece_name(name) and not needed.has(name) { on_disk(() => io.remove("{folder}/{name}")) }
+  for name in names_in(@held_folder(story)) {
+    if is_piece_name(name) and not needed.has(name) { @remove_piece(story, name) }
   }
+}
+
+fn Archive.remove_piece(self, story: StoryId, name: Str) {
+  on_disk(() => io.remove("{@held_folder(story)}/{name}"))
 }
 
 // ## The list of partial rescues

@@ -23,6 +23,21 @@ test "what's saved is loaded again, and a revision replaces the one before" {
   expect archive.load(StoryId(8)).contents is none
 }
 
+type Pieces = List<Piece> where it.size <= 6
+
+// The proofs stop at the disk, so this is what ties a download to the edition that's published.
+test "the last listing and any pieces read back as they were saved" (
+  newest: Contents,
+  pieces: Pieces,
+) {
+  archive = archive_with(listing(1, [(10, 1)]), pieces)
+  archive.save_listing(story_id, newest)
+
+  saved = archive.load(story_id)
+  expect saved.contents == newest
+  expect saved.held.texts == holding(pieces).texts and saved.held.threads == holding(pieces).threads
+}
+
 test "a damaged file is reported, and isn't taken for a missing one" {
   archive = archive_with(listing(1, [(10, 1)]), [text_piece(10, 1)])
   io.save("out/stories/7/held/text-10.json", "\{")

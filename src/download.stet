@@ -3,6 +3,7 @@
 import tasks
 import ./alignment { Page }
 import ./archive { Archive, Saved }
+import ./edition
 import ./holdings { Holdings, Part, Want }
 import ./site { Site, Trouble }
 import ./story { Contents, Position, StoryId, Withdrawn }
@@ -28,6 +29,12 @@ fn Progress.give_up(edit self, part: Part, take trouble: Trouble) {
   if @first_trouble is none { @first_trouble = trouble }
 }
 
+// Nothing is given up on silently: either there's trouble to report, or all that's settled is held.
+spec fn Progress.is_honest(self, held: Holdings) -> Bool {
+  @first_trouble is not none
+    or every part in @settled { part is :thread(id) and held.threads.has(id) }
+}
+
 // Fails with Trouble if the site left anything missing or out of date. All that was rescued
 // until then is saved. `patience` is how many rounds may get the story no closer to complete.
 pub fn update(site: Site, archive: Archive, story: StoryId, patience: Int) {
@@ -44,6 +51,22 @@ pub fn update(site: Site, archive: Archive, story: StoryId, patience: Int) {
     }
   }
 
+  // Each listing is offered to the archive as soon as it's read, even if the download then fails.
+  claim before keep_listing(_, kept, listing, _) {
+    kept == story and last read_listing(story: story) returned listing
+  }
+
+  claim after read_listing(_, _) returned listing {
+    keep_listing(contents: listing) called or Archive.load failed _
+  }
+
+  // A download that reports no trouble holds every chapter of the last listing.
+  claim if succeeds {
+    last Holdings.wants(held, listing) returned _
+      and last read_listing returned listing
+      and every entry in listing.chapters { edition.is_held(entry, held) }
+  }
+
   // The site is asked before the archive is read, so that a damaged file can't hide a withdrawal.
   var before = read_listing(site, story)
   var saved = archive.load(story)
@@ -51,6 +74,9 @@ pub fn update(site: Site, archive: Archive, story: StoryId, patience: Int) {
 
   var progress = Progress {}, setbacks = 0, wanted_before: Int? = none
   loop {
+    invariant progress.is_honest(saved.held)
+    invariant last read_listing returned before
+
     wants = saved.held.wants(before).filter(want => not progress.settled.has(want.part))
     if wants.is_empty() { break }
 
@@ -92,6 +118,8 @@ fn run_round(
         fetched == story and want.position == position and served == page
       }
   }
+
+  claim if succeeds and (old progress).is_honest(old saved.held) { progress.is_honest(saved.held) }
 
   results = tasks.map(batch, want => fetch(site, story, want))
   prove every index, each in results { fetch(story: story, want: batch[index]) returned each }
@@ -158,6 +186,7 @@ fn keep_page(
   // A piece counts as held exactly when it has been saved.
   claim before Holdings.add(_, piece) { Archive.save_piece(piece: piece) returned _ }
   claim after Archive.save_piece(_, _, piece) returned _ { Holdings.add(piece: piece) called }
+  claim if succeeds and (old progress).is_honest(old held) { progress.is_honest(held) }
 
   piece = alignment.identify(before, after, position, page) else return
   if piece is :thread(thread) {
@@ -210,6 +239,10 @@ fn keep_listing(archive: Archive, story: StoryId, contents: Contents, edit saved
   claim before Archive.save_listing(_, kept, listing) {
     kept == story and listing == contents and may_replace(contents, old saved.contents)
   }
+
+  claim if succeeds { saved.contents == contents }
+  claim if succeeds and old saved.contents != contents { Archive.save_listing returned _ }
+  claim if may_replace(contents, old saved.contents) { never fails Trouble }
 
   if saved.contents == contents { return }
   if saved.contents is some(known) {

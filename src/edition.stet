@@ -20,7 +20,7 @@ pub fn is_rescued(entry: Entry, held: Holdings) -> Bool {
   held.has_text(entry) and held.threads.has(entry.id)
 }
 
-spec fn is_held(entry: Entry, held: Holdings) -> Bool {
+pub spec fn is_held(entry: Entry, held: Holdings) -> Bool {
   held.texts.has(entry.id)
     and held.texts[entry.id].revision == entry.revision
     and held.threads.has(entry.id)

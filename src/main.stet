@@ -59,6 +59,10 @@ claim never uses Archive.save_piece except [download.keep_page]
 claim never uses download.keep_page except [download.run_round]
 claim never uses download.run_round except [download.update]
 
+// Listings and editions are each saved in one place.
+claim never uses Archive.save_listing except [download.keep_listing]
+claim never uses Archive.publish except [rescue.publish]
+
 // Copies consenting authors' stories from a closing fiction site.
 type Command =
   | rescue(archive: cli.File, list: cli.File, Fetching)  // fetch the listed stories, or catch up

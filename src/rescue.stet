@@ -11,6 +11,14 @@ pub fn rescue_story(site: Site, archive: Archive, story: StoryId, patience: Int)
   claim honors_withdrawal(story, result)
   claim before download.update(_, _, _, _) { Archive.is_withdrawn(story: story) returned false }
 
+  // What's published is read from the archive after the download has ended.
+  claim before publish(_, published) {
+    published == story and (download.update returned _ or download.update failed _)
+  }
+
+  // A story is only reported with no caveat if its download went through.
+  claim if result.state is :complete(_) and result.trouble is none { download.update returned _ }
+
   visit(archive, story, () => download.update(site, archive, story, patience))
 }
 
@@ -91,6 +99,21 @@ fn wait_for_withdrawal(archive: Archive, story: StoryId) {
 fn publish(archive: Archive, story: StoryId) -> State {
   // A story is only reported as complete once an edition of it has been saved.
   claim if succeeds and result is :complete(_) { Archive.publish(story: story) returned _ }
+
+  // That edition is the one of the listing that the archive has now.
+  claim before Archive.publish(_, published, whole) {
+    published == story
+      and last Archive.load(story: story) returned saved
+      and saved.contents is some(contents)
+      and edition.is_edition_of(whole, contents, saved.held)
+  }
+
+  claim if succeeds {
+    last Archive.load(story: story) returned saved
+      and (result is :complete(_))
+        == (saved.contents is some(contents)
+          and every entry in contents.chapters { edition.is_held(entry, saved.held) })
+  }
 
   saved = archive.load(story)
   contents = saved.contents else return :not_started
