@@ -165,15 +165,36 @@ fn Archive.partial_list_file(self) -> Path { "{@root}/partial-rescues.txt" }
 pub fn Archive.remove_partial_list(self) { on_disk(() => io.remove(@partial_list_file())) }
 
 pub fn Archive.save_partial_list(self, outcomes: [Outcome]) {
+  claim before io.save(_, list, _) {
+    any Archive.unfinished(_, given) returned listed {
+      given == outcomes and list == outcome.lines(listed).bytes
+    }
+  }
+
+  claim if succeeds { io.save(_, _, _) returned _ }
+
   on_disk(() => {
     _lock = io.lock("{@root}/")
-    var list = ""
-    for each in outcomes {
-      if each.is_unfinished() and not @is_withdrawn(each.story) { list.add("{each.line()}\n") }
-    }
-
-    io.save(@partial_list_file(), list)
+    io.save(@partial_list_file(), outcome.lines(@unfinished(outcomes)))
   })
+}
+
+fn Archive.unfinished(self, outcomes: [Outcome]) -> List<Outcome> {
+  // Only a story that's complete or withdrawn is left out.
+  claim if succeeds {
+    every each in outcomes {
+      result.has(each)
+        or each.state is :complete(_) | :withdrawn
+        or Archive.is_withdrawn(story: each.story) returned true
+    }
+  }
+
+  var unfinished = List<Outcome>()
+  for each in outcomes {
+    if each.is_unfinished() and not @is_withdrawn(each.story) { unfinished.push(each) }
+  }
+
+  unfinished
 }
 
 // So that no volunteer goes looking for the rest of a story that was withdrawn.

@@ -103,19 +103,41 @@ fn visit_all(
   at_once: Int,
   visit: concurrent fn(StoryId) -> Outcome,
 ) -> u8 {
+  claim before Archive.save_partial_list(_, outcomes) {
+    every story in listed { has_outcome(story, outcomes) }
+      and any Archive.stories(_) returned held {
+        every story in held { has_outcome(story, outcomes) }
+      }
+  }
+
+  claim if succeeds { Archive.save_partial_list returned _ }
+  claim if succeeds and result == 0 {
+    every Archive.save_partial_list(_, outcomes) returned _ {
+      every ending in outcomes {
+        ending.state is :complete(_) | :withdrawn and ending.trouble is none
+      }
+    }
+  }
+
   _reservation = destination.reserve()
     else fail Refusal { reason: "another run is using this archive" }
   destination.remove_partial_list()
 
   stories = listed.union(Set.of(destination.stories())).keys()
-  outcomes = tasks.map(stories, max_tasks: at_once, story => {
-    ending = visit(story)
-    Console.print(ending.line())
-    ending
-  })
-
+  outcomes = tasks.map(stories, max_tasks: at_once, story => visit_one(story, visit))
+  prove every index, ending in outcomes { visit_one(story: stories[index]) returned ending }
   destination.save_partial_list(outcomes)
   outcomes.map(ending => ending.exit_code()).max() else 0
+}
+
+spec fn has_outcome(story: StoryId, outcomes: [Outcome]) -> Bool {
+  any ending in outcomes { visit_one(story: story) returned ending }
+}
+
+fn visit_one(story: StoryId, visit: concurrent fn(StoryId) -> Outcome) -> Outcome {
+  ending = visit(story)
+  Console.print(ending.line())
+  ending
 }
 
 fn rescue_list(folder: Path, list: cli.File, options: Fetching) -> u8 {
@@ -132,6 +154,8 @@ fn rescue_list(folder: Path, list: cli.File, options: Fetching) -> u8 {
   with Http = client.new_pool(quiet: true),
       site.Connections = semaphore.Semaphore.new(options.parallel) {
     visit_all(destination, listed, options.parallel, story => {
+      claim result.story == story
+
       if listed.has(story) {
         rescue.rescue_story(source, destination, story, options.patience)
       } else {
@@ -144,7 +168,11 @@ fn rescue_list(folder: Path, list: cli.File, options: Fetching) -> u8 {
 fn report(folder: Path, list: cli.File) -> u8 {
   listed = read_list(list)
   destination = open_archive(folder)
-  visit_all(destination, listed, 1, story => rescue.review(destination, story))
+  visit_all(destination, listed, 1, story => {
+    claim result.story == story
+
+    rescue.review(destination, story)
+  })
 }
 
 fn withdraw(folder: Path, story: StoryId) -> u8 {

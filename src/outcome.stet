@@ -13,6 +13,8 @@ pub type State =
   | disk_failed(reason: Text)
 
 pub fn Outcome.exit_code(self) -> u8 {
+  claim (result == 0) == (@state is :complete(_) | :withdrawn and @trouble is none)
+
   match @state {
     :complete(_) | :withdrawn => if @trouble is none { 0 } else { 1 }
     :partial(_, _) | :not_started => 1
@@ -42,6 +44,8 @@ pub fn Outcome.line(self) -> Text {
   why = if @trouble is some(reason) { " ({reason})" } else { "" }
   printf.replace_control_chars("{Int(@story)}: {state}{why}")
 }
+
+pub fn lines(outcomes: [Outcome]) -> Text { outcomes.map(each => "{each.line()}\n").join("") }
 
 // Writes rising positions as in "2-4, 7".
 fn ranges(positions: [Position]) -> Text {
