@@ -10,6 +10,7 @@ import semaphore
 import settings
 import system
 import tasks
+import web
 import ./archive { Archive, DiskError }
 import ./download
 import ./outcome { Outcome }
@@ -58,6 +59,10 @@ claim never uses download.fetch except [download.run_round]
 claim never uses Archive.save_piece except [download.keep_page]
 claim never uses download.keep_page except [download.run_round]
 claim never uses download.run_round except [download.update]
+
+// Every request is sent from one place, while it holds a permit.
+claim never uses network except [Site.get]
+claim before web.Client.send(_, _, _) inside semaphore.with_permit { true }
 
 // Listings and editions are each saved in one place.
 claim never uses Archive.save_listing except [download.keep_listing]

@@ -35,6 +35,9 @@ FakeSite is Peers {
 
     if @withdraws_after == @paths.size { @stories[1].coauthor_consents = false }
 
+    // A cached page could be older than the listing that was read before it.
+    expect request.header("cache-control") == "no-cache"
+
     path = request.route[1..].join("/")
     @paths.push(path)
     @times.push(request.at)
@@ -464,6 +467,27 @@ test "requests are spaced out, across all stories" {
     sim.set_max_delay(0ms)
     expect run_rescue("--delay 2s").exit_code == 0
     expect busiest(2s) == 1 and busiest(20s) == 10
+  })
+}
+
+test "retries keep to the pace too" {
+  with_stories([story_of(2), story_of(2)], () => {
+    sim.set_max_delay(0ms)
+    for number in [1, 3, 4, 7] { Peers.refusals[number] = FakeResponse { status: 500 } }
+    expect run_rescue("--delay 10s").exit_code == 0
+    expect busiest(10s) == 1 and Peers.paths.size == 12 + 4
+  })
+}
+
+test "a redirect isn't followed, since it may lead to another position" {
+  with_stories([story_of(2)], () => {
+    Peers.refusals[2] = FakeResponse {
+      status: 302,
+      headers: [("location", "/stories/1/chapters/2")],
+    }
+
+    expect run_rescue().stdout
+      == "1: partial, 1 of 2 chapters, missing 1 (chapter 1: the site answered 302)\n"
   })
 }
 

@@ -46,6 +46,14 @@ pub fn at(url: Url, delay: Delay) -> Site {
 }
 
 fn Site.get(self, path: Url) -> List<u8> {
+  claim never uses Http except [web.Client.send]
+  claim before web.Client.send(_, asked, _) { asked == path }
+  claim if succeeds {
+    any web.Client.send(_, _, _) returned :response(response) {
+      response.status == 200 and response.body == result
+    }
+  }
+
   sent = semaphore.with_permit(Connections, () => @api.send(path, web.Request {
     decompress: true,
   })) catch _ {
