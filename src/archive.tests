@@ -62,6 +62,19 @@ test "nothing more is saved of a withdrawn story" {
   expect archive.stories().is_empty()
 }
 
+test "a withdrawal takes only its own story off the list, where each has one line" {
+  archive = create("out")
+  archive.save_partial_list([
+    Outcome { story: story_id, state: :not_started, trouble: "one\ntwo" },
+    Outcome { story: StoryId(71), state: :not_started },
+    Outcome { story: StoryId(17), state: :not_started },
+  ])
+
+  archive.withdraw(story_id)
+  expect io.read_text("out/partial-rescues.txt")
+    == "71: partial, nothing rescued\n17: partial, nothing rescued\n"
+}
+
 test "the copy is removed even if the withdrawal can't be recorded" {
   archive = archive_with(listing(1, [(10, 1)]), [text_piece(10, 1)])
   Fs.denied = ["out/withdrawn/7"]

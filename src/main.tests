@@ -406,6 +406,15 @@ test "a withdrawal stops a rescue that's under way, even in the middle of a long
   })
 }
 
+test "a rescue stops fetching once it can't tell whether the story has been withdrawn" {
+  with_stories([story_of(1, comments: 500)], () => {
+    running = start_command(rescue_command())
+    wait(5s)
+    main_host().edit_disk(disk => disk.denied = ["out/withdrawn/1"])
+    expect running.wait_for_exit(1100ms) == 3 and has_copy(1)
+  })
+}
+
 // ## The list of partial rescues
 
 fn partial_list() -> Text? { read_file("out/partial-rescues.txt") }
@@ -547,6 +556,19 @@ test "however a withdrawal and a rescue overlap, no copy is there once it's done
       wait(delay)
       expect run_command("withdraw out 1").exit_code == 0 and not has_copy(1)
       expect running.wait_for_exit(1m) == 0 and not has_copy(1)
+    })
+  })
+}
+
+test "however a withdrawal and a report overlap, the story doesn't stay on the list" {
+  with_stories([story_of(1)], () => {
+    expect run_command("rescue out empty --site {peer_address("site")}").exit_code == 0
+    delay = 10ms * each(0..8)
+    simulate(only: [], () => {
+      running = start_command("report out list")
+      wait(delay)
+      expect run_command("withdraw out 1").exit_code == 0
+      expect running.wait_for_exit(1m) is not none and partial_list() == ""
     })
   })
 }

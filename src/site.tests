@@ -93,6 +93,23 @@ test "comments are read page by page, until there are no more" {
   expect read_comment_ids([comments_page([], false)]).is_empty()
 }
 
+type Thread = List<Comment> where it.size <= 8
+type PageSize = Int where 1 <= it <= 3
+
+test "every comment is kept as it was served, however it's paged" (given: Thread, size: PageSize) {
+  comments = List.filled_by(given.size, index => Comment { ..given[index], id: 3 * index + 1 })
+  var replies = List<web.SendResult>()
+  for start in 0..=max(comments.size - 1, 0) by size {
+    end = min(start + size, comments.size)
+    page = CommentsPage { comments: copy comments[start..end], more: end < comments.size }
+    replies.push(web.reply(200, json.encode(page)))
+  }
+
+  with Http = web.FakeHttp { replies } {
+    expect at("https://fic.example", 1ms).comments(story_id, 1) == comments
+  }
+}
+
 test "pages of comments that never move on are refused" {
   page = comments_page([1, 4], true)
   expect read_comment_ids([page, page]) fails Trouble { reason: "the comments are out of order" }
