@@ -96,6 +96,9 @@ pub fn Archive.load(self, story: StoryId) -> Saved {
 // before the copy is removed, or sees the withdrawal.
 fn Archive.save(self, story: StoryId, file: Path, text: Str) {
   claim before io.save(_, _, _) { last Archive.is_withdrawn(story: story) returned false }
+  claim if succeeds {
+    any io.save(path, data, _) returned _ { path.bytes == file.bytes and data == text.bytes }
+  }
 
   on_disk(() => {
     _lock = io.lock("{@root}/")
@@ -105,11 +108,20 @@ fn Archive.save(self, story: StoryId, file: Path, text: Str) {
   })
 }
 
+// Whether one of the story's files has been written with this value as its JSON.
+spec fn has_saved<T: Json>(story: StoryId, value: T) -> Bool {
+  any Archive.save(_, saved, _, text) returned _ { saved == story and json.means(text, value) }
+}
+
 pub fn Archive.save_listing(self, story: StoryId, contents: Contents) {
+  claim if succeeds { has_saved(story, contents) }
+
   @save(story, "{@held_folder(story)}/{listing_name}", json.encode(contents))
 }
 
 pub fn Archive.save_piece(self, story: StoryId, piece: Piece) {
+  claim if succeeds { has_saved(story, piece) }
+
   name = match piece {
     :text(held) => text_name(held.chapter)
     :thread(held) => thread_name(held.chapter)
@@ -126,9 +138,7 @@ pub fn Archive.publish_partial(self, story: StoryId, contents: Contents, held: H
 // Replaces the story's edition. The chapters that their author has deleted go only now, so that one
 // which comes back before the story is complete needn't be fetched again.
 pub fn Archive.publish(self, story: StoryId, edition: Edition) {
-  claim if succeeds {
-    any Archive.save(_, saved, _, text) returned _ { saved == story and json.means(text, edition) }
-  }
+  claim if succeeds { has_saved(story, edition) }
 
   // Nothing goes until both forms of the edition are saved, and none of its own pieces go at all.
   claim before io.remove(_, _) { Archive.save.calls.size >= 2 and Archive.save never failed }
