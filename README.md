@@ -48,16 +48,39 @@ The exit code is 0 if every story is complete or withdrawn, 1 if any is partial 
 | `/stories/ID/chapters/POSITION` | `{"text": "…"}`, in plain text. Positions count from 1. |
 | `/stories/ID/chapters/POSITION/comments?after=0` | `{"comments": [{"id": 31, "parent": 30, "author": "Cy", "text": "…"}], "more": false}`, with rising ids above `after` |
 
-`version` has to go up whenever a chapter is inserted, deleted, moved or revised. A chapter keeps its `id`, and gets a new `revision` when its text changes. `last_comment` and `parent` may be null. Another site's format would need changes only in src/site.stet, provided that it has these facts.
+`version` has to go up whenever a chapter is inserted, deleted, moved or revised. A chapter keeps its `id`, and gets a new `revision` when its text changes. `last_comment` is the id of the chapter's newest comment. It and `parent` may be null. Another site's format would need changes only in src/site.stet, provided that it has these facts.
 
 ## How sure it is
-**Proved**
-- An edition is put together if and only if every chapter of a listing is held at its listed revision, with its comments. It has exactly those chapters, in that order, each with the text and comments that were filed under it.
-- A page that's served between two listings is either dropped or labeled with the chapter that it really came from, whatever edits were made, provided that the site raises `version` at each one. Filing it touches no other chapter. That the command reads the listings around each page, and passes on the right position, is only tested.
-- A text that's held at the listed revision is never among the pages that a listing is found to need, wherever it has moved. That all the missing ones are found is only tested.
-- A contents page's authors count as consenting only if each of them says so, and as withdrawn if any one refuses. A story's download fetches no chapter or comment before it has read a consenting page, or after a reading that didn't confirm consent.
+### Proved, and where each proof stops
+**Complete editions**
+- An edition is put together if and only if every chapter of a listing is held at its listed revision, with its comments. It has exactly those chapters, in that order, each with the text and comments that were filed under it. It has the title of that listing's contents page, and credits all of its authors.
+- A download saves each new listing that it reads, unless the disk fails, or that listing is older than the saved one or has lost a chapter at the same version. Those two are never saved.
+- The edition that's published is made from the listing and pieces that the archive gives back after the download has ended. A story is only called complete once that edition has been written as JSON. That the archive gives back what was saved, and that each file has the right name, is only tested.
+- Every missing text and thread is among the pages that a listing is found to need, at its listed position, and a download that reports no trouble holds them all. That a download succeeds when the site is healthy is only tested.
+
+**No misfiled pages**
+- A page that's served between two listings is either dropped or labeled with the chapter that it really came from, whatever edits were made. This assumes that the site raises `version` at each edit, and serves no stale page.
+- A piece is only saved with that label. It's worked out from the listing that was read last before the page was asked for, the one that was asked for after it arrived, and the position in its address. Filing it touches no other chapter. Joining a thread's pages is only tested.
+- A text that's held at the listed revision is never asked for, wherever it has moved. That the same goes for a thread, and for what an earlier run saved, is only tested.
+
+**Consent**
+- A contents page counts as a withdrawal exactly when it's JSON and one of its authors has `"consents": false`, whatever else it holds. It gives a listing only if it has authors, and each says `true`. Only an answer with status 200 is read.
+- A download starts only after a check that found no recorded withdrawal. It fetches no chapter or comment before it has read a consenting page, or after a reading that didn't confirm consent. That a `withdraw` command stops one that's under way is only tested.
+- If the site gives a withdrawal, the story's folder is removed and the withdrawal is recorded, or else the story is reported as failed.
+- A story's folder is only removed if the site gave a withdrawal for that story, one was found in withdrawn/, or the volunteer named it to `withdraw`. Single files are only removed in publishing an edition and in clearing the list of partial rescues. That those take the right files is only tested, except that the clean-up of held/ spares the edition's own pieces.
 - Each save of a story's file comes after a check that found no withdrawal. That the lock keeps a withdrawal from slipping in between is only tested.
 
-**Only tested**, by running the whole command against a fake site: generated edits during a download, removal at a withdrawal, the pace and the number of requests at once, retries, resuming, the list of partial rescues, and kills, power cuts and failing disks and networks. The HTML and JSON files are only tested too. A script runs the built program on a serial of 500 chapters, one of which has 20,000 comments.
+**Comments**
+- A thread is only saved if it reaches the newest comment that's listed after the fetch, or else both the one that was listed before it and the one that's held. That a refused thread makes the story "may be out of date" is only tested. A site that drops older comments, or drops them from its listing too, is taken to have deleted them.
 
-**Checked at run time:** the program can connect only to `--site`, and write only inside ARCHIVE.
+**The list of partial rescues**
+- Each story on the volunteers' list or in the archive gets an outcome, and the list is written from all that aren't complete or withdrawn. `rescue` and `report` only finish with 0 if each is complete, with no caveat, or withdrawn. Reading the volunteers' list, finding the archive's stories and wording the lines are only tested.
+
+**Politeness**
+- Every request is sent from one function, while it holds a permit. The number of permits and the pace are only tested.
+
+### Only tested
+Besides what's named above, these are tested by running the whole command against a fake site: generated edits during a download, retries, resuming, commands that overlap, and kills, power cuts and failing disks and networks. Nothing is proved about a crash, or about the HTML pages. A script runs the built program on a serial of 500 chapters, one of which has 20,000 comments.
+
+### Checked at run time
+The program can connect only to `--site`, and write only inside ARCHIVE. A listing from the site or the disk has at least one chapter, and none twice.
