@@ -54,7 +54,7 @@ The exit code is 0 if every story is complete or withdrawn, 1 if any is partial 
 ### Proved, and where each proof stops
 **Complete editions**
 - An edition is put together if and only if every chapter of a listing is held at its listed revision, with its comments. It has exactly those chapters, in that order, each with the text and comments that were filed under it. It has the title of that listing's contents page, and credits all of its authors.
-- A download saves each new listing that it reads, unless the disk fails, or that listing is older than the saved one or has lost a chapter at the same version. Those two are never saved.
+- A download tries to save each new listing that it reads, provided that it could read the archive. The exceptions are one that's older than the saved listing, and one that has lost a chapter at the same version. Those are never saved.
 - The edition that's published is made from the listing and pieces that the archive gives back after the download has ended. A story is only called complete once that edition has been written as JSON. That the archive gives back what was saved, and that each file has the right name, is only tested.
 - Every missing text and thread is among the pages that a listing is found to need, at its listed position, and a download that reports no trouble holds them all. That a download succeeds when the site is healthy is only tested.
 
@@ -74,7 +74,7 @@ The exit code is 0 if every story is complete or withdrawn, 1 if any is partial 
 - A thread is only saved if it reaches the newest comment that's listed after the fetch, or else both the one that was listed before it and the one that's held. That a refused thread makes the story "may be out of date" is only tested. A site that drops older comments, or drops them from its listing too, is taken to have deleted them.
 
 **The list of partial rescues**
-- Each story on the volunteers' list or in the archive gets an outcome, and the list is written from all that aren't complete or withdrawn. `rescue` and `report` only finish with 0 if each is complete, with no caveat, or withdrawn. Reading the volunteers' list, finding the archive's stories and wording the lines are only tested.
+- Each story on the volunteers' list or in the archive gets an outcome, and the list is written from all that aren't complete or withdrawn. The exit code that's worked out from them is only 0 if each is complete, with no caveat, or withdrawn. Reading the volunteers' list, finding the archive's stories, wording the lines and exiting with that code are only tested.
 
 **Politeness**
 - Every request is sent from one function, while it holds a permit. The number of permits and the pace are only tested.

@@ -211,6 +211,7 @@ spec fn was_served(story: StoryId, position: Position, page: Page) -> Bool {
 
 fn fetch(site: Site, story: StoryId, want: Want) -> Fetched {
   claim if result is :page(page) { was_served(story, want.position, page) }
+  claim before Site.text(_, _, position) { want.part is :text(_, _) and position == want.position }
 
   page: Page = match want.part {
     :text(_, _) => :text(site.text(story, want.position) catch e {
