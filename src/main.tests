@@ -394,6 +394,16 @@ test "a volunteer can withdraw a story after the site has closed" {
   })
 }
 
+test "a story with a 19-digit number can be withdrawn" {
+  with_stories([], () => {
+    number = 1_200_000_000_000_000_000
+    Peers.stories[number] = story_of(1)
+    write_file("list", "{number}\n")
+    expect run_rescue().exit_code == 0 and has_copy(number)
+    expect run_command("withdraw out {number}").exit_code == 0 and not has_copy(number)
+  })
+}
+
 test "a withdrawal stops a rescue that's under way, even in the middle of a long thread" {
   with_stories([story_of(1, comments: 500)], () => {
     running = start_command(rescue_command())
