@@ -404,6 +404,16 @@ test "a story with a 19-digit number can be withdrawn" {
   })
 }
 
+test "`withdraw` takes just the numbers that the list does" (number: Int) {
+  with_stories([], () => {
+    write_file("list", "{number}\n")
+    write_file("out/stories/{number}/partial.html", "a copy")
+    can_be_listed = run_command("report out list").exit_code != 2
+    expect (run_command("withdraw out {number}").exit_code == 0) == can_be_listed
+    expect has_copy(number) != can_be_listed
+  })
+}
+
 test "a withdrawal stops a rescue that's under way, even in the middle of a long thread" {
   with_stories([story_of(1, comments: 500)], () => {
     running = start_command(rescue_command())
