@@ -72,7 +72,7 @@ claim never uses Archive.publish except [rescue.publish]
 type Command =
   | rescue(archive: cli.File, list: cli.File, Fetching)  // fetch the listed stories, or catch up
   | report(archive: cli.File, list: cli.File)            // publish what's held, without the site
-  | withdraw(archive: cli.File, story: Size)             // remove a story, and never fetch it again
+  | withdraw(archive: cli.File, story: StoryNumber)      // remove a story, and never fetch it again
 
 data Fetching {
   site: cli.Setting,          // the site's address
@@ -81,6 +81,7 @@ data Fetching {
   patience: Size = 20,        // how many times a story's edits may set it back
 }
 
+type StoryNumber = Int where it >= 0
 type Parallel = Int where 1 <= it <= Size.largest()
 
 Command is cli.Cli
