@@ -301,6 +301,16 @@ test "a contents page that has lost chapters without an edit doesn't shorten the
   })
 }
 
+test "a contents page that has moved chapters without an edit isn't believed" {
+  with_stories([story_of(3)], () => {
+    expect run_rescue().exit_code == 0
+    change: Edit = each(:move(0, 2), :insert(1))
+    Peers.stories[1].apply(change)
+    Peers.stories[1].version = 1
+    expect run_rescue().exit_code == 1 and edition_of(1) == story_of(3).chapters
+  })
+}
+
 test "a comment that's posted just after its thread was fetched is left for the next run" {
   with_stories([story_of(1, comments: 1)], () => {
     Peers.plan = [Planned { after: 3, change: :comment(0) }]
