@@ -263,11 +263,13 @@ fn keep_listing(archive: Archive, story: StoryId, contents: Contents, edit saved
   saved.contents = contents
 }
 
-// A listed chapter can only be dropped or replaced by a later version of the story.
+// A listed chapter can only be dropped, moved or revised by a later version of the story.
 spec fn may_replace(contents: Contents, earlier: Contents?) -> Bool {
   if earlier is some(known) and contents.version <= known.version {
-    contents.version == known.version and every was in known.chapters {
-      any now in contents.chapters { now.id == was.id and now.revision == was.revision }
+    contents.version == known.version and every index, was in known.chapters {
+      contents.chapters.get(index) is some(now)
+        and now.id == was.id
+        and now.revision == was.revision
     }
   } else {
     true
