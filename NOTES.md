@@ -20,7 +20,7 @@
 - A withdrawal on the site is noticed when the story's contents are next read: after the current batch of up to 16 texts and threads, or in the next rescue if the story is finished.
 - One author's `"consents": false` is a withdrawal whatever else is wrong with the page, as long as it's JSON.
 - A story that's in the archive but off the list is kept as it is. Each rescue still checks its authors' consent, and reports on it.
-- A contents page that doesn't give every author's consent, lists no chapters, lists one twice, is older than one read before, or has lost a chapter or a revision without raising its version ends that story's fetching for the run, and removes nothing.
+- A contents page that doesn't give every author's consent, lists no chapters, lists one twice, is older than one read before, or has lost, moved or revised a chapter without raising its version ends that story's fetching for the run, and removes nothing. If it was the earlier page that was wrong, delete the story's held/ and rescue it again.
 - A story is complete or partial by the newest listing that was read. If it becomes partial, its earlier complete edition stays.
 - A chapter whose comments were never fetched keeps its story partial. If only newer comments can't be fetched, the story is "complete, but may be out of date".
 - A thread that ends before the newest comment that was listed or held counts as not fetched, and nothing of it is saved, unless the next listing shows that those comments were deleted.

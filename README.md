@@ -54,12 +54,12 @@ The exit code is 0 if every story is complete or withdrawn, 1 if any is partial 
 ### Proved, and where each proof stops
 **Complete editions**
 - An edition is put together if and only if every chapter of a listing is held at its listed revision, with its comments. It has exactly those chapters, in that order, each with the text and comments that were filed under it. It has the title of that listing's contents page, and credits all of its authors.
-- A download tries to save each new listing that it reads, provided that it could read the archive. The exceptions are one that's older than the saved listing, and one that has lost a chapter at the same version. Those are never saved.
+- A download tries to save each new listing that it reads, provided that it could read the archive. The exceptions are one that's older than the saved listing, and one that has lost, moved or revised a chapter at the same version. Those are never saved.
 - The edition that's published is made from the listing and pieces that the archive gives back after the download has ended. A story is only called complete once that edition has been written as JSON. That the archive gives back what was saved, and that each file has the right name, is only tested.
 - Every missing text and thread is among the pages that a listing is found to need, at its listed position, and a download that reports no trouble holds them all. That a download succeeds when the site is healthy is only tested.
 
 **No misfiled pages**
-- A page that's served between two listings is either dropped or labeled with the chapter that it really came from, whatever edits were made. This assumes that the site raises `version` at each edit, and serves no stale page.
+- A page that's served between two listings is either dropped or labeled with the chapter that it really came from, whatever edits were made. This assumes that the site raises `version` at each edit, lists each chapter at the position where it serves it, and serves no stale page.
 - A piece is only saved with that label. It's worked out from the listing that was read last before the page was asked for, the one that was asked for after it arrived, and the position in its address. Filing it touches no other chapter. Joining a thread's pages is only tested.
 - A text that's held at the listed revision is never asked for, wherever it has moved. That the same goes for a thread, and for what an earlier run saved, is only tested.
 

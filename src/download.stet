@@ -251,10 +251,11 @@ fn keep_listing(archive: Archive, story: StoryId, contents: Contents, edit saved
       fail Trouble { reason: "contents: the page is older than one that was read before" }
     }
 
-    // No author did this, and the next edition would take the lost chapters out of the archive.
+    // No author did this, so one of the two pages is wrong. The next edition would lose chapters,
+    // or be made from texts that were filed by the wrong positions.
     if contents.version == known.version and not contents.has_chapters_of(known) {
       fail Trouble {
-        reason: "contents: the page has lost a chapter, though its version is the same",
+        reason: "contents: the page has lost or moved a chapter, though its version is the same",
       }
     }
   }

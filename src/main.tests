@@ -290,7 +290,7 @@ test "a contents page that has lost chapters without an edit doesn't shorten the
     expect run_rescue() == CommandResult {
       exit_code: 1,
       stdout: "1: complete, 3 chapters, but may be out of date "
-        + "(contents: the page has lost a chapter, though its version is the same)\n",
+        + "(contents: the page has lost or moved a chapter, though its version is the same)\n",
     }
 
     expect edition_of(1) == story_of(3).chapters

@@ -49,8 +49,12 @@ pub fn Contents.checked(
 
 pub fn Contents.entry_at(self, position: Position) -> read Entry? { @chapters.get(position - 1) }
 
-// Whether this lists each chapter that the other does, at the same revision.
+// Whether this lists each chapter that the other does, at the same position and revision.
 pub fn Contents.has_chapters_of(self, other: Contents) -> Bool {
-  listed = Set.of(@chapters.map(entry => (entry.id, entry.revision)))
-  other.chapters.all(entry => listed.has((entry.id, entry.revision)))
+  for index, was in other.chapters {
+    now = @chapters.get(index) else return false
+    if now.id != was.id or now.revision != was.revision { return false }
+  }
+
+  true
 }
