@@ -320,6 +320,24 @@ test "a comment that's posted just after its thread was fetched is left for the 
   })
 }
 
+test "a site that switches its comments off doesn't empty the threads that are held" {
+  with_stories([story_of(2, comments: 5)], () => {
+    expect run_rescue().exit_code == 0
+    Peers.stories[1] = story_of(2)
+    run = run_rescue()
+    expect edition_of(1) == story_of(2, comments: 5).chapters
+    expect run == CommandResult {
+      exit_code: 1,
+      stdout: "1: complete, 2 chapters, but may be out of date "
+        + "(comments on chapter 1: the site has none now, so the saved ones are kept)\n",
+    }
+
+    // A volunteer who knows that they were really deleted can let them go.
+    for id in [1, 2] { remove_file("out/stories/1/held/comments-{id}.json") }
+    expect run_rescue().exit_code == 0 and is_up_to_date(1)
+  })
+}
+
 test "comments that the listing has dropped too were deleted" {
   with_stories([story_of(1, comments: 5)], () => {
     expect run_rescue().exit_code == 0
