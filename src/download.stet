@@ -183,6 +183,13 @@ fn keep_page(
     }
   }
 
+  // Whatever the site says, a chapter never loses all the comments that were rescued.
+  claim before Archive.save_piece(_, _, piece) {
+    if piece is :thread(thread) and (old held).threads.get(thread.chapter) is some(rescued) {
+      rescued.is_empty() or not thread.comments.is_empty()
+    }
+  }
+
   // A piece counts as held exactly when it has been saved.
   claim before Holdings.add(_, piece) { Archive.save_piece(piece: piece) returned _ }
   claim after Archive.save_piece(_, _, piece) returned _ { Holdings.add(piece: piece) called }
