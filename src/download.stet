@@ -202,6 +202,11 @@ fn keep_page(
       return progress.give_up(:thread(thread.chapter), Trouble { reason })
     }
 
+    if thread.comments.is_empty() and held.threads.get(thread.chapter)?.is_empty() == false {
+      reason = "comments on chapter {position}: the site has none now, so the saved ones are kept"
+      return progress.give_up(:thread(thread.chapter), Trouble { reason })
+    }
+
     progress.settled.add(:thread(thread.chapter))
   }
 

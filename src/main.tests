@@ -341,7 +341,7 @@ test "a site that switches its comments off doesn't empty the threads that are h
 test "comments that the listing has dropped too were deleted" {
   with_stories([story_of(1, comments: 5)], () => {
     expect run_rescue().exit_code == 0
-    remaining = each(4, 0)
+    remaining = each(4, 1)
     Peers.stories[1].chapters[0].comments = remaining
     expect run_rescue().exit_code == 0 and is_up_to_date(1)
   })
