@@ -512,6 +512,24 @@ test "after a run is killed, a report gives the list without the site, and a new
   })
 }
 
+test "a story whose newest comments weren't rescued keeps its caveat, though nothing is fetched" {
+  with_stories([story_of(2, comments: 1)], () => {
+    expect run_rescue().exit_code == 0
+    expect run_command("report out list") == CommandResult { stdout: "1: complete, 2 chapters\n" }
+
+    Peers.stories[1].apply(:comment(1))
+    Peers.broken.add("stories/1/chapters/2/comments")
+    expect run_rescue().exit_code == 1
+
+    command = each("report out list", "rescue out empty --site {peer_address("site")}")
+    expect run_command(command) == CommandResult {
+      exit_code: 1,
+      stdout: "1: complete, 2 chapters, but may be out of date "
+        + "(comments on chapter 2: the newest weren't rescued)\n",
+    }
+  })
+}
+
 // ## Politeness
 
 // The most requests that began within any period of this length.
