@@ -25,13 +25,32 @@ pub fn rescue_story(site: Site, archive: Archive, story: StoryId, patience: Int)
 // For a story that's in the archive but no longer on the list. Its authors can still withdraw.
 pub fn check_consent(site: Site, archive: Archive, story: StoryId) -> Outcome {
   claim honors_withdrawal(story, result)
+  claim admits_missing_comments(story, result)
 
   visit(archive, story, () => { _ = download.read_listing(site, story) })
 }
 
 // Makes what it can of what's already held, without asking the site.
 pub fn review(archive: Archive, story: StoryId) -> Outcome {
+  claim admits_missing_comments(story, result)
+
   visit(archive, story, () => {})
+}
+
+// A story is only complete with no caveat if each thread gets as far as its saved listing says.
+spec fn admits_missing_comments(story: StoryId, outcome: Outcome) -> Bool {
+  outcome.state is not :complete(_)
+    or outcome.trouble is not none
+    or any Archive.load(_, loaded) returned saved {
+      loaded == story
+        and if saved.contents is some(contents) {
+          every entry in contents.chapters {
+            if saved.held.threads.get(entry.id) is some(comments) {
+              (comments.last()?.id else 0) >= (entry.last_comment else 0)
+            }
+          }
+        }
+    }
 }
 
 // If the site said that the story is withdrawn, its removal was at least tried, and a failure to
