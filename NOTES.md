@@ -22,7 +22,7 @@
 - A story that's in the archive but off the list is kept as it is. Each rescue still checks its authors' consent, and reports on it.
 - A contents page that doesn't give every author's consent, lists no chapters, lists one twice, is older than one read before, or has lost, moved or revised a chapter without raising its version ends that story's fetching for the run, and removes nothing. If it was the earlier page that was wrong, delete the story's held/ and rescue it again.
 - A story is complete or partial by the newest listing that was read. If it becomes partial, its earlier complete edition stays.
-- A chapter whose comments were never fetched keeps its story partial. If only newer comments can't be fetched, the story is "complete, but may be out of date".
+- A chapter whose comments were never fetched keeps its story partial. If only newer comments can't be fetched, the story is "complete, but may be out of date". `report` says that whenever the saved listing names a newer comment than is held, and so does a rescue of a story that's off the list.
 - A thread that ends before the newest comment that was listed or held counts as not fetched, and nothing of it is saved, unless the next listing shows that those comments were deleted.
 - A chapter's comments are fetched at most once in a run, and again in a later one if its newest comment has changed. So an edit or a deletion of an older comment isn't noticed until then.
 - A chapter that its author deleted leaves the archive when the next complete edition is saved.

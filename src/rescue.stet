@@ -27,14 +27,29 @@ pub fn check_consent(site: Site, archive: Archive, story: StoryId) -> Outcome {
   claim honors_withdrawal(story, result)
   claim admits_missing_comments(story, result)
 
-  visit(archive, story, () => { _ = download.read_listing(site, story) })
+  visit(archive, story, () => {
+    _ = download.read_listing(site, story)
+    check_comments(archive, story)
+  })
 }
 
 // Makes what it can of what's already held, without asking the site.
 pub fn review(archive: Archive, story: StoryId) -> Outcome {
   claim admits_missing_comments(story, result)
 
-  visit(archive, story, () => {})
+  visit(archive, story, () => check_comments(archive, story))
+}
+
+// Fails with Trouble if the saved listing names a newer comment than a held thread has.
+fn check_comments(archive: Archive, story: StoryId) {
+  saved = archive.load(story)
+  contents = saved.contents else return
+  for index, entry in contents.chapters {
+    comments = saved.held.threads.get(entry.id) else continue
+    if (comments.last()?.id else 0) < (entry.last_comment else 0) {
+      fail Trouble { reason: "comments on chapter {index + 1}: the newest weren't rescued" }
+    }
+  }
 }
 
 // A story is only complete with no caveat if each thread gets as far as its saved listing says.
