@@ -209,6 +209,15 @@ test "batches shrink to fit between a busy author's edits" {
   })
 }
 
+test "a thread is rescued even if it takes longer to fetch than the author ever pauses" {
+  with_stories([story_of(2)], () => {
+    Peers.stories[1].chapters[0].comments = 100
+    Peers.plan = List.filled_by(100, n => Planned { after: n * 20, change: :revise(1) })
+    expect run_rescue("--patience 3") == CommandResult { stdout: "1: complete, 2 chapters\n" }
+    expect was_listed(edition_of(1)) and edition_of(1)?.first()?.comments == 100
+  })
+}
+
 test "a story that never holds still is given up on, and keeps its earlier edition" {
   with_stories([story_of(2)], () => {
     expect run_rescue().exit_code == 0
@@ -360,6 +369,14 @@ test "a withdrawal at any point stops the fetching within a batch, and leaves no
     Peers.withdraws_after = withdraws_after
     expect run_rescue() == CommandResult { stdout: "1: withdrawn, no copy kept\n" }
     expect not has_copy(1) and Peers.paths.size <= withdraws_after + 17
+  })
+}
+
+test "a withdrawal on the site stops the fetching of long threads" {
+  with_stories([story_of(2, comments: 100)], () => {
+    Peers.withdraws_after = 3
+    expect run_rescue() == CommandResult { stdout: "1: withdrawn, no copy kept\n" }
+    expect not has_copy(1) and Peers.paths.size <= 3 + 17
   })
 }
 
