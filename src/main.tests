@@ -247,18 +247,41 @@ test "a contents page from the past doesn't bring an old edition back" {
 type Gap = Int where 0 <= it <= 12
 type Edits = List<(Gap, Edit)> where it.size <= 12
 
+fn plan_edits(edits: Edits) {
+  var after = 0
+  for (gap, change) in edits {
+    after += gap
+    Peers.plan.push(Planned { after, change })
+  }
+}
+
 test "whatever the author does meanwhile, the edition is one that the site listed" (edits: Edits) {
   with_stories([story_of(5, comments: 3)], () => {
-    var after = 0
-    for (gap, change) in edits {
-      after += gap
-      Peers.plan.push(Planned { after, change })
-    }
-
+    plan_edits(edits)
     expect run_rescue().exit_code == 0 and was_listed(edition_of(1))
 
     Peers.plan.clear()
     expect run_rescue().exit_code == 0 and is_up_to_date(1)
+  })
+}
+
+type ThreadSize = Int where 0 <= it <= 60
+type ThreadSizes = List<ThreadSize> where 1 <= it.size <= 3
+
+// That's all that an edit can waste, and all that can follow a withdrawal.
+test "whatever a story's shape, its contents are read every 16 pages" (
+  sizes: ThreadSizes,
+  edits: Edits,
+) {
+  with_stories([story_of(sizes.size)], () => {
+    for index, size in sizes { Peers.stories[1].chapters[index].comments = size }
+    plan_edits(edits)
+    expect run_rescue("--delay 1ms").exit_code == 0 and was_listed(edition_of(1))
+    for batch in Peers.paths.split_where(path => path == "stories/1") { expect batch.size <= 16 }
+
+    for chapter in edition_of(1) else panic("it's complete") {
+      if sizes.get(chapter.id - 1) is some(size) { expect chapter.comments >= size }
+    }
   })
 }
 
