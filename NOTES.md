@@ -17,7 +17,7 @@
 7. A crash, a power cut or a site that has gone never spoils what was rescued before.
 
 ## Other rules
-- A withdrawal on the site is noticed when the story's contents are next read: after the current batch of up to 16 texts and threads, or in the next rescue if the story is finished.
+- A withdrawal on the site is noticed when the story's contents are next read: after the current batch of up to 16 pages of text or comments, with their retries, or in the next rescue if the story is finished.
 - One author's `"consents": false` is a withdrawal whatever else is wrong with the page, as long as it's JSON.
 - A story that's in the archive but off the list is kept as it is. Each rescue still checks its authors' consent, and reports on it.
 - A contents page that doesn't give every author's consent, lists no chapters, lists one twice, is older than one read before, or has lost, moved or revised a chapter without raising its version ends that story's fetching for the run, and removes nothing. If it was the earlier page that was wrong, delete the story's held/ and rescue it again.

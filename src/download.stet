@@ -1,18 +1,18 @@
 // Brings what's held of one story up to date. It works in rounds: it fetches a batch of pages,
 // reads the contents again, and keeps the pages whose chapters stayed put.
 import tasks
-import ./alignment { Page }
+import ./alignment { Page, Piece, Thread }
 import ./archive { Archive, Saved }
 import ./edition
 import ./holdings { Holdings, Part, Want }
-import ./site { Site, Trouble }
-import ./story { Contents, Position, StoryId, Withdrawn }
+import ./site { Rest, Site, Stretch, Trouble }
+import ./story { ChapterId, Comment, Contents, Position, StoryId, Withdrawn }
 
-// A larger batch reads the contents less often, but loses more to an edit, and is slower to notice
-// a withdrawal.
+// This counts pages, so a long thread takes several rounds. A larger batch reads the contents less
+// often, but loses more to an edit, and is slower to notice a withdrawal.
 const max_batch_size = 16
 
-type Fetched = page(Page) | failed(Trouble)
+type Fetched = page(Page, Rest) | failed(Trouble)
 
 // What one run remembers about a story between rounds.
 type Progress {
@@ -22,6 +22,20 @@ type Progress {
   // were fetched, since readers may never stop commenting.
   settled: Set<Part> = Set(),
   first_trouble: Trouble? = none,
+
+  // The comments so far of each thread that has more pages to come.
+  begun: Map<ChapterId, List<Comment>> = Map(),
+}
+
+fn Progress.comments_begun(self) -> Int { @begun.map((_, comments) => comments.size).sum() }
+
+// The piece, after the comments that earlier rounds fetched of the same chapter.
+spec fn Progress.joined(self, piece: Piece) -> Piece {
+  match piece {
+    :text(_) => piece
+    :thread(thread) =>
+      :thread(Thread { ..thread, comments: (@begun.get(thread.chapter) else []) + thread.comments })
+  }
 }
 
 fn Progress.give_up(edit self, part: Part, take trouble: Trouble) {
@@ -40,7 +54,7 @@ spec fn Progress.is_honest(self, held: Holdings) -> Bool {
 pub fn update(site: Site, archive: Archive, story: StoryId, patience: Int) {
   // Chapters and comments are only fetched once the authors' consent has been read, and never after
   // a reading that didn't confirm it.
-  claim before fetch(_, fetched, _) {
+  claim before fetch(_, fetched, _, _, _) {
     fetched == story and read_listing(story: story) returned _ and read_listing never failed
   }
 
@@ -72,7 +86,7 @@ pub fn update(site: Site, archive: Archive, story: StoryId, patience: Int) {
   var saved = archive.load(story)
   keep_listing(archive, story, before, edit saved)
 
-  var progress = Progress {}, setbacks = 0, wanted_before: Int? = none
+  var progress = Progress {}, setbacks = 0, wanted_before: Int? = none, begun_before = 0
   loop {
     invariant progress.is_honest(saved.held)
     invariant last read_listing returned before
@@ -80,9 +94,14 @@ pub fn update(site: Site, archive: Archive, story: StoryId, patience: Int) {
     wants = saved.held.wants(before).filter(want => not progress.settled.has(want.part))
     if wants.is_empty() { break }
 
-    if wanted_before is some(count) and wants.size >= count { setbacks += 1 }
+    begun = progress.comments_begun()
+    if wanted_before is some(count) and wants.size >= count and begun <= begun_before {
+      setbacks += 1
+    }
+
     if setbacks > patience { fail Trouble { reason: "the story keeps changing" } }
     wanted_before = wants.size
+    begun_before = begun
 
     batch = wants.first_items(progress.batch_size)
     before = run_round(site, archive, story, before, batch, edit saved, edit progress)
@@ -106,22 +125,23 @@ fn run_round(
     every want in batch { fetch(want: want) returned _ }
   }
 
-  claim before fetch(_, _, want) { batch.has(want) and read_listing never called }
+  claim before fetch(_, _, want, _, _) { batch.has(want) and read_listing never called }
   claim if succeeds { last read_listing(story: story) returned result }
 
   // Each page is judged by those two listings, at the position that it was fetched from.
-  claim before keep_page(_, kept, first, second, position, page, _, _) {
+  claim before keep_page(_, kept, first, second, position, page, rest, _, _) {
     kept == story
       and first == before
       and read_listing(story: story) returned second
-      and any fetch(_, fetched, want) returned :page(served) {
-        fetched == story and want.position == position and served == page
+      and any fetch(_, fetched, want, _, _) returned :page(served, left) {
+        fetched == story and want.position == position and served == page and left == rest
       }
   }
 
   claim if succeeds and (old progress).is_honest(old saved.held) { progress.is_honest(saved.held) }
 
-  results = tasks.map(batch, want => fetch(site, story, want))
+  pages_each = progress.batch_size / batch.size
+  results = tasks.map(batch, want => fetch(site, story, want, progress, pages_each))
   prove every index, each in results { fetch(story: story, want: batch[index]) returned each }
   after = read_listing(site, story)
   keep_listing(archive, story, after, edit saved)
@@ -129,13 +149,14 @@ fn run_round(
   for index, fetched in take results {
     want = batch[index]
     match take fetched {
-      :page(page) => keep_page(
+      :page(page, rest) => keep_page(
         archive,
         story,
         before,
         after,
         want.position,
         page,
+        rest,
         edit saved.held,
         edit progress,
       )
@@ -151,14 +172,14 @@ fn run_round(
   progress.batch_size = if after.version == before.version {
     min(progress.batch_size * 2, max_batch_size)
   } else {
-    max(batch.size / 2, 1)
+    max(batch.size * pages_each / 2, 1)
   }
 
   after
 }
 
 // Saves a page that was fetched between the two listings, unless its chapter is in doubt or it's a
-// thread that was cut short.
+// thread that was cut short. A thread is saved once its last page has come.
 fn keep_page(
   archive: Archive,
   story: StoryId,
@@ -166,11 +187,22 @@ fn keep_page(
   after: Contents,
   position: Position,
   take page: Page,
+  rest: Rest,
   edit held: Holdings,
   edit progress: Progress,
 ) {
   claim before Archive.save_piece(_, kept, piece) {
-    kept == story and alignment.identify(before, after, position, page) == piece
+    kept == story
+      and (piece is :text(_) or rest is :nothing)
+      and alignment.identify(before, after, position, page) is some(served)
+      and piece == (old progress).joined(served)
+  }
+
+  // Comments are only set aside for a later round under their own chapter.
+  claim every chapter, comments in progress.begun {
+    (old progress).begun.get(chapter) == comments
+      or (alignment.identify(before, after, position, page) is some(served)
+        and (old progress).joined(served) == :thread(Thread { chapter, comments }))
   }
 
   claim before Archive.save_piece(_, _, piece) {
@@ -195,8 +227,11 @@ fn keep_page(
   claim after Archive.save_piece(_, _, piece) returned _ { Holdings.add(piece: piece) called }
   claim if succeeds and (old progress).is_honest(old held) { progress.is_honest(held) }
 
-  piece = alignment.identify(before, after, position, page) else return
-  if piece is :thread(thread) {
+  var piece = alignment.identify(before, after, position, page) else return
+  if edit piece is :thread(thread) {
+    thread.comments = (progress.begun.swap_remove(thread.chapter) else []) + thread.comments
+    if rest is :more { return progress.begun.put(thread.chapter, thread.comments) }
+
     if held.is_cut_short(thread, before.chapters[position - 1], after.chapters[position - 1]) {
       reason = "comments on chapter {position}: the site lists newer ones than it gave"
       return progress.give_up(:thread(thread.chapter), Trouble { reason })
@@ -214,27 +249,37 @@ fn keep_page(
   held.add(piece)
 }
 
-spec fn was_served(story: StoryId, position: Position, page: Page) -> Bool {
+spec fn was_served(story: StoryId, position: Position, page: Page, rest: Rest) -> Bool {
   match page {
     :text(text) => Site.text(story: story, position: position) returned text
-    :comments(comments) => Site.comments(story: story, position: position) returned comments
+    :comments(comments) => any Site.comments(_, asked, at, _, _) returned stretch {
+      asked == story and at == position and stretch == Stretch { comments, rest }
+    }
   }
 }
 
-fn fetch(site: Site, story: StoryId, want: Want) -> Fetched {
-  claim if result is :page(page) { was_served(story, want.position, page) }
+// A thread carries on from where the last round left it.
+fn fetch(site: Site, story: StoryId, want: Want, progress: Progress, max_pages: Int) -> Fetched {
+  claim if result is :page(page, rest) { was_served(story, want.position, page, rest) }
   claim before Site.text(_, _, position) { want.part is :text(_, _) and position == want.position }
 
-  page: Page = match want.part {
-    :text(_, _) => :text(site.text(story, want.position) catch e {
-      return :failed(Trouble { reason: "chapter {want.position}: {e.reason}" })
-    })
-    :thread(_) => :comments(site.comments(story, want.position) catch e {
-      return :failed(Trouble { reason: "comments on chapter {want.position}: {e.reason}" })
-    })
-  }
+  match want.part {
+    :text(_, _) => {
+      text = site.text(story, want.position) catch e {
+        return :failed(Trouble { reason: "chapter {want.position}: {e.reason}" })
+      }
 
-  :page(page)
+      :page(:text(text), :nothing)
+    }
+    :thread(chapter) => {
+      after = progress.begun.get(chapter)?.last()?.id else 0
+      Stretch { comments, rest } = site.comments(story, want.position, after, max_pages) catch e {
+        return :failed(Trouble { reason: "comments on chapter {want.position}: {e.reason}" })
+      }
+
+      :page(:comments(comments), rest)
+    }
+  }
 }
 
 // Fails with Withdrawn unless every author still consents.

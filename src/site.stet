@@ -16,6 +16,10 @@ pub type Standing = listed(Contents) | withdrawn
 // A page that couldn't be fetched, or that makes no sense.
 pub data Trouble { reason: Text }
 
+// Some pages of a thread, and whether the site has more.
+pub data Stretch { comments: List<Comment>, rest: Rest }
+pub type Rest = nothing | more
+
 pub type Delay = Duration where 1ms <= it <= 24h, "has to be from 1ms to 24h"
 
 data Author { name: Text = "", consents: Bool? = none }
@@ -162,17 +166,23 @@ pub fn Site.text(self, story: StoryId, position: Position) -> Text {
   parse<ChapterPage>(@get("/stories/{Int(story)}/chapters/{position}")).text
 }
 
-// Returns all the comments at this position, oldest first. The chapter there may change from one
-// page of them to the next.
-pub fn Site.comments(self, story: StoryId, position: Position) -> List<Comment> {
+// Returns up to `max_pages` of the comments at this position whose ids are above `after`, oldest
+// first. The chapter there may change from one page of them to the next.
+pub fn Site.comments(
+  self,
+  story: StoryId,
+  position: Position,
+  after: Int,
+  max_pages: Int,
+) -> Stretch {
   claim before Site.get(_, path) {
     any id: Int {
       path == "/stories/{Int(story)}/chapters/{position}/comments?after={id}"
     }
   }
 
-  var comments = List<Comment>(), newest = 0
-  loop {
+  var comments = List<Comment>(), newest = after
+  for _ in 0..max_pages {
     path: Url = "/stories/{Int(story)}/chapters/{position}/comments?after={newest}"
     CommentsPage { comments: batch, more } = parse<CommentsPage>(@get(path))
 
@@ -184,6 +194,8 @@ pub fn Site.comments(self, story: StoryId, position: Position) -> List<Comment> 
       comments.push(comment)
     }
 
-    if not more { return comments }
+    if not more { return Stretch { comments, rest: :nothing } }
   }
+
+  Stretch { comments, rest: :more }
 }

@@ -24,7 +24,7 @@ fn comments_page(ids: [Int], more: Bool) -> Text {
 
 fn read_comment_ids(pages: [Text]) -> List<Int> {
   with Http = web.FakeHttp { replies: pages.map(page => web.reply(200, page)) } {
-    at("https://fic.example", 1ms).comments(story_id, 1).map(comment => comment.id)
+    at("https://fic.example", 1ms).comments(story_id, 1, 0, 16).comments.map(comment => comment.id)
   }
 }
 
@@ -106,7 +106,8 @@ test "every comment is kept as it was served, however it's paged" (given: Thread
   }
 
   with Http = web.FakeHttp { replies } {
-    expect at("https://fic.example", 1ms).comments(story_id, 1) == comments
+    expect at("https://fic.example", 1ms).comments(story_id, 1, 0, 16)
+      == Stretch { comments, rest: :nothing }
   }
 }
 
