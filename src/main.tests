@@ -370,6 +370,21 @@ test "a site that switches its comments off doesn't empty the threads that are h
   })
 }
 
+test "a held thread is kept at whatever page of it the site switches its comments off" {
+  with_stories([story_of(1, comments: 40)], () => {
+    expect run_rescue().exit_code == 0
+    Peers.stories[1].apply(:comment(0))
+    Peers.paths.clear()
+    requests = each(1..=20)
+    running = start_command(rescue_command("--delay 10s"))
+    while Peers.paths.size < requests { wait(5s) }
+    Peers.stories[1] = story_of(1)
+
+    expect running.wait_for_exit(10m) == 1
+    expect edition_of(1) == story_of(1, comments: 40).chapters
+  })
+}
+
 test "comments that the listing has dropped too were deleted" {
   with_stories([story_of(1, comments: 5)], () => {
     expect run_rescue().exit_code == 0
