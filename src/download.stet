@@ -215,10 +215,12 @@ fn keep_page(
     }
   }
 
-  // Whatever the site says, a chapter never loses all the comments that were rescued.
+  // A chapter never loses all of its rescued comments, or its newest to a site that lists none.
   claim before Archive.save_piece(_, _, piece) {
-    if piece is :thread(thread) and (old held).threads.get(thread.chapter) is some(rescued) {
-      rescued.is_empty() or not thread.comments.is_empty()
+    if piece is :thread(thread)
+        and (old held).threads.get(thread.chapter)?.last() is some(rescued) {
+      thread.comments.last() is some(newest)
+        and (newest.id >= rescued.id or after.chapters[position - 1].last_comment is not none)
     }
   }
 
