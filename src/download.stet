@@ -239,7 +239,7 @@ fn keep_page(
       return progress.give_up(:thread(thread.chapter), Trouble { reason })
     }
 
-    if thread.comments.is_empty() and held.threads.get(thread.chapter)?.is_empty() == false {
+    if held.is_switched_off(thread, after.chapters[position - 1]) {
       reason = "comments on chapter {position}: the site has none now, so the saved ones are kept"
       return progress.give_up(:thread(thread.chapter), Trouble { reason })
     }

@@ -62,6 +62,14 @@ pub fn Holdings.is_cut_short(self, thread: Thread, was: Entry, now: Entry) -> Bo
   (thread.comments.last()?.id else 0) < min(known, now.last_comment else 0)
 }
 
+// Whether a fetched thread would lose held comments to a site that now has none for the chapter.
+// That may have begun between two of the thread's pages.
+pub fn Holdings.is_switched_off(self, thread: Thread, now: Entry) -> Bool {
+  rescued = @threads.get(thread.chapter)?.last() else return false
+  newest = thread.comments.last() else return true
+  now.last_comment is none and newest.id < rescued.id
+}
+
 // The thread gets as far as one of the two listings says that it should. And if it would take the
 // place of a longer one, the site no longer lists the comments that would go.
 pub spec fn Holdings.is_safe_to_keep(self, thread: Thread, was: Entry, now: Entry) -> Bool {
