@@ -315,6 +315,17 @@ test "a first rescue that gets fewer comments than are listed is partial" {
   })
 }
 
+fn shows_comment(page: Str, number: Int) -> Bool {
+  read_file("out/stories/1/{page}")?.contains("comment {number} on 1") == true
+}
+
+test "one comment that the site lists but never serves doesn't cost a chapter the others" {
+  with_stories([Story { ..story_of(1, comments: 5), max_served: 4 }], () => {
+    expect run_rescue().exit_code == 1 and edition_of(1) is none
+    for number in 1..=4 { expect shows_comment("partial.html", number) }
+  })
+}
+
 test "a contents page that has lost chapters without an edit doesn't shorten the edition" {
   with_stories([story_of(3)], () => {
     expect run_rescue().exit_code == 0
