@@ -6,11 +6,13 @@ import server/scenarios { FakeResponse, PeerRequest }
 pub data Chapter { id: Int, revision: Int = 1, comments: Int = 0 }
 
 // With `max_served`, each thread ends after that many comments, whatever the contents page says.
+// With `breaks_with` too, it promises more, and that's the answer for the next page.
 pub data Story {
   chapters: List<Chapter>,
   version: Int = 1,
   coauthor_consents: Bool = true,
   max_served: Int? = none,
+  breaks_with: FakeResponse? = none,
 }
 
 // A story whose chapters have the ids 1 to `size`, and this many comments each.
@@ -80,6 +82,14 @@ pub fn Story.respond(self, request: PeerRequest) -> FakeResponse {
   chapter = @chapters.get((position.to_int() else return not_found) - 1) else return not_found
 
   if request.query.get("after")?.to_int() is some(after) {
+    if @breaks_with is some(failure) and @max_served is some(limit) {
+      return if after < limit {
+        FakeResponse { body: chapter.comments_page(after) }
+      } else {
+        failure
+      }
+    }
+
     served = Chapter {
       ..chapter,
       comments: min(chapter.comments, @max_served else chapter.comments),

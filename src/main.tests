@@ -326,6 +326,44 @@ test "one comment that the site lists but never serves doesn't cost a chapter th
   })
 }
 
+type Ending = too_soon | missing_page | garbled_page
+type PageCount = Int where 0 <= it <= 20
+
+test "however a thread breaks off, every comment that was ever served is kept" (
+  whole: ThreadSize?,
+  first: (PageCount, Ending),
+  second: (PageCount, Ending),
+) {
+  with_stories([story_of(1, comments: whole else 0)], () => {
+    if whole is not none { expect run_rescue().exit_code == 0 }
+    Peers.stories[1].chapters[0].comments = 61
+
+    var served = whole else 0
+    for (pages, ending) in [first, second] {
+      Peers.stories[1].max_served = 2 * pages
+      Peers.stories[1].breaks_with = match ending {
+        :too_soon => none
+        :missing_page => FakeResponse { status: 404 }
+        :garbled_page => FakeResponse { body: `{"comments": [null], "more": false}` }
+      }
+
+      served = max(served, 2 * pages)
+      expect run_rescue().exit_code == 1 and run_command("report out list").exit_code == 1
+      if whole is none {
+        expect edition_of(1) is none
+        for number in 1..=61 {
+          expect shows_comment("partial.html", number) == (number <= served)
+        }
+      } else {
+        expect edition_of(1) == story_of(1, comments: served).chapters
+      }
+    }
+
+    Peers.stories[1] = story_of(1, comments: 61)
+    expect run_rescue().exit_code == 0 and is_up_to_date(1)
+  })
+}
+
 test "a contents page that has lost chapters without an edit doesn't shorten the edition" {
   with_stories([story_of(3)], () => {
     expect run_rescue().exit_code == 0
