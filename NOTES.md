@@ -4,7 +4,7 @@
 - **What does the site serve?** The spec names no site, so the command reads three kinds of JSON page, which README.md describes. A chapter's page doesn't say which chapter it is, since the spec says that shifts are silent. So the contents page has to have a version that goes up at every edit. Without one, a chapter that's inserted and deleted again between two readings would leave no trace.
 - **How does an author withdraw?** In either of two ways: on the site, whose contents page gives each coauthor's consent, or by telling a volunteer, who runs `withdraw`. The second still works once the site has closed.
 - **Is a deleted story a withdrawal?** It's taken not to be. A closing site may answer 404 for everything, and that mustn't empty the archive. The copy is kept, and the run says that the story couldn't be checked.
-- **Should comments that were deleted on the site leave the archive?** They do when their thread is next fetched, unless all of a chapter's have gone. That looks just like a closing site that has switched comments off, so they're kept, and the story "may be out of date" until a volunteer deletes the chapter's file, held/comments-ID.json. A site that serves only some of a thread, and lists it that way, still costs the archive the rest. The alternative is never to drop a comment, even one that its writer deleted.
+- **Should comments that were deleted on the site leave the archive?** They do when their thread is next fetched, unless all of a chapter's have gone. That looks just like a closing site that has switched comments off, so they're kept, and the story "may be out of date" until a volunteer deletes the chapter's file, held/comments-ID.json (or fragment-ID.json, for a thread that never came whole). A site that serves only some of a thread, and lists it that way, still costs the archive the rest. The alternative is never to drop a comment, even one that its writer deleted.
 - **Can consent be given again?** Not on the site alone, because a coauthor who withdraws and then leaves the story would look the same. A volunteer has to delete the story's file in withdrawn/.
 
 ## What must always hold
@@ -23,7 +23,8 @@
 - A contents page that doesn't give every author's consent, lists no chapters, lists one twice, is older than one read before, or has lost, moved or revised a chapter without raising its version ends that story's fetching for the run, and removes nothing. If it was the earlier page that was wrong, delete the story's held/ and rescue it again.
 - A story is complete or partial by the newest listing that was read. If it becomes partial, its earlier complete edition stays.
 - A chapter whose comments were never fetched keeps its story partial. If only newer comments can't be fetched, the story is "complete, but may be out of date". `report` says that whenever the saved listing names a newer comment than is held, and so does a rescue of a story that's off the list.
-- A thread that ends before the newest comment that was listed or held counts as not fetched, and nothing of it is saved, unless the next listing shows that those comments were deleted.
+- A thread is unfinished if one of its pages fails, or if it ends before the newest comment that was listed or held, unless the next listing shows that those comments were deleted. Its newer comments are then added to those that are held, and none is removed. If it has never come whole, it's shown in partial.html and keeps its story partial.
+- A thread that's under way when a run is stopped, or when its story's contents can't be read, starts again in the next run.
 - A chapter's comments are fetched at most once in a run, and again in a later one if its newest comment has changed. So an edit or a deletion of an older comment isn't noticed until then.
 - A chapter that its author deleted leaves the archive when the next complete edition is saved.
 - A request is tried up to five times, for a minute each, if it's lost or gets a 429, 500, 502, 503 or 504. Redirects aren't followed, and a page may have up to 16 MiB.

@@ -7,7 +7,8 @@ import ./story { ChapterId, Comment, Contents, Entry, Position }
 pub type Page = text(Text) | comments(List<Comment>)
 
 // A page whose chapter is known. It has no position, so it stays right when chapters move.
-pub type Piece = text(ChapterText) | thread(Thread)
+// A fragment is the start of a thread that has never been fetched to its end.
+pub type Piece = text(ChapterText) | thread(Thread) | fragment(Thread)
 
 pub data ChapterText { chapter: ChapterId, revision: Int, text: Text }
 pub data Thread { chapter: ChapterId, comments: List<Comment> }
@@ -47,6 +48,7 @@ spec fn is_labeled(piece: Piece, page: Page, entry: Entry) -> Bool {
       and held.revision == entry.revision
     :thread(held) =>
       page is :comments(comments) and held.comments == comments and held.chapter == entry.id
+    :fragment(_) => false
   }
 }
 

@@ -57,8 +57,11 @@ fn text_name(chapter: ChapterId) -> Text { "text-{Int(chapter)}.json" }
 
 fn thread_name(chapter: ChapterId) -> Text { "comments-{Int(chapter)}.json" }
 
+fn fragment_name(chapter: ChapterId) -> Text { "fragment-{Int(chapter)}.json" }
+
 fn is_piece_name(name: Str) -> Bool {
-  (name.starts_with("text-") or name.starts_with("comments-")) and name.ends_with(".json")
+  ["text-", "comments-", "fragment-"].any(kind => name.starts_with(kind))
+    and name.ends_with(".json")
 }
 
 // ## Reading
@@ -125,6 +128,7 @@ pub fn Archive.save_piece(self, story: StoryId, piece: Piece) {
   name = match piece {
     :text(held) => text_name(held.chapter)
     :thread(held) => thread_name(held.chapter)
+    :fragment(held) => fragment_name(held.chapter)
   }
 
   @save(story, "{@held_folder(story)}/{name}", json.encode(piece))

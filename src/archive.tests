@@ -36,6 +36,7 @@ test "the last listing and any pieces read back as they were saved" (
   saved = archive.load(story_id)
   expect saved.contents == newest
   expect saved.held.texts == holding(pieces).texts and saved.held.threads == holding(pieces).threads
+  expect saved.held.fragments == holding(pieces).fragments
 }
 
 test "a damaged file is reported, and isn't taken for a missing one" {

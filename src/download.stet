@@ -6,7 +6,7 @@ import ./archive { Archive, Saved }
 import ./edition
 import ./holdings { Holdings, Part, Want }
 import ./site { Rest, Site, Stretch, Trouble }
-import ./story { ChapterId, Comment, Contents, Position, StoryId, Withdrawn }
+import ./story { ChapterId, Comment, Contents, Entry, Position, StoryId, Withdrawn }
 
 // This counts pages, so a long thread takes several rounds. A larger batch reads the contents less
 // often, but loses more to an edit, and is slower to notice a withdrawal.
@@ -32,7 +32,7 @@ fn Progress.comments_begun(self) -> Int { @begun.map((_, comments) => comments.s
 // The piece, after the comments that earlier rounds fetched of the same chapter.
 spec fn Progress.joined(self, piece: Piece) -> Piece {
   match piece {
-    :text(_) => piece
+    :text(_) | :fragment(_) => piece
     :thread(thread) =>
       :thread(Thread { ..thread, comments: (@begun.get(thread.chapter) else []) + thread.comments })
   }
@@ -178,8 +178,8 @@ fn run_round(
   after
 }
 
-// Saves a page that was fetched between the two listings, unless its chapter is in doubt or it's a
-// thread that was cut short. A thread is saved once its last page has come.
+// Saves a page that was fetched between the two listings, unless its chapter is in doubt. A thread
+// waits for its last page, and one that breaks off can only add to what's held.
 fn keep_page(
   archive: Archive,
   story: StoryId,
@@ -193,9 +193,12 @@ fn keep_page(
 ) {
   claim before Archive.save_piece(_, kept, piece) {
     kept == story
-      and (piece is :text(_) or rest is :nothing)
       and alignment.identify(before, after, position, page) is some(served)
-      and piece == (old progress).joined(served)
+      and match (old progress).joined(served) {
+        :thread(thread) =>
+          (rest is :nothing and piece == :thread(thread)) or (old held).salvage(thread) == piece
+        other => piece == other
+      }
   }
 
   // Comments are only set aside for a later round under their own chapter.
@@ -212,13 +215,14 @@ fn keep_page(
         before.chapters[position - 1],
         after.chapters[position - 1],
       )
+        or ((old held).threads.get(thread.chapter) is some(rescued)
+          and every each in rescued { thread.comments.has(each) })
     }
   }
 
   // A chapter never loses all of its rescued comments, or its newest to a site that lists none.
   claim before Archive.save_piece(_, _, piece) {
-    if piece is :thread(thread)
-        and (old held).threads.get(thread.chapter)?.last() is some(rescued) {
+    if piece is :thread(thread) and (old held).comments_on(thread.chapter).last() is some(rescued) {
       thread.comments.last() is some(newest)
         and (newest.id >= rescued.id or after.chapters[position - 1].last_comment is not none)
     }
@@ -234,21 +238,29 @@ fn keep_page(
     thread.comments = (progress.begun.swap_remove(thread.chapter) else []) + thread.comments
     if rest is :more { return progress.begun.put(thread.chapter, thread.comments) }
 
-    if held.is_cut_short(thread, before.chapters[position - 1], after.chapters[position - 1]) {
-      reason = "comments on chapter {position}: the site lists newer ones than it gave"
-      return progress.give_up(:thread(thread.chapter), Trouble { reason })
+    was = before.chapters[position - 1]
+    if why_unfinished(held, thread, rest, was, after.chapters[position - 1]) is some(why) {
+      reason = "comments on chapter {position}: {why}"
+      progress.give_up(:thread(thread.chapter), Trouble { reason })
+      piece = held.salvage(thread) else return
+    } else {
+      progress.settled.add(:thread(thread.chapter))
     }
-
-    if held.is_switched_off(thread, after.chapters[position - 1]) {
-      reason = "comments on chapter {position}: the site has none now, so the saved ones are kept"
-      return progress.give_up(:thread(thread.chapter), Trouble { reason })
-    }
-
-    progress.settled.add(:thread(thread.chapter))
   }
 
   archive.save_piece(story, piece)
   held.add(piece)
+}
+
+// Returns none if a thread that has stopped coming can be taken as its chapter's whole thread.
+fn why_unfinished(held: Holdings, thread: Thread, rest: Rest, was: Entry, now: Entry) -> Text? {
+  if rest is :failed(trouble) { return trouble.reason }
+  if held.is_cut_short(thread, was, now) { return "the site lists newer ones than it gave" }
+  if held.is_switched_off(thread, now) {
+    return "the site has none now, so the saved ones are kept"
+  }
+
+  none
 }
 
 spec fn was_served(story: StoryId, position: Position, page: Page, rest: Rest) -> Bool {
@@ -275,10 +287,7 @@ fn fetch(site: Site, story: StoryId, want: Want, progress: Progress, max_pages: 
     }
     :thread(chapter) => {
       after = progress.begun.get(chapter)?.last()?.id else 0
-      Stretch { comments, rest } = site.comments(story, want.position, after, max_pages) catch e {
-        return :failed(Trouble { reason: "comments on chapter {want.position}: {e.reason}" })
-      }
-
+      Stretch { comments, rest } = site.comments(story, want.position, after, max_pages)
       :page(:comments(comments), rest)
     }
   }

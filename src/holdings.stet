@@ -6,6 +6,7 @@ import ./story { ChapterId, Comment, Contents, Entry, Position }
 pub type Holdings {
   pub readonly texts: Map<ChapterId, ChapterText> = Map(),
   pub readonly threads: Map<ChapterId, List<Comment>> = Map(),
+  pub readonly fragments: Map<ChapterId, List<Comment>> = Map(),
 }
   claim every id, held in @texts { held.chapter == id }
 
@@ -33,10 +34,47 @@ pub fn Holdings.add(edit self, take piece: Piece) {
     }
   }
 
+  claim every id: ChapterId {
+    @fragments.get(id) == match old piece {
+      :fragment(held) if held.chapter == id => some(held.comments)
+      else => (old @fragments).get(id)
+    }
+  }
+
   match take piece {
     :text(held) => @texts.put(held.chapter, held)
     :thread(held) => @threads.put(held.chapter, held.comments)
+    :fragment(held) => @fragments.put(held.chapter, held.comments)
   }
+}
+
+// The chapter's thread, or else the fragment of it.
+pub fn Holdings.comments_on(self, chapter: ChapterId) -> [Comment] {
+  if @threads.get(chapter) is some(comments) { return comments }
+  if @fragments.get(chapter) is some(comments) { return comments }
+  []
+}
+
+// Returns what to save of a thread that didn't come whole, or none if it has nothing new.
+pub fn Holdings.salvage(self, thread: Thread) -> Piece? {
+  // It never makes a story complete, loses nothing that's held, and adds nothing from elsewhere.
+  claim if result is some(piece) {
+    (piece is :thread(_)) == @threads.has(thread.chapter) and match piece {
+      :text(_) => false
+      :thread(kept) | :fragment(kept) => kept.chapter == thread.chapter
+        and every each in @comments_on(thread.chapter) { kept.comments.has(each) }
+        and every each in kept.comments {
+          @comments_on(thread.chapter).has(each) or thread.comments.has(each)
+        }
+    }
+  }
+
+  held = @comments_on(thread.chapter)
+  newer = thread.comments.filter(comment => comment.id > (held.last()?.id else 0))
+  if newer.is_empty() { return none }
+
+  longer = Thread { chapter: thread.chapter, comments: held + newer }
+  if @threads.has(thread.chapter) { :thread(longer) } else { :fragment(longer) }
 }
 
 // Whether the chapter's text is held at the listed revision.
@@ -58,14 +96,14 @@ pub fn Holdings.is_cut_short(self, thread: Thread, was: Entry, now: Entry) -> Bo
   claim if thread.comments.last()?.id == now.last_comment { not result }
   claim if not result { @is_safe_to_keep(thread, was, now) }
 
-  known = max(was.last_comment else 0, @threads.get(thread.chapter)?.last()?.id else 0)
+  known = max(was.last_comment else 0, @comments_on(thread.chapter).last()?.id else 0)
   (thread.comments.last()?.id else 0) < min(known, now.last_comment else 0)
 }
 
 // Whether a fetched thread would lose held comments to a site that now has none for the chapter.
 // That may have begun between two of the thread's pages.
 pub fn Holdings.is_switched_off(self, thread: Thread, now: Entry) -> Bool {
-  rescued = @threads.get(thread.chapter)?.last() else return false
+  rescued = @comments_on(thread.chapter).last() else return false
   newest = thread.comments.last() else return true
   now.last_comment is none and newest.id < rescued.id
 }

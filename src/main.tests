@@ -323,6 +323,10 @@ test "one comment that the site lists but never serves doesn't cost a chapter th
   with_stories([Story { ..story_of(1, comments: 5), max_served: 4 }], () => {
     expect run_rescue().exit_code == 1 and edition_of(1) is none
     for number in 1..=4 { expect shows_comment("partial.html", number) }
+
+    // Nor are they lost when the site switches its comments off.
+    Peers.stories[1] = story_of(1)
+    expect run_rescue().exit_code == 1 and shows_comment("partial.html", 4)
   })
 }
 

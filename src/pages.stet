@@ -43,7 +43,11 @@ fn held_text(entry: Entry, held: Holdings) -> Html {
 }
 
 fn held_thread(entry: Entry, held: Holdings) -> Html {
-  thread(held.threads.get(entry.id) else return notice("Its comments weren't rescued."))
+  if held.threads.get(entry.id) is some(comments) { return thread(comments) }
+
+  fragment = held.fragments.get(entry.id) else return notice("Its comments weren't rescued.")
+  warning = notice("Its later comments weren't rescued.")
+  "{warning}{thread(fragment)}"
 }
 
 fn page(title: Str, authors: [Text], status: Html, titles: [Text], sections: [Html]) -> Html {

@@ -71,6 +71,20 @@ test "a partial rescue marks each gap, and an old revision" {
   ]
 }
 
+test "a fragment of a thread is shown, and marked as one" {
+  comments = [Comment { id: 1, author: "Cy", text: "first" }]
+  fragment = alignment.Thread { chapter: ChapterId(10), comments }
+  expect shown(partial(listing(1, [(10, 1)]), holding([text_piece(10, 1), :fragment(fragment)])))
+    == [
+      "1. Chapter 10",
+      "text 10.1",
+      "Its later comments weren't rescued.",
+      "1 comment",
+      "Cy",
+      "first",
+    ]
+}
+
 test "nothing from the site becomes markup" {
   attack = "</title><script>alert(1)</script>"
   chapter = ChapterId(1)

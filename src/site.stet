@@ -16,9 +16,9 @@ pub type Standing = listed(Contents) | withdrawn
 // A page that couldn't be fetched, or that makes no sense.
 pub data Trouble { reason: Text }
 
-// Some pages of a thread, and whether the site has more.
+// Some pages of a thread, and whether the site has more or failed to give the next.
 pub data Stretch { comments: List<Comment>, rest: Rest }
-pub type Rest = nothing | more
+pub type Rest = nothing | more | failed(Trouble)
 
 pub type Delay = Duration where 1ms <= it <= 24h, "has to be from 1ms to 24h"
 
@@ -181,21 +181,33 @@ pub fn Site.comments(
     }
   }
 
-  var comments = List<Comment>(), newest = after
+  var comments = List<Comment>()
   for _ in 0..max_pages {
-    path: Url = "/stories/{Int(story)}/chapters/{position}/comments?after={newest}"
-    CommentsPage { comments: batch, more } = parse<CommentsPage>(@get(path))
-
-    // Without these two tests, a site that kept sending the same page would be asked forever.
-    if more and batch.is_empty() { fail Trouble { reason: "a page of comments is empty" } }
-    for comment in take batch {
-      if comment.id <= newest { fail Trouble { reason: "the comments are out of order" } }
-      newest = comment.id
-      comments.push(comment)
+    page = @comments_page(story, position, comments.last()?.id else after) catch e {
+      return Stretch { comments, rest: :failed(e) }
     }
 
-    if not more { return Stretch { comments, rest: :nothing } }
+    comments.extend(page.comments)
+    if not page.more { return Stretch { comments, rest: :nothing } }
   }
 
   Stretch { comments, rest: :more }
+}
+
+fn Site.comments_page(self, story: StoryId, position: Position, after: Int) -> CommentsPage {
+  path: Url = "/stories/{Int(story)}/chapters/{position}/comments?after={after}"
+  page = parse<CommentsPage>(@get(path))
+
+  // Without these two tests, a site that kept sending the same page would be asked forever.
+  if page.more and page.comments.is_empty() {
+    fail Trouble { reason: "a page of comments is empty" }
+  }
+
+  var newest = after
+  for comment in page.comments {
+    if comment.id <= newest { fail Trouble { reason: "the comments are out of order" } }
+    newest = comment.id
+  }
+
+  page
 }

@@ -24,7 +24,9 @@ fn comments_page(ids: [Int], more: Bool) -> Text {
 
 fn read_comment_ids(pages: [Text]) -> List<Int> {
   with Http = web.FakeHttp { replies: pages.map(page => web.reply(200, page)) } {
-    at("https://fic.example", 1ms).comments(story_id, 1, 0, 16).comments.map(comment => comment.id)
+    stretch = at("https://fic.example", 1ms).comments(story_id, 1, 0, 16)
+    if stretch.rest is :failed(trouble) { fail trouble }
+    stretch.comments.map(comment => comment.id)
   }
 }
 
