@@ -9,6 +9,7 @@ import ./story { Position, StoryId, Withdrawn }
 
 pub fn rescue_story(site: Site, archive: Archive, story: StoryId, patience: Int) -> Outcome {
   claim honors_withdrawal(story, result)
+  claim is_published_if_complete(story, result)
   claim before download.update(_, _, _, _) { Archive.is_withdrawn(story: story) returned false }
 
   // What's published is read from the archive after the download has ended.
@@ -25,6 +26,7 @@ pub fn rescue_story(site: Site, archive: Archive, story: StoryId, patience: Int)
 // For a story that's in the archive but no longer on the list. Its authors can still withdraw.
 pub fn check_consent(site: Site, archive: Archive, story: StoryId) -> Outcome {
   claim honors_withdrawal(story, result)
+  claim is_published_if_complete(story, result)
   claim admits_missing_comments(story, result)
 
   visit(archive, story, () => {
@@ -35,6 +37,7 @@ pub fn check_consent(site: Site, archive: Archive, story: StoryId) -> Outcome {
 
 // Makes what it can of what's already held, without asking the site.
 pub fn review(archive: Archive, story: StoryId) -> Outcome {
+  claim is_published_if_complete(story, result)
   claim admits_missing_comments(story, result)
 
   visit(archive, story, () => check_comments(archive, story))
@@ -50,6 +53,10 @@ fn check_comments(archive: Archive, story: StoryId) {
       fail Trouble { reason: "comments on chapter {index + 1}: the newest weren't rescued" }
     }
   }
+}
+
+spec fn is_published_if_complete(story: StoryId, outcome: Outcome) -> Bool {
+  outcome.state is not :complete(_) or Archive.publish(story: story) returned _
 }
 
 // A story is only complete with no caveat if each thread gets as far as its saved listing says.
