@@ -5,6 +5,8 @@
 - **How does an author withdraw?** In either of two ways: on the site, whose contents page gives each coauthor's consent, or by telling a volunteer, who runs `withdraw`. The second still works once the site has closed.
 - **Is a deleted story a withdrawal?** It's taken not to be. A closing site may answer 404 for everything, and that mustn't empty the archive. The copy is kept, and the run says that the story couldn't be checked.
 - **Should comments that were deleted on the site leave the archive?** They do when their thread is next fetched, unless all of a chapter's have gone. That looks just like a closing site that has switched comments off, so they're kept, and the story "may be out of date" until a volunteer deletes the chapter's file, held/comments-ID.json (or fragment-ID.json, for a thread that never came whole). A site that serves only some of a thread, and lists it that way, still costs the archive the rest. The alternative is never to drop a comment, even one that its writer deleted.
+- **Can the site's pages be believed?** They're taken at their word unless two contradict each other. A blank text is saved as its chapter, and isn't fetched again. A contents page that leaves out a middle chapter gets the later texts filed under the wrong chapters. A whole page of the same version then gives the story a caveat, but doesn't mend it, and the caveat goes at the next edit. The alternative is to fetch every chapter again in each run.
+- **Should a run end by checking consent once more?** It doesn't, so an author who withdraws on the site after their story is finished is only noticed by another rescue. The check would cost one request for each story. Nor is a `"consents": false` read in an error's body, such as a 410's.
 - **Can consent be given again?** Not on the site alone, because a coauthor who withdraws and then leaves the story would look the same. A volunteer has to delete the story's file in withdrawn/.
 
 ## What must always hold
@@ -24,7 +26,7 @@
 - A story is complete or partial by the newest listing that was read. If it becomes partial, its earlier complete edition stays.
 - A chapter whose comments were never fetched keeps its story partial. If only newer comments can't be fetched, the story is "complete, but may be out of date". `report` says that whenever the saved listing names a newer comment than is held, and so does a rescue of a story that's off the list.
 - A thread is unfinished if one of its pages fails, or if it ends before the newest comment that was listed or held, unless the next listing shows that those comments were deleted. Its newer comments are then added to those that are held, and none is removed. If it has never come whole, it's shown in partial.html and keeps its story partial.
-- A thread that's under way when a run is stopped, or when its story's contents can't be read, starts again in the next run.
+- A thread that's under way when a run is stopped, or gives up on its story, starts again in the next run.
 - A chapter's comments are fetched at most once in a run, and again in a later one if its newest comment has changed. So an edit or a deletion of an older comment isn't noticed until then.
 - A chapter that its author deleted leaves the archive when the next complete edition is saved.
 - A request is tried up to five times, for a minute each, if it's lost or gets a 429, 500, 502, 503 or 504. Redirects aren't followed, and a page may have up to 16 MiB.

@@ -27,7 +27,7 @@ In half a minute it prints these lines, in the order that the stories finish:
 | `serials withdraw ARCHIVE STORY` | Removes a story and keeps it from being fetched again, for an author who tells a volunteer. A rescue that's under way drops the story within about a second. |
 
 LIST has a story's number on each line, and `#` begins a comment. `rescue` has three more options:
-- `--delay 500ms` is the least time from one request to the next, across all stories. A Retry-After from the site pauses them all.
+- `--delay 500ms` is the least time from one request to the next, across all stories. A 429 or 503 with a Retry-After pauses them all.
 - `--parallel 4` is the most requests at once.
 - `--patience 20` is how many batches may get a story no closer to complete before it's left as partial.
 
@@ -60,18 +60,21 @@ The exit code is 0 if every story is complete or withdrawn, 1 if any is partial 
 
 **No misfiled pages**
 - A page that's served between two listings is either dropped or labeled with the chapter that it really came from, whatever edits were made. This assumes that the site raises `version` at each edit, lists each chapter at the position where it serves it, and serves no stale page.
-- A piece is only saved with that label. It's worked out from the listing that was read last before the page was asked for, the one that was asked for after it arrived, and the position in its address. Filing it touches no other chapter. Joining a thread's pages is only tested.
+- A piece is only saved with that label. It's worked out from the listing that was read last before the page was asked for, the one that was asked for after it arrived, and the position in its address. Filing it touches no other chapter. A long thread is labeled a stretch at a time, and only stretches of one chapter are joined. That none of its pages is skipped is only tested.
 - A text that's held at the listed revision is never asked for, wherever it has moved. That the same goes for a thread, and for what an earlier run saved, is only tested.
 
 **Consent**
 - A contents page counts as a withdrawal exactly when it's JSON and one of its authors has `"consents": false`, whatever else it holds. It gives a listing only if it has authors, and each says `true`. Only an answer with status 200 is read.
-- A download starts only after a check that found no recorded withdrawal. It fetches no chapter or comment before it has read a consenting page, or after a reading that didn't confirm consent. That a `withdraw` command stops one that's under way is only tested.
+- A download starts only after a check that found no recorded withdrawal. It fetches no chapter or comment before it has read a consenting page, or after a reading that didn't confirm consent. That consent is read again every 16 pages, and that a `withdraw` command stops a download that's under way, is only tested.
 - If the site gives a withdrawal, the story's folder is removed and the withdrawal is recorded, or else the story is reported as failed.
 - A story's folder is only removed if the site gave a withdrawal for that story, one was found in withdrawn/, or the volunteer named it to `withdraw`. Single files are only removed in publishing an edition and in clearing the list of partial rescues. That those take the right files is only tested, except that the clean-up of held/ spares the edition's own pieces.
 - Each save of a story's file comes after a check that found no withdrawal. That the lock keeps a withdrawal from slipping in between is only tested.
 
 **Comments**
-- A thread is only saved if it reaches the newest comment that's listed after the fetch, or else both the one that was listed before it and the one that's held. That a refused thread makes the story "may be out of date" is only tested. A site that drops older comments, or drops them from its listing too, is taken to have deleted them.
+- A thread is only saved if it reaches the newest comment that's listed after the fetch, or both the one that was listed before its last stretch and the one that's held, or has every comment of the held thread that it replaces. A site that drops older comments, or drops some from its listing too, is taken to have deleted them.
+- Rescued comments are never replaced by an empty thread, or by one that ends sooner while the site lists none.
+- What's saved of a thread that breaks off loses no held comment, and never makes a story complete. That its new comments are all kept, and that the run says what went wrong, is only tested.
+- `report`, or a rescue of a story that's off the list, only calls a story complete with no caveat if each held thread reaches the newest comment in the saved listing.
 
 **The list of partial rescues**
 - Each story on the volunteers' list or in the archive gets an outcome, and the list is written from all that aren't complete or withdrawn. The exit code that's worked out from them is only 0 if each is complete, with no caveat, or withdrawn. Reading the volunteers' list, finding the archive's stories, wording the lines and exiting with that code are only tested.
