@@ -7,12 +7,14 @@ pub data Chapter { id: Int, revision: Int = 1, comments: Int = 0 }
 
 // With `max_served`, each thread ends after that many comments, whatever the contents page says.
 // With `breaks_with` too, it promises more, and that's the answer for the next page.
+// The contents page leaves out the chapters whose ids are `unlisted`, though they're still served.
 pub data Story {
   chapters: List<Chapter>,
   version: Int = 1,
   coauthor_consents: Bool = true,
   max_served: Int? = none,
   breaks_with: FakeResponse? = none,
+  unlisted: List<Int> = [],
 }
 
 // A story whose chapters have the ids 1 to `size`, and this many comments each.
@@ -50,7 +52,7 @@ pub fn Chapter.text(self) -> Text { "text {@id}.{@revision}" }
 pub fn Chapter.comment_text(self, number: Int) -> Text { "comment {number} on {@id}" }
 
 fn Story.contents_page(self) -> Text {
-  entries = @chapters.map(chapter => {
+  entries = @chapters.filter(chapter => not @unlisted.has(chapter.id)).map(chapter => {
     last_comment = if chapter.comments == 0 { "null" } else { "{chapter.comments}" }
     """
       \{"id": {chapter.id}, "revision": {chapter.revision}, "title": "Part {chapter.id}",

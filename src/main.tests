@@ -285,6 +285,21 @@ test "whatever a story's shape, its contents are read every 16 pages" (
   })
 }
 
+// ## A contents page that leaves chapters out
+
+test "a text that a short contents page misfiled is fetched again once a fuller page comes" {
+  with_stories([Story { ..story_of(3, comments: 1), unlisted: [2] }], () => {
+    expect run_rescue() == CommandResult { stdout: "1: complete, 2 chapters\n" }
+    Peers.stories[1].unlisted = []
+    _ = run_rescue()
+
+    Peers.stories[1].apply(:insert(3))
+    expect run_rescue() == CommandResult { stdout: "1: complete, 4 chapters\n" }
+    expect is_up_to_date(1)
+    expect text_requests().count(path => path == "stories/1/chapters/1") == 1
+  })
+}
+
 // ## A site that's being switched off
 
 const cut_short = "(comments on chapter 1: the site lists newer ones than it gave)"
