@@ -14,7 +14,8 @@ data Planned { after: Int, change: Edit }
 
 // `paths` and `times` have every request so far. `broken` has the paths that are answered with 404.
 // `listings` has the chapters of each contents page that was served. Story 1's coauthor withdraws
-// once `withdraws_after` requests have been answered.
+// once `withdraws_after` requests have been answered, and all of its chapters are listed once
+// `lists_all_after` have.
 shared type FakeSite {
   stories: Map<Int, Story> = Map(),
   paths: List<Text> = [],
@@ -23,6 +24,7 @@ shared type FakeSite {
   plan: List<Planned> = [],
   listings: List<List<Chapter>> = [],
   withdraws_after: Int? = none,
+  lists_all_after: Int? = none,
   refusals: Map<Int, FakeResponse> = Map(),  // by the request's number, from 1
   delay_ms: Int = 0,
 }
@@ -34,6 +36,7 @@ FakeSite is Peers {
     }
 
     if @withdraws_after == @paths.size { @stories[1].coauthor_consents = false }
+    if @lists_all_after == @paths.size { @stories[1].unlisted = [] }
 
     // A cached page could be older than the listing that was read before it.
     expect request.header("cache-control") == "no-cache"
@@ -297,6 +300,51 @@ test "a text that a short contents page misfiled is fetched again once a fuller 
     expect run_rescue() == CommandResult { stdout: "1: complete, 4 chapters\n" }
     expect is_up_to_date(1)
     expect text_requests().count(path => path == "stories/1/chapters/1") == 1
+  })
+}
+
+fn held_file(name: Str) -> Text? { read_file("out/stories/1/held/{name}") }
+
+// For each chapter but the last, how many comments it has and whether it's left out at first.
+type Omissions = List<(ThreadSize, Bool)> where 1 <= it.size <= 4
+type RequestCount = Int where 0 <= it <= 60
+
+test "whichever chapters were left out, and whenever they're listed, each ends up with its own" (
+  omissions: Omissions,
+  lists_all_after: RequestCount,
+) {
+  with_stories([story_of(omissions.size + 1, comments: 25)], () => {
+    for index, (size, is_left_out) in omissions {
+      Peers.stories[1].chapters[index].comments = size
+      if is_left_out { Peers.stories[1].unlisted.push(index + 1) }
+    }
+
+    // A run that reads the fuller page keeps no caveat from the shorter one.
+    Peers.lists_all_after = lists_all_after
+    first = run_rescue("--delay 1ms")
+    listed = json.parse(held_file("contents.json") else panic("a listing was read")).at("chapters")
+    if listed.items().count() == omissions.size + 1 {
+      expect first.exit_code == 0 and is_up_to_date(1)
+    }
+
+    Peers.stories[1].unlisted = []
+    expect run_rescue("--delay 1ms").exit_code == 0 and is_up_to_date(1)
+  })
+}
+
+test "whatever fails as a fuller page is believed, no misfiled piece outlasts the next edit" {
+  with_stories([Story { ..story_of(3, comments: 1), unlisted: [2] }], () => {
+    expect run_rescue().exit_code == 0
+    names: [Str] = ["contents.json", "text-3.json", "comments-3.json"]
+    by_short_page = names.map(name => held_file(name))
+
+    Peers.stories[1].unlisted = []
+    run = simulate(() => run_rescue("--delay 1ms"))
+    has_begun = names.map(name => held_file(name)) != by_short_page
+
+    Peers.stories[1].apply(:insert(3))
+    expect run_rescue().exit_code == 0
+    if has_begun or run.exit_code == 0 { expect is_up_to_date(1) }
   })
 }
 
