@@ -5,15 +5,15 @@
 - **How does an author withdraw?** In either of two ways: on the site, whose contents page gives each coauthor's consent, or by telling a volunteer, who runs `withdraw`. The second still works once the site has closed.
 - **Is a deleted story a withdrawal?** It's taken not to be. A closing site may answer 404 for everything, and that mustn't empty the archive. The copy is kept, and the run says that the story couldn't be checked.
 - **Should comments that were deleted on the site leave the archive?** They do when their thread is next fetched, unless all of a chapter's have gone. That looks just like a closing site that has switched comments off, so they're kept, and the story "may be out of date" until a volunteer deletes the chapter's file, held/comments-ID.json (or fragment-ID.json, for a thread that never came whole). A site that serves only some of a thread, and lists it that way, still costs the archive the rest. The alternative is never to drop a comment, even one that its writer deleted.
-- **Can the site's pages be believed?** They're taken at their word unless two contradict each other. A blank text is saved as its chapter, and isn't fetched again. A contents page that leaves out a middle chapter gets the later texts filed under the wrong chapters. A whole page of the same version then gives the story a caveat, but doesn't mend it, and the caveat goes at the next edit. The alternative is to fetch every chapter again in each run.
+- **Can the site's pages be believed?** They're taken at their word unless two contradict each other. A blank text is saved as its chapter, and isn't fetched again. The alternative is to fetch every chapter again in each run.
 - **Should a run end by checking consent once more?** It doesn't, so an author who withdraws on the site after their story is finished is only noticed by another rescue. The check would cost one request for each story. Nor is a `"consents": false` read in an error's body, such as a 410's.
 - **Can consent be given again?** Not on the site alone, because a coauthor who withdraws and then leaves the story would look the same. A volunteer has to delete the story's file in withdrawn/.
 
 ## What must always hold
 1. A story that's called complete has exactly the chapters of one contents listing, in that order and at those revisions.
-2. No text or comment is ever filed under another chapter, however the chapters move while they're fetched.
+2. No text or comment is ever filed under another chapter, however the chapters move while they're fetched. Once a fuller contents page is believed, nothing that the shorter one misfiled reaches a new edition.
 3. Once any coauthor's withdrawal is known, the story isn't fetched or saved any more, and its copy is removed. Nothing else removes a story.
-4. A chapter that's held isn't fetched again just because it moved, or because the run was stopped.
+4. A chapter that's held isn't fetched again just because it moved, or because the run was stopped. The exception is one that a fuller contents page shifts.
 5. The site never gets requests faster, or more of them at once, than the volunteer allowed.
 6. Every story that isn't complete or withdrawn is on the list of partial rescues.
 7. A crash, a power cut or a site that has gone never spoils what was rescued before.
@@ -22,7 +22,7 @@
 - A withdrawal on the site is noticed when the story's contents are next read: after the current batch of up to 16 pages of text or comments, with their retries, or in the next rescue if the story is finished.
 - One author's `"consents": false` is a withdrawal whatever else is wrong with the page, as long as it's JSON.
 - A story that's in the archive but off the list is kept as it is. Each rescue still checks its authors' consent, and reports on it.
-- A contents page that doesn't give every author's consent, lists no chapters, lists one twice, is older than one read before, or has lost, moved or revised a chapter without raising its version ends that story's fetching for the run, and removes nothing. If it was the earlier page that was wrong, delete the story's held/ and rescue it again.
+- A contents page that doesn't give every author's consent, lists no chapters, lists one twice, is older than one read before, or has lost, reordered or revised a chapter without raising its version ends that story's fetching for the run, and removes nothing. If it was the earlier page that was wrong, delete the story's held/ and rescue it again.
 - A story is complete or partial by the newest listing that was read. If it becomes partial, its earlier complete edition stays.
 - A chapter whose comments were never fetched keeps its story partial. If only newer comments can't be fetched, the story is "complete, but may be out of date". `report` says that whenever the saved listing names a newer comment than is held, and so does a rescue of a story that's off the list.
 - A thread is unfinished if one of its pages fails, or if it ends before the newest comment that was listed or held, unless the next listing shows that those comments were deleted. Its newer comments are then added to those that are held, and none is removed. If it has never come whole, it's shown in partial.html and keeps its story partial.

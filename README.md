@@ -50,6 +50,8 @@ The exit code is 0 if every story is complete or withdrawn, 1 if any is partial 
 
 `version` has to go up whenever a chapter is inserted, deleted, moved or revised. A chapter keeps its `id`, and gets a new `revision` when its text changes. `last_comment` is the id of the chapter's newest comment. It and `parent` may be null. Another site's format would need changes only in src/site.stet, provided that it has these facts.
 
+A contents page that leaves a chapter out gets the later ones filed wrongly. So a page of the same version that only adds chapters, anywhere, is believed. Each chapter that it shifts loses its held text and comments, which were another's, and is fetched again, even if the run is killed in between. The earlier edition stays until a new one is complete. **That's the only contradiction that's mended.** A page that loses, reorders or revises a chapter at the same version is refused, even if it's the true one. And if the author edits the story before a download has read the fuller page, the mistake can't be seen. In either case, delete the story's held/ and rescue it again.
+
 ## How sure it is
 ### Proved, and where each proof stops
 **Complete editions**

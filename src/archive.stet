@@ -1,7 +1,7 @@
 // The folder that rescued stories are kept in. README.md shows its layout.
 //
 // Each file is replaced whole, and means the same whichever others have been saved. So a run may be
-// killed between any two saves.
+// killed between any two saves. The one change that takes several files is a Correction.
 import io
 import json { Json }
 import ./alignment { Piece }
@@ -15,6 +15,13 @@ pub type Archive { root: Path }
 
 // The newest listing that was read of a story, and all that is held of it.
 pub data Saved { contents: Contents?, held: Holdings }
+
+// A fuller listing of the same version, and the chapters whose held pieces it shows to be
+// another's. It has a file of its own until those are gone, so that a run that's killed can't do
+// just a part.
+data Correction { contents: Contents, misfiled: List<ChapterId> }
+
+Correction is Json { is_saved = true }
 
 // A file can't be read, written or understood.
 pub data DiskError { reason: Text }
@@ -52,6 +59,7 @@ fn Archive.held_folder(self, story: StoryId) -> Path { "{@folder(story)}/held" }
 fn Archive.withdrawal_file(self, story: StoryId) -> Path { "{@root}/withdrawn/{Int(story)}" }
 
 const listing_name = "contents.json"
+const correction_name = "correction.json"
 
 fn text_name(chapter: ChapterId) -> Text { "text-{Int(chapter)}.json" }
 
@@ -82,8 +90,13 @@ pub fn Archive.stories(self) -> List<StoryId> {
   names_in("{@root}/stories").filter_map(name => parse_id(name)).sorted_by(story => Int(story))
 }
 
+// This first finishes a correction that was cut short, so nothing that's misfiled is ever loaded.
 pub fn Archive.load(self, story: StoryId) -> Saved {
   folder = @held_folder(story)
+  if names_in(folder).has(correction_name) {
+    @finish_correction(story, read_saved<Correction>("{folder}/{correction_name}"))
+  }
+
   var saved = Saved { contents: none, held: Holdings.new() }
   for name in names_in(folder) {
     if name == listing_name { saved.contents = read_saved<Contents>("{folder}/{name}") }
@@ -122,6 +135,24 @@ pub fn Archive.save_listing(self, story: StoryId, contents: Contents) {
   @save(story, "{@held_folder(story)}/{listing_name}", json.encode(contents))
 }
 
+// Saves a listing, and removes all that's held of the misfiled chapters, as one change.
+pub fn Archive.correct_listing(self, story: StoryId, contents: Contents, misfiled: Set<ChapterId>) {
+  correction = Correction { contents, misfiled: misfiled.keys() }
+  @save(story, "{@held_folder(story)}/{correction_name}", json.encode(correction))
+  @finish_correction(story, correction)
+}
+
+fn Archive.finish_correction(self, story: StoryId, correction: Correction) {
+  for chapter in correction.misfiled {
+    @remove_held(story, text_name(chapter))
+    @remove_held(story, thread_name(chapter))
+    @remove_held(story, fragment_name(chapter))
+  }
+
+  @save_listing(story, correction.contents)
+  @remove_held(story, correction_name)
+}
+
 pub fn Archive.save_piece(self, story: StoryId, piece: Piece) {
   claim if succeeds { has_saved(story, piece) }
 
@@ -146,7 +177,7 @@ pub fn Archive.publish(self, story: StoryId, edition: Edition) {
 
   // Nothing goes until both forms of the edition are saved, and none of its own pieces go at all.
   claim before io.remove(_, _) { Archive.save.calls.size >= 2 and Archive.save never failed }
-  claim before Archive.remove_piece(_, _, name) {
+  claim before Archive.remove_held(_, _, name) {
     every chapter in edition.chapters {
       name != text_name(chapter.id) and name != thread_name(chapter.id)
     }
@@ -163,11 +194,11 @@ pub fn Archive.publish(self, story: StoryId, edition: Edition) {
   }
 
   for name in names_in(@held_folder(story)) {
-    if is_piece_name(name) and not needed.has(name) { @remove_piece(story, name) }
+    if is_piece_name(name) and not needed.has(name) { @remove_held(story, name) }
   }
 }
 
-fn Archive.remove_piece(self, story: StoryId, name: Str) {
+fn Archive.remove_held(self, story: StoryId, name: Str) {
   on_disk(() => io.remove("{@held_folder(story)}/{name}"))
 }
 

@@ -21,7 +21,9 @@ type Progress {
   // Parts that aren't asked for again in this run: those that the site can't give, and threads that
   // were fetched, since readers may never stop commenting.
   settled: Set<Part> = Set(),
-  first_trouble: Trouble? = none,
+
+  // Why each part was given up on, in the order that they were.
+  troubles: Map<Part, Trouble> = Map(),
 
   // The comments so far of each thread that has more pages to come.
   begun: Map<ChapterId, List<Comment>> = Map(),
@@ -40,13 +42,21 @@ spec fn Progress.joined(self, piece: Piece) -> Piece {
 
 fn Progress.give_up(edit self, part: Part, take trouble: Trouble) {
   @settled.add(part)
-  if @first_trouble is none { @first_trouble = trouble }
+  @troubles.put(part, trouble)
 }
 
-// Nothing is given up on silently: either there's trouble to report, or all that's settled is held.
+// Starts these chapters afresh.
+fn Progress.forget(edit self, chapters: Set<ChapterId>) {
+  @settled.retain(part => not chapters.has(part.chapter()))
+  @troubles.retain((part, _) => not chapters.has(part.chapter()))
+  @begun.retain((id, _) => not chapters.has(id))
+}
+
+// Nothing is given up on silently: each part that's settled has trouble to report, or is held.
 spec fn Progress.is_honest(self, held: Holdings) -> Bool {
-  @first_trouble is not none
-    or every part in @settled { part is :thread(id) and held.threads.has(id) }
+  every part in @settled {
+    @troubles.has(part) or (part is :thread(id) and held.threads.has(id))
+  }
 }
 
 // Fails with Trouble if the site left anything missing or out of date. All that was rescued
@@ -66,7 +76,7 @@ pub fn update(site: Site, archive: Archive, story: StoryId, patience: Int) {
   }
 
   // Each listing is offered to the archive as soon as it's read, even if the download then fails.
-  claim before keep_listing(_, kept, listing, _) {
+  claim before keep_listing(_, kept, listing, _, _) {
     kept == story and last read_listing(story: story) returned listing
   }
 
@@ -83,10 +93,10 @@ pub fn update(site: Site, archive: Archive, story: StoryId, patience: Int) {
 
   // The site is asked before the archive is read, so that a damaged file can't hide a withdrawal.
   var before = read_listing(site, story)
-  var saved = archive.load(story)
-  keep_listing(archive, story, before, edit saved)
+  var saved = archive.load(story), progress = Progress {}
+  keep_listing(archive, story, before, edit saved, edit progress)
 
-  var progress = Progress {}, setbacks = 0, wanted_before: Int? = none, begun_before = 0
+  var setbacks = 0, wanted_before: Int? = none, begun_before = 0
   loop {
     invariant progress.is_honest(saved.held)
     invariant last read_listing returned before
@@ -107,7 +117,7 @@ pub fn update(site: Site, archive: Archive, story: StoryId, patience: Int) {
     before = run_round(site, archive, story, before, batch, edit saved, edit progress)
   }
 
-  if progress.first_trouble is some(trouble) { fail trouble }
+  if progress.troubles.values().first() is some(trouble) { fail trouble }
 }
 
 // Returns the listing that was read after the batch.
@@ -144,7 +154,7 @@ fn run_round(
   results = tasks.map(batch, want => fetch(site, story, want, progress, pages_each))
   prove every index, each in results { fetch(story: story, want: batch[index]) returned each }
   after = read_listing(site, story)
-  keep_listing(archive, story, after, edit saved)
+  keep_listing(archive, story, after, edit saved, edit progress)
 
   for index, fetched in take results {
     want = batch[index]
@@ -304,8 +314,18 @@ pub fn read_listing(site: Site, story: StoryId) -> Contents {
 }
 
 // Makes this the story's newest listing.
-fn keep_listing(archive: Archive, story: StoryId, contents: Contents, edit saved: Saved) {
+fn keep_listing(
+  archive: Archive,
+  story: StoryId,
+  contents: Contents,
+  edit saved: Saved,
+  edit progress: Progress,
+) {
   claim before Archive.save_listing(_, kept, listing) {
+    kept == story and listing == contents and may_replace(contents, old saved.contents)
+  }
+
+  claim before Archive.correct_listing(_, kept, listing, _) {
     kept == story and listing == contents and may_replace(contents, old saved.contents)
   }
 
@@ -314,6 +334,8 @@ fn keep_listing(archive: Archive, story: StoryId, contents: Contents, edit saved
   claim if may_replace(contents, old saved.contents) { never fails Trouble }
 
   if saved.contents == contents { return }
+
+  var misfiled = Set<ChapterId>()
   if saved.contents is some(known) {
     if contents.version < known.version {
       fail Trouble { reason: "contents: the page is older than one that was read before" }
@@ -326,21 +348,38 @@ fn keep_listing(archive: Archive, story: StoryId, contents: Contents, edit saved
         reason: "contents: the page has lost or moved a chapter, though its version is the same",
       }
     }
+
+    // The earlier page left chapters out, so those after them were asked for at others' positions.
+    if contents.version == known.version { misfiled = contents.shifted_from(known) }
   }
 
-  archive.save_listing(story, contents)
+  if misfiled.is_empty() {
+    archive.save_listing(story, contents)
+  } else {
+    archive.correct_listing(story, contents, misfiled)
+    saved.held.forget(misfiled)
+    progress.forget(misfiled)
+  }
+
   saved.contents = contents
 }
 
-// A listed chapter can only be dropped, moved or revised by a later version of the story.
+// A listed chapter can only be dropped, reordered or revised by a later version of the story.
 spec fn may_replace(contents: Contents, earlier: Contents?) -> Bool {
   if earlier is some(known) and contents.version <= known.version {
-    contents.version == known.version and every index, was in known.chapters {
-      contents.chapters.get(index) is some(now)
-        and now.id == was.id
-        and now.revision == was.revision
-    }
+    contents.version == known.version and only_adds(contents.chapters, known.chapters)
   } else {
     true
   }
+}
+
+// Whether deleting some of the entries would leave the known chapters, at their known revisions.
+spec fn only_adds(entries: [Entry], known: [Entry]) -> Bool {
+  was = known.last() else return true
+  now = entries.last() else return false
+  earlier = entries[..entries.size - 1]
+  only_adds(earlier, known)
+    or (now.id == was.id
+      and now.revision == was.revision
+      and only_adds(earlier, known[..known.size - 1]))
 }

@@ -13,6 +13,12 @@ pub type Holdings {
 // Something that can be fetched, named in a way that doesn't change when chapters move.
 pub type Part = text(chapter: ChapterId, revision: Int) | thread(chapter: ChapterId)
 
+pub fn Part.chapter(self) -> ChapterId {
+  match self {
+    :text(chapter, _) | :thread(chapter) => chapter
+  }
+}
+
 // A part to fetch, and where the latest listing says that it is.
 pub data Want { position: Position, part: Part }
 
@@ -46,6 +52,13 @@ pub fn Holdings.add(edit self, take piece: Piece) {
     :thread(held) => @threads.put(held.chapter, held.comments)
     :fragment(held) => @fragments.put(held.chapter, held.comments)
   }
+}
+
+// Drops all that was filed under these chapters.
+pub fn Holdings.forget(edit self, chapters: Set<ChapterId>) {
+  @texts.retain((id, _) => not chapters.has(id))
+  @threads.retain((id, _) => not chapters.has(id))
+  @fragments.retain((id, _) => not chapters.has(id))
 }
 
 // The chapter's thread, or else the fragment of it.

@@ -31,7 +31,12 @@ claim before Archive.withdraw(_, story) {
 
 claim never uses io.remove_tree except [Archive.withdraw]
 claim never uses Archive.record_withdrawal except [Archive.withdraw]
-claim never uses io.remove except [Archive.publish, Archive.remove_partial_list]
+
+claim never uses io.remove except [
+  Archive.publish,
+  Archive.finish_correction,
+  Archive.remove_partial_list,
+]
 
 // There's no other way to change a file, such as by renaming or truncating it.
 claim never uses files except [
@@ -64,8 +69,10 @@ claim never uses download.run_round except [download.update]
 claim never uses network except [Site.get]
 claim before web.Client.send(_, _, _) inside semaphore.with_permit { true }
 
-// Listings and editions are each saved in one place.
-claim never uses Archive.save_listing except [download.keep_listing]
+// Listings and editions are each chosen in one place.
+claim never uses Archive.save_listing except [download.keep_listing, Archive.finish_correction]
+claim never uses Archive.correct_listing except [download.keep_listing]
+claim never uses Archive.finish_correction except [Archive.correct_listing, Archive.load]
 claim never uses Archive.publish except [rescue.publish]
 
 // Copies consenting authors' stories from a closing fiction site.

@@ -449,11 +449,12 @@ test "a contents page that has lost chapters without an edit doesn't shorten the
   })
 }
 
-test "a contents page that has moved chapters without an edit isn't believed" {
+test "a contents page that has moved, revised or lost a chapter without an edit isn't believed" {
   with_stories([story_of(3)], () => {
     expect run_rescue().exit_code == 0
-    change: Edit = each(:move(0, 2), :insert(1))
+    change: Edit = each(:move(0, 2), :revise(1), :delete(1))
     Peers.stories[1].apply(change)
+    if each(false, true) { Peers.stories[1].apply(:insert(1)) }
     Peers.stories[1].version = 1
     expect run_rescue().exit_code == 1 and edition_of(1) == story_of(3).chapters
   })

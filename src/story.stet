@@ -49,12 +49,26 @@ pub fn Contents.checked(
 
 pub fn Contents.entry_at(self, position: Position) -> read Entry? { @chapters.get(position - 1) }
 
-// Whether this lists each chapter that the other does, at the same position and revision.
+// Whether this lists each chapter that the other does, in the same order and at the same revision.
 pub fn Contents.has_chapters_of(self, other: Contents) -> Bool {
-  for index, was in other.chapters {
-    now = @chapters.get(index) else return false
-    if now.id != was.id or now.revision != was.revision { return false }
+  var found = 0
+  for now in @chapters {
+    if other.chapters.get(found) is some(was)
+        and now.id == was.id
+        and now.revision == was.revision {
+      found += 1
+    }
   }
 
-  true
+  found == other.chapters.size
+}
+
+// Returns the chapters of the other listing that this one doesn't have at the same position.
+pub fn Contents.shifted_from(self, other: Contents) -> Set<ChapterId> {
+  var shifted = Set<ChapterId>()
+  for index, was in other.chapters {
+    if @chapters.get(index)?.id != was.id { shifted.add(was.id) }
+  }
+
+  shifted
 }
