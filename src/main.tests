@@ -513,6 +513,8 @@ test "comments that the listing has dropped too were deleted" {
 
 // ## Withdrawals
 
+const refusal_page = `{"authors": [{"name": "Bo", "consents": false}]}`
+
 // Whether any file on the disk, even a temporary one, is in the story's folder.
 fn has_copy(story: Int) -> Bool {
   main_host().edit_disk(disk => disk.files.any((name, _) => name.contains("stories/{story}/")))
@@ -554,6 +556,27 @@ test "a withdrawal removes the copy even if another author's name has been blank
     Peers.refusals[next_request] = FakeResponse { body }
     expect run_rescue() == CommandResult { stdout: "1: withdrawn, no copy kept\n" }
     expect not has_copy(1)
+  })
+}
+
+test "a withdrawal in the body of a 410 removes the copy" {
+  with_stories([story_of(1)], () => {
+    expect run_rescue().exit_code == 0
+    next_request = Peers.paths.size + 1
+    Peers.refusals[next_request] = FakeResponse { status: 410, body: refusal_page }
+    expect run_rescue() == CommandResult { stdout: "1: withdrawn, no copy kept\n" }
+    expect not has_copy(1)
+  })
+}
+
+test "a withdrawal after a story has finished, while another is being fetched, leaves no copy" {
+  with_stories([story_of(1), story_of(3)], () => {
+    Peers.withdraws_after = 6
+    expect run_rescue("--parallel 1") == CommandResult {
+      stdout: "1: complete, 1 chapter\n2: complete, 3 chapters\n1: withdrawn, no copy kept\n",
+    }
+
+    expect not has_copy(1) and is_up_to_date(2)
   })
 }
 
