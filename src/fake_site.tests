@@ -12,6 +12,7 @@ pub data Story {
   chapters: List<Chapter>,
   version: Int = 1,
   coauthor_consents: Bool = true,
+  status_once_withdrawn: Int = 200,  // of the contents page
   max_served: Int? = none,
   breaks_with: FakeResponse? = none,
   unlisted: List<Int> = [],
@@ -79,8 +80,11 @@ fn Chapter.comments_page(self, after: Int) -> Text {
 
 pub fn Story.respond(self, request: PeerRequest) -> FakeResponse {
   not_found = FakeResponse { status: 404 }
-  ["GET", "stories", _, "chapters", position, ..] = request.route
-    else return FakeResponse { body: @contents_page() }
+  ["GET", "stories", _, "chapters", position, ..] = request.route else {
+    status = if @coauthor_consents { 200 } else { @status_once_withdrawn }
+    return FakeResponse { status, body: @contents_page() }
+  }
+
   chapter = @chapters.get((position.to_int() else return not_found) - 1) else return not_found
 
   if request.query.get("after")?.to_int() is some(after) {

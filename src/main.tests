@@ -580,6 +580,44 @@ test "a withdrawal after a story has finished, while another is being fetched, l
   })
 }
 
+type Circumstance = new | up_to_date | off_the_list | partial | damaged | contradicted
+type Status = Int where 200 <= it <= 599 and it != 204 and it != 205 and it != 304
+type EarlyRequest = Int where 0 <= it <= 24
+type AtOnce = Int where 1 <= it <= 3
+
+// Leaves story 1 in this state for the next rescue, which has all of story 2 to fetch.
+fn arrange(circumstance: Circumstance) {
+  write_file("list", "1\n")
+  if circumstance is :partial { Peers.broken.add("stories/1/chapters/2") }
+  if circumstance is not :new { _ = run_rescue("--delay 1ms") }
+  if circumstance is :damaged { write_file("out/stories/1/held/text-1.json", "damaged") }
+  if circumstance is :contradicted { Peers.stories[1].version = 0 }
+  write_file("list", if circumstance is :off_the_list { "2\n" } else { "1\n2\n" })
+  Peers.paths.clear()
+}
+
+test "any withdrawal that's shown before a rescue's last text or comment leaves no copy" (
+  circumstance: Circumstance,
+  status: Status,
+  withdraws_after: EarlyRequest,
+  at_once: AtOnce,
+) {
+  with_stories([Story { ..story_of(2), status_once_withdrawn: status }, story_of(10)], () => {
+    arrange(circumstance)
+    Peers.withdraws_after = withdraws_after
+    run = run_rescue("--delay 1ms --parallel {at_once}")
+
+    last_page = Peers.paths.find_last_where(path => path.contains("chapters"))
+      else panic("story 2 was fetched")
+    if withdraws_after <= last_page {
+      expect not has_copy(1) and run.exit_code == 0 and partial_list() == ""
+      expect run.stdout.lines().count(line => line == "1: withdrawn, no copy kept") == 1
+    }
+
+    expect is_up_to_date(2)
+  })
+}
+
 test "a withdrawn story isn't asked for again, until a volunteer deletes its record" {
   with_stories([Story { ..story_of(2), coauthor_consents: false }], () => {
     expect run_rescue().exit_code == 0 and Peers.paths == ["stories/1"]
