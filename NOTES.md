@@ -6,7 +6,7 @@
 - **Is a deleted story a withdrawal?** It's taken not to be. A closing site may answer 404 for everything, and that mustn't empty the archive. The copy is kept, and the run says that the story couldn't be checked.
 - **Should comments that were deleted on the site leave the archive?** They do when their thread is next fetched, unless all of a chapter's have gone. That looks just like a closing site that has switched comments off, so they're kept, and the story "may be out of date" until a volunteer deletes the chapter's file, held/comments-ID.json (or fragment-ID.json, for a thread that never came whole). A site that serves only some of a thread, and lists it that way, still costs the archive the rest. The alternative is never to drop a comment, even one that its writer deleted.
 - **Can the site's pages be believed?** They're taken at their word unless two contradict each other. A blank text is saved as its chapter, and isn't fetched again. The alternative is to fetch every chapter again in each run.
-- **Should a run end by checking consent once more?** It doesn't, so an author who withdraws on the site after their story is finished is only noticed by another rescue. The check would cost one request for each story. Nor is a `"consents": false` read in an error's body, such as a 410's.
+- **Should a run end by checking consent once more?** It doesn't, so an author who withdraws on the site after their story is finished is only noticed by another rescue. The check would cost one request for each story.
 - **Can consent be given again?** Not on the site alone, because a coauthor who withdraws and then leaves the story would look the same. A volunteer has to delete the story's file in withdrawn/.
 
 ## What must always hold
@@ -20,7 +20,7 @@
 
 ## Other rules
 - A withdrawal on the site is noticed when the story's contents are next read: after the current batch of up to 16 pages of text or comments, with their retries, or in the next rescue if the story is finished.
-- One author's `"consents": false` is a withdrawal whatever else is wrong with the page, as long as it's JSON.
+- One author's `"consents": false` is a withdrawal whatever the page's status and whatever else is wrong with it, as long as it's JSON. An answer that's retried isn't read.
 - A story that's in the archive but off the list is kept as it is. Each rescue still checks its authors' consent, and reports on it.
 - A contents page that doesn't give every author's consent, lists no chapters, lists one twice, is older than one read before, or has lost, reordered or revised a chapter without raising its version ends that story's fetching for the run, and removes nothing. If it was the earlier page that was wrong, delete the story's held/ and rescue it again.
 - A story is complete or partial by the newest listing that was read. If it becomes partial, its earlier complete edition stays.

@@ -66,7 +66,7 @@ A contents page that leaves a chapter out gets the later ones filed wrongly. So 
 - A text that's held at the listed revision is never asked for, wherever it has moved. That the same goes for a thread, and for what an earlier run saved, is only tested.
 
 **Consent**
-- A contents page counts as a withdrawal exactly when it's JSON and one of its authors has `"consents": false`, whatever else it holds. It gives a listing only if it has authors, and each says `true`. Only an answer with status 200 is read.
+- A contents page counts as a withdrawal exactly when it's JSON and one of its authors has `"consents": false`, whatever else it holds. It gives a listing only if it has authors, and each says `true`. A withdrawal counts in the final answer, after any retries, whatever its status. A listing needs status 200.
 - A download starts only after a check that found no recorded withdrawal. It fetches no chapter or comment before it has read a consenting page, or after a reading that didn't confirm consent. That consent is read again every 16 pages, and that a `withdraw` command stops a download that's under way, is only tested.
 - If the site gives a withdrawal, the story's folder is removed and the withdrawal is recorded, or else the story is reported as failed.
 - A story's folder is only removed if the site gave a withdrawal for that story, one was found in withdrawn/, or the volunteer named it to `withdraw`. Single files are only removed in publishing an edition and in clearing the list of partial rescues. That those take the right files is only tested, except that the clean-up of held/ spares the edition's own pieces.

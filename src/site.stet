@@ -49,14 +49,12 @@ pub fn at(url: Url, delay: Delay) -> Site {
   Site { api: web.Client { site: web.site(url), timeout: 1m, headers, retry, max_rate } }
 }
 
-fn Site.get(self, path: Url) -> List<u8> {
+// Returns the site's final answer, after any retries, whatever its status.
+fn Site.get(self, path: Url) -> web.Response {
   claim never uses Http except [web.Client.send]
   claim before web.Client.send(_, asked, _) { asked == path }
-  claim if succeeds {
-    any web.Client.send(_, _, _) returned :response(response) {
-      response.status == 200 and response.body == result
-    }
-  }
+  claim if succeeds { web.Client.send(_, _, _) returned :response(result) }
+  claim if fails { web.Client.send(_, _, _) never returned :response(_) }
 
   sent = semaphore.with_permit(Connections, () => @api.send(path, web.Request {
     decompress: true,
@@ -65,10 +63,17 @@ fn Site.get(self, path: Url) -> List<u8> {
   }
 
   match take sent {
-    :response(response) if response.status == 200 => response.body
-    :response(response) => fail Trouble { reason: "the site answered {response.status}" }
+    :response(response) => response
     other => fail Trouble { reason: other.describe() }
   }
+}
+
+fn page_in(take response: web.Response) -> List<u8> {
+  if response.status != 200 {
+    fail Trouble { reason: "the site answered {response.status}" }
+  }
+
+  response.body
 }
 
 fn parse<T: Json + Owned>(page: [u8]) -> T {
@@ -144,26 +149,31 @@ fn standing_in(page: [u8]) -> Standing {
 pub fn Site.contents(self, story: StoryId) -> Standing {
   claim before Site.get(_, path) { path == "/stories/{Int(story)}" }
 
-  // A withdrawal is reported exactly when the site served one.
+  // A withdrawal is reported exactly when the site served one, with any status.
   claim (succeeds and result is :withdrawn)
-    == any Site.get(_, _) returned page { says_withdrawn(page.utf8_lossy()) }
-  claim if succeeds {
-    any Site.get(_, _) returned page { standing_in(page) == result }
+    == any Site.get(_, _) returned response { says_withdrawn(response.body.utf8_lossy()) }
+  claim if succeeds and result is :listed(_) {
+    any Site.get(_, _) returned response {
+      response.status == 200 and standing_in(response.body) == result
+    }
   }
 
-  standing_in(@get("/stories/{Int(story)}"))
+  response = @get("/stories/{Int(story)}")
+  if response.status != 200 and has_withdrawal(response.body.utf8_lossy()) { return :withdrawn }
+  standing_in(page_in(response))
 }
 
 // Returns the text of whichever chapter is at this position now.
 pub fn Site.text(self, story: StoryId, position: Position) -> Text {
   claim before Site.get(_, path) { path == "/stories/{Int(story)}/chapters/{position}" }
   claim if succeeds {
-    any Site.get(_, _) returned page {
-      json.means(json.unmarked(page), ChapterPage { text: result })
+    any Site.get(_, _) returned response {
+      response.status == 200
+        and json.means(json.unmarked(response.body), ChapterPage { text: result })
     }
   }
 
-  parse<ChapterPage>(@get("/stories/{Int(story)}/chapters/{position}")).text
+  parse<ChapterPage>(page_in(@get("/stories/{Int(story)}/chapters/{position}"))).text
 }
 
 // Returns up to `max_pages` of the comments at this position whose ids are above `after`, oldest
@@ -196,7 +206,7 @@ pub fn Site.comments(
 
 fn Site.comments_page(self, story: StoryId, position: Position, after: Int) -> CommentsPage {
   path: Url = "/stories/{Int(story)}/chapters/{position}/comments?after={after}"
-  page = parse<CommentsPage>(@get(path))
+  page = parse<CommentsPage>(page_in(@get(path)))
 
   // Without these two tests, a site that kept sending the same page would be asked forever.
   if page.more and page.comments.is_empty() {

@@ -11,8 +11,8 @@ fn contents_page(authors: Str, chapters: Str) -> Text {
   `{"version": 3, "title": "T", "authors": [` + authors + `], "chapters": [` + chapters + "]}"
 }
 
-fn read_contents(page: Str) -> Standing {
-  with Http = web.FakeHttp { replies: [web.reply(200, page)] } {
+fn read_contents(page: Str, status: u16 = 200) -> Standing {
+  with Http = web.FakeHttp { replies: [web.reply(status, page)] } {
     at("https://fic.example", 1ms).contents(story_id)
   }
 }
@@ -82,6 +82,14 @@ test "only an author's own refusal is a withdrawal" {
 test "a page that's silent about consent gives neither a listing nor a withdrawal" {
   authors = each("", `{"name": "Bo"}`, `{"name": "Bo", "consents": null}`, `{"consents": "no"}`)
   expect read_contents(contents_page(authors, one_chapter)) fails Trouble { .. }
+}
+
+test "an error's body can be a withdrawal, but never a listing" {
+  status: u16 = each(203, 302, 404, 410)
+  expect read_contents(`{"authors": [{"consents": false}]}`, status) is :withdrawn
+  expect read_contents(contents_page(ann, one_chapter), status) fails Trouble {
+    reason: "the site answered {status}",
+  }
 }
 
 test "a listing has to have chapters, and each only once" {
