@@ -6,20 +6,20 @@
 - **Is a deleted story a withdrawal?** It's taken not to be. A closing site may answer 404 for everything, and that mustn't empty the archive. The copy is kept, and the run says that the story couldn't be checked.
 - **Should comments that were deleted on the site leave the archive?** They do when their thread is next fetched, unless all of a chapter's have gone. That looks just like a closing site that has switched comments off, so they're kept, and the story "may be out of date" until a volunteer deletes the chapter's file, held/comments-ID.json (or fragment-ID.json, for a thread that never came whole). A site that serves only some of a thread, and lists it that way, still costs the archive the rest. The alternative is never to drop a comment, even one that its writer deleted.
 - **Can the site's pages be believed?** They're taken at their word unless two contradict each other. A blank text is saved as its chapter, and isn't fetched again. The alternative is to fetch every chapter again in each run.
-- **Should a run end by checking consent once more?** It doesn't, so an author who withdraws on the site after their story is finished is only noticed by another rescue. The check would cost one request for each story.
 - **Can consent be given again?** Not on the site alone, because a coauthor who withdraws and then leaves the story would look the same. A volunteer has to delete the story's file in withdrawn/.
 
 ## What must always hold
 1. A story that's called complete has exactly the chapters of one contents listing, in that order and at those revisions.
 2. No text or comment is ever filed under another chapter, however the chapters move while they're fetched. Once a fuller contents page is believed, nothing that the shorter one misfiled reaches a new edition.
-3. Once any coauthor's withdrawal is known, the story isn't fetched or saved any more, and its copy is removed. Nothing else removes a story.
+3. Once any coauthor's withdrawal is known, the story isn't fetched or saved any more, and its copy is removed. Nothing else removes a story. A withdrawal that the site shows before a rescue's last text or comment arrives leaves no copy, provided that the site keeps answering.
 4. A chapter that's held isn't fetched again just because it moved, or because the run was stopped. The exception is one that a fuller contents page shifts.
 5. The site never gets requests faster, or more of them at once, than the volunteer allowed.
 6. Every story that isn't complete or withdrawn is on the list of partial rescues.
 7. A crash, a power cut or a site that has gone never spoils what was rescued before.
 
 ## Other rules
-- A withdrawal on the site is noticed when the story's contents are next read: after the current batch of up to 16 pages of text or comments, with their retries, or in the next rescue if the story is finished.
+- A withdrawal on the site is noticed when the story's contents are next read: after the current batch of up to 16 pages of text or comments, with their retries. If the story is finished, that's at the end of the rescue, or else in the next one.
+- For the reading at the end of a rescue, a story's last reading "succeeded" if it gave a listing with every author's consent, even one that was then refused as older or contradictory. Stories that are off the list or have a damaged file are read too. That reading is never saved, even if it's a fuller page.
 - One author's `"consents": false` is a withdrawal whatever the page's status and whatever else is wrong with it, as long as it's JSON. An answer that's retried isn't read.
 - A story that's in the archive but off the list is kept as it is. Each rescue still checks its authors' consent, and reports on it.
 - A contents page that doesn't give every author's consent, lists no chapters, lists one twice, is older than one read before, or has lost, reordered or revised a chapter without raising its version ends that story's fetching for the run, and removes nothing. If it was the earlier page that was wrong, delete the story's held/ and rescue it again.

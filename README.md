@@ -31,6 +31,8 @@ LIST has a story's number on each line, and `#` begins a comment. `rescue` has t
 - `--parallel 4` is the most requests at once.
 - `--patience 20` is how many batches may get a story no closer to complete before it's left as partial.
 
+A rescue that asked for any text or comments ends by reading once more the contents of each story that has a copy and whose last reading succeeded. A withdrawal there removes the copy and prints a second line for the story, `1: withdrawn, no copy kept`, which is the one that the exit code and the list of partial rescues go by. Any other answer changes nothing.
+
 The exit code is 0 if every story is complete or withdrawn, 1 if any is partial or couldn't be checked, 2 if the command couldn't start, and 3 if a file in the archive couldn't be read, written or removed.
 
 ## The archive

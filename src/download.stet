@@ -7,6 +7,7 @@ import ./edition
 import ./holdings { Holdings, Part, Want }
 import ./site { Rest, Site, Stretch, Trouble }
 import ./story { ChapterId, Comment, Contents, Entry, Position, StoryId, Withdrawn }
+import ./traffic { Traffic }
 
 // This counts pages, so a long thread takes several rounds. A larger batch reads the contents less
 // often, but loses more to an edit, and is slower to notice a withdrawal.
@@ -287,6 +288,7 @@ fn fetch(site: Site, story: StoryId, want: Want, progress: Progress, max_pages: 
   claim if result is :page(page, rest) { was_served(story, want.position, page, rest) }
   claim before Site.text(_, _, position) { want.part is :text(_, _) and position == want.position }
 
+  Traffic.note_fetch()
   match want.part {
     :text(_, _) => {
       text = site.text(story, want.position) catch e {
@@ -308,7 +310,12 @@ pub fn read_listing(site: Site, story: StoryId) -> Contents {
   claim if succeeds { Site.contents(story: story) returned :listed(result) }
   claim (fails Withdrawn) == (Site.contents(story: story) returned :withdrawn)
 
-  standing = site.contents(story) catch e { fail Trouble { reason: "contents: {e.reason}" } }
+  standing = site.contents(story) catch e {
+    Traffic.note_reading(story, gave_listing: false)
+    fail Trouble { reason: "contents: {e.reason}" }
+  }
+
+  Traffic.note_reading(story, gave_listing: standing is :listed(_))
   :listed(contents) = standing else fail Withdrawn {}
   contents
 }

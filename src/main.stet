@@ -18,6 +18,7 @@ import ./rescue
 import ./site { Site }
 import ./story { StoryId }
 import ./story_list
+import ./traffic
 
 // Only a withdrawal removes a story: one that the site gave for that story, one that was recorded
 // earlier, or the one that the volunteer typed.
@@ -108,13 +109,15 @@ fn open_archive(folder: Path) -> Archive {
   archive.open(folder) else fail Refusal { reason: "{folder.text()} isn't an archive" }
 }
 
-// Visits each story that's listed or already in the archive, prints how it ended, and writes the
-// list of partial rescues. Returns the exit code.
+// Visits each story that's listed or already in the archive, and prints how it ended. Once all
+// have, `revisit` may change that. Then it writes the list of partial rescues, and returns the exit
+// code.
 fn visit_all(
   destination: Archive,
   listed: Set<StoryId>,
   at_once: Int,
   visit: concurrent fn(StoryId) -> Outcome,
+  revisit: concurrent fn(Outcome) -> Outcome,
 ) -> u8 {
   claim before Archive.save_partial_list(_, outcomes) {
     every story in listed { has_outcome(story, outcomes) }
@@ -137,19 +140,29 @@ fn visit_all(
   destination.remove_partial_list()
 
   stories = listed.union(Set.of(destination.stories())).keys()
-  outcomes = tasks.map(stories, max_tasks: at_once, story => visit_one(story, visit))
-  prove every index, ending in outcomes { visit_one(story: stories[index]) returned ending }
+  visited = tasks.map(stories, max_tasks: at_once, story => visit_one(story, visit))
+  prove every index, ending in visited { visit_one(story: stories[index]) returned ending }
+  outcomes = tasks.map(visited, max_tasks: at_once, earlier => revisit_one(earlier, revisit))
+  prove every index, ending in outcomes { revisit_one(earlier: visited[index]) returned ending }
   destination.save_partial_list(outcomes)
   outcomes.map(ending => ending.exit_code()).max() else 0
 }
 
 spec fn has_outcome(story: StoryId, outcomes: [Outcome]) -> Bool {
-  any ending in outcomes { visit_one(story: story) returned ending }
+  any visit_one(visited, _) returned earlier {
+    visited == story and any ending in outcomes { revisit_one(earlier: earlier) returned ending }
+  }
 }
 
 fn visit_one(story: StoryId, visit: concurrent fn(StoryId) -> Outcome) -> Outcome {
   ending = visit(story)
   Console.print(ending.line())
+  ending
+}
+
+fn revisit_one(earlier: Outcome, revisit: concurrent fn(Outcome) -> Outcome) -> Outcome {
+  ending = revisit(earlier)
+  if ending != earlier { Console.print(ending.line()) }
   ending
 }
 
@@ -165,27 +178,40 @@ fn rescue_list(folder: Path, list: cli.File, options: Fetching) -> u8 {
 
   // Each outcome gives its own reasons, so the client needn't log them too.
   with Http = client.new_pool(quiet: true),
-      site.Connections = semaphore.Semaphore.new(options.parallel) {
-    visit_all(destination, listed, options.parallel, story => {
-      claim result.story == story
+      site.Connections = semaphore.Semaphore.new(options.parallel),
+      traffic.Traffic = traffic.Ledger.new() {
+    visit_all(
+      destination,
+      listed,
+      options.parallel,
+      story => {
+        claim result.story == story
 
-      if listed.has(story) {
-        rescue.rescue_story(source, destination, story, options.patience)
-      } else {
-        rescue.check_consent(source, destination, story)
-      }
-    })
+        if listed.has(story) {
+          rescue.rescue_story(source, destination, story, options.patience)
+        } else {
+          rescue.check_consent(source, destination, story)
+        }
+      },
+      earlier => rescue.check_consent_again(source, destination, earlier),
+    )
   }
 }
 
 fn report(folder: Path, list: cli.File) -> u8 {
   listed = read_list(list)
   destination = open_archive(folder)
-  visit_all(destination, listed, 1, story => {
-    claim result.story == story
+  visit_all(
+    destination,
+    listed,
+    1,
+    story => {
+      claim result.story == story
 
-    rescue.review(destination, story)
-  })
+      rescue.review(destination, story)
+    },
+    earlier => earlier,
+  )
 }
 
 fn withdraw(folder: Path, story: StoryId) -> u8 {

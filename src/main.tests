@@ -200,8 +200,10 @@ test "a later run fetches only what has changed" {
 
     Peers.paths.clear()
     expect run_rescue().exit_code == 0 and is_up_to_date(1)
-    expect Peers.paths.sorted()
-      == ["stories/1", "stories/1", "stories/1/chapters/3", "stories/1/chapters/5/comments"]
+    expect Peers.paths.sorted() == [
+      "stories/1", "stories/1", "stories/1", "stories/1/chapters/3",
+      "stories/1/chapters/5/comments",
+    ]
   })
 }
 
@@ -232,7 +234,7 @@ test "a story that never holds still is given up on, and keeps its earlier editi
       stdout: "1: partial, 1 of 2 chapters, missing 2 (the story keeps changing)\n",
     }
 
-    expect Peers.paths.size == 9 and edition_of(1) == story_of(2).chapters
+    expect Peers.paths.size == 10 and edition_of(1) == story_of(2).chapters
   })
 }
 
@@ -580,6 +582,38 @@ test "a withdrawal after a story has finished, while another is being fetched, l
   })
 }
 
+test "consent is read once more only after a fetch, and where the last reading succeeded" {
+  with_stories([story_of(1), story_of(1), story_of(1)], () => {
+    expect run_rescue().exit_code == 0
+    Peers.paths.clear()
+    expect run_rescue("--parallel 1").exit_code == 0
+    expect Peers.paths == ["stories/1", "stories/2", "stories/3"]
+
+    // Story 2's first reading succeeds and its second fails, as does the one page that's asked for.
+    Peers.stories[2].apply(:revise(0))
+    Peers.broken = Set.of(["stories/2/chapters/1", "stories/3"])
+    Peers.paths.clear()
+    Peers.refusals[4] = FakeResponse { status: 404 }
+    expect run_rescue("--parallel 1").exit_code == 1
+    expect Peers.paths
+      == ["stories/1", "stories/2", "stories/2/chapters/1", "stories/2", "stories/3", "stories/1"]
+  })
+}
+
+test "any other answer to the last reading changes nothing" {
+  with_stories([story_of(1)], () => {
+    match each(0..3) {
+      0 => Peers.refusals[5] = FakeResponse { status: 404 }
+      1 => Peers.refusals[5] = FakeResponse { body: "<html>We have closed</html>" }
+      else => Peers.plan = [Planned { after: 4, change: :insert(0) }]
+    }
+
+    expect run_rescue() == CommandResult { stdout: "1: complete, 1 chapter\n" }
+    expect Peers.paths.size == 5 and edition_of(1) == story_of(1).chapters
+    expect run_command("report out list") == CommandResult { stdout: "1: complete, 1 chapter\n" }
+  })
+}
+
 type Circumstance = new | up_to_date | off_the_list | partial | damaged | contradicted
 type Status = Int where 200 <= it <= 599 and it != 204 and it != 205 and it != 304
 type EarlyRequest = Int where 0 <= it <= 24
@@ -783,7 +817,7 @@ test "retries keep to the pace too" {
     sim.set_max_delay(0ms)
     for number in [1, 3, 4, 7] { Peers.refusals[number] = FakeResponse { status: 500 } }
     expect run_rescue("--delay 10s").exit_code == 0
-    expect busiest(10s) == 1 and Peers.paths.size == 12 + 4
+    expect busiest(10s) == 1 and Peers.paths.size == 14 + 4
   })
 }
 

@@ -6,6 +6,7 @@ import ./edition
 import ./outcome { Outcome, State }
 import ./site { Site, Trouble }
 import ./story { Position, StoryId, Withdrawn }
+import ./traffic { Traffic }
 
 pub fn rescue_story(site: Site, archive: Archive, story: StoryId, patience: Int) -> Outcome {
   claim honors_withdrawal(story, result)
@@ -32,6 +33,23 @@ pub fn check_consent(site: Site, archive: Archive, story: StoryId) -> Outcome {
   visit(archive, story, () => {
     _ = download.read_listing(site, story)
     check_comments(archive, story)
+  })
+}
+
+// For the end of a rescue, since an author may have withdrawn while other stories were fetched.
+// Only a withdrawal changes the outcome.
+pub fn check_consent_again(site: Site, archive: Archive, earlier: Outcome) -> Outcome {
+  claim honors_withdrawal(earlier.story, result)
+  claim result == earlier
+    or (result.story == earlier.story and result.state is :withdrawn | :disk_failed(_))
+
+  story = earlier.story
+  may_have_copy = archive.has_copy(story) catch _ { true }
+  if not (may_have_copy and Traffic.calls_for_last_check(story)) { return earlier }
+
+  conclude(archive, story, () => {
+    _ = fetch_unless_withdrawn(archive, story, () => { _ = download.read_listing(site, story) })
+    earlier
   })
 }
 
@@ -83,14 +101,26 @@ spec fn honors_withdrawal(story: StoryId, outcome: Outcome) -> Bool {
     or (Archive.withdraw(story: story) failed _ and outcome.state is :disk_failed(_))
 }
 
-// Runs `fetch`, and then publishes the story or removes it. Whatever goes wrong is part of the
-// outcome, so that one story never stops another.
+// Runs `fetch`, and then publishes the story or removes it.
 fn visit(
   archive: Archive,
   story: StoryId,
   fetch: fn() fails Trouble | Withdrawn | DiskError,
 ) -> Outcome {
-  outcome = fetch_and_publish(archive, story, fetch) catch e {
+  conclude(archive, story, () => {
+    trouble = fetch_unless_withdrawn(archive, story, fetch)
+    Outcome { story, state: publish(archive, story), trouble }
+  })
+}
+
+// Runs `work`, and removes the story if it turns out to be withdrawn. Whatever goes wrong is part
+// of the outcome, so that one story never stops another.
+fn conclude(
+  archive: Archive,
+  story: StoryId,
+  work: fn() -> Outcome fails Withdrawn | DiskError,
+) -> Outcome {
+  outcome = work() catch e {
     match e {
       Withdrawn(_) => Outcome { story, state: :withdrawn }
       DiskError(error) => Outcome { story, state: :disk_failed(error.reason) }
@@ -113,19 +143,19 @@ fn honor_withdrawal(archive: Archive, take outcome: Outcome) -> Outcome {
   Outcome { story: outcome.story, state: :withdrawn }
 }
 
-fn fetch_and_publish(
+// Returns why `fetch` couldn't finish, if the site gave it trouble.
+fn fetch_unless_withdrawn(
   archive: Archive,
   story: StoryId,
   fetch: fn() fails Trouble | Withdrawn | DiskError,
-) -> Outcome {
+) -> Text? {
   if archive.is_withdrawn(story) { fail Withdrawn {} }
 
-  var trouble: Text? = none
   tasks.cancel_when(fetch, () => wait_for_withdrawal(archive, story)) catch Trouble(e) {
-    trouble = e.reason
+    return e.reason
   }
 
-  Outcome { story, state: publish(archive, story), trouble }
+  none
 }
 
 // Returns once a `withdraw` command, in another process, has named this story. It also returns if

@@ -72,10 +72,11 @@ def test_a_long_serial():
     assert finish(start_rescue("long", [6])) == (0, ["6: complete, 500 chapters"])
 
     # Every chapter moves, and only the new one's two pages are fetched, between two listings.
+    # Then consent is read once more.
     story.insert(0, chapter(501))
     story.requests = 0
     assert finish(start_rescue("long", [6])) == (0, ["6: complete, 501 chapters"])
-    assert story.requests == 4
+    assert story.requests == 5
     check_edition("long", 6)
 
 
