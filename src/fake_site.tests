@@ -8,6 +8,7 @@ pub data Chapter { id: Int, revision: Int = 1, comments: Int = 0 }
 // With `max_served`, each thread ends after that many comments, whatever the contents page says.
 // With `breaks_with` too, it promises more, and that's the answer for the next page.
 // The contents page leaves out the chapters whose ids are `unlisted`, though they're still served.
+// No comment below `first_served` is served, and those up to `reworded` have another text.
 pub data Story {
   chapters: List<Chapter>,
   version: Int = 1,
@@ -16,6 +17,8 @@ pub data Story {
   max_served: Int? = none,
   breaks_with: FakeResponse? = none,
   unlisted: List<Int> = [],
+  first_served: Int = 1,
+  reworded: Int = 0,
 }
 
 // A story whose chapters have the ids 1 to `size`, and this many comments each.
@@ -68,14 +71,16 @@ fn Story.contents_page(self) -> Text {
 }
 
 // Comments come two to a page.
-fn Chapter.comments_page(self, after: Int) -> Text {
+fn Story.comments_page(self, chapter: Chapter, after: Int) -> Text {
+  first = max(after + 1, @first_served)
+  last = min(first + 1, chapter.comments)
   var comments = List<Text>()
-  for number in after + 1..=min(after + 2, @comments) {
-    text = @comment_text(number)
+  for number in first..=last {
+    text = if number <= @reworded { "[removed]" } else { chapter.comment_text(number) }
     comments.push(json.object().put("id", number).put("author", "Cy").put("text", text).finish())
   }
 
-  json.object().raw_list("comments", comments).put("more", after + 2 < @comments).finish()
+  json.object().raw_list("comments", comments).put("more", last < chapter.comments).finish()
 }
 
 pub fn Story.respond(self, request: PeerRequest) -> FakeResponse {
@@ -90,7 +95,7 @@ pub fn Story.respond(self, request: PeerRequest) -> FakeResponse {
   if request.query.get("after")?.to_int() is some(after) {
     if @breaks_with is some(failure) and @max_served is some(limit) {
       return if after < limit {
-        FakeResponse { body: chapter.comments_page(after) }
+        FakeResponse { body: @comments_page(chapter, after) }
       } else {
         failure
       }
@@ -101,7 +106,7 @@ pub fn Story.respond(self, request: PeerRequest) -> FakeResponse {
       comments: min(chapter.comments, @max_served else chapter.comments),
     }
 
-    FakeResponse { body: served.comments_page(after) }
+    FakeResponse { body: @comments_page(served, after) }
   } else {
     FakeResponse { body: json.object().put("text", chapter.text()).finish() }
   }

@@ -504,12 +504,13 @@ test "a held thread is kept at whatever page of it the site switches its comment
   })
 }
 
-test "comments that the listing has dropped too were deleted" {
-  with_stories([story_of(1, comments: 5)], () => {
+test "rescued comments stay when the site lists and serves only some of them" {
+  with_stories([story_of(1, comments: 10)], () => {
     expect run_rescue().exit_code == 0
-    remaining = each(4, 1)
-    Peers.stories[1].chapters[0].comments = remaining
-    expect run_rescue().exit_code == 0 and is_up_to_date(1)
+    (first_served, newest, kept) = each((10, 11, 11), (1, 2, 10))
+    Peers.stories[1] = Story { ..story_of(1, comments: newest), first_served }
+    expect run_rescue() == CommandResult { stdout: "1: complete, 1 chapter\n" }
+    expect edition_of(1) == story_of(1, comments: kept).chapters
   })
 }
 
