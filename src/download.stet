@@ -239,6 +239,13 @@ fn keep_page(
     }
   }
 
+  // No rescued comment is lost or changed.
+  claim before Archive.save_piece(_, _, piece) {
+    if piece is :thread(kept) | :fragment(kept) {
+      every each in (old held).comments_on(kept.chapter) { kept.comments.has(each) }
+    }
+  }
+
   // A piece counts as held exactly when it has been saved.
   claim before Holdings.add(_, piece) { Archive.save_piece(piece: piece) returned _ }
   claim after Archive.save_piece(_, _, piece) returned _ { Holdings.add(piece: piece) called }

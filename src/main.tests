@@ -514,6 +514,49 @@ test "rescued comments stay when the site lists and serves only some of them" {
   })
 }
 
+fn comments_in_edition() -> List<(Int, Text)> {
+  saved = json.parse(read_file("out/stories/1/edition.json") else panic("it's complete"))
+  chapter = saved.at("chapters").items().first() else panic("it has a chapter")
+  chapter.at("comments").items().map(each => (each.at("id").int(), copy each.at("text").text()))
+}
+
+// In one rescue, the site serves the comments from `first` to `last`, and rewords some.
+data Window { first: ThreadSize, last: ThreadSize, reworded: ThreadSize }
+type Windows = List<Window> where 1 <= it.size <= 4
+
+test "whichever comments the site has in each rescue, all stay as they were first saved" (
+  windows: Windows,
+) {
+  with_stories([story_of(1)], () => {
+    var rescued = Map<Int, Text>()
+    for index, window in windows {
+      first_served = max(min(window.first, window.last), 1)
+      Peers.stories[1] = Story {
+        ..story_of(1, comments: window.last),
+        first_served,
+        reworded: window.reworded,
+      }
+
+      has_newer = window.last > (rescued.keys().max() else 0)
+
+      Peers.paths.clear()
+      expect run_rescue("--delay 1ms") == CommandResult { stdout: "1: complete, 1 chapter\n" }
+      if index == 0 or has_newer {
+        for id in first_served..=window.last {
+          _ = rescued.get_or_insert(
+            id,
+            if id <= window.reworded { "[removed]" } else { "comment {id} on 1" },
+          )
+        }
+      } else {
+        expect Peers.paths == ["stories/1"]
+      }
+
+      expect comments_in_edition() == rescued.map((id, text) => (id, copy text)).sorted()
+    }
+  })
+}
+
 // ## Withdrawals
 
 const refusal_page = `{"authors": [{"name": "Bo", "consents": false}]}`
