@@ -4,7 +4,6 @@
 - **What does the site serve?** The spec names no site, so the command reads three kinds of JSON page, which README.md describes. A chapter's page doesn't say which chapter it is, since the spec says that shifts are silent. So the contents page has to have a version that goes up at every edit. Without one, a chapter that's inserted and deleted again between two readings would leave no trace.
 - **How does an author withdraw?** In either of two ways: on the site, whose contents page gives each coauthor's consent, or by telling a volunteer, who runs `withdraw`. The second still works once the site has closed.
 - **Is a deleted story a withdrawal?** It's taken not to be. A closing site may answer 404 for everything, and that mustn't empty the archive. The copy is kept, and the run says that the story couldn't be checked.
-- **Should comments that were deleted on the site leave the archive?** They do when their thread is next fetched, unless all of a chapter's have gone. That looks just like a closing site that has switched comments off, so they're kept, and the story "may be out of date" until a volunteer deletes the chapter's file, held/comments-ID.json (or fragment-ID.json, for a thread that never came whole). A site that serves only some of a thread, and lists it that way, still costs the archive the rest. The alternative is never to drop a comment, even one that its writer deleted.
 - **Can the site's pages be believed?** They're taken at their word unless two contradict each other. A blank text is saved as its chapter, and isn't fetched again. The alternative is to fetch every chapter again in each run.
 - **Can consent be given again?** Not on the site alone, because a coauthor who withdraws and then leaves the story would look the same. A volunteer has to delete the story's file in withdrawn/.
 
@@ -16,6 +15,7 @@
 5. The site never gets requests faster, or more of them at once, than the volunteer allowed.
 6. Every story that isn't complete or withdrawn is on the list of partial rescues.
 7. A crash, a power cut or a site that has gone never spoils what was rescued before.
+8. A rescued comment is never lost while its chapter stays, unless a fuller contents page shows that it was another's.
 
 ## Other rules
 - A withdrawal on the site is noticed when the story's contents are next read: after the current batch of up to 16 pages of text or comments, with their retries. If the story is finished, that's at the end of the rescue, or else in the next one.
@@ -25,9 +25,9 @@
 - A contents page that doesn't give every author's consent, lists no chapters, lists one twice, is older than one read before, or has lost, reordered or revised a chapter without raising its version ends that story's fetching for the run, and removes nothing. If it was the earlier page that was wrong, delete the story's held/ and rescue it again.
 - A story is complete or partial by the newest listing that was read. If it becomes partial, its earlier complete edition stays.
 - A chapter whose comments were never fetched keeps its story partial. If only newer comments can't be fetched, the story is "complete, but may be out of date". `report` says that whenever the saved listing names a newer comment than is held, and so does a rescue of a story that's off the list.
-- A thread is unfinished if one of its pages fails, or if it ends before the newest comment that was listed or held, unless the next listing shows that those comments were deleted. Its newer comments are then added to those that are held, and none is removed. If it has never come whole, it's shown in partial.html and keeps its story partial.
+- A thread is unfinished if one of its pages fails, or if it ends before the newest comment that was listed or held, unless the next listing shows that those comments were deleted. What came of it is still added to the held comments. If it has never come whole, it's shown in partial.html and keeps its story partial, even once the site lists no comments. If it has, there's no caveat unless the run's last listing names a newer comment than is held.
 - A thread that's under way when a run is stopped, or gives up on its story, starts again in the next run.
-- A chapter's comments are fetched at most once in a run, and again in a later one if its newest comment has changed. So an edit or a deletion of an older comment isn't noticed until then.
+- A chapter's comments are fetched at most once in a run, and again in a later one if a newer comment is listed. Every comment that isn't held is then added, even an older one that the site had hidden. A thread that has begun is fetched to its end, whatever the listing says meanwhile.
 - A chapter that its author deleted leaves the archive when the next complete edition is saved.
 - A request is tried up to five times, for a minute each, if it's lost or gets a 429, 500, 502, 503 or 504. Redirects aren't followed, and a page may have up to 16 MiB.
 - Only one `rescue` or `report` can use an archive at a time. `withdraw` can run beside either.

@@ -43,6 +43,8 @@ The exit code is 0 if every story is complete or withdrawn, 1 if any is partial 
     stories/ID/held/         the pieces that a later run builds on
     withdrawn/ID             an empty file that records a withdrawal
 
+A rescued comment stays, as it was first saved, for as long as its chapter does, whatever the site later drops or rewords. **To remove a comment that its writer deleted,** take its entry out of the `comments` list in held/comments-CHAPTER.json and in held/fragment-CHAPTER.json, whichever are there, and run `report`. CHAPTER is the chapter's `id` in edition.json or held/contents.json. If it was the newest comment, the story has a caveat until a rescue reads a listing without it. A partial story's earlier edition isn't rewritten, so edit or delete that too.
+
 ## What the site has to serve
 | GET | JSON |
 |-|-|

@@ -28,6 +28,10 @@ type Progress {
 
   // The comments so far of each thread that has more pages to come.
   begun: Map<ChapterId, List<Comment>> = Map(),
+
+  // Parts that are asked for even if they're held. A thread that has begun is fetched to its end,
+  // or its new comments would be lost when the site stopped listing them.
+  again: Set<Part> = Set(),
 }
 
 fn Progress.comments_begun(self) -> Int { @begun.map((_, comments) => comments.size).sum() }
@@ -87,7 +91,7 @@ pub fn update(site: Site, archive: Archive, story: StoryId, patience: Int) {
 
   // A download that reports no trouble holds every chapter of the last listing.
   claim if succeeds {
-    last Holdings.wants(held, listing) returned _
+    last Holdings.wants(held, listing, _) returned _
       and last read_listing returned listing
       and every entry in listing.chapters { edition.is_held(entry, held) }
   }
@@ -102,7 +106,8 @@ pub fn update(site: Site, archive: Archive, story: StoryId, patience: Int) {
     invariant progress.is_honest(saved.held)
     invariant last read_listing returned before
 
-    wants = saved.held.wants(before).filter(want => not progress.settled.has(want.part))
+    wants =
+      saved.held.wants(before, progress.again).filter(want => not progress.settled.has(want.part))
     if wants.is_empty() { break }
 
     begun = progress.comments_begun()
@@ -118,7 +123,10 @@ pub fn update(site: Site, archive: Archive, story: StoryId, patience: Int) {
     before = run_round(site, archive, story, before, batch, edit saved, edit progress)
   }
 
-  if progress.troubles.values().first() is some(trouble) { fail trouble }
+  // Trouble doesn't count if the part turns out to be held as the last listing has it.
+  for part, trouble in progress.troubles {
+    if not saved.held.has_listed(part, before) { fail trouble }
+  }
 }
 
 // Returns the listing that was read after the batch.
@@ -190,7 +198,7 @@ fn run_round(
 }
 
 // Saves a page that was fetched between the two listings, unless its chapter is in doubt. A thread
-// waits for its last page, and one that breaks off can only add to what's held.
+// waits for its last page, and can only add to the comments that are held.
 fn keep_page(
   archive: Archive,
   story: StoryId,
@@ -206,8 +214,8 @@ fn keep_page(
     kept == story
       and alignment.identify(before, after, position, page) is some(served)
       and match (old progress).joined(served) {
-        :thread(thread) =>
-          (rest is :nothing and piece == :thread(thread)) or (old held).salvage(thread) == piece
+        :thread(thread) => (rest is :nothing and piece == :thread((old held).merge(thread)))
+          or (old held).salvage(thread) == piece
         other => piece == other
       }
   }
@@ -231,14 +239,6 @@ fn keep_page(
     }
   }
 
-  // A chapter never loses all of its rescued comments, or its newest to a site that lists none.
-  claim before Archive.save_piece(_, _, piece) {
-    if piece is :thread(thread) and (old held).comments_on(thread.chapter).last() is some(rescued) {
-      thread.comments.last() is some(newest)
-        and (newest.id >= rescued.id or after.chapters[position - 1].last_comment is not none)
-    }
-  }
-
   // No rescued comment is lost or changed.
   claim before Archive.save_piece(_, _, piece) {
     if piece is :thread(kept) | :fragment(kept) {
@@ -254,7 +254,10 @@ fn keep_page(
   var piece = alignment.identify(before, after, position, page) else return
   if edit piece is :thread(thread) {
     thread.comments = (progress.begun.swap_remove(thread.chapter) else []) + thread.comments
-    if rest is :more { return progress.begun.put(thread.chapter, thread.comments) }
+    if rest is :more {
+      progress.again.add(:thread(thread.chapter))
+      return progress.begun.put(thread.chapter, thread.comments)
+    }
 
     was = before.chapters[position - 1]
     if why_unfinished(held, thread, rest, was, after.chapters[position - 1]) is some(why) {
@@ -263,6 +266,7 @@ fn keep_page(
       piece = held.salvage(thread) else return
     } else {
       progress.settled.add(:thread(thread.chapter))
+      thread = held.merge(thread)
     }
   }
 

@@ -68,6 +68,24 @@ pub fn Holdings.comments_on(self, chapter: ChapterId) -> [Comment] {
   []
 }
 
+// Returns the chapter's held comments as they are, with the thread's others, in the order of ids.
+pub fn Holdings.merge(self, thread: Thread) -> Thread {
+  claim result.chapter == thread.chapter
+  claim every each in @comments_on(thread.chapter) { result.comments.has(each) }
+  claim every each in thread.comments {
+    any kept in result.comments { kept.id == each.id }
+  }
+
+  claim every each in result.comments {
+    @comments_on(thread.chapter).has(each) or thread.comments.has(each)
+  }
+
+  held = @comments_on(thread.chapter)
+  held_ids = Set.of(held.map(comment => comment.id))
+  others = thread.comments.filter(comment => not held_ids.has(comment.id))
+  Thread { chapter: thread.chapter, comments: (held + others).sorted_by(comment => comment.id) }
+}
+
 // Returns what to save of a thread that didn't come whole, or none if it has nothing new.
 pub fn Holdings.salvage(self, thread: Thread) -> Piece? {
   // It never makes a story complete, loses nothing that's held, and adds nothing from elsewhere.
@@ -82,11 +100,8 @@ pub fn Holdings.salvage(self, thread: Thread) -> Piece? {
     }
   }
 
-  held = @comments_on(thread.chapter)
-  newer = thread.comments.filter(comment => comment.id > (held.last()?.id else 0))
-  if newer.is_empty() { return none }
-
-  longer = Thread { chapter: thread.chapter, comments: held + newer }
+  longer = @merge(thread)
+  if longer.comments.size == @comments_on(thread.chapter).size { return none }
   if @threads.has(thread.chapter) { :thread(longer) } else { :fragment(longer) }
 }
 
@@ -97,8 +112,15 @@ pub fn Holdings.has_text(self, entry: Entry) -> Bool {
   @texts.get(entry.id) is some(held) and held.revision == entry.revision
 }
 
-fn Holdings.has_newest_comment(self, entry: Entry) -> Bool {
-  @threads.get(entry.id) is some(comments) and comments.last()?.id == entry.last_comment
+// Whether the chapter's whole thread is held, and its entry names no newer comment.
+pub fn Holdings.has_newest_comment(self, entry: Entry) -> Bool {
+  @threads.get(entry.id) is some(comments)
+    and (comments.last()?.id else 0) >= (entry.last_comment else 0)
+}
+
+// Whether the part is one of this listing's, and is held as the listing has it.
+pub fn Holdings.has_listed(self, part: Part, contents: Contents) -> Bool {
+  contents.chapters.any(entry => part == :thread(entry.id) and @has_newest_comment(entry))
 }
 
 // Whether a fetched thread ends too soon, as it may on a site that's being switched off. `was` and
@@ -113,16 +135,16 @@ pub fn Holdings.is_cut_short(self, thread: Thread, was: Entry, now: Entry) -> Bo
   (thread.comments.last()?.id else 0) < min(known, now.last_comment else 0)
 }
 
-// Whether a fetched thread would lose held comments to a site that now has none for the chapter.
-// That may have begun between two of the thread's pages.
+// Whether a fetched thread falls short of the held comments, on a site that now has none for the
+// chapter. That may have begun between two of the thread's pages.
 pub fn Holdings.is_switched_off(self, thread: Thread, now: Entry) -> Bool {
   rescued = @comments_on(thread.chapter).last() else return false
   newest = thread.comments.last() else return true
   now.last_comment is none and newest.id < rescued.id
 }
 
-// The thread gets as far as one of the two listings says that it should. And if it would take the
-// place of a longer one, the site no longer lists the comments that would go.
+// The thread gets as far as one of the two listings says that it should. And if it ends before the
+// held one, the site no longer lists the later comments.
 pub spec fn Holdings.is_safe_to_keep(self, thread: Thread, was: Entry, now: Entry) -> Bool {
   held_last = @threads.get(thread.chapter)?.last()?.id
   reaches(thread, now.last_comment)
@@ -138,11 +160,21 @@ spec fn reaches(thread: Thread, comment: Int?) -> Bool {
   }
 }
 
-// Returns what is missing or out of date by this listing, in the order of its chapters.
-pub fn Holdings.wants(self, contents: Contents) -> List<Want> {
+// Returns what is missing or out of date by this listing, in the order of its chapters. A listed
+// part that's in `again` is wanted even if it's held.
+pub fn Holdings.wants(self, contents: Contents, again: Set<Part> = Set()) -> List<Want> {
   // A text that's held is never asked for again, wherever its chapter has moved to.
   claim every want in result { @is_worth_fetching(want.part) }
   claim every want in result { want.is_listed_in(contents) }
+
+  // Nor is a whole thread, unless the listing names a newer comment than it has.
+  claim every want in result {
+    if want.part is :thread(id)
+        and @threads.get(id) is some(comments)
+        and not again.has(want.part) {
+      (comments.last()?.id else 0) < (contents.chapters[want.position - 1].last_comment else 0)
+    }
+  }
 
   // Every missing text is asked for, and so is every thread that's missing or out of date.
   claim every entry in contents.chapters { @is_held_or_wanted(entry, result) }
@@ -154,7 +186,9 @@ pub fn Holdings.wants(self, contents: Contents) -> List<Want> {
       wants.push(Want { position, part: :text(entry.id, entry.revision) })
     }
 
-    if not @has_newest_comment(entry) { wants.push(Want { position, part: :thread(entry.id) }) }
+    if not @has_newest_comment(entry) or again.has(:thread(entry.id)) {
+      wants.push(Want { position, part: :thread(entry.id) })
+    }
   }
 
   wants
@@ -170,7 +204,8 @@ pub spec fn Want.is_listed_in(self, contents: Contents) -> Bool {
 
 spec fn Holdings.is_held_or_wanted(self, entry: Entry, wants: [Want]) -> Bool {
   has_text = @texts.get(entry.id)?.revision == entry.revision
-  has_thread = @threads.has(entry.id) and @threads[entry.id].last()?.id == entry.last_comment
+  has_thread =
+    @threads.has(entry.id) and (@threads[entry.id].last()?.id else 0) >= (entry.last_comment else 0)
   (has_text or any want in wants { want.part == :text(entry.id, entry.revision) })
     and (has_thread or any want in wants { want.part == :thread(entry.id) })
 }

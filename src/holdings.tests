@@ -15,13 +15,13 @@ test "only a new or revised chapter is wanted, however the others have moved" {
     == [text_at(1, 5, 1), thread_at(1, 5), text_at(3, 20, 2)]
 }
 
-test "a thread is wanted again when its newest comment isn't the listed one" {
+test "a thread is wanted again only when the listing names a newer comment" {
   held = holding([text_piece(10, 1), thread_piece(10, [1, 2])])
   var contents = listing(1, [(10, 1)])
-  contents.chapters[0].last_comment = 2
+  contents.chapters[0].last_comment = each(2, 1, none)
   expect held.wants(contents).is_empty()
 
-  contents.chapters[0].last_comment = each(3, 1, none)
+  contents.chapters[0].last_comment = 3
   expect held.wants(contents) == [thread_at(1, 10)]
 }
 

@@ -475,13 +475,9 @@ test "a site that switches its comments off doesn't empty the threads that are h
   with_stories([story_of(2, comments: 5)], () => {
     expect run_rescue().exit_code == 0
     Peers.stories[1] = story_of(2)
-    run = run_rescue()
-    expect edition_of(1) == story_of(2, comments: 5).chapters
-    expect run == CommandResult {
-      exit_code: 1,
-      stdout: "1: complete, 2 chapters, but may be out of date "
-        + "(comments on chapter 1: the site has none now, so the saved ones are kept)\n",
-    }
+    Peers.paths.clear()
+    expect run_rescue() == CommandResult { stdout: "1: complete, 2 chapters\n" }
+    expect edition_of(1) == story_of(2, comments: 5).chapters and Peers.paths == ["stories/1"]
 
     // A volunteer who knows that they were really deleted can let them go.
     for id in [1, 2] { remove_file("out/stories/1/held/comments-{id}.json") }
@@ -498,9 +494,38 @@ test "a held thread is kept at whatever page of it the site switches its comment
     running = start_command(rescue_command("--delay 10s"))
     while Peers.paths.size < requests { wait(5s) }
     Peers.stories[1] = story_of(1)
+    if each(false, true) { Peers.broken.add("stories/1/chapters/1/comments") }
 
-    expect running.wait_for_exit(10m) == 1
+    expect running.wait_for_exit(10m) == 0
     expect edition_of(1) == story_of(1, comments: 40).chapters
+  })
+}
+
+test "the new comments that came before the site switched its comments off are added" {
+  with_stories([story_of(1, comments: 10)], () => {
+    expect run_rescue().exit_code == 0
+    Peers.stories[1].chapters[0].comments = 100
+    Peers.paths.clear()
+    running = start_command(rescue_command("--delay 10s"))
+    while Peers.paths.size < 1 + 16 { wait(5s) }
+    Peers.stories[1] = story_of(1)
+
+    expect running.wait_for_exit(10m) == 0
+    expect edition_of(1) == story_of(1, comments: 32).chapters
+  })
+}
+
+test "a comment that a volunteer takes out of its held file stays out" {
+  with_stories([story_of(1, comments: 3)], () => {
+    expect run_rescue().exit_code == 0
+    thread = held_file("comments-1.json") else panic("it was rescued")
+    deleted = `{"id":2,"author":"Cy","text":"comment 2 on 1"},`
+    write_file("out/stories/1/held/comments-1.json", thread.replace(deleted, ""))
+    expect run_command("report out list").exit_code == 0 and not shows_comment("edition.html", 2)
+
+    Peers.stories[1] = Story { ..story_of(1, comments: 4), first_served: 3 }
+    expect run_rescue().exit_code == 0
+    expect comments_in_edition().map(((id, _)) => id) == [1, 3, 4]
   })
 }
 

@@ -66,8 +66,7 @@ fn check_comments(archive: Archive, story: StoryId) {
   saved = archive.load(story)
   contents = saved.contents else return
   for index, entry in contents.chapters {
-    comments = saved.held.threads.get(entry.id) else continue
-    if (comments.last()?.id else 0) < (entry.last_comment else 0) {
+    if saved.held.threads.has(entry.id) and not saved.held.has_newest_comment(entry) {
       fail Trouble { reason: "comments on chapter {index + 1}: the newest weren't rescued" }
     }
   }
