@@ -515,6 +515,20 @@ test "the new comments that came before the site switched its comments off are a
   })
 }
 
+test "a fragment's comments stay, even beside a thread that an earlier release saved without them" {
+  with_stories([Story { ..story_of(1, comments: 5), max_served: 4 }], () => {
+    expect run_rescue().exit_code == 1
+    newest = `{"id":5,"author":"Cy","text":"comment 5 on 1"}`
+    thread = `{"thread":{"chapter":1,"comments":[` + newest + "]}}"
+    write_file("out/stories/1/held/comments-1.json", thread)
+
+    for _ in 0..2 {
+      expect run_command("report out list").exit_code == 0 and is_up_to_date(1)
+      expect held_file("fragment-1.json") is none
+    }
+  })
+}
+
 test "a comment that a volunteer takes out of its held file stays out" {
   with_stories([story_of(1, comments: 3)], () => {
     expect run_rescue().exit_code == 0
