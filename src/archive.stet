@@ -4,7 +4,7 @@
 // killed between any two saves. The one change that takes several files is a Correction.
 import io
 import json { Json }
-import ./alignment { Piece }
+import ./alignment { Piece, Thread }
 import ./edition { Edition }
 import ./holdings { Holdings }
 import ./outcome { Outcome, is_line_about }
@@ -163,6 +163,27 @@ pub fn Archive.save_piece(self, story: StoryId, piece: Piece) {
   }
 
   @save(story, "{@held_folder(story)}/{name}", json.encode(piece))
+}
+
+// Earlier releases could save a thread without some comments of its chapter's fragment. This adds
+// them to the thread, since publishing removes the fragment.
+pub fn Archive.absorb_fragments(self, story: StoryId) {
+  claim before Archive.save_piece(_, kept, piece) {
+    kept == story
+      and last Archive.load(story: story) returned saved
+      and any chapter, comments in saved.held.fragments {
+        saved.held.threads.has(chapter)
+          and saved.held.salvage(Thread { chapter, comments }) == piece
+      }
+  }
+
+  if not names_in(@held_folder(story)).any(name => name.starts_with("fragment-")) { return }
+  held = @load(story).held
+  for chapter, comments in held.fragments {
+    if held.threads.has(chapter) and held.salvage(Thread { chapter, comments }) is some(piece) {
+      @save_piece(story, piece)
+    }
+  }
 }
 
 // An edition of an earlier listing stays, since it's still a coherent one.

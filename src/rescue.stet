@@ -185,6 +185,7 @@ fn publish(archive: Archive, story: StoryId) -> State {
           and every entry in contents.chapters { edition.is_held(entry, saved.held) })
   }
 
+  archive.absorb_fragments(story)
   saved = archive.load(story)
   contents = saved.contents else return :not_started
   if edition.assemble(contents, saved.held) is some(complete) {
