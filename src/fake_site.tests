@@ -19,6 +19,7 @@ pub data Story {
   unlisted: List<Int> = [],
   first_served: Int = 1,
   reworded: Int = 0,
+  wrong_texts: Map<Int, Text> = Map(),  // served in place of these chapters' own, by id
 }
 
 // A story whose chapters have the ids 1 to `size`, and this many comments each.
@@ -108,6 +109,7 @@ pub fn Story.respond(self, request: PeerRequest) -> FakeResponse {
 
     FakeResponse { body: @comments_page(served, after) }
   } else {
-    FakeResponse { body: json.object().put("text", chapter.text()).finish() }
+    text = @wrong_texts.get(chapter.id) else chapter.text()
+    FakeResponse { body: json.object().put("text", text).finish() }
   }
 }

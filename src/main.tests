@@ -596,6 +596,24 @@ test "whichever comments the site has in each rescue, all stay as they were firs
   })
 }
 
+// ## Blank chapters
+
+fn blank_caveat(position: Int) -> Text {
+  ", but may be out of date (chapter {position}: the text is blank)"
+}
+
+test "a blank chapter has a caveat, and is mended once the site recovers" {
+  with_stories([story_of(3)], () => {
+    Peers.stories[1].wrong_texts[2] = ""
+    expect run_rescue()
+      == CommandResult { exit_code: 1, stdout: "1: complete, 3 chapters{blank_caveat(2)}\n" }
+
+    Peers.stories[1].wrong_texts.clear()
+    expect run_rescue() == CommandResult { stdout: "1: complete, 3 chapters\n" }
+    expect is_up_to_date(1)
+  })
+}
+
 // ## Withdrawals
 
 const refusal_page = `{"authors": [{"name": "Bo", "consents": false}]}`
