@@ -614,6 +614,45 @@ test "a blank chapter has a caveat, and is mended once the site recovers" {
   })
 }
 
+table Served     | text: Str   | is_blank: Bool {
+  empty          | ""          | true
+  white_space    | " \t\r\n\n" | true
+  full_stop      | "\n.\n"     | false
+  no_break_space | "\u{a0}"    | false
+}
+
+// What the site serves for each of three chapters, in each of several rescues.
+type Servings = List<[Served; 3]> where 1 <= it.size <= 4
+
+test "each blank text, and no other, is asked for once in each rescue and has a caveat" (
+  servings: Servings,
+) {
+  with_stories([story_of(3)], () => {
+    var held = Map<Int, Served>()
+    for serving in servings {
+      wanted = [1, 2, 3].filter(id => held.get(id)?.is_blank != false)
+      for id in wanted { held[id] = serving[id - 1] }
+      for index, served in serving { Peers.stories[1].wrong_texts[index + 1] = served.text }
+
+      expected = if [1, 2, 3].first_where(id => held[id].is_blank) is some(id) {
+        CommandResult { exit_code: 1, stdout: "1: complete, 3 chapters{blank_caveat(id)}\n" }
+      } else {
+        CommandResult { stdout: "1: complete, 3 chapters\n" }
+      }
+
+      Peers.paths.clear()
+      expect run_rescue("--patience 0") == expected
+      expect run_command("report out list") == expected
+      expect run_command("rescue out empty --site {peer_address("site")}") == expected
+      expect text_requests().sorted() == wanted.map(id => "stories/1/chapters/{id}")
+
+      edition = json.parse(read_file("out/stories/1/edition.json") else panic("it's complete"))
+      expect edition.at("chapters").items().map(each => copy each.at("text").text())
+        == [1, 2, 3].map(id => copy held[id].text)
+    }
+  })
+}
+
 // ## Withdrawals
 
 const refusal_page = `{"authors": [{"name": "Bo", "consents": false}]}`
