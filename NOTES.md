@@ -4,7 +4,7 @@
 - **What does the site serve?** The spec names no site, so the command reads three kinds of JSON page, which README.md describes. A chapter's page doesn't say which chapter it is, since the spec says that shifts are silent. So the contents page has to have a version that goes up at every edit. Without one, a chapter that's inserted and deleted again between two readings would leave no trace.
 - **How does an author withdraw?** In either of two ways: on the site, whose contents page gives each coauthor's consent, or by telling a volunteer, who runs `withdraw`. The second still works once the site has closed.
 - **Is a deleted story a withdrawal?** It's taken not to be. A closing site may answer 404 for everything, and that mustn't empty the archive. The copy is kept, and the run says that the story couldn't be checked.
-- **Can the site's pages be believed?** They're taken at their word unless two contradict each other. A blank text is saved as its chapter, and isn't fetched again. The alternative is to fetch every chapter again in each run.
+- **Can the site's pages be believed?** They're taken at their word unless two contradict each other. The alternative is to fetch every chapter again in each run.
 - **Can consent be given again?** Not on the site alone, because a coauthor who withdraws and then leaves the story would look the same. A volunteer has to delete the story's file in withdrawn/.
 
 ## What must always hold
@@ -25,6 +25,7 @@
 - A contents page that doesn't give every author's consent, lists no chapters, lists one twice, is older than one read before, or has lost, reordered or revised a chapter without raising its version ends that story's fetching for the run, and removes nothing. If it was the earlier page that was wrong, delete the story's held/ and rescue it again.
 - A story is complete or partial by the newest listing that was read. If it becomes partial, its earlier complete edition stays.
 - A chapter whose comments were never fetched keeps its story partial. If only newer comments can't be fetched, the story is "complete, but may be out of date". `report` says that whenever the saved listing names a newer comment than is held, and so does a rescue of a story that's off the list.
+- A blank text's caveat follows any other reason, in parentheses of its own, and is given for a partial story too. A failed request for a text that's held as blank adds no reason. A blank text of a new revision replaces the earlier revision's, like any other.
 - A thread is unfinished if one of its pages fails, or if it ends before the newest comment that was listed or held, unless the next listing shows that those comments were deleted. What came of it is still added to the held comments. If it has never come whole, it's shown in partial.html and keeps its story partial, even once the site lists no comments. If it has, there's no caveat unless the run's last listing names a newer comment than is held.
 - A thread that's under way when a run is stopped, or gives up on its story, starts again in the next run.
 - A chapter's comments are fetched at most once in a run, and again in a later one if a newer comment is listed. Every comment that isn't held is then added, even an older one that the site had hidden. A thread that has begun is fetched to its end, whatever the listing says meanwhile.

@@ -15,6 +15,11 @@ pub data Thread { chapter: ChapterId, comments: List<Comment> }
 
 pub Piece is Json { is_saved = true }
 
+// Str's own is_blank takes in more, such as a no-break space that an author may have meant.
+pub fn ChapterText.is_blank(self) -> Bool {
+  @text.bytes.all(byte => byte is ' ' | '\t' | '\n' | '\r')
+}
+
 // Returns the chapter that was at this position for the whole time between the two listings, or
 // none if that can't be told. It isn't enough that they agree: after two edits, such as an
 // insertion and its deletion, another chapter may have been there in between.

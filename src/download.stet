@@ -29,8 +29,8 @@ type Progress {
   // The comments so far of each thread that has more pages to come.
   begun: Map<ChapterId, List<Comment>> = Map(),
 
-  // Parts that are asked for even if they're held. A thread that has begun is fetched to its end,
-  // or its new comments would be lost when the site stopped listing them.
+  // Parts that are asked for even if they're held: texts that an earlier run found blank, and
+  // threads that have begun, whose new comments would be lost if the site stopped listing them.
   again: Set<Part> = Set(),
 }
 
@@ -73,7 +73,8 @@ pub fn update(site: Site, archive: Archive, story: StoryId, patience: Int) {
     fetched == story and read_listing(story: story) returned _ and read_listing never failed
   }
 
-  // Each round starts from the listing that was read last, and no text that's held is in its batch.
+  // Each round starts from the listing that was read last, and its batch has no text that's held,
+  // unless it's blank.
   claim before run_round(_, _, updated, listing, batch, saved, _) {
     updated == story and last read_listing(story: story) returned listing and every want in batch {
       want.is_listed_in(listing) and saved.held.is_worth_fetching(want.part)
@@ -98,7 +99,8 @@ pub fn update(site: Site, archive: Archive, story: StoryId, patience: Int) {
 
   // The site is asked before the archive is read, so that a damaged file can't hide a withdrawal.
   var before = read_listing(site, story)
-  var saved = archive.load(story), progress = Progress {}
+  var saved = archive.load(story)
+  var progress = Progress { again: saved.held.blank_texts() }
   keep_listing(archive, story, before, edit saved, edit progress)
 
   var setbacks = 0, wanted_before: Int? = none, begun_before = 0
@@ -252,6 +254,10 @@ fn keep_page(
   claim if succeeds and (old progress).is_honest(old held) { progress.is_honest(held) }
 
   var piece = alignment.identify(before, after, position, page) else return
+  if piece is :text(text) {
+    _ = progress.again.swap_remove(:text(text.chapter, text.revision))
+  }
+
   if edit piece is :thread(thread) {
     thread.comments = (progress.begun.swap_remove(thread.chapter) else []) + thread.comments
     if rest is :more {

@@ -112,6 +112,19 @@ pub fn Holdings.has_text(self, entry: Entry) -> Bool {
   @texts.get(entry.id) is some(held) and held.revision == entry.revision
 }
 
+pub fn Holdings.has_blank_text(self, entry: Entry) -> Bool {
+  @has_text(entry) and @texts[entry.id].is_blank()
+}
+
+pub fn Holdings.blank_texts(self) -> Set<Part> {
+  var blank = Set<Part>()
+  for id, held in @texts {
+    if held.is_blank() { blank.add(:text(id, held.revision)) }
+  }
+
+  blank
+}
+
 // Whether the chapter's whole thread is held, and its entry names no newer comment.
 pub fn Holdings.has_newest_comment(self, entry: Entry) -> Bool {
   @threads.get(entry.id) is some(comments)
@@ -120,7 +133,10 @@ pub fn Holdings.has_newest_comment(self, entry: Entry) -> Bool {
 
 // Whether the part is one of this listing's, and is held as the listing has it.
 pub fn Holdings.has_listed(self, part: Part, contents: Contents) -> Bool {
-  contents.chapters.any(entry => part == :thread(entry.id) and @has_newest_comment(entry))
+  contents.chapters.any(entry => match part {
+    :text(id, revision) => id == entry.id and revision == entry.revision and @has_text(entry)
+    :thread(id) => id == entry.id and @has_newest_comment(entry)
+  })
 }
 
 // Whether a fetched thread ends too soon, as it may on a site that's being switched off. `was` and
@@ -160,10 +176,10 @@ spec fn reaches(thread: Thread, comment: Int?) -> Bool {
   }
 }
 
-// Returns what is missing or out of date by this listing, in the order of its chapters. A listed
-// part that's in `again` is wanted even if it's held.
+// Returns what is missing or out of date by this listing, in the order of its chapters. A thread
+// or a blank text that's in `again` is wanted even though it's held.
 pub fn Holdings.wants(self, contents: Contents, again: Set<Part> = Set()) -> List<Want> {
-  // A text that's held is never asked for again, wherever its chapter has moved to.
+  // Unless it's blank, a text that's held is never asked for again, wherever its chapter has moved.
   claim every want in result { @is_worth_fetching(want.part) }
   claim every want in result { want.is_listed_in(contents) }
 
@@ -182,8 +198,9 @@ pub fn Holdings.wants(self, contents: Contents, again: Set<Part> = Set()) -> Lis
   var wants = List<Want>()
   for index, entry in contents.chapters {
     position = index + 1
-    if not @has_text(entry) {
-      wants.push(Want { position, part: :text(entry.id, entry.revision) })
+    text = Part.text(entry.id, entry.revision)
+    if not @has_text(entry) or (again.has(text) and @has_blank_text(entry)) {
+      wants.push(Want { position, part: text })
     }
 
     if not @has_newest_comment(entry) or again.has(:thread(entry.id)) {
@@ -211,5 +228,9 @@ spec fn Holdings.is_held_or_wanted(self, entry: Entry, wants: [Want]) -> Bool {
 }
 
 pub spec fn Holdings.is_worth_fetching(self, part: Part) -> Bool {
-  if part is :text(id, revision) { @texts.get(id)?.revision != revision } else { true }
+  if part is :text(id, revision) and @texts.get(id) is some(held) {
+    held.revision != revision or held.is_blank()
+  } else {
+    true
+  }
 }

@@ -130,7 +130,9 @@ fn visit_all(
   claim if succeeds and result == 0 {
     every Archive.save_partial_list(_, outcomes) returned _ {
       every ending in outcomes {
-        ending.state is :complete(_) | :withdrawn and ending.trouble is none
+        ending.state is :complete(_) | :withdrawn
+          and ending.trouble is none
+          and ending.blank is none
       }
     }
   }

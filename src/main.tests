@@ -614,6 +614,22 @@ test "a blank chapter has a caveat, and is mended once the site recovers" {
   })
 }
 
+test "a blank text keeps its caveat beside any other trouble" {
+  with_stories([story_of(2)], () => {
+    Peers.stories[1].wrong_texts[2] = ""
+    expect run_rescue().exit_code == 1
+
+    Peers.broken.add("stories/1/chapters/2")
+    expect run_rescue().stdout == "1: complete, 2 chapters{blank_caveat(2)}\n"
+
+    Peers.stories[1].apply(:insert(0))
+    Peers.broken = Set.of(["stories/1/chapters/1"])
+    expect run_rescue().stdout
+      == "1: partial, 2 of 3 chapters, missing 1 "
+        + "(chapter 1: the site answered 404) (chapter 3: the text is blank)\n"
+  })
+}
+
 table Served     | text: Str   | is_blank: Bool {
   empty          | ""          | true
   white_space    | " \t\r\n\n" | true

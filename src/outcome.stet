@@ -2,8 +2,9 @@
 import printf
 import ./story { Position, StoryId }
 
-// `trouble` is why the site couldn't bring the story up to date.
-pub data Outcome { story: StoryId, state: State, trouble: Text? = none }
+// `trouble` is why the site couldn't bring the story up to date, and `blank` is its first chapter
+// whose text is blank.
+pub data Outcome { story: StoryId, state: State, trouble: Text? = none, blank: Position? = none }
 
 pub type State =
   | complete(chapters: Int)
@@ -12,11 +13,14 @@ pub type State =
   | withdrawn
   | disk_failed(reason: Text)
 
+fn Outcome.has_caveat(self) -> Bool { @trouble is not none or @blank is not none }
+
 pub fn Outcome.exit_code(self) -> u8 {
-  claim (result == 0) == (@state is :complete(_) | :withdrawn and @trouble is none)
+  claim (result == 0)
+    == (@state is :complete(_) | :withdrawn and @trouble is none and @blank is none)
 
   match @state {
-    :complete(_) | :withdrawn => if @trouble is none { 0 } else { 1 }
+    :complete(_) | :withdrawn => if @has_caveat() { 1 } else { 0 }
     :partial(_, _) | :not_started => 1
     :disk_failed(_) => 3
   }
@@ -30,7 +34,7 @@ pub fn is_line_about(line: Str, story: StoryId) -> Bool { line.starts_with("{Int
 pub fn Outcome.line(self) -> Text {
   state = match @state {
     :complete(chapters) => {
-      caveat = if @trouble is none { "" } else { ", but may be out of date" }
+      caveat = if @has_caveat() { ", but may be out of date" } else { "" }
       "complete, {chapters.with_noun("chapter", "chapters")}{caveat}"
     }
     :partial(chapters, missing) => {
@@ -42,7 +46,8 @@ pub fn Outcome.line(self) -> Text {
   }
 
   why = if @trouble is some(reason) { " ({reason})" } else { "" }
-  printf.replace_control_chars("{Int(@story)}: {state}{why}")
+  blank = if @blank is some(position) { " (chapter {position}: the text is blank)" } else { "" }
+  printf.replace_control_chars("{Int(@story)}: {state}{why}{blank}")
 }
 
 pub fn lines(outcomes: [Outcome]) -> Text { outcomes.map(each => "{each.line()}\n").join("") }

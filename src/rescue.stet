@@ -3,7 +3,7 @@ import tasks
 import ./archive { Archive, DiskError }
 import ./download
 import ./edition
-import ./outcome { Outcome, State }
+import ./outcome { Outcome }
 import ./site { Site, Trouble }
 import ./story { Position, StoryId, Withdrawn }
 import ./traffic { Traffic }
@@ -108,7 +108,7 @@ fn visit(
 ) -> Outcome {
   conclude(archive, story, () => {
     trouble = fetch_unless_withdrawn(archive, story, fetch)
-    Outcome { story, state: publish(archive, story), trouble }
+    Outcome { ..publish(archive, story), trouble }
   })
 }
 
@@ -166,9 +166,9 @@ fn wait_for_withdrawal(archive: Archive, story: StoryId) {
 }
 
 // Saves the story's edition if it's complete by its newest listing, or else a partial copy.
-fn publish(archive: Archive, story: StoryId) -> State {
+fn publish(archive: Archive, story: StoryId) -> Outcome {
   // A story is only reported as complete once an edition of it has been saved.
-  claim if succeeds and result is :complete(_) { Archive.publish(story: story) returned _ }
+  claim if succeeds and result.state is :complete(_) { Archive.publish(story: story) returned _ }
 
   // That edition is the one of the listing that the archive has now.
   claim before Archive.publish(_, published, whole) {
@@ -180,17 +180,32 @@ fn publish(archive: Archive, story: StoryId) -> State {
 
   claim if succeeds {
     last Archive.load(story: story) returned saved
-      and (result is :complete(_))
+      and (result.state is :complete(_))
         == (saved.contents is some(contents)
           and every entry in contents.chapters { edition.is_held(entry, saved.held) })
   }
 
+  // It has a caveat exactly when a listed chapter's text is blank, and that names the first.
+  claim if succeeds {
+    last Archive.load(story: story) returned saved
+      and if saved.contents is some(contents) {
+        every index, entry in contents.chapters {
+          if saved.held.has_blank_text(entry) { result.blank is some(first) and first <= index + 1 }
+        }
+          and if result.blank is some(first) {
+            contents.entry_at(first) is some(entry) and saved.held.has_blank_text(entry)
+          }
+      }
+  }
+
   archive.absorb_fragments(story)
   saved = archive.load(story)
-  contents = saved.contents else return :not_started
+  contents = saved.contents else return Outcome { story, state: :not_started }
+  blank: Position? =
+    contents.chapters.find_where(entry => saved.held.has_blank_text(entry)).map(index => index + 1)
   if edition.assemble(contents, saved.held) is some(complete) {
     archive.publish(story, complete)
-    return :complete(complete.chapters.size)
+    return Outcome { story, state: :complete(complete.chapters.size), blank }
   }
 
   archive.publish_partial(story, contents, saved.held)
@@ -199,5 +214,5 @@ fn publish(archive: Archive, story: StoryId) -> State {
     if not edition.is_rescued(entry, saved.held) { missing.push(index + 1) }
   }
 
-  :partial(contents.chapters.size, missing)
+  Outcome { story, state: :partial(contents.chapters.size, missing), blank }
 }
