@@ -953,6 +953,20 @@ test "a story whose newest comments weren't rescued keeps its caveat, though not
   })
 }
 
+test "a story that has lost its listing but not its edition isn't said to have nothing rescued" {
+  with_stories([story_of(1)], () => {
+    expect run_rescue().exit_code == 0
+    remove_file("out/stories/1/held/contents.json")
+    kept = "1: partial, an earlier edition is kept"
+    expect run_command("report out list") == CommandResult { exit_code: 1, stdout: "{kept}\n" }
+
+    Peers.broken.add("stories/1")
+    expected = "{kept} (contents: the site answered 404)\n"
+    expect run_rescue() == CommandResult { exit_code: 1, stdout: expected }
+    expect partial_list() == expected and is_up_to_date(1)
+  })
+}
+
 // ## Politeness
 
 // The most requests that began within any period of this length.
