@@ -967,6 +967,22 @@ test "a story that has lost its listing but not its edition isn't said to have n
   })
 }
 
+test "whichever files are deleted, a story with no listing says whether an edition is left" {
+  with_stories([story_of(1)], () => {
+    expect run_rescue().exit_code == 0
+    remove_file("out/stories/1/held/contents.json")
+    for name in ["edition.json", "edition.html", "held/text-1.json"] {
+      if each(false, true) { remove_file("out/stories/1/{name}") }
+    }
+
+    is_left = ["json", "html"].any(form => read_file("out/stories/1/edition.{form}") is not none)
+    state = if is_left { "an earlier edition is kept" } else { "nothing rescued" }
+    command = each("report out list", "rescue out empty --site {peer_address("site")}")
+    expect run_command(command) == CommandResult { exit_code: 1, stdout: "1: partial, {state}\n" }
+    expect partial_list() == "1: partial, {state}\n"
+  })
+}
+
 // ## Politeness
 
 // The most requests that began within any period of this length.
