@@ -106,6 +106,10 @@ pub fn Archive.load(self, story: StoryId) -> Saved {
   saved
 }
 
+pub fn Archive.has_edition(self, story: StoryId) -> Bool {
+  names_in(@folder(story)).any(name => name == "edition.json" or name == "edition.html")
+}
+
 // ## Saving
 
 // Every file of a story is written here. `withdraw` takes the same lock, so a save either ends

@@ -10,6 +10,7 @@ pub type State =
   | complete(chapters: Int)
   | partial(chapters: Int, missing: List<Position>)
   | not_started
+  | earlier_edition  // no listing is saved, but an edition is
   | withdrawn
   | disk_failed(reason: Text)
 
@@ -21,7 +22,7 @@ pub fn Outcome.exit_code(self) -> u8 {
 
   match @state {
     :complete(_) | :withdrawn => if @has_caveat() { 1 } else { 0 }
-    :partial(_, _) | :not_started => 1
+    :partial(_, _) | :not_started | :earlier_edition => 1
     :disk_failed(_) => 3
   }
 }
@@ -41,6 +42,7 @@ pub fn Outcome.line(self) -> Text {
       "partial, {chapters - missing.size} of {chapters} chapters, missing {ranges(missing)}"
     }
     :not_started => "partial, nothing rescued"
+    :earlier_edition => "partial, an earlier edition is kept"
     :withdrawn => "withdrawn, no copy kept"
     :disk_failed(reason) => "failed, {reason}"
   }

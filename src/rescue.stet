@@ -200,7 +200,11 @@ fn publish(archive: Archive, story: StoryId) -> Outcome {
 
   archive.absorb_fragments(story)
   saved = archive.load(story)
-  contents = saved.contents else return Outcome { story, state: :not_started }
+  contents = saved.contents else return Outcome {
+    story,
+    state: if archive.has_edition(story) { :earlier_edition } else { :not_started },
+  }
+
   blank: Position? =
     contents.chapters.find_where(entry => saved.held.has_blank_text(entry)).map(index => index + 1)
   if edition.assemble(contents, saved.held) is some(complete) {
