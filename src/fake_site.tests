@@ -19,6 +19,7 @@ pub data Story {
   unlisted: List<Int> = [],
   first_served: Int = 1,
   reworded: Int = 0,
+  comments_per_page: Int = 2,
   wrong_texts: Map<Int, Text> = Map(),  // served in place of these chapters' own, by id
 }
 
@@ -71,10 +72,9 @@ fn Story.contents_page(self) -> Text {
     """
 }
 
-// Comments come two to a page.
 fn Story.comments_page(self, chapter: Chapter, after: Int) -> Text {
   first = max(after + 1, @first_served)
-  last = min(first + 1, chapter.comments)
+  last = min(first + @comments_per_page - 1, chapter.comments)
   var comments = List<Text>()
   for number in first..=last {
     text = if number <= @reworded { "[removed]" } else { chapter.comment_text(number) }

@@ -238,6 +238,38 @@ test "a story that never holds still is given up on, and keeps its earlier editi
   })
 }
 
+// Two edits between any two listings leave every page in doubt.
+fn plan_two_revisions_at_each_request(after: Int) {
+  Peers.plan = List.filled_by(400, n => Planned { after: after + n / 2, change: :revise(0) })
+}
+
+test "a story that stops holding still in the middle of a long thread is given up on" {
+  with_stories([Story { ..story_of(1, comments: 1000), comments_per_page: 20 }], () => {
+    plan_two_revisions_at_each_request(after: 20)
+    expect run_rescue() == CommandResult {
+      exit_code: 1,
+      stdout: "1: partial, 0 of 1 chapters, missing 1 (the story keeps changing)\n",
+    }
+  })
+}
+
+type Patience = Int where 0 <= it <= 5
+
+test "however far a story had got, patience bounds the batches that get it no further" (
+  after: RequestCount,
+  patience: Patience,
+) {
+  with_stories([story_of(1, comments: 200)], () => {
+    plan_two_revisions_at_each_request(after)
+    run = run_rescue("--delay 1ms --patience {patience}")
+    expect run.stdout.ends_with("(the story keeps changing)\n")
+
+    // Besides one for each setback, there's the first reading and the last check of consent.
+    readings = Peers.paths[after..].count(path => path == "stories/1")
+    expect readings <= patience + 1 + 2
+  })
+}
+
 test "a contents page from the past doesn't bring an old edition back" {
   with_stories([story_of(2)], () => {
     Peers.stories[1].apply(:revise(0))
