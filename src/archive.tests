@@ -56,6 +56,18 @@ test "publishing drops the chapters that the edition doesn't have" {
     == ["comments-20.json", "contents.json", "text-20.json"]
 }
 
+test "whatever else was held, publishing leaves just the listing and the edition's pieces" (
+  others: Pieces,
+) {
+  contents = listing(2, [(20, 1)])
+  pieces = [text_piece(20, 1), thread_piece(20, [])]
+  archive = archive_with(contents, others + pieces)
+
+  archive.publish(story_id, edition.assemble(contents, holding(pieces)) else panic("it's all held"))
+  expect io.list_names("out/stories/7/held")
+    == ["comments-20.json", "contents.json", "text-20.json"]
+}
+
 test "nothing more is saved of a withdrawn story" {
   archive = archive_with(listing(1, [(10, 1)]), [text_piece(10, 1)])
   archive.withdraw(story_id)

@@ -1015,6 +1015,100 @@ test "whichever files are deleted, a story with no listing says whether an editi
   })
 }
 
+// ## Reports on files that are written out here
+
+// Writes a story's held/. Each chapter has its text, its listed newest comment and its held ones.
+fn write_held(story: Int, chapters: [(Str, Int?, List<Int>)]) {
+  folder = "out/stories/{story}/held"
+  var entries = List<Text>()
+  for index, (text, last_comment, comment_ids) in chapters {
+    id = index + 1
+    var entry = json.object().put("id", id).put("revision", 1).put("title", "Part {id}")
+    if last_comment is some(newest) { entry = entry.put("last_comment", newest) }
+    entries.push(entry.finish())
+
+    held_text = json.object().put("chapter", id).put("revision", 1).put("text", text).finish()
+    write_file("{folder}/text-{id}.json", "\{\"text\":{held_text}\}")
+    comments = comment_ids.map(number => {
+      json.object().put("id", number).put("author", "Cy").put("text", "Comment {number}").finish()
+    })
+
+    thread = json.object().put("chapter", id).raw_list("comments", comments).finish()
+    write_file("{folder}/comments-{id}.json", "\{\"thread\":{thread}\}")
+  }
+
+  write_file(
+    "{folder}/contents.json",
+    """
+      \{"version":1,"title":"Story {story}","authors":["Ann"],"chapters":[{entries.join(",")}]\}
+      """,
+  )
+}
+
+test "a report names each story's first blank chapter" {
+  with_stories([], () => {
+    write_file("list", "1\n")
+    write_held(1, [("One.", none, []), ("", none, [])])
+    expect run_command("report out list")
+      == CommandResult { exit_code: 1, stdout: "1: complete, 2 chapters{blank_caveat(2)}\n" }
+
+    write_file("list", "1\n2\n")
+    write_held(1, [(" \t\r\n", none, []), ("Two.", none, []), ("", none, [])])
+    write_held(2, [("\n.\n", none, [])])
+    expect run_command("report out list") == CommandResult {
+      exit_code: 1,
+      stdout: "1: complete, 3 chapters{blank_caveat(1)}\n2: complete, 1 chapter\n",
+    }
+  })
+}
+
+test "a report has no caveat for a thread that goes further than its listing" {
+  with_stories([], () => {
+    write_file("list", "1\n")
+    write_held(1, [("One.", 2, [1, 2, 3]), ("Two.", none, [4])])
+    expect run_command("report out list") == CommandResult { stdout: "1: complete, 2 chapters\n" }
+  })
+}
+
+test "an edition with nothing beside it is reported, and can be withdrawn" {
+  with_stories([], () => {
+    write_file("list", "1\n2\n")
+    write_file(
+      "out/stories/1/edition.json",
+      """
+        \{"title": "Story 1", "authors": ["Ann"], "version": 1, "chapters":
+        [\{"id": 1, "revision": 1, "title": "Part 1", "text": "One.", "comments": []\}]\}
+        """,
+    )
+
+    expect run_command("report out list") == CommandResult {
+      exit_code: 1,
+      stdout: "1: partial, an earlier edition is kept\n2: partial, nothing rescued\n",
+    }
+
+    expect run_command("withdraw out 1")
+      == CommandResult { stdout: "1: withdrawn, its copy is removed\n" }
+    expect run_command("report out list") == CommandResult {
+      exit_code: 1,
+      stdout: "1: withdrawn, no copy kept\n2: partial, nothing rescued\n",
+    }
+  })
+}
+
+test "a deleted chapter's fragment leaves with the next complete edition" {
+  with_stories([], () => {
+    write_file("list", "1\n")
+    write_held(1, [("One.", 1, [1])])
+    write_file(
+      "out/stories/1/held/fragment-9.json",
+      `{"fragment":{"chapter":9,"comments":[{"id":2,"author":"Cy","text":"On a deleted chapter"}]}}`,
+    )
+
+    expect run_command("report out list") == CommandResult { stdout: "1: complete, 1 chapter\n" }
+    expect held_file("fragment-9.json") is none
+  })
+}
+
 // ## Politeness
 
 // The most requests that began within any period of this length.
