@@ -141,12 +141,31 @@ pub fn Archive.save_listing(self, story: StoryId, contents: Contents) {
 
 // Saves a listing, and removes all that's held of the misfiled chapters, as one change.
 pub fn Archive.correct_listing(self, story: StoryId, contents: Contents, misfiled: Set<ChapterId>) {
+  // Nothing is removed until the whole correction has been saved.
+  claim before Archive.finish_correction(_, corrected, correction) {
+    corrected == story
+      and has_saved(story, correction)
+      and correction.contents == contents
+      and correction.misfiled == misfiled.keys()
+  }
+
   correction = Correction { contents, misfiled: misfiled.keys() }
   @save(story, "{@held_folder(story)}/{correction_name}", json.encode(correction))
   @finish_correction(story, correction)
 }
 
 fn Archive.finish_correction(self, story: StoryId, correction: Correction) {
+  // The listing is only saved once every misfiled piece is gone.
+  claim before Archive.save_listing(_, kept, listing) {
+    kept == story and listing == correction.contents and every chapter in correction.misfiled {
+      Archive.remove_held(story: story, name: text_name(chapter)) returned _
+        and Archive.remove_held(story: story, name: thread_name(chapter)) returned _
+        and Archive.remove_held(story: story, name: fragment_name(chapter)) returned _
+    }
+  }
+
+  claim if succeeds { Archive.save_listing returned _ }
+
   for chapter in correction.misfiled {
     @remove_held(story, text_name(chapter))
     @remove_held(story, thread_name(chapter))

@@ -6,7 +6,7 @@ import ./archive { Archive, Saved }
 import ./edition
 import ./holdings { Holdings, Part, Want }
 import ./site { Rest, Site, Stretch, Trouble }
-import ./story { ChapterId, Comment, Contents, Entry, Position, StoryId, Withdrawn }
+import ./story { ChapterId, Comment, Contents, Entry, Position, StoryId, Withdrawn, only_adds }
 import ./traffic { Traffic }
 
 // This counts pages, so a long thread takes several rounds. A larger batch reads the contents less
@@ -50,6 +50,19 @@ fn Progress.give_up(edit self, part: Part, take trouble: Trouble) {
   @troubles.put(part, trouble)
 }
 
+// Trouble doesn't count if its part turns out to be held as the last listing has it.
+fn Progress.first_trouble(self, held: Holdings, contents: Contents) -> Trouble? {
+  claim if result is none and @is_honest(held) {
+    every part in @settled { held.has(part) }
+  }
+
+  for part, trouble in @troubles {
+    if not held.has_listed(part, contents) { return trouble }
+  }
+
+  none
+}
+
 // Starts these chapters afresh.
 fn Progress.forget(edit self, chapters: Set<ChapterId>) {
   @settled.retain(part => not chapters.has(part.chapter()))
@@ -90,10 +103,17 @@ pub fn update(site: Site, archive: Archive, story: StoryId, patience: Int) {
     keep_listing(contents: listing) called or Archive.load failed _
   }
 
+  // A withdrawal that the site gives ends the download, and only a real one does.
+  claim if Site.contents(story: story) returned :withdrawn { fails Withdrawn }
+  claim if fails Withdrawn {
+    Site.contents(story: story) returned :withdrawn
+      or Archive.is_withdrawn(story: story) returned true
+  }
+
   // A download that reports no trouble holds every chapter of the last listing.
   claim if succeeds {
-    last Holdings.wants(held, listing, _) returned _
-      and last read_listing returned listing
+    last read_listing(story: story) returned listing
+      and last Holdings.wants(held, _, _) returned _
       and every entry in listing.chapters { edition.is_held(entry, held) }
   }
 
@@ -106,11 +126,22 @@ pub fn update(site: Site, archive: Archive, story: StoryId, patience: Int) {
   var setbacks = 0, wanted_before: Int? = none, begun_before = 0
   loop {
     invariant progress.is_honest(saved.held)
-    invariant last read_listing returned before
+    invariant last read_listing(story: story) returned before
 
     wants =
       saved.held.wants(before, progress.again).filter(want => not progress.settled.has(want.part))
-    if wants.is_empty() { break }
+    prove every want in wants {
+      want.is_listed_in(before) and saved.held.is_worth_fetching(want.part)
+    }
+
+    if wants.is_empty() {
+      prove every entry in before.chapters {
+        (saved.held.has_text(entry) or progress.settled.has(:text(entry.id, entry.revision)))
+          and (saved.held.threads.has(entry.id) or progress.settled.has(:thread(entry.id)))
+      }
+
+      break
+    }
 
     begun = progress.comments_begun()
     if wanted_before is some(count) and wants.size >= count and begun <= begun_before {
@@ -122,13 +153,20 @@ pub fn update(site: Site, archive: Archive, story: StoryId, patience: Int) {
     begun_before = begun
 
     batch = wants.first_items(progress.batch_size)
+    prove every want in batch { wants.has(want) }
+    prove every want in batch {
+      want.is_listed_in(before) and saved.held.is_worth_fetching(want.part)
+    }
+
+    prove last read_listing(story: story) returned before
     before = run_round(site, archive, story, before, batch, edit saved, edit progress)
   }
 
-  // Trouble doesn't count if the part turns out to be held as the last listing has it.
-  for part, trouble in progress.troubles {
-    if not saved.held.has_listed(part, before) { fail trouble }
-  }
+  if progress.first_trouble(saved.held, before) is some(trouble) { fail trouble }
+  prove every part in progress.settled { saved.held.has(part) }
+  prove every entry in before.chapters { edition.is_held(entry, saved.held) }
+  prove last read_listing(story: story) returned before
+  prove last Holdings.wants(held, _, _) returned _ and identical(held, saved.held)
 }
 
 // Returns the listing that was read after the batch.
@@ -356,6 +394,27 @@ fn keep_listing(
   claim if succeeds { saved.contents == contents }
   claim if succeeds and old saved.contents != contents { Archive.save_listing returned _ }
   claim if may_replace(contents, old saved.contents) { never fails Trouble }
+  claim if (old progress).is_honest(old saved.held) { progress.is_honest(saved.held) }
+
+  // Nothing stays of a chapter that a fuller page shifts, not even a thread that's under way.
+  claim if succeeds {
+    every id: ChapterId {
+      if is_shifted(id, contents, old saved.contents) {
+        saved.held.has_nothing_of(id)
+          and not progress.begun.has(id)
+          and any Archive.correct_listing(_, _, _, misfiled) returned _ { misfiled.has(id) }
+      }
+    }
+  }
+
+  // No other chapter loses anything.
+  claim before Archive.correct_listing(_, _, _, misfiled) {
+    every id in misfiled { is_shifted(id, contents, old saved.contents) }
+  }
+
+  claim every id: ChapterId {
+    is_shifted(id, contents, old saved.contents) or saved.held.has_same_of(id, old saved.held)
+  }
 
   if saved.contents == contents { return }
 
@@ -388,6 +447,13 @@ fn keep_listing(
   saved.contents = contents
 }
 
+// Whether an earlier page of the same version had the chapter at a position where this one doesn't.
+spec fn is_shifted(id: ChapterId, contents: Contents, earlier: Contents?) -> Bool {
+  earlier is some(known)
+    and known.version == contents.version
+    and any index, was in known.chapters { was.id == id and contents.chapters.get(index)?.id != id }
+}
+
 // A listed chapter can only be dropped, reordered or revised by a later version of the story.
 spec fn may_replace(contents: Contents, earlier: Contents?) -> Bool {
   if earlier is some(known) and contents.version <= known.version {
@@ -395,15 +461,4 @@ spec fn may_replace(contents: Contents, earlier: Contents?) -> Bool {
   } else {
     true
   }
-}
-
-// Whether deleting some of the entries would leave the known chapters, at their known revisions.
-spec fn only_adds(entries: [Entry], known: [Entry]) -> Bool {
-  was = known.last() else return true
-  now = entries.last() else return false
-  earlier = entries[..entries.size - 1]
-  only_adds(earlier, known)
-    or (now.id == was.id
-      and now.revision == was.revision
-      and only_adds(earlier, known[..known.size - 1]))
 }

@@ -56,9 +56,23 @@ pub fn Holdings.add(edit self, take piece: Piece) {
 
 // Drops all that was filed under these chapters.
 pub fn Holdings.forget(edit self, chapters: Set<ChapterId>) {
+  claim every id: ChapterId {
+    if chapters.has(id) { @has_nothing_of(id) } else { @has_same_of(id, old self) }
+  }
+
   @texts.retain((id, _) => not chapters.has(id))
   @threads.retain((id, _) => not chapters.has(id))
   @fragments.retain((id, _) => not chapters.has(id))
+}
+
+pub spec fn Holdings.has_nothing_of(self, id: ChapterId) -> Bool {
+  not (@texts.has(id) or @threads.has(id) or @fragments.has(id))
+}
+
+pub spec fn Holdings.has_same_of(self, id: ChapterId, other: Holdings) -> Bool {
+  @texts.get(id) == other.texts.get(id)
+    and @threads.get(id) == other.threads.get(id)
+    and @fragments.get(id) == other.fragments.get(id)
 }
 
 // The chapter's thread, or else the fragment of it.
@@ -131,8 +145,17 @@ pub fn Holdings.has_newest_comment(self, entry: Entry) -> Bool {
     and (comments.last()?.id else 0) >= (entry.last_comment else 0)
 }
 
+pub spec fn Holdings.has(self, part: Part) -> Bool {
+  match part {
+    :text(id, revision) => @texts.get(id)?.revision == revision
+    :thread(id) => @threads.has(id)
+  }
+}
+
 // Whether the part is one of this listing's, and is held as the listing has it.
 pub fn Holdings.has_listed(self, part: Part, contents: Contents) -> Bool {
+  claim if result { @has(part) }
+
   contents.chapters.any(entry => match part {
     :text(id, revision) => id == entry.id and revision == entry.revision and @has_text(entry)
     :thread(id) => id == entry.id and @has_newest_comment(entry)

@@ -43,6 +43,8 @@ pub fn check_consent_again(site: Site, archive: Archive, earlier: Outcome) -> Ou
   claim result == earlier
     or (result.story == earlier.story and result.state is :withdrawn | :disk_failed(_))
 
+  if earlier.state is :withdrawn { return earlier }
+
   story = earlier.story
   may_have_copy = archive.has_copy(story) catch _ { true }
   if not (may_have_copy and Traffic.calls_for_last_check(story)) { return earlier }

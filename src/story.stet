@@ -51,8 +51,15 @@ pub fn Contents.entry_at(self, position: Position) -> read Entry? { @chapters.ge
 
 // Whether this lists each chapter that the other does, in the same order and at the same revision.
 pub fn Contents.has_chapters_of(self, other: Contents) -> Bool {
+  claim result == only_adds(@chapters, other.chapters)
+
   var found = 0
-  for now in @chapters {
+  for index, now in @chapters {
+    invariant 0 <= found <= other.chapters.size
+    invariant every count in 0..=other.chapters.size {
+      only_adds(@chapters[..index], other.chapters[..count]) == (count <= found)
+    }
+
     if other.chapters.get(found) is some(was)
         and now.id == was.id
         and now.revision == was.revision {
@@ -63,8 +70,27 @@ pub fn Contents.has_chapters_of(self, other: Contents) -> Bool {
   found == other.chapters.size
 }
 
+// Whether deleting some of the entries would leave the known chapters, at their known revisions.
+pub spec fn only_adds(entries: [Entry], known: [Entry]) -> Bool {
+  was = known.last() else return true
+  now = entries.last() else return false
+  earlier = entries[..entries.size - 1]
+  only_adds(earlier, known)
+    or (now.id == was.id
+      and now.revision == was.revision
+      and only_adds(earlier, known[..known.size - 1]))
+}
+
 // Returns the chapters of the other listing that this one doesn't have at the same position.
 pub fn Contents.shifted_from(self, other: Contents) -> Set<ChapterId> {
+  claim every index, was in other.chapters {
+    if @chapters.get(index)?.id != was.id { result.has(was.id) }
+  }
+
+  claim every id in result {
+    any index, was in other.chapters { was.id == id and @chapters.get(index)?.id != id }
+  }
+
   var shifted = Set<ChapterId>()
   for index, was in other.chapters {
     if @chapters.get(index)?.id != was.id { shifted.add(was.id) }
