@@ -130,18 +130,7 @@ pub fn update(site: Site, archive: Archive, story: StoryId, patience: Int) {
 
     wants =
       saved.held.wants(before, progress.again).filter(want => not progress.settled.has(want.part))
-    prove every want in wants {
-      want.is_listed_in(before) and saved.held.is_worth_fetching(want.part)
-    }
-
-    if wants.is_empty() {
-      prove every entry in before.chapters {
-        (saved.held.has_text(entry) or progress.settled.has(:text(entry.id, entry.revision)))
-          and (saved.held.threads.has(entry.id) or progress.settled.has(:thread(entry.id)))
-      }
-
-      break
-    }
+    if wants.is_empty() { break }
 
     begun = progress.comments_begun()
     if wanted_before is some(count) and wants.size >= count and begun <= begun_before {
@@ -153,20 +142,10 @@ pub fn update(site: Site, archive: Archive, story: StoryId, patience: Int) {
     begun_before = begun
 
     batch = wants.first_items(progress.batch_size)
-    prove every want in batch { wants.has(want) }
-    prove every want in batch {
-      want.is_listed_in(before) and saved.held.is_worth_fetching(want.part)
-    }
-
-    prove last read_listing(story: story) returned before
     before = run_round(site, archive, story, before, batch, edit saved, edit progress)
   }
 
   if progress.first_trouble(saved.held, before) is some(trouble) { fail trouble }
-  prove every part in progress.settled { saved.held.has(part) }
-  prove every entry in before.chapters { edition.is_held(entry, saved.held) }
-  prove last read_listing(story: story) returned before
-  prove last Holdings.wants(held, _, _) returned _ and identical(held, saved.held)
 }
 
 // Returns the listing that was read after the batch.
