@@ -79,6 +79,20 @@ def test_a_long_serial():
     assert story.requests == 5
     check_edition("long", 6)
 
+    # The long thread gets a new comment, and the site rewords an old one, which stays as it was.
+    story.chapters[8] = chapter(8, comments=20_001)
+    story.chapters[8]["comments"][0]["text"] = "[removed]"
+    assert finish(start_rescue("long", [6])) == (0, ["6: complete, 501 chapters"])
+    story.chapters[8] = chapter(8, comments=20_001)
+    check_edition("long", 6)
+
+    # A fuller page of the same version shifts every chapter, so all are fetched again.
+    story.chapters.insert(0, chapter(502))
+    story.requests = 0
+    assert finish(start_rescue("long", [6])) == (0, ["6: complete, 502 chapters"])
+    assert story.requests > 2 * 502
+    check_edition("long", 6)
+
 
 test_practice_stories()
 test_withdrawing_during_a_rescue()
