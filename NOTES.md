@@ -1,11 +1,7 @@
 # Notes
 
 ## Open questions
-- **What does the site serve?** The spec names no site, so the command reads three kinds of JSON page, which README.md describes. A chapter's page doesn't say which chapter it is, since the spec says that shifts are silent. So the contents page has to have a version that goes up at every edit. Without one, a chapter that's inserted and deleted again between two readings would leave no trace.
-- **How does an author withdraw?** In either of two ways: on the site, whose contents page gives each coauthor's consent, or by telling a volunteer, who runs `withdraw`. The second still works once the site has closed.
-- **Is a deleted story a withdrawal?** It's taken not to be. A closing site may answer 404 for everything, and that mustn't empty the archive. The copy is kept, and the run says that the story couldn't be checked.
-- **Can the site's pages be believed?** They're taken at their word unless two contradict each other. The alternative is to fetch every chapter again in each run.
-- **Can consent be given again?** Not on the site alone, because a coauthor who withdraws and then leaves the story would look the same. A volunteer has to delete the story's file in withdrawn/.
+- **Should a blank text replace an earlier revision's?** It does, since a blank text is saved and an edition has to be at the listed revisions. So if an author revises a chapter while the site serves blanks, and the site never recovers, the earlier text is gone and the story keeps its caveat. The alternative is to keep that text and leave the story partial.
 
 ## What must always hold
 1. A story that's called complete has exactly the chapters of one contents listing, in that order and at those revisions.
@@ -18,16 +14,22 @@
 8. A rescued comment is never lost while its chapter stays, unless a fuller contents page shows that it was another's.
 
 ## Other rules
+- The site serves the three kinds of JSON page that README.md describes. A chapter's page doesn't say which chapter it is, so the contents page has to have a version that goes up at every edit.
+- The site's pages are taken at their word unless two contradict each other, or a text is blank.
+- An author withdraws either on the site or by telling a volunteer, who runs `withdraw`. That still works once the site has closed.
+- A deleted story isn't a withdrawal, since a closing site may answer 404 for everything. The copy is kept, and the run says that the story couldn't be checked.
+- Consent can't be given again on the site alone, because a coauthor who withdraws and then leaves the story would look the same. A volunteer has to delete the story's file in withdrawn/.
 - A withdrawal on the site is noticed when the story's contents are next read: after the current batch of up to 16 pages of text or comments, with their retries. If the story is finished, that's at the end of the rescue, or else in the next one.
 - For the reading at the end of a rescue, a story's last reading "succeeded" if it gave a listing with every author's consent, even one that was then refused as older or contradictory. Stories that are off the list or have a damaged file are read too. That reading is never saved, even if it's a fuller page.
 - One author's `"consents": false` is a withdrawal whatever the page's status and whatever else is wrong with it, as long as it's JSON. An answer that's retried isn't read.
 - A story that's in the archive but off the list is kept as it is. Each rescue still checks its authors' consent, and reports on it.
-- A contents page that doesn't give every author's consent, lists no chapters, lists one twice, is older than one read before, or has lost, reordered or revised a chapter without raising its version ends that story's fetching for the run, and removes nothing. If it was the earlier page that was wrong, delete the story's held/ and rescue it again.
+- A contents page that doesn't give every author's consent, lists no chapters, lists one twice, is older than one read before, or has lost, reordered or revised a chapter without raising its version ends that story's fetching for the run, and removes nothing.
 - A story is complete or partial by the newest listing that was read. If it becomes partial, its earlier complete edition stays. With no saved listing it's partial: "an earlier edition is kept" if edition.json or edition.html is there, and otherwise "nothing rescued", even if held/ has pieces.
 - A chapter whose comments were never fetched keeps its story partial. If only newer comments can't be fetched, the story is "complete, but may be out of date". `report` says that whenever the saved listing names a newer comment than is held, and so does a rescue of a story that's off the list.
-- A blank text's caveat follows any other reason, in parentheses of its own, and is given for a partial story too. A failed request for a text that's held as blank adds no reason. A blank text of a new revision replaces the earlier revision's, like any other.
+- A blank text's caveat follows any other reason, in parentheses of its own, and is given for a partial story too. A failed request for a text that's held as blank adds no reason.
 - A thread is unfinished if one of its pages fails, or if it ends before the newest comment that was listed or held, unless the next listing shows that those comments were deleted. What came of it is still added to the held comments. If it has never come whole, it's shown in partial.html and keeps its story partial, even once the site lists no comments. If it has, there's no caveat unless the run's last listing names a newer comment than is held.
 - A thread that's under way when a run is stopped, or gives up on its story, starts again in the next run.
+- A thread has no limit on its length, so a site that serves new comments without end is followed without end. `--patience` only counts batches that get no further.
 - A chapter's comments are fetched at most once in a run, and again in a later one if a newer comment is listed. Every comment that isn't held is then added, even an older one that the site had hidden. A thread that has begun is fetched to its end, whatever the listing says meanwhile.
 - A chapter that its author deleted leaves the archive when the next complete edition is saved.
 - A request is tried up to five times, for a minute each, if it's lost or gets a 429, 500, 502, 503 or 504. Redirects aren't followed, and a page may have up to 16 MiB.

@@ -56,32 +56,35 @@ A rescued comment stays, as it was first saved, for as long as its chapter does,
 
 `version` has to go up whenever a chapter is inserted, deleted, moved or revised. A chapter keeps its `id`, and gets a new `revision` when its text changes. `last_comment` is the id of the chapter's newest comment. It and `parent` may be null. Another site's format would need changes only in src/site.stet, provided that it has these facts.
 
-A contents page that leaves a chapter out gets the later ones filed wrongly. So a page of the same version that only adds chapters, anywhere, is believed. Each chapter that it shifts loses its held text and comments, which were another's, and is fetched again, even if the run is killed in between. The earlier edition stays until a new one is complete. **That's the only contradiction that's mended.** A page that loses, reorders or revises a chapter at the same version is refused, even if it's the true one. And if the author edits the story before a download has read the fuller page, the mistake can't be seen. In either case, delete the story's held/ and rescue it again.
+A contents page that leaves a chapter out gets the later ones filed wrongly. So a page of the same version that only adds chapters, anywhere, is believed. Each chapter that it shifts loses its held text and comments, which were another's, and is fetched again, even if the run is killed in between. The earlier edition stays until a new one is complete. **That's the only contradiction that's mended.** A page that loses, reorders or revises a chapter at the same version is refused, even if it's the true one. And if the author edits the story before a download has read the fuller page, the mistake can't be seen. In either case, delete the story's held/ and rescue it again, which also drops any comments that the site no longer has.
 
 ## How sure it is
 ### Proved, and where each proof stops
 **Complete editions**
 - An edition is put together if and only if every chapter of a listing is held at its listed revision, with its comments. It has exactly those chapters, in that order, each with the text and comments that were filed under it. It has the title of that listing's contents page, and credits all of its authors.
-- A download tries to save each new listing that it reads, provided that it could read the archive. The exceptions are one that's older than the saved listing, and one that has lost, moved or revised a chapter at the same version. Those are never saved.
+- A download tries to save each new listing that it reads, provided that it could read the archive. The exceptions are one that's older than the saved listing, and one that has lost, reordered or revised a chapter at the same version. Those are never saved.
 - The edition that's published is made from the listing and pieces that the archive gives back after the download has ended. A story is only called complete once that edition has been written as JSON. That the archive gives back what was saved, and that each file has the right name, is only tested.
+- A story's caveat names the first listed chapter whose held text is blank, whenever there is one. That's proved where the story is published. What counts as blank, and that the caveat is printed, are only tested.
 - Every missing text and thread is among the pages that a listing is found to need, at its listed position, and a download that reports no trouble holds them all. That a download succeeds when the site is healthy is only tested.
 
 **No misfiled pages**
 - A page that's served between two listings is either dropped or labeled with the chapter that it really came from, whatever edits were made. This assumes that the site raises `version` at each edit, lists each chapter at the position where it serves it, and serves no stale page.
-- A piece is only saved with that label. It's worked out from the listing that was read last before the page was asked for, the one that was asked for after it arrived, and the position in its address. Filing it touches no other chapter. A long thread is labeled a stretch at a time, and only stretches of one chapter are joined. That none of its pages is skipped is only tested.
-- A text that's held at the listed revision is never asked for, wherever it has moved. That the same goes for a thread, and for what an earlier run saved, is only tested.
+- A fetched page is only saved with that label. It's worked out from the listing that was read last before the page was asked for, the one that was asked for after it arrived, and the position in its address. Filing it touches no other chapter. A long thread is labeled a stretch at a time, and only stretches of one chapter are joined. That none of its pages is skipped is only tested.
+- When a fuller page of the same version is believed, the download drops the text and comments of just the chapters that it shifts, along with any thread of theirs that's under way. The correction is saved before any file is removed, and the new listing only after they all are. That a correction which was cut short is finished before anything is loaded is only tested.
+- A text that's held at the listed revision is never asked for, wherever it has moved, unless it's blank. That a blank one is asked for once in each rescue, and that threads and what an earlier run saved aren't fetched again either, is only tested.
 
 **Consent**
 - A contents page counts as a withdrawal exactly when it's JSON and one of its authors has `"consents": false`, whatever else it holds. It gives a listing only if it has authors, and each says `true`. A withdrawal counts in the final answer, after any retries, whatever its status. A listing needs status 200.
 - A download starts only after a check that found no recorded withdrawal. It fetches no chapter or comment before it has read a consenting page, or after a reading that didn't confirm consent. That consent is read again every 16 pages, and that a `withdraw` command stops a download that's under way, is only tested.
 - If the site gives a withdrawal, the story's folder is removed and the withdrawal is recorded, or else the story is reported as failed.
-- A story's folder is only removed if the site gave a withdrawal for that story, one was found in withdrawn/, or the volunteer named it to `withdraw`. Single files are only removed in publishing an edition and in clearing the list of partial rescues. That those take the right files is only tested, except that the clean-up of held/ spares the edition's own pieces.
+- The reading at the end of a rescue either leaves a story's outcome as it was, or makes it withdrawn or failed. When it's made, and for which stories, is only tested.
+- A story's folder is only removed if the site gave a withdrawal for that story, one was found in withdrawn/, or the volunteer named it to `withdraw`. Single files are only removed in publishing an edition, in finishing a correction and in clearing the list of partial rescues. That those take the right files is only tested, except that the clean-up of held/ spares the edition's own pieces.
 - Each save of a story's file comes after a check that found no withdrawal. That the lock keeps a withdrawal from slipping in between is only tested.
 
 **Comments**
-- A thread is only saved if it reaches the newest comment that's listed after the fetch, or both the one that was listed before its last stretch and the one that's held, or has every comment of the held thread that it replaces. A site that drops older comments, or drops some from its listing too, is taken to have deleted them.
-- Rescued comments are never replaced by an empty thread, or by one that ends sooner while the site lists none.
-- What's saved of a thread that breaks off loses no held comment, and never makes a story complete. That its new comments are all kept, and that the run says what went wrong, is only tested.
+- Each thread or fragment that a download saves has every comment that was held on its chapter, unchanged, and adds only comments that were fetched for that chapter. That the site can't cost the archive a comment over several runs, and that they stay in order, is only tested.
+- A chapter's first whole thread is only saved if it reaches the newest comment that was listed before its last stretch, or the one that's listed after.
+- What's saved of a thread that breaks off never makes a story complete. That its new comments are all kept, and that the run says what went wrong, is only tested.
 - `report`, or a rescue of a story that's off the list, only calls a story complete with no caveat if each held thread reaches the newest comment in the saved listing.
 
 **The list of partial rescues**
@@ -91,7 +94,7 @@ A contents page that leaves a chapter out gets the later ones filed wrongly. So 
 - Every request is sent from one function, while it holds a permit. The number of permits and the pace are only tested.
 
 ### Only tested
-Besides what's named above, these are tested by running the whole command against a fake site: generated edits during a download, retries, resuming, commands that overlap, and kills, power cuts and failing disks and networks. Nothing is proved about a crash, or about the HTML pages. A script runs the built program on a serial of 500 chapters, one of which has 20,000 comments.
+Besides what's named above, these are tested by running the whole command against a fake site: generated edits during a download, `--patience`, a deleted chapter's files leaving, retries, resuming, commands that overlap, and kills, power cuts and failing disks and networks. Nothing is proved about a crash, or about the HTML pages. A script runs the built program on a serial of 500 chapters, one of which has 20,000 comments.
 
 ### Checked at run time
 The program can connect only to `--site`, and write only inside ARCHIVE. A listing from the site or the disk has at least one chapter, and none twice.
