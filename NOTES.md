@@ -1,17 +1,20 @@
 # Notes
 
 ## Open questions
-- **Should a blank text replace an earlier revision's?** It does, since a blank text is saved and an edition has to be at the listed revisions. So if an author revises a chapter while the site serves blanks, and the site never recovers, the earlier text is gone and the story keeps its caveat. The alternative is to keep that text and leave the story partial.
+- **Is a held blank text "another reason", which keeps `(time ran out)` off a line?** It's taken as one only if nothing else is lacking. Otherwise the line has both, as it does with any other trouble.
 
 ## What must always hold
 1. A story that's called complete has exactly the chapters of one contents listing, in that order and at those revisions.
 2. No text or comment is ever filed under another chapter, however the chapters move while they're fetched. Once a fuller contents page is believed, nothing that the shorter one misfiled reaches a new edition.
-3. Once any coauthor's withdrawal is known, the story isn't fetched or saved any more, and its copy is removed. Nothing else removes a story. A withdrawal that the site shows before a rescue's last text or comment arrives leaves no copy, provided that the site keeps answering.
+3. Once any coauthor's withdrawal is known, the story isn't fetched or saved any more, and its copy is removed. Nothing else removes a story. A withdrawal that the site shows before a rescue's last text or comment arrives leaves no copy, provided that the site keeps answering, even when time runs out.
 4. A chapter that's held isn't fetched again just because it moved, or because the run was stopped. The exception is one that a fuller contents page shifts.
 5. The site never gets requests faster, or more of them at once, than the volunteer allowed.
 6. Every story that isn't complete or withdrawn is on the list of partial rescues.
 7. A crash, a power cut or a site that has gone never spoils what was rescued before.
 8. A rescued comment is never lost while its chapter stays, unless a fuller contents page shows that it was another's.
+9. A blank text never replaces a held one that isn't blank.
+10. With `--stop-after`, no comments are asked for until every listed story's turn at texts has ended.
+11. On a healthy site that doesn't change, timed rescues that are repeated until done fetch no text or comment twice, and give the same editions as one plain rescue. A blank text is the exception, since each rescue asks for it again.
 
 ## Other rules
 - The site serves the three kinds of JSON page that README.md describes. A chapter's page doesn't say which chapter it is, so the contents page has to have a version that goes up at every edit.
@@ -27,10 +30,15 @@
 - A story is complete or partial by the newest listing that was read. If it becomes partial, its earlier complete edition stays. With no saved listing it's partial: "an earlier edition is kept" if edition.json or edition.html is there, and otherwise "nothing rescued", even if held/ has pieces.
 - A chapter whose comments were never fetched keeps its story partial. If only newer comments can't be fetched, the story is "complete, but may be out of date". `report` says that whenever the saved listing names a newer comment than is held, and so does a rescue of a story that's off the list.
 - A blank text's caveat follows any other reason, in parentheses of its own, and is given for a partial story too. A failed request for a text that's held as blank adds no reason.
+- A blank text that's refused, to keep an earlier revision's, is a reason like a failed request: a line gives only the first of those, at the position that its chapter had then. It's dropped if the chapter is revised or deleted later in the run. `report` doesn't give it, since nothing is saved.
 - A thread is unfinished if one of its pages fails, or if it ends before the newest comment that was listed or held, unless the next listing shows that those comments were deleted. What came of it is still added to the held comments. If it has never come whole, it's shown in partial.html and keeps its story partial, even once the site lists no comments. If it has, there's no caveat unless the run's last listing names a newer comment than is held.
-- A thread that's under way when a run is stopped, or gives up on its story, starts again in the next run.
+- Without `--stop-after`, a thread that's under way when a run is stopped, or gives up on its story, starts again in the next run. With it, what each batch gets of a thread is saved.
 - A thread has no limit on its length, so a site that serves new comments without end is followed without end. `--patience` only counts batches that get no further.
-- A chapter's comments are fetched at most once in a run, and again in a later one if a newer comment is listed. Every comment that isn't held is then added, even an older one that the site had hidden. A thread that has begun is fetched to its end, whatever the listing says meanwhile.
+- A chapter's comments are fetched at most once in a run, and again in a later one if a newer comment is listed. Without `--stop-after`, every comment that isn't held is then added, even an older one that the site had hidden. A thread that has begun is fetched to its end, whatever the listing says meanwhile.
+- With `--stop-after`, a story's edition or partial.html is written after each of its turns, and its line is printed after the last. A second turn begins by reading the contents, and asks for texts before comments. One that hasn't begun when time is up costs no request.
+- A story whose first turn begins after time is up has its listing saved and gets its empty threads, like any other, if it has a copy. So it can become partial, or complete.
+- A story that lacks only newer comments when time is up is `complete, 2 chapters, but may be out of date (time ran out)`.
+- With `--stop-after`, a failed text is no longer a reason once its chapter has been revised or deleted.
 - A chapter that its author deleted leaves the archive when the next complete edition is saved.
 - A request is tried up to five times, for a minute each, if it's lost or gets a 429, 500, 502, 503 or 504. Redirects aren't followed, and a page may have up to 16 MiB.
 - Only one `rescue` or `report` can use an archive at a time. `withdraw` can run beside either.
