@@ -33,6 +33,10 @@ LIST has a story's number on each line, and `#` begins a comment. `rescue` has t
 
 A rescue that asked for any text or comments ends by reading once more the contents of each story that has a copy and whose last reading succeeded. A withdrawal there removes the copy and prints a second line for the story, `1: withdrawn, no copy kept`, which is the one that the exit code and the list of partial rescues go by. Any other answer changes nothing.
 
+A partial story's line counts the chapters whose text is held at the listed revision, and puts the others under `missing`. Then it names those counted whose thread has never come whole, and ends with any reasons:
+
+    1: partial, 3 of 5 chapters, missing 4-5, comments missing on 2-3
+
 A text that's empty, or only spaces, tabs and line breaks (LF or CR), is saved, but is asked for again once in each later rescue. While it's blank, `rescue` and `report` give the caveat `(chapter 2: the text is blank)`, for the first such chapter.
 
 The exit code is 0 if every story is complete or withdrawn, 1 if any is partial or has a caveat, 2 if the command couldn't start, and 3 if a file in the archive couldn't be read, written or removed.

@@ -16,7 +16,7 @@ pub type Edition {
 pub Edition is Json
 
 // Whether the chapter's text is held at the listed revision, along with its comments.
-pub fn is_rescued(entry: Entry, held: Holdings) -> Bool {
+fn is_rescued(entry: Entry, held: Holdings) -> Bool {
   held.has_text(entry) and held.threads.has(entry.id)
 }
 

@@ -128,7 +128,9 @@ test "a page that the site can't give leaves the story partial, until a later ru
     Peers.broken = Set.of(["stories/1/chapters/2", "stories/1/chapters/3/comments"])
     run = run_rescue()
     expect run.exit_code == 1 and edition_of(1) is none
-    expect run.stdout.starts_with("1: partial, 2 of 4 chapters, missing 2-3 (chapter 2: ")
+    expect run.stdout.starts_with(
+      "1: partial, 3 of 4 chapters, missing 2, comments missing on 3 (chapter 2: "
+    )
     expect read_file("out/stories/1/partial.html")?.contains("text 4.1") == true
 
     Peers.broken.clear()
@@ -406,7 +408,7 @@ test "a thread that ends before its listed comment doesn't replace the one that'
 
 test "a first rescue that gets fewer comments than are listed is partial" {
   with_stories([Story { ..story_of(1, comments: 5), max_served: each(0, 4) }], () => {
-    expected = "1: partial, 0 of 1 chapters, missing 1 {cut_short}\n"
+    expected = "1: partial, 1 of 1 chapters, comments missing on 1 {cut_short}\n"
     expect run_rescue() == CommandResult { exit_code: 1, stdout: expected }
     expect edition_of(1) is none and partial_list() == expected
   })
@@ -1059,6 +1061,65 @@ test "a report names each story's first blank chapter" {
       exit_code: 1,
       stdout: "1: complete, 3 chapters{blank_caveat(1)}\n2: complete, 1 chapter\n",
     }
+  })
+}
+
+fn remove_held(story: Int, names: [Str]) {
+  for name in names { remove_file("out/stories/{story}/held/{name}.json") }
+}
+
+fn expect_partial_report(lines: Str) {
+  expect run_command("report out list") == CommandResult { exit_code: 1, stdout: lines }
+  expect partial_list() == lines
+}
+
+test "a chapter that lacks only its comments is counted, and named by its position" {
+  with_stories([], () => {
+    write_file("list", "1\n")
+    write_held(1, [("One.", 1, []), ("Two.", 2, []), ("Three.", 3, [3]), ("Four.", 4, [])])
+    remove_held(1, ["comments-1", "comments-2", "comments-4"])
+    expect_partial_report("1: partial, 4 of 4 chapters, comments missing on 1-2, 4\n")
+
+    Peers.stories[1] = story_of(4, comments: 1)
+    Peers.stories[1].apply(:move(3, 0))
+    Peers.broken = Set.of([1, 2, 3].map(position => "stories/1/chapters/{position}/comments"))
+    _ = run_rescue()
+    expect_partial_report("1: partial, 4 of 4 chapters, comments missing on 1-3\n")
+  })
+}
+
+test "an outdated text is missing, and a fragment isn't a chapter's comments" {
+  with_stories([], () => {
+    write_file("list", "1\n")
+    write_held(1, [("1.", 1, [1]), ("2.", 3, []), ("3.", 4, []), ("4.", 5, [5]), ("5.", 6, [])])
+    remove_held(1, ["comments-2", "comments-3", "text-5", "comments-5"])
+    write_file(
+      "out/stories/1/held/fragment-2.json",
+      `{"fragment":{"chapter":2,"comments":[{"id":2,"author":"Cy","text":"Comment 2"}]}}`,
+    )
+
+    listing = held_file("contents.json") else panic("it was just written")
+    revised = listing.replace(`"id":4,"revision":1`, `"id":4,"revision":2`)
+    write_file("out/stories/1/held/contents.json", revised)
+    expect_partial_report("1: partial, 3 of 5 chapters, missing 4-5, comments missing on 2-3\n")
+  })
+}
+
+test "a partial story's line leaves out an empty part, and ends with its reasons" {
+  with_stories([], () => {
+    write_file("list", "1\n2\n3\n")
+    write_held(1, [("One.", 1, []), ("", none, [])])
+    remove_held(1, ["comments-1"])
+    write_held(2, [("One.", none, []), ("Two.", 1, [])])
+    remove_held(2, ["text-2", "comments-2"])
+    write_held(3, [("One.", 2, [1]), ("Two.", 3, [])])
+    remove_held(3, ["comments-2"])
+    expect_partial_report(
+      "1: partial, 2 of 2 chapters, comments missing on 1 (chapter 2: the text is blank)\n"
+        + "2: partial, 1 of 2 chapters, missing 2\n"
+        + "3: partial, 2 of 2 chapters, comments missing on 2 "
+        + "(comments on chapter 1: the newest weren't rescued)\n"
+    )
   })
 }
 

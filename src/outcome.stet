@@ -6,9 +6,11 @@ import ./story { Position, StoryId }
 // whose text is blank.
 pub data Outcome { story: StoryId, state: State, trouble: Text? = none, blank: Position? = none }
 
+// `missing` has the chapters whose text isn't held at the listed revision, and `comments_missing`
+// has those of the others whose thread has never come whole.
 pub type State =
   | complete(chapters: Int)
-  | partial(chapters: Int, missing: List<Position>)
+  | partial(chapters: Int, missing: List<Position>, comments_missing: List<Position>)
   | not_started
   | earlier_edition  // no listing is saved, but an edition is
   | withdrawn
@@ -22,7 +24,7 @@ pub fn Outcome.exit_code(self) -> u8 {
 
   match @state {
     :complete(_) | :withdrawn => if @has_caveat() { 1 } else { 0 }
-    :partial(_, _) | :not_started | :earlier_edition => 1
+    :partial(_, _, _) | :not_started | :earlier_edition => 1
     :disk_failed(_) => 3
   }
 }
@@ -38,8 +40,9 @@ pub fn Outcome.line(self) -> Text {
       caveat = if @has_caveat() { ", but may be out of date" } else { "" }
       "complete, {chapters.with_noun("chapter", "chapters")}{caveat}"
     }
-    :partial(chapters, missing) => {
-      "partial, {chapters - missing.size} of {chapters} chapters, missing {ranges(missing)}"
+    :partial(chapters, missing, comments_missing) => {
+      gaps = gap("missing", missing) + gap("comments missing on", comments_missing)
+      "partial, {chapters - missing.size} of {chapters} chapters{gaps}"
     }
     :not_started => "partial, nothing rescued"
     :earlier_edition => "partial, an earlier edition is kept"
@@ -53,6 +56,10 @@ pub fn Outcome.line(self) -> Text {
 }
 
 pub fn lines(outcomes: [Outcome]) -> Text { outcomes.map(each => "{each.line()}\n").join("") }
+
+fn gap(label: Str, positions: [Position]) -> Text {
+  if positions.is_empty() { "" } else { ", {label} {ranges(positions)}" }
+}
 
 // Writes rising positions as in "2-4, 7".
 fn ranges(positions: [Position]) -> Text {

@@ -3,9 +3,10 @@ import tasks
 import ./archive { Archive, DiskError }
 import ./download
 import ./edition
-import ./outcome { Outcome }
+import ./holdings { Holdings }
+import ./outcome { Outcome, State }
 import ./site { Site, Trouble }
-import ./story { Position, StoryId, Withdrawn }
+import ./story { Contents, Position, StoryId, Withdrawn }
 import ./traffic { Traffic }
 
 pub fn rescue_story(site: Site, archive: Archive, story: StoryId, patience: Int) -> Outcome {
@@ -215,10 +216,18 @@ fn publish(archive: Archive, story: StoryId) -> Outcome {
   }
 
   archive.publish_partial(story, contents, saved.held)
-  var missing = List<Position>()
+  Outcome { story, state: partial_state(contents, saved.held), blank }
+}
+
+fn partial_state(contents: Contents, held: Holdings) -> State {
+  var missing = List<Position>(), comments_missing = List<Position>()
   for index, entry in contents.chapters {
-    if not edition.is_rescued(entry, saved.held) { missing.push(index + 1) }
+    if not held.has_text(entry) {
+      missing.push(index + 1)
+    } else if not held.threads.has(entry.id) {
+      comments_missing.push(index + 1)
+    }
   }
 
-  Outcome { story, state: :partial(contents.chapters.size, missing), blank }
+  :partial(contents.chapters.size, missing, comments_missing)
 }
