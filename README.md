@@ -37,7 +37,7 @@ A partial story's line counts the chapters whose text is held at the listed revi
 
     1: partial, 3 of 5 chapters, missing 4-5, comments missing on 2-3
 
-A text that's empty, or only spaces, tabs and line breaks (LF or CR), is saved, but is asked for again once in each later rescue. While it's blank, `rescue` and `report` give the caveat `(chapter 2: the text is blank)`, for the first such chapter.
+A text that's empty, or only spaces, tabs and line breaks (LF or CR), is saved, but is asked for again once in each later rescue. While it's blank, `rescue` and `report` give the caveat `(chapter 2: the text is blank)`, for the first such chapter. But it never replaces an earlier revision's text that isn't blank. That text and any earlier edition are kept, the chapter is `missing`, the rescue gives the same words as its reason, and each later rescue asks once more.
 
 The exit code is 0 if every story is complete or withdrawn, 1 if any is partial or has a caveat, 2 if the command couldn't start, and 3 if a file in the archive couldn't be read, written or removed.
 

@@ -26,6 +26,9 @@ type Progress {
   // Why each part was given up on, in the order that they were.
   troubles: Map<Part, Trouble> = Map(),
 
+  // The texts that were given up on because they came blank.
+  came_blank: Set<Part> = Set(),
+
   // The comments so far of each thread that has more pages to come.
   begun: Map<ChapterId, List<Comment>> = Map(),
 
@@ -50,13 +53,19 @@ fn Progress.give_up(edit self, part: Part, take trouble: Trouble) {
   @troubles.put(part, trouble)
 }
 
-// Trouble doesn't count if its part turns out to be held as the last listing has it.
+// Trouble doesn't count if its part turns out to be held as the last listing has it. Nor does a
+// blank text that its author has since revised or deleted.
 fn Progress.first_trouble(self, held: Holdings, contents: Contents) -> Trouble? {
   claim if result is none and @is_honest(held) {
-    every part in @settled { held.has(part) }
+    every entry in contents.chapters {
+      every part in @settled {
+        if part.is_of(entry) { held.has(part) }
+      }
+    }
   }
 
   for part, trouble in @troubles {
+    if @came_blank.has(part) and not contents.chapters.any(entry => part.is_of(entry)) { continue }
     if not held.has_listed(part, contents) { return trouble }
   }
 
@@ -265,6 +274,13 @@ fn keep_page(
     }
   }
 
+  // Nor is a text lost to a blank one.
+  claim before Archive.save_piece(_, _, piece) {
+    if piece is :text(kept) and (old held).texts.get(kept.chapter) is some(earlier) {
+      earlier.is_blank() or not kept.is_blank()
+    }
+  }
+
   // A piece counts as held exactly when it has been saved.
   claim before Holdings.add(_, piece) { Archive.save_piece(piece: piece) returned _ }
   claim after Archive.save_piece(_, _, piece) returned _ { Holdings.add(piece: piece) called }
@@ -272,7 +288,12 @@ fn keep_page(
 
   var piece = alignment.identify(before, after, position, page) else return
   if piece is :text(text) {
-    _ = progress.again.swap_remove(:text(text.chapter, text.revision))
+    part = Part.text(text.chapter, text.revision)
+    _ = progress.again.swap_remove(part)
+    if held.would_blank_out(text) {
+      progress.came_blank.add(part)
+      return progress.give_up(part, Trouble { reason: "chapter {position}: the text is blank" })
+    }
   }
 
   if edit piece is :thread(thread) {

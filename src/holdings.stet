@@ -19,6 +19,11 @@ pub fn Part.chapter(self) -> ChapterId {
   }
 }
 
+// Whether the part is this entry's thread, or its text at the listed revision.
+pub fn Part.is_of(self, entry: Entry) -> Bool {
+  self == :text(entry.id, entry.revision) or self == :thread(entry.id)
+}
+
 // A part to fetch, and where the latest listing says that it is.
 pub data Want { position: Position, part: Part }
 
@@ -128,6 +133,11 @@ pub fn Holdings.has_text(self, entry: Entry) -> Bool {
 
 pub fn Holdings.has_blank_text(self, entry: Entry) -> Bool {
   @has_text(entry) and @texts[entry.id].is_blank()
+}
+
+// Whether the text is blank, and its chapter has one that isn't.
+pub fn Holdings.would_blank_out(self, text: ChapterText) -> Bool {
+  text.is_blank() and @texts.get(text.chapter) is some(held) and not held.is_blank()
 }
 
 pub fn Holdings.blank_texts(self) -> Set<Part> {

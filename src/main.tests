@@ -664,6 +664,52 @@ test "a blank text keeps its caveat beside any other trouble" {
   })
 }
 
+const blank_revision = "1: partial, 2 of 3 chapters, missing 2 (chapter 2: the text is blank)\n"
+
+test "a blank revision leaves the earlier text and edition, and is asked for once in each rescue" {
+  with_stories([story_of(3, comments: 1)], () => {
+    expect run_rescue().exit_code == 0
+    Peers.stories[1].apply(:revise(1))
+    blank = each("", " \t\r\n")
+    Peers.stories[1].wrong_texts[2] = blank
+    for _ in 0..2 {
+      Peers.paths.clear()
+      expect run_rescue() == CommandResult { exit_code: 1, stdout: blank_revision }
+      expect text_requests() == ["stories/1/chapters/2"] and partial_list() == blank_revision
+      expect edition_of(1) == story_of(3, comments: 1).chapters
+      expect read_file("out/stories/1/partial.html")?.contains("text 2.1") == true
+    }
+
+    expect run_command("report out list").stdout == "1: partial, 2 of 3 chapters, missing 2\n"
+
+    Peers.stories[1].wrong_texts.clear()
+    expect run_rescue() == CommandResult { stdout: "1: complete, 3 chapters\n" }
+    expect is_up_to_date(1)
+  })
+}
+
+test "a blank revision does replace a text that was blank too" {
+  with_stories([story_of(3)], () => {
+    Peers.stories[1].wrong_texts[2] = ""
+    expect run_rescue().exit_code == 1
+    Peers.stories[1].apply(:revise(1))
+    expect run_rescue().stdout == "1: complete, 3 chapters{blank_caveat(2)}\n"
+  })
+}
+
+test "a blank revision that its author mends or deletes during the rescue leaves no reason" {
+  with_stories([story_of(20)], () => {
+    expect run_rescue().exit_code == 0
+    for index in 0..20 { Peers.stories[1].apply(:revise(u8(index))) }
+
+    // The first text comes blank, and the edit is made in the second batch.
+    Peers.paths.clear()
+    Peers.refusals[2] = FakeResponse { body: `{"text": ""}` }
+    Peers.plan = [Planned { after: 19, change: each(:revise(0), :delete(0)) }]
+    expect run_rescue().exit_code == 0 and is_up_to_date(1)
+  })
+}
+
 table Served     | text: Str   | is_blank: Bool {
   empty          | ""          | true
   white_space    | " \t\r\n\n" | true
