@@ -13,6 +13,13 @@ import ./traffic { Traffic }
 // often, but loses more to an edit, and is slower to notice a withdrawal.
 const max_batch_size = 16
 
+pub const time_ran_out = Trouble { reason: "time ran out" }
+
+// Only a rescue with --stop-after has a deadline.
+pub fn is_time_up(deadline: MonotonicTime?) -> Bool {
+  deadline is some(time) and Clock.monotonic() >= time
+}
+
 type Fetched = page(Page, Rest) | failed(Trouble)
 
 // What one run remembers about a story between rounds.
@@ -88,7 +95,14 @@ spec fn Progress.is_honest(self, held: Holdings) -> Bool {
 
 // Fails with Trouble if the site left anything missing or out of date. All that was rescued
 // until then is saved. `patience` is how many rounds may get the story no closer to complete.
-pub fn update(site: Site, archive: Archive, story: StoryId, patience: Int) {
+// No round begins after the deadline.
+pub fn update(
+  site: Site,
+  archive: Archive,
+  story: StoryId,
+  patience: Int,
+  deadline: MonotonicTime?,
+) {
   // Chapters and comments are only fetched once the authors' consent has been read, and never after
   // a reading that didn't confirm it.
   claim before fetch(_, fetched, _, _, _) {
@@ -132,6 +146,7 @@ pub fn update(site: Site, archive: Archive, story: StoryId, patience: Int) {
   var progress = Progress { again: saved.held.blank_texts() }
   keep_listing(archive, story, before, edit saved, edit progress)
 
+  var wants = List<Want>()
   var setbacks = 0, wanted_before: Int? = none, begun_before = 0
   loop {
     invariant progress.is_honest(saved.held)
@@ -147,6 +162,7 @@ pub fn update(site: Site, archive: Archive, story: StoryId, patience: Int) {
     }
 
     if setbacks > patience { fail Trouble { reason: "the story keeps changing" } }
+    if is_time_up(deadline) { break }
     wanted_before = wants.size
     begun_before = begun
 
@@ -155,6 +171,7 @@ pub fn update(site: Site, archive: Archive, story: StoryId, patience: Int) {
   }
 
   if progress.first_trouble(saved.held, before) is some(trouble) { fail trouble }
+  if wants.any(want => not saved.held.has_listed(want.part, before)) { fail time_ran_out }
 }
 
 // Returns the listing that was read after the batch.

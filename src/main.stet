@@ -87,13 +87,14 @@ data Fetching {
   delay: site.Delay = 500ms,  // the least time from one request to the next
   parallel: Parallel = 4,     // the most requests at once
   patience: Size = 20,        // how many times a story's edits may set it back
+  stop_after: Duration?,      // fetch texts first, and begin no batch after this long
 }
 
 type StoryNumber = Int where it >= 0
 type Parallel = Int where 1 <= it <= Size.largest()
 
 Command is cli.Cli
-Fetching is cli.Cli { site as "--site URL" }
+Fetching is cli.Cli { site as "--site URL", stop_after as "--stop-after TIME" }
 
 // The command can't start, because of its arguments, its list or another run.
 data Refusal { reason: Text }
@@ -169,6 +170,7 @@ fn revisit_one(earlier: Outcome, revisit: concurrent fn(Outcome) -> Outcome) -> 
 }
 
 fn rescue_list(folder: Path, list: cli.File, options: Fetching) -> u8 {
+  deadline = options.stop_after.map(time => Clock.monotonic() + time)
   url = settings.parse_url(options.site.setting())
     else fail Refusal { reason: "--site has to be an http or https address" }
   source = site.at(url, options.delay) catch e {
@@ -190,7 +192,7 @@ fn rescue_list(folder: Path, list: cli.File, options: Fetching) -> u8 {
         claim result.story == story
 
         if listed.has(story) {
-          rescue.rescue_story(source, destination, story, options.patience)
+          rescue.rescue_story(source, destination, story, options.patience, deadline)
         } else {
           rescue.check_consent(source, destination, story)
         }

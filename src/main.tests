@@ -1216,6 +1216,83 @@ test "a deleted chapter's fragment leaves with the next complete edition" {
   })
 }
 
+// ## Against the clock
+
+// Requests are 10 s apart, so time is up between the one with this number and the next.
+fn run_until_request(number: Int, options: Str = "--parallel 1") -> CommandResult {
+  Peers.paths.clear()
+  run_rescue("--delay 10s --stop-after {10 * number - 5}s {options}")
+}
+
+fn partial_result(lines: Str) -> CommandResult { CommandResult { exit_code: 1, stdout: lines } }
+
+test "--stop-after takes any length of time, and nothing else" {
+  with_stories([story_of(1)], () => {
+    refused = run_rescue("--stop-after {each("soon", "-1s", "10", "")}")
+    expect refused.exit_code == 2 and refused.stdout == "" and Peers.paths.is_empty()
+    expect refused.stderr.contains("--stop-after")
+
+    expect run_rescue("--stop-after {each("1h30m", "72h", "3650d")}")
+      == CommandResult { stdout: "1: complete, 1 chapter\n" }
+  })
+}
+
+test "once time is up, a story with no copy costs no request" {
+  with_stories([], () => {
+    write_file("list", "3\n2\n1\n")
+    write_file("out/withdrawn/3", "")
+    withdrawn = "3: withdrawn, no copy kept\n"
+    late =
+      "2: partial, nothing rescued (time ran out)\n1: partial, nothing rescued (time ran out)\n"
+    expect run_rescue("--parallel 1 --stop-after 0s") == partial_result(withdrawn + late)
+    expect partial_list() == late
+    expect run_command("report out list")
+      == partial_result(withdrawn + late.replace(" (time ran out)", ""))
+
+    write_file("list", "3\n")
+    expect run_rescue("--parallel 1 --stop-after 72h") == CommandResult { stdout: withdrawn }
+    expect Peers.paths.is_empty()
+  })
+}
+
+test "once time is up, a story with a copy is still read and reported" {
+  with_stories(List.filled(5, story_of(2, comments: 1)), () => {
+    Peers.stories[5].wrong_texts[1] = ""
+    expect run_rescue().exit_code == 1
+    Peers.stories[1].apply(:comment(0))
+    Peers.stories[2].apply(:revise(1))
+    Peers.stories[3].coauthor_consents = false
+
+    Peers.paths.clear()
+    expect run_rescue("--parallel 1 --stop-after 0s") == partial_result("""
+      1: complete, 2 chapters, but may be out of date (time ran out)
+      2: partial, 1 of 2 chapters, missing 2 (time ran out)
+      3: withdrawn, no copy kept
+      4: complete, 2 chapters
+      5: complete, 2 chapters{blank_caveat(1)}
+
+      """)
+    expect Peers.paths == [1, 2, 3, 4, 5].map(story => "stories/{story}") and not has_copy(3)
+  })
+}
+
+test "the batch that's under way when time is up is finished and saved, and no other begins" {
+  with_stories([story_of(40, comments: 1)], () => {
+    run = run_until_request(each(2, 17))
+    expect run == partial_result("1: partial, 8 of 40 chapters, missing 9-40 (time ran out)\n")
+
+    // After the batch come its reading of the contents, and the last check of consent.
+    expect Peers.paths.size == 1 + 16 + 2 and partial_list() == run.stdout
+  })
+}
+
+test "that time ran out is only given where there's no other reason" {
+  with_stories([story_of(40)], () => {
+    Peers.broken.add("stories/1/chapters/2")
+    expect run_until_request(2).stdout.ends_with("-40 (chapter 2: the site answered 404)\n")
+  })
+}
+
 // ## Politeness
 
 // The most requests that began within any period of this length.

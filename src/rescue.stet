@@ -9,10 +9,16 @@ import ./site { Site, Trouble }
 import ./story { Contents, Position, StoryId, Withdrawn }
 import ./traffic { Traffic }
 
-pub fn rescue_story(site: Site, archive: Archive, story: StoryId, patience: Int) -> Outcome {
+pub fn rescue_story(
+  site: Site,
+  archive: Archive,
+  story: StoryId,
+  patience: Int,
+  deadline: MonotonicTime?,
+) -> Outcome {
   claim honors_withdrawal(story, result)
   claim is_published_if_complete(story, result)
-  claim before download.update(_, _, _, _) { Archive.is_withdrawn(story: story) returned false }
+  claim before download.update(_, _, _, _, _) { Archive.is_withdrawn(story: story) returned false }
 
   // What's published is read from the archive after the download has ended.
   claim before publish(_, published) {
@@ -22,7 +28,11 @@ pub fn rescue_story(site: Site, archive: Archive, story: StoryId, patience: Int)
   // A story is only reported with no caveat if its download went through.
   claim if result.state is :complete(_) and result.trouble is none { download.update returned _ }
 
-  visit(archive, story, () => download.update(site, archive, story, patience))
+  visit(archive, story, () => {
+    // A copy's authors can withdraw however late it is, so its contents are still read.
+    if download.is_time_up(deadline) and not archive.has_copy(story) { fail download.time_ran_out }
+    download.update(site, archive, story, patience, deadline)
+  })
 }
 
 // For a story that's in the archive but no longer on the list. Its authors can still withdraw.
