@@ -152,6 +152,7 @@ pub fn update(
     invariant progress.is_honest(saved.held)
     invariant last read_listing(story: story) returned before
 
+    if deadline is not none { keep_empty_threads(archive, story, before, edit saved.held) }
     wants =
       saved.held.wants(before, progress.again).filter(want => not progress.settled.has(want.part))
     if wants.is_empty() { break }
@@ -172,6 +173,18 @@ pub fn update(
 
   if progress.first_trouble(saved.held, before) is some(trouble) { fail trouble }
   if wants.any(want => not saved.held.has_listed(want.part, before)) { fail time_ran_out }
+}
+
+// Takes the listing's word for each chapter that has no comments, which spares a request.
+fn keep_empty_threads(archive: Archive, story: StoryId, contents: Contents, edit held: Holdings) {
+  for entry in contents.chapters {
+    if entry.last_comment is not none or held.threads.has(entry.id) { continue }
+    if not held.comments_on(entry.id).is_empty() { continue }
+
+    piece = Piece.thread(Thread { chapter: entry.id, comments: [] })
+    archive.save_piece(story, piece)
+    held.add(piece)
+  }
 }
 
 // Returns the listing that was read after the batch.

@@ -62,7 +62,13 @@ claim never uses io.save except [
 claim never uses Site.text except [download.fetch]
 claim never uses Site.comments except [download.fetch]
 claim never uses download.fetch except [download.run_round]
-claim never uses Archive.save_piece except [download.keep_page, Archive.absorb_fragments]
+
+claim never uses Archive.save_piece except [
+  download.keep_page,
+  download.keep_empty_threads,
+  Archive.absorb_fragments,
+]
+
 claim never uses download.keep_page except [download.run_round]
 claim never uses download.run_round except [download.update]
 

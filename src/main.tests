@@ -1293,6 +1293,40 @@ test "that time ran out is only given where there's no other reason" {
   })
 }
 
+fn run_timed(options: Str = "--parallel 1") -> CommandResult {
+  Peers.paths.clear()
+  run_rescue("--delay 1ms --stop-after 72h {options}")
+}
+
+fn comment_requests() -> List<Text> { Peers.paths.filter(path => path.ends_with("/comments")) }
+
+test "a timed rescue doesn't ask for a thread that the listing says is empty" {
+  with_stories([story_of(3)], () => {
+    Peers.stories[1].apply(:comment(1))
+    expect run_timed() == CommandResult { stdout: "1: complete, 3 chapters\n" }
+    expect is_up_to_date(1) and comment_requests() == ["stories/1/chapters/2/comments"]
+
+    Peers.stories[1].apply(:comment(2))
+    expect run_timed().exit_code == 0
+    expect is_up_to_date(1) and comment_requests() == ["stories/1/chapters/3/comments"]
+  })
+}
+
+test "a listing that names no comments doesn't empty a thread or complete a fragment" {
+  with_stories([story_of(2, comments: 4)], () => {
+    Peers.stories[1].max_served = 4
+    Peers.stories[1].apply(:comment(0))
+    expect run_rescue().exit_code == 1
+
+    Peers.stories[1] = story_of(2)
+    expect run_timed().stdout
+      == "1: partial, 2 of 2 chapters, comments missing on 1 "
+        + "(comments on chapter 1: the site has none now, so the saved ones are kept)\n"
+    expect shows_comment("partial.html", 4)
+    expect held_file("comments-2.json")?.contains("comment 4 on 2") == true
+  })
+}
+
 // ## Politeness
 
 // The most requests that began within any period of this length.
