@@ -24,6 +24,9 @@ type Fetched = page(Page, Rest) | failed(Trouble)
 
 // What one run remembers about a story between rounds.
 type Progress {
+  // Whether threads carry on from the comments that are held, and are saved a round at a time.
+  carries_on: Bool,
+
   batch_size: Int = max_batch_size,
 
   // Parts that aren't asked for again in this run: those that the site can't give, and threads that
@@ -45,6 +48,12 @@ type Progress {
 }
 
 fn Progress.comments_begun(self) -> Int { @begun.map((_, comments) => comments.size).sum() }
+
+// Returns the id after which the chapter's comments are to be asked for.
+fn Progress.thread_start(self, chapter: ChapterId, held: Holdings) -> Int {
+  if @begun.get(chapter)?.last() is some(newest) { return newest.id }
+  if @carries_on { held.comments_on(chapter).last()?.id else 0 } else { 0 }
+}
 
 // The piece, after the comments that earlier rounds fetched of the same chapter.
 spec fn Progress.joined(self, piece: Piece) -> Piece {
@@ -143,7 +152,7 @@ pub fn update(
   // The site is asked before the archive is read, so that a damaged file can't hide a withdrawal.
   var before = read_listing(site, story)
   var saved = archive.load(story)
-  var progress = Progress { again: saved.held.blank_texts() }
+  var progress = Progress { carries_on: deadline is not none, again: saved.held.blank_texts() }
   keep_listing(archive, story, before, edit saved, edit progress)
 
   var wants = List<Want>()
@@ -218,7 +227,10 @@ fn run_round(
   claim if succeeds and (old progress).is_honest(old saved.held) { progress.is_honest(saved.held) }
 
   pages_each = progress.batch_size / batch.size
-  results = tasks.map(batch, want => fetch(site, story, want, progress, pages_each))
+  results = tasks.map(batch, want => {
+    fetch(site, story, want, progress.thread_start(want.part.chapter(), saved.held), pages_each)
+  })
+
   prove every index, each in results { fetch(story: story, want: batch[index]) returned each }
   after = read_listing(site, story)
   keep_listing(archive, story, after, edit saved, edit progress)
@@ -256,7 +268,7 @@ fn run_round(
 }
 
 // Saves a page that was fetched between the two listings, unless its chapter is in doubt. A thread
-// waits for its last page, and can only add to the comments that are held.
+// waits for its last page unless it can carry on, and can only add to the comments that are held.
 fn keep_page(
   archive: Archive,
   story: StoryId,
@@ -328,13 +340,13 @@ fn keep_page(
 
   if edit piece is :thread(thread) {
     thread.comments = (progress.begun.swap_remove(thread.chapter) else []) + thread.comments
+    (was, now) = (before.chapters[position - 1], after.chapters[position - 1])
     if rest is :more {
       progress.again.add(:thread(thread.chapter))
-      return progress.begun.put(thread.chapter, thread.comments)
-    }
-
-    was = before.chapters[position - 1]
-    if why_unfinished(held, thread, rest, was, after.chapters[position - 1]) is some(why) {
+      progress.begun.put(thread.chapter, thread.comments)
+      if not progress.carries_on { return }
+      piece = held.salvage(thread) else return
+    } else if why_unfinished(held, thread, rest, was, now, progress.carries_on) is some(why) {
       reason = "comments on chapter {position}: {why}"
       progress.give_up(:thread(thread.chapter), Trouble { reason })
       piece = held.salvage(thread) else return
@@ -349,9 +361,19 @@ fn keep_page(
 }
 
 // Returns none if a thread that has stopped coming can be taken as its chapter's whole thread.
-fn why_unfinished(held: Holdings, thread: Thread, rest: Rest, was: Entry, now: Entry) -> Text? {
+fn why_unfinished(
+  held: Holdings,
+  thread: Thread,
+  rest: Rest,
+  was: Entry,
+  now: Entry,
+  carries_on: Bool,
+) -> Text? {
   if rest is :failed(trouble) { return trouble.reason }
-  if held.is_cut_short(thread, was, now) { return "the site lists newer ones than it gave" }
+
+  // One that carries on has come as far as the held comments, even if it has none of its own.
+  so_far = if carries_on { held.merge(thread) } else { thread }
+  if held.is_cut_short(so_far, was, now) { return "the site lists newer ones than it gave" }
   if held.is_switched_off(thread, now) {
     return "the site has none now, so the saved ones are kept"
   }
@@ -368,8 +390,8 @@ spec fn was_served(story: StoryId, position: Position, page: Page, rest: Rest) -
   }
 }
 
-// A thread carries on from where the last round left it.
-fn fetch(site: Site, story: StoryId, want: Want, progress: Progress, max_pages: Int) -> Fetched {
+// Of a thread, this asks only for the comments whose ids are above `after`.
+fn fetch(site: Site, story: StoryId, want: Want, after: Int, max_pages: Int) -> Fetched {
   claim if result is :page(page, rest) { was_served(story, want.position, page, rest) }
   claim before Site.text(_, _, position) { want.part is :text(_, _) and position == want.position }
 
@@ -382,8 +404,7 @@ fn fetch(site: Site, story: StoryId, want: Want, progress: Progress, max_pages: 
 
       :page(:text(text), :nothing)
     }
-    :thread(chapter) => {
-      after = progress.begun.get(chapter)?.last()?.id else 0
+    :thread(_) => {
       Stretch { comments, rest } = site.comments(story, want.position, after, max_pages)
       :page(:comments(comments), rest)
     }

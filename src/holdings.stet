@@ -188,7 +188,7 @@ pub fn Holdings.is_cut_short(self, thread: Thread, was: Entry, now: Entry) -> Bo
 // chapter. That may have begun between two of the thread's pages.
 pub fn Holdings.is_switched_off(self, thread: Thread, now: Entry) -> Bool {
   rescued = @comments_on(thread.chapter).last() else return false
-  newest = thread.comments.last() else return true
+  newest = thread.comments.last() else return (now.last_comment else 0) <= 0
   now.last_comment is none and newest.id < rescued.id
 }
 

@@ -1327,6 +1327,69 @@ test "a listing that names no comments doesn't empty a thread or complete a frag
   })
 }
 
+test "one new comment on a long thread costs a timed rescue one page, and a plain one all" {
+  with_stories([Story { ..story_of(1, comments: 500), comments_per_page: 50 }], () => {
+    expect run_timed().exit_code == 0 and comment_requests().size == 10
+    Peers.stories[1].apply(:comment(0))
+    expect run_timed().exit_code == 0 and comment_requests().size == 1 and is_up_to_date(1)
+
+    Peers.stories[1].apply(:comment(0))
+    Peers.paths.clear()
+    expect run_rescue().exit_code == 0 and comment_requests().size == 11 and is_up_to_date(1)
+  })
+}
+
+test "part of a thread is saved when time is up, and the next timed rescue carries on from it" {
+  with_stories([story_of(1)], () => {
+    expect run_timed().exit_code == 0
+    was_whole = each(false, true)
+    if not was_whole { remove_held(1, ["comments-1"]) }
+    Peers.stories[1].chapters[0].comments = 40
+
+    state = if was_whole {
+      "complete, 1 chapter, but may be out of date"
+    } else {
+      "partial, 1 of 1 chapters, comments missing on 1"
+    }
+
+    expect run_until_request(5) == partial_result("1: {state} (time ran out)\n")
+    page = if was_whole { "edition.html" } else { "partial.html" }
+    expect shows_comment(page, 32) and not shows_comment(page, 33)
+
+    expect run_timed() == CommandResult { stdout: "1: complete, 1 chapter\n" }
+    expect comment_requests().size == 4 and is_up_to_date(1)
+  })
+}
+
+test "a timed rescue keeps the batches of a thread that came before the site closed" {
+  with_stories([story_of(1, comments: 100)], () => {
+    for number in 25..50 { Peers.refusals[number] = FakeResponse { status: 404 } }
+    expect run_timed().stdout
+      == "1: partial, 1 of 1 chapters, comments missing on 1 (contents: the site answered 404)\n"
+    expect shows_comment("partial.html", 16)
+  })
+}
+
+test "a fragment with nothing after it is whole once the listing names nothing newer" {
+  with_stories([Story { ..story_of(1, comments: 5), max_served: 4 }], () => {
+    expected = partial_result("1: partial, 1 of 1 chapters, comments missing on 1 {cut_short}\n")
+    for _ in 0..2 { expect run_timed() == expected }
+
+    newest = each(3, 4)
+    Peers.stories[1].chapters[0].comments = newest
+    expect run_timed() == CommandResult { stdout: "1: complete, 1 chapter\n" }
+    expect comment_requests().size == 1 and edition_of(1) == story_of(1, comments: 4).chapters
+  })
+}
+
+test "a timed rescue doesn't seek older comments that the site had hidden" {
+  with_stories([Story { ..story_of(1, comments: 4), first_served: 3 }], () => {
+    expect run_timed().exit_code == 0
+    Peers.stories[1] = story_of(1, comments: 5)
+    expect run_timed().exit_code == 0 and comments_in_edition().map(((id, _)) => id) == [3, 4, 5]
+  })
+}
+
 // ## Politeness
 
 // The most requests that began within any period of this length.
