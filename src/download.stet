@@ -8,6 +8,7 @@ import ./holdings { Holdings, Part, Want }
 import ./site { Rest, Site, Stretch, Trouble }
 import ./story { ChapterId, Comment, Contents, Entry, Position, StoryId, Withdrawn, only_adds }
 import ./traffic { Traffic }
+import ./turn { Turn }
 
 // This counts pages, so a long thread takes several rounds. A larger batch reads the contents less
 // often, but loses more to an edit, and is slower to notice a withdrawal.
@@ -15,19 +16,18 @@ const max_batch_size = 16
 
 pub const time_ran_out = Trouble { reason: "time ran out" }
 
-// Only a rescue with --stop-after has a deadline.
-pub fn is_time_up(deadline: MonotonicTime?) -> Bool {
-  deadline is some(time) and Clock.monotonic() >= time
-}
-
 type Fetched = page(Page, Rest) | failed(Trouble)
 
-// What one run remembers about a story between rounds.
-type Progress {
-  // Whether threads carry on from the comments that are held, and are saved a round at a time.
-  carries_on: Bool,
+// What one run remembers about a story between rounds, and between turns.
+pub type Progress {
+  // In a timed turn, threads carry on from the held comments, and are saved a round at a time.
+  pub readonly turn: Turn,
+
+  // Whether a first turn ran its course, and left comments to fetch.
+  pub readonly needs_second_turn: Bool = false,
 
   batch_size: Int = max_batch_size,
+  setbacks: Int = 0,
 
   // Parts that aren't asked for again in this run: those that the site can't give, and threads that
   // were fetched, since readers may never stop commenting.
@@ -47,12 +47,20 @@ type Progress {
   again: Set<Part> = Set(),
 }
 
+pub fn Progress.new(turn: Turn) -> Progress { Progress { turn } }
+
+pub fn Progress.begin_second_turn(edit self) {
+  :first(deadline) = @turn else panic("only a first turn has a second")
+  @turn = :second(deadline)
+  @needs_second_turn = false
+}
+
 fn Progress.comments_begun(self) -> Int { @begun.map((_, comments) => comments.size).sum() }
 
 // Returns the id after which the chapter's comments are to be asked for.
 fn Progress.thread_start(self, chapter: ChapterId, held: Holdings) -> Int {
   if @begun.get(chapter)?.last() is some(newest) { return newest.id }
-  if @carries_on { held.comments_on(chapter).last()?.id else 0 } else { 0 }
+  if @turn.is_timed() { held.comments_on(chapter).last()?.id else 0 } else { 0 }
 }
 
 // The piece, after the comments that earlier rounds fetched of the same chapter.
@@ -70,7 +78,7 @@ fn Progress.give_up(edit self, part: Part, take trouble: Trouble) {
 }
 
 // Trouble doesn't count if its part turns out to be held as the last listing has it. Nor does a
-// blank text that its author has since revised or deleted.
+// blank text that its author has since revised or deleted, or in a timed rescue any such part.
 fn Progress.first_trouble(self, held: Holdings, contents: Contents) -> Trouble? {
   claim if result is none and @is_honest(held) {
     every entry in contents.chapters {
@@ -81,7 +89,8 @@ fn Progress.first_trouble(self, held: Holdings, contents: Contents) -> Trouble? 
   }
 
   for part, trouble in @troubles {
-    if @came_blank.has(part) and not contents.chapters.any(entry => part.is_of(entry)) { continue }
+    can_lapse = @came_blank.has(part) or @turn.is_timed()
+    if can_lapse and not contents.chapters.any(entry => part.is_of(entry)) { continue }
     if not held.has_listed(part, contents) { return trouble }
   }
 
@@ -104,14 +113,18 @@ spec fn Progress.is_honest(self, held: Holdings) -> Bool {
 
 // Fails with Trouble if the site left anything missing or out of date. All that was rescued
 // until then is saved. `patience` is how many rounds may get the story no closer to complete.
-// No round begins after the deadline.
+// No round begins once time is up. What a first turn leaves for the second is reported as lacking
+// for want of time, since there may be no time for that turn.
 pub fn update(
   site: Site,
   archive: Archive,
   story: StoryId,
   patience: Int,
-  deadline: MonotonicTime?,
+  edit progress: Progress,
 ) {
+  // No earlier turn has fetched a thread, so all that it settled had trouble.
+  require progress.settled.all(part => progress.troubles.has(part))
+
   // Chapters and comments are only fetched once the authors' consent has been read, and never after
   // a reading that didn't confirm it.
   claim before fetch(_, fetched, _, _, _) {
@@ -152,31 +165,35 @@ pub fn update(
   // The site is asked before the archive is read, so that a damaged file can't hide a withdrawal.
   var before = read_listing(site, story)
   var saved = archive.load(story)
-  var progress = Progress { carries_on: deadline is not none, again: saved.held.blank_texts() }
+  if progress.turn is not :second(_) { progress.again = saved.held.blank_texts() }
   keep_listing(archive, story, before, edit saved, edit progress)
 
   var wants = List<Want>()
-  var setbacks = 0, wanted_before: Int? = none, begun_before = 0
+  var wanted_before: Int? = none, begun_before = 0
   loop {
     invariant progress.is_honest(saved.held)
     invariant last read_listing(story: story) returned before
 
-    if deadline is not none { keep_empty_threads(archive, story, before, edit saved.held) }
+    if progress.turn.is_timed() { keep_empty_threads(archive, story, before, edit saved.held) }
     wants =
       saved.held.wants(before, progress.again).filter(want => not progress.settled.has(want.part))
-    if wants.is_empty() { break }
-
-    begun = progress.comments_begun()
-    if wanted_before is some(count) and wants.size >= count and begun <= begun_before {
-      setbacks += 1
+    due = progress.turn.pick(wants)
+    if due.is_empty() {
+      progress.needs_second_turn = not wants.is_empty()
+      break
     }
 
-    if setbacks > patience { fail Trouble { reason: "the story keeps changing" } }
-    if is_time_up(deadline) { break }
-    wanted_before = wants.size
+    begun = progress.comments_begun()
+    if wanted_before is some(count) and due.size >= count and begun <= begun_before {
+      progress.setbacks += 1
+    }
+
+    if progress.setbacks > patience { fail Trouble { reason: "the story keeps changing" } }
+    if progress.turn.is_time_up() { break }
+    wanted_before = due.size
     begun_before = begun
 
-    batch = wants.first_items(progress.batch_size)
+    batch = due.first_items(progress.batch_size)
     before = run_round(site, archive, story, before, batch, edit saved, edit progress)
   }
 
@@ -344,9 +361,9 @@ fn keep_page(
     if rest is :more {
       progress.again.add(:thread(thread.chapter))
       progress.begun.put(thread.chapter, thread.comments)
-      if not progress.carries_on { return }
+      if not progress.turn.is_timed() { return }
       piece = held.salvage(thread) else return
-    } else if why_unfinished(held, thread, rest, was, now, progress.carries_on) is some(why) {
+    } else if why_unfinished(held, thread, rest, was, now, progress.turn.is_timed()) is some(why) {
       reason = "comments on chapter {position}: {why}"
       progress.give_up(:thread(thread.chapter), Trouble { reason })
       piece = held.salvage(thread) else return

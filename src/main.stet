@@ -12,13 +12,14 @@ import system
 import tasks
 import web
 import ./archive { Archive, DiskError }
-import ./download
+import ./download { Progress }
 import ./outcome { Outcome }
-import ./rescue
+import ./rescue { Visit }
 import ./site { Site }
 import ./story { StoryId }
 import ./story_list
 import ./traffic
+import ./turn { Turn }
 
 // Only a withdrawal removes a story: one that the site gave for that story, one that was recorded
 // earlier, or the one that the volunteer typed.
@@ -116,14 +117,15 @@ fn open_archive(folder: Path) -> Archive {
   archive.open(folder) else fail Refusal { reason: "{folder.text()} isn't an archive" }
 }
 
-// Visits each story that's listed or already in the archive, and prints how it ended. Once all
-// have, `revisit` may change that. Then it writes the list of partial rescues, and returns the exit
-// code.
+// Visits each story that's listed or already in the archive, then resumes those that paused, and
+// prints how each ended. Once all have, `revisit` may change that. Then it writes the list of
+// partial rescues, and returns the exit code.
 fn visit_all(
   destination: Archive,
   listed: Set<StoryId>,
   at_once: Int,
-  visit: concurrent fn(StoryId) -> Outcome,
+  visit: concurrent fn(StoryId) -> Visit,
+  resume: concurrent fn(Outcome, Progress) -> Outcome,
   revisit: concurrent fn(Outcome) -> Outcome,
 ) -> u8 {
   claim before Archive.save_partial_list(_, outcomes) {
@@ -151,20 +153,31 @@ fn visit_all(
   stories = listed.union(Set.of(destination.stories())).keys()
   visited = tasks.map(stories, max_tasks: at_once, story => visit_one(story, visit))
   prove every index, ending in visited { visit_one(story: stories[index]) returned ending }
-  outcomes = tasks.map(visited, max_tasks: at_once, earlier => revisit_one(earlier, revisit))
-  prove every index, ending in outcomes { revisit_one(earlier: visited[index]) returned ending }
+  finished = tasks.map(visited, max_tasks: at_once, first => finish_one(first, resume))
+  prove every index, ending in finished { finish_one(first: visited[index]) returned ending }
+  outcomes = tasks.map(finished, max_tasks: at_once, earlier => revisit_one(earlier, revisit))
+  prove every index, ending in outcomes { revisit_one(earlier: finished[index]) returned ending }
   destination.save_partial_list(outcomes)
   outcomes.map(ending => ending.exit_code()).max() else 0
 }
 
 spec fn has_outcome(story: StoryId, outcomes: [Outcome]) -> Bool {
-  any visit_one(visited, _) returned earlier {
-    visited == story and any ending in outcomes { revisit_one(earlier: earlier) returned ending }
+  any visit_one(visited, _) returned first {
+    visited == story and any finish_one(given, _) returned earlier {
+      given == first and any ending in outcomes { revisit_one(earlier: earlier) returned ending }
+    }
   }
 }
 
-fn visit_one(story: StoryId, visit: concurrent fn(StoryId) -> Outcome) -> Outcome {
-  ending = visit(story)
+fn visit_one(story: StoryId, visit: concurrent fn(StoryId) -> Visit) -> Visit {
+  first = visit(story)
+  if first.paused is none { Console.print(first.outcome.line()) }
+  first
+}
+
+fn finish_one(first: Visit, resume: concurrent fn(Outcome, Progress) -> Outcome) -> Outcome {
+  progress = first.paused else return first.outcome
+  ending = resume(first.outcome, progress)
   Console.print(ending.line())
   ending
 }
@@ -176,7 +189,12 @@ fn revisit_one(earlier: Outcome, revisit: concurrent fn(Outcome) -> Outcome) -> 
 }
 
 fn rescue_list(folder: Path, list: cli.File, options: Fetching) -> u8 {
-  deadline = options.stop_after.map(time => Clock.monotonic() + time)
+  first_turn: Turn = if options.stop_after is some(time) {
+    :first(Clock.monotonic() + time)
+  } else {
+    :only
+  }
+
   url = settings.parse_url(options.site.setting())
     else fail Refusal { reason: "--site has to be an http or https address" }
   source = site.at(url, options.delay) catch e {
@@ -195,14 +213,17 @@ fn rescue_list(folder: Path, list: cli.File, options: Fetching) -> u8 {
       listed,
       options.parallel,
       story => {
-        claim result.story == story
+        claim result.outcome.story == story
 
         if listed.has(story) {
-          rescue.rescue_story(source, destination, story, options.patience, deadline)
+          rescue.rescue_story(source, destination, story, options.patience, first_turn)
         } else {
-          rescue.check_consent(source, destination, story)
+          Visit { outcome: rescue.check_consent(source, destination, story) }
         }
       },
+      (earlier, progress) => rescue.resume_story(
+        source, destination, earlier, options.patience, progress,
+      ),
       earlier => rescue.check_consent_again(source, destination, earlier),
     )
   }
@@ -216,10 +237,11 @@ fn report(folder: Path, list: cli.File) -> u8 {
     listed,
     1,
     story => {
-      claim result.story == story
+      claim result.outcome.story == story
 
-      rescue.review(destination, story)
+      Visit { outcome: rescue.review(destination, story) }
     },
+    (earlier, _) => earlier,
     earlier => earlier,
   )
 }

@@ -1279,7 +1279,9 @@ test "once time is up, a story with a copy is still read and reported" {
 test "the batch that's under way when time is up is finished and saved, and no other begins" {
   with_stories([story_of(40, comments: 1)], () => {
     run = run_until_request(each(2, 17))
-    expect run == partial_result("1: partial, 8 of 40 chapters, missing 9-40 (time ran out)\n")
+    expect run == partial_result(
+      "1: partial, 16 of 40 chapters, missing 17-40, comments missing on 1-16 (time ran out)\n"
+    )
 
     // After the batch come its reading of the contents, and the last check of consent.
     expect Peers.paths.size == 1 + 16 + 2 and partial_list() == run.stdout
@@ -1366,7 +1368,7 @@ test "a timed rescue keeps the batches of a thread that came before the site clo
     for number in 25..50 { Peers.refusals[number] = FakeResponse { status: 404 } }
     expect run_timed().stdout
       == "1: partial, 1 of 1 chapters, comments missing on 1 (contents: the site answered 404)\n"
-    expect shows_comment("partial.html", 16)
+    expect shows_comment("partial.html", 32)
   })
 }
 
@@ -1387,6 +1389,119 @@ test "a timed rescue doesn't seek older comments that the site had hidden" {
     expect run_timed().exit_code == 0
     Peers.stories[1] = story_of(1, comments: 5)
     expect run_timed().exit_code == 0 and comments_in_edition().map(((id, _)) => id) == [3, 4, 5]
+  })
+}
+
+// ## Two turns
+
+test "every story's texts come before any comments, and each story prints one line" {
+  with_stories([story_of(1, comments: 1), story_of(1), story_of(2, comments: 1)], () => {
+    write_file("list", "3\n2\n1\n")
+    expect run_timed() == CommandResult {
+      stdout: "2: complete, 1 chapter\n3: complete, 2 chapters\n1: complete, 1 chapter\n",
+    }
+
+    expect Peers.paths.map(path => copy path.trim_prefix("stories/")) == [
+      "3", "3/chapters/1", "3/chapters/2", "3", "2", "2/chapters/1", "2", "1", "1/chapters/1", "1",
+      "3", "3/chapters/1/comments", "3/chapters/2/comments", "3", "1", "1/chapters/1/comments", "1",
+      "3", "2", "1",
+    ]
+    expect is_up_to_date(1) and is_up_to_date(2) and is_up_to_date(3)
+  })
+}
+
+test "a second turn that hasn't begun when time is up costs no request" {
+  with_stories([story_of(1, comments: 1), story_of(1)], () => {
+    expect run_until_request(5) == partial_result(
+      "2: complete, 1 chapter\n1: partial, 1 of 1 chapters, comments missing on 1 (time ran out)\n"
+    )
+    expect Peers.paths[6..] == ["stories/1", "stories/2"] and is_up_to_date(2)
+    expect read_file("out/stories/1/partial.html")?.contains("text 1.1") == true
+  })
+}
+
+test "a second turn begins with the texts that were added or revised meanwhile" {
+  with_stories([story_of(2, comments: 1)], () => {
+    changes: [Edit] = [:revise(1), :insert(2)]
+    Peers.plan = changes.map(change => Planned { after: 4, change })
+    expect run_timed() == CommandResult { stdout: "1: complete, 3 chapters\n" }
+    expect Peers.paths[4..7] == ["stories/1", "stories/1/chapters/2", "stories/1/chapters/3"]
+    expect is_up_to_date(1)
+  })
+}
+
+type BadText = failed | blank | blank_again | blank_revision
+
+test "a blank or failed text isn't asked for twice, and doesn't forfeit the second turn" {
+  with_stories([story_of(2)], () => {
+    bad = each(BadText.all)
+    if bad is :blank | :blank_again { Peers.stories[1].wrong_texts[2] = "" }
+    if bad is :blank_again | :blank_revision { _ = run_timed() }
+    if bad is :failed { Peers.broken.add("stories/1/chapters/2") }
+    if bad is :blank_revision {
+      Peers.stories[1].apply(:revise(1))
+      Peers.stories[1].wrong_texts[2] = ""
+    }
+
+    Peers.stories[1].apply(:comment(0))
+    state = match bad {
+      :failed => "partial, 1 of 2 chapters, missing 2 (chapter 2: the site answered 404)"
+      :blank | :blank_again => "complete, 2 chapters{blank_caveat(2)}"
+      :blank_revision => "partial, 1 of 2 chapters, missing 2 (chapter 2: the text is blank)"
+    }
+
+    expect run_timed() == partial_result("1: {state}\n")
+    expect text_requests().count(path => path == "stories/1/chapters/2") == 1
+    expect held_file("comments-1.json")?.contains("comment 1 on 1") == true
+  })
+}
+
+test "a failed text is no reason once the second turn has fetched a newer revision" {
+  with_stories([story_of(1, comments: 1)], () => {
+    Peers.refusals[2] = FakeResponse { status: 404 }
+    Peers.plan = [Planned { after: 3, change: :revise(0) }]
+    expect run_timed() == CommandResult { stdout: "1: complete, 1 chapter\n" } and is_up_to_date(1)
+  })
+}
+
+test "a story whose contents page or patience ended its fetching gets no second turn" {
+  with_stories([story_of(1, comments: 1)], () => {
+    reason = if each(false, true) {
+      Peers.refusals[3] = FakeResponse { status: 404 }
+      "contents: the site answered 404"
+    } else {
+      Peers.plan = [Planned { after: 1, change: :revise(0) }]
+      "the story keeps changing"
+    }
+
+    expect run_timed("--patience 0")
+      == partial_result("1: partial, 0 of 1 chapters, missing 1 ({reason})\n")
+    expect comment_requests().is_empty() and text_requests().size == 1
+  })
+}
+
+test "patience counts across both turns" {
+  with_stories([story_of(1, comments: 1)], () => {
+    // Each turn loses its first batch to a revision.
+    Peers.plan = [1, 6].map(after => Planned { after, change: :revise(0) })
+    patience = each(1, 2)
+    expect run_timed("--patience {patience}").stdout
+      == if patience == 1 {
+        "1: partial, 0 of 1 chapters, missing 1 (the story keeps changing)\n"
+      } else {
+        "1: complete, 1 chapter\n"
+      }
+  })
+}
+
+test "a story that's withdrawn while it waits for its second turn prints only that" {
+  with_stories([story_of(1, comments: 1), story_of(5)], () => {
+    running =
+      start_command(rescue_command("--parallel 1 --delay 10s --stop-after {each("45s", "1h")}"))
+    wait(42s)
+    expect run_command("withdraw out 1").stdout == "1: withdrawn, its copy is removed\n"
+    expect running.wait_for_exit(10m) == 0 and not has_copy(1) and comment_requests().is_empty()
+    expect running.stdout() == "2: complete, 5 chapters\n1: withdrawn, no copy kept\n"
   })
 }
 

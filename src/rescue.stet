@@ -1,20 +1,53 @@
 // Takes stories from the site to the archive.
 import tasks
 import ./archive { Archive, DiskError }
-import ./download
+import ./download { Progress }
 import ./edition
 import ./holdings { Holdings }
 import ./outcome { Outcome, State }
 import ./site { Site, Trouble }
 import ./story { Contents, Position, StoryId, Withdrawn }
 import ./traffic { Traffic }
+import ./turn { Turn }
 
+// How a story's first turn ended. `paused` is what its second turn starts from, if it's to have
+// one.
+pub data Visit { outcome: Outcome, paused: Progress? = none }
+
+// Gives a listed story its first turn, or its only one.
 pub fn rescue_story(
   site: Site,
   archive: Archive,
   story: StoryId,
   patience: Int,
-  deadline: MonotonicTime?,
+  turn: Turn,
+) -> Visit {
+  var progress = Progress.new(turn)
+  outcome = take_turn(site, archive, story, patience, edit progress)
+  can_go_on = outcome.state is :complete(_) | :partial(_, _, _) and not turn.is_time_up()
+  Visit { outcome, paused: if can_go_on and progress.needs_second_turn { progress } else { none } }
+}
+
+// Gives a story its second turn. If time is up, the first turn's outcome stands.
+pub fn resume_story(
+  site: Site,
+  archive: Archive,
+  earlier: Outcome,
+  patience: Int,
+  take progress: Progress,
+) -> Outcome {
+  if progress.turn.is_time_up() { return conclude(archive, earlier.story, () => earlier) }
+
+  progress.begin_second_turn()
+  take_turn(site, archive, earlier.story, patience, edit progress)
+}
+
+fn take_turn(
+  site: Site,
+  archive: Archive,
+  story: StoryId,
+  patience: Int,
+  edit progress: Progress,
 ) -> Outcome {
   claim honors_withdrawal(story, result)
   claim is_published_if_complete(story, result)
@@ -30,8 +63,8 @@ pub fn rescue_story(
 
   visit(archive, story, () => {
     // A copy's authors can withdraw however late it is, so its contents are still read.
-    if download.is_time_up(deadline) and not archive.has_copy(story) { fail download.time_ran_out }
-    download.update(site, archive, story, patience, deadline)
+    if progress.turn.is_time_up() and not archive.has_copy(story) { fail download.time_ran_out }
+    download.update(site, archive, story, patience, edit progress)
   })
 }
 
