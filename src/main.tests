@@ -15,11 +15,12 @@ data Planned { after: Int, change: Edit }
 // `paths` and `times` have every request so far. `broken` has the paths that are answered with 404.
 // `listings` has the chapters of each contents page that was served. Story 1's coauthor withdraws
 // once `withdraws_after` requests have been answered, and all of its chapters are listed once
-// `lists_all_after` have.
+// `lists_all_after` have. `pages` has each request for a text or comments, with its `after`.
 shared type FakeSite {
   stories: Map<Int, Story> = Map(),
   paths: List<Text> = [],
   times: List<Moment> = [],
+  pages: List<(Text, Int?)> = [],
   broken: Set<Text> = Set(),
   plan: List<Planned> = [],
   listings: List<List<Chapter>> = [],
@@ -44,6 +45,7 @@ FakeSite is Peers {
     path = request.route[1..].join("/")
     @paths.push(path)
     @times.push(request.at)
+    if path.contains("chapters") { @pages.push((path, request.query.get("after")?.to_int())) }
     if @refusals.get(@paths.size) is some(refusal) { return refusal }
     if @broken.has(path) { return FakeResponse { status: 404 } }
 
@@ -1502,6 +1504,139 @@ test "a story that's withdrawn while it waits for its second turn prints only th
     expect run_command("withdraw out 1").stdout == "1: withdrawn, its copy is removed\n"
     expect running.wait_for_exit(10m) == 0 and not has_copy(1) and comment_requests().is_empty()
     expect running.stdout() == "2: complete, 5 chapters\n1: withdrawn, no copy kept\n"
+  })
+}
+
+// ## What every timed rescue has to keep to
+
+// For each story, how many comments each of its chapters has.
+type Shapes = List<ThreadSizes> where 1 <= it.size <= 3
+
+fn stories_of(shapes: [List<ThreadSize>]) -> List<Story> {
+  shapes.map(sizes => Story {
+    chapters: List.filled_by(sizes.size, index => Chapter {
+      id: index + 1,
+      comments: sizes[index],
+    }),
+  })
+}
+
+test "no comments are asked for until every story's turn at texts has ended" (
+  shapes: Shapes,
+  at_once: AtOnce,
+) {
+  with_stories(stories_of(shapes) + [story_of(20)], () => {
+    Peers.delay_ms = 50
+    expect run_timed("--parallel {at_once}").exit_code == 0
+
+    first_thread = Peers.paths.find_where(path => path.ends_with("/comments")) else return
+    expect Peers.paths[first_thread..].all(path => path.count("/") != 3)
+
+    // The long story's turn takes three readings of its contents.
+    expect Peers.paths[..first_thread].count(path => path == "stories/{shapes.size + 1}") == 3
+  })
+}
+
+type Cutoffs = List<RequestCount> where it.size <= 4
+
+test "timed rescues fetch each page once, and end with the editions of a plain one" (
+  shapes: Shapes,
+  cutoffs: Cutoffs,
+  at_once: AtOnce,
+) {
+  with_stories(stories_of(shapes), () => {
+    for cutoff in cutoffs {
+      run = run_until_request(cutoff + 1, "--parallel {at_once} --patience 0")
+      expect run.stdout.lines().size == shapes.size
+      for line in run.stdout.lines() {
+        expect line.contains("partial") == line.ends_with("(time ran out)")
+      }
+    }
+
+    expect run_timed("--parallel {at_once} --patience 0").exit_code == 0
+
+    var expected = List<(Text, Int?)>()
+    for story, sizes in shapes {
+      for chapter, size in sizes {
+        path = "stories/{story + 1}/chapters/{chapter + 1}"
+        expected.push((path, none))
+        for after in 0..size by 2 { expected.push(("{path}/comments", after)) }
+      }
+    }
+
+    expect Peers.pages.size == expected.size and expected.all(page => Peers.pages.has(page))
+
+    expect run_command("rescue plain list --site {peer_address("site")} --delay 1ms").exit_code == 0
+    for story in 1..=shapes.size {
+      for name in ["edition.json", "edition.html"] {
+        expect read_file("out/stories/{story}/{name}") == read_file("plain/stories/{story}/{name}")
+      }
+    }
+  })
+}
+
+test "whenever time runs out, a withdrawal before the last text or comment leaves no copy" (
+  circumstance: Circumstance,
+  cutoff: EarlyRequest,
+  withdraws_after: RequestCount,
+  at_once: AtOnce,
+) {
+  with_stories([story_of(2, comments: 3), story_of(20, comments: 1)], () => {
+    arrange(circumstance)
+    if each(false, true) and circumstance is not :off_the_list { write_file("list", "2\n1\n") }
+    Peers.withdraws_after = withdraws_after
+    run = run_until_request(cutoff + 1, "--parallel {at_once}")
+
+    last_page = Peers.paths.find_last_where(path => path.contains("chapters")) else return
+    if withdraws_after <= last_page {
+      expect not has_copy(1)
+      lines = run.stdout.lines().filter(line => line.starts_with("1: "))
+      expect lines.last() == "1: withdrawn, no copy kept"
+        or (circumstance is :new and lines == ["1: partial, nothing rescued (time ran out)"])
+    }
+  })
+}
+
+test "whatever the author does meanwhile, timed rescues misfile nothing and read consent in time" (
+  sizes: ThreadSizes,
+  edits: Edits,
+  cutoff: RequestCount,
+) {
+  with_stories(stories_of([sizes]), () => {
+    plan_edits(edits)
+    _ = run_until_request(cutoff + 1)
+    expect edition_of(1) is none or was_listed(edition_of(1))
+    for batch in Peers.paths.split_where(path => path == "stories/1") { expect batch.size <= 16 }
+
+    Peers.plan.clear()
+    expect run_timed().exit_code == 0 and is_up_to_date(1)
+  })
+}
+
+test "whenever a fuller page comes in a timed rescue, each chapter ends up with its own" (
+  omissions: Omissions,
+  lists_all_after: RequestCount,
+) {
+  with_stories(stories_of([omissions.map(((size, _)) => size) + [25]]), () => {
+    for index, (_, is_left_out) in omissions {
+      if is_left_out { Peers.stories[1].unlisted.push(index + 1) }
+    }
+
+    Peers.lists_all_after = lists_all_after
+    _ = run_timed()
+    Peers.stories[1].unlisted = []
+    expect run_timed().exit_code == 0 and is_up_to_date(1)
+  })
+}
+
+test "whatever fails in a timed rescue, an edition is whole or absent, and the next finishes it" {
+  with_stories([story_of(2)], () => {
+    Peers.stories[1].chapters[0].comments = 34
+    run = simulate(() => run_timed())
+    expect edition_of(1) is none or is_up_to_date(1)
+    if run.exit_code == 0 { expect is_up_to_date(1) }
+
+    expect run_timed().exit_code == 0 and is_up_to_date(1)
   })
 }
 

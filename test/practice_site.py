@@ -40,6 +40,7 @@ class Story:
         self.version = 1
         self.coauthor_consents = True
         self.requests = 0
+        self.pages = 0  # How many of those were for a text or comments.
         self.plan = {}  # What the authors do before the story's request with this number.
 
     def insert(self, index, new_chapter):
@@ -55,6 +56,7 @@ class Story:
         if not route:
             return self.contents()
 
+        self.pages += 1
         found = self.chapters[int(route[1]) - 1]
         if len(route) == 2:
             return {"text": found["text"]}

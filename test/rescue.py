@@ -12,9 +12,11 @@ stories = practice_stories()
 serve(int(os.environ["PORT"]), stories)
 
 
-def start_rescue(archive, ids, delay="1ms"):
+def start_rescue(archive, ids, delay="1ms", stop_after=None):
     pathlib.Path("list").write_text("".join(f"{id}\n" for id in ids))
     options = ["--site", os.environ["URL"], "--delay", delay]
+    if stop_after:
+        options += ["--stop-after", stop_after]
     command = [os.environ["PROGRAM"], "rescue", archive, "list", *options]
     return subprocess.Popen(command, stdout=subprocess.PIPE, text=True)
 
@@ -94,6 +96,34 @@ def test_a_long_serial():
     check_edition("long", 6)
 
 
+def test_racing_the_closing():
+    """Timed rescues of 100 stories and a long serial are repeated until they're done."""
+    ids = range(100, 201)
+    for id in ids:
+        stories[id] = Story([chapter(n + 1, comments=n % 3) for n in range(6)])
+    serial = stories[100] = Story([chapter(n + 1, paragraphs=400, comments=0) for n in range(500)])
+    serial.chapters[7] = chapter(8, comments=20_000)
+
+    code, lines = finish(start_rescue("timed", ids, stop_after="500ms"))
+    assert code == 1 and len(lines) == len(ids)
+    assert lines[-1] == "200: partial, nothing rescued (time ran out)"
+    assert stories[200].requests == 0
+
+    for stop_after in ["1s", "2s", "3d"]:
+        code, lines = finish(start_rescue("timed", ids, stop_after=stop_after))
+    assert code == 0 and len(lines) == len(ids)
+    for id in ids:
+        check_edition("timed", id)
+        assert stories[id].pages == (500 + 400 if id == 100 else 6 + 4)
+
+    serial.chapters[7] = chapter(8, comments=20_001)
+    serial.pages = 0
+    assert finish(start_rescue("timed", ids, stop_after="3d"))[0] == 0
+    assert serial.pages == 1
+    check_edition("timed", 100)
+
+
 test_practice_stories()
 test_withdrawing_during_a_rescue()
 test_a_long_serial()
+test_racing_the_closing()
