@@ -111,6 +111,23 @@ spec fn Progress.is_honest(self, held: Holdings) -> Bool {
   }
 }
 
+// Returns what's still to be fetched in this run.
+fn Progress.wants(self, held: Holdings, contents: Contents) -> List<Want> {
+  held.wants(contents, @again).filter(want => not @settled.has(want.part))
+}
+
+// Fails unless all that the listing names is held. What was never asked for lacks for want of time.
+fn Progress.check_nothing_lacks(self, held: Holdings, contents: Contents) {
+  claim if succeeds and @is_honest(held) {
+    every entry in contents.chapters { edition.is_held(entry, held) }
+  }
+
+  if @first_trouble(held, contents) is some(trouble) { fail trouble }
+  if @wants(held, contents).any(want => not held.has_listed(want.part, contents)) {
+    fail time_ran_out
+  }
+}
+
 // Fails with Trouble if the site left anything missing or out of date. All that was rescued
 // until then is saved. `patience` is how many rounds may get the story no closer to complete.
 // No round begins once time is up. What a first turn leaves for the second is reported as lacking
@@ -139,6 +156,17 @@ pub fn update(
     }
   }
 
+  // A first turn's batches have no comments, and a batch only begins if there's still time.
+  claim before run_round(_, _, _, _, batch, _, _) {
+    last Turn.is_time_up(_) returned false
+      and if (old progress).turn is :first(_) {
+        every want in batch { want.part is :text(_, _) }
+      }
+  }
+
+  // A plain rescue asks for every thread.
+  claim if (old progress).turn is :only { keep_empty_threads never called }
+
   // Each listing is offered to the archive as soon as it's read, even if the download then fails.
   claim before keep_listing(_, kept, listing, _, _) {
     kept == story and last read_listing(story: story) returned listing
@@ -158,7 +186,7 @@ pub fn update(
   // A download that reports no trouble holds every chapter of the last listing.
   claim if succeeds {
     last read_listing(story: story) returned listing
-      and last Holdings.wants(held, _, _) returned _
+      and last Progress.check_nothing_lacks(_, held, _) returned _
       and every entry in listing.chapters { edition.is_held(entry, held) }
   }
 
@@ -168,15 +196,14 @@ pub fn update(
   if progress.turn is not :second(_) { progress.again = saved.held.blank_texts() }
   keep_listing(archive, story, before, edit saved, edit progress)
 
-  var wants = List<Want>()
   var wanted_before: Int? = none, begun_before = 0
   loop {
     invariant progress.is_honest(saved.held)
+    invariant progress.turn == (old progress).turn
     invariant last read_listing(story: story) returned before
 
     if progress.turn.is_timed() { keep_empty_threads(archive, story, before, edit saved.held) }
-    wants =
-      saved.held.wants(before, progress.again).filter(want => not progress.settled.has(want.part))
+    wants = progress.wants(saved.held, before)
     due = progress.turn.pick(wants)
     if due.is_empty() {
       progress.needs_second_turn = not wants.is_empty()
@@ -197,13 +224,27 @@ pub fn update(
     before = run_round(site, archive, story, before, batch, edit saved, edit progress)
   }
 
-  if progress.first_trouble(saved.held, before) is some(trouble) { fail trouble }
-  if wants.any(want => not saved.held.has_listed(want.part, before)) { fail time_ran_out }
+  progress.check_nothing_lacks(saved.held, before)
 }
 
 // Takes the listing's word for each chapter that has no comments, which spares a request.
 fn keep_empty_threads(archive: Archive, story: StoryId, contents: Contents, edit held: Holdings) {
+  // It saves only empty threads, of chapters that have no comment listed and none held.
+  claim before Archive.save_piece(_, kept, piece) {
+    kept == story
+      and piece is :thread(thread)
+      and thread.comments.is_empty()
+      and (old held).comments_on(thread.chapter).is_empty()
+      and any entry in contents.chapters {
+        entry.id == thread.chapter and entry.last_comment is none
+      }
+  }
+
+  claim every id, _ in (old held).threads { held.threads.has(id) }
+
   for entry in contents.chapters {
+    invariant every id: ChapterId { held.comments_on(id) == (old held).comments_on(id) }
+
     if entry.last_comment is not none or held.threads.has(entry.id) { continue }
     if not held.comments_on(entry.id).is_empty() { continue }
 
@@ -410,6 +451,7 @@ spec fn was_served(story: StoryId, position: Position, page: Page, rest: Rest) -
 // Of a thread, this asks only for the comments whose ids are above `after`.
 fn fetch(site: Site, story: StoryId, want: Want, after: Int, max_pages: Int) -> Fetched {
   claim if result is :page(page, rest) { was_served(story, want.position, page, rest) }
+  claim before Site.comments(_, _, _, start, _) { want.part is :thread(_) and start == after }
   claim before Site.text(_, _, position) { want.part is :text(_, _) and position == want.position }
 
   Traffic.note_fetch()

@@ -73,6 +73,9 @@ claim never uses Archive.save_piece except [
 claim never uses download.keep_page except [download.run_round]
 claim never uses download.run_round except [download.update]
 
+// A second turn only begins where a story is resumed.
+claim never uses Progress.begin_second_turn except [rescue.resume_story]
+
 // Every request is sent from one place, while it holds a permit.
 claim never uses network except [Site.get]
 claim before web.Client.send(_, _, _) inside semaphore.with_permit { true }
@@ -135,6 +138,11 @@ fn visit_all(
       }
   }
 
+  // No story is resumed until every listed one has had its first turn.
+  claim before finish_one(_, _) {
+    every story in listed { visit_one(story: story) returned _ }
+  }
+
   claim if succeeds { Archive.save_partial_list returned _ }
   claim if succeeds and result == 0 {
     every Archive.save_partial_list(_, outcomes) returned _ {
@@ -152,21 +160,34 @@ fn visit_all(
 
   stories = listed.union(Set.of(destination.stories())).keys()
   visited = tasks.map(stories, max_tasks: at_once, story => visit_one(story, visit))
-  prove every index, ending in visited { visit_one(story: stories[index]) returned ending }
+  prove every index, ending in visited {
+    any visit_one(story, _) returned first { story == stories[index] and identical(first, ending) }
+  }
+
   finished = tasks.map(visited, max_tasks: at_once, first => finish_one(first, resume))
   prove every index, ending in finished { finish_one(first: visited[index]) returned ending }
   outcomes = tasks.map(finished, max_tasks: at_once, earlier => revisit_one(earlier, revisit))
   prove every index, ending in outcomes { revisit_one(earlier: finished[index]) returned ending }
+  prove every earlier in finished { is_revisited(earlier, outcomes) }
+  prove every first in visited { is_finished(first, outcomes) }
+  prove every index, story in stories {
+    is_finished(visited[index], outcomes) and has_outcome(story, outcomes)
+  }
+
   destination.save_partial_list(outcomes)
   outcomes.map(ending => ending.exit_code()).max() else 0
 }
 
 spec fn has_outcome(story: StoryId, outcomes: [Outcome]) -> Bool {
-  any visit_one(visited, _) returned first {
-    visited == story and any finish_one(given, _) returned earlier {
-      given == first and any ending in outcomes { revisit_one(earlier: earlier) returned ending }
-    }
-  }
+  any visit_one(visited, _) returned first { visited == story and is_finished(first, outcomes) }
+}
+
+spec fn is_finished(first: Visit, outcomes: [Outcome]) -> Bool {
+  any finish_one(given, _) returned earlier { given == first and is_revisited(earlier, outcomes) }
+}
+
+spec fn is_revisited(earlier: Outcome, outcomes: [Outcome]) -> Bool {
+  any ending in outcomes { revisit_one(earlier: earlier) returned ending }
 }
 
 fn visit_one(story: StoryId, visit: concurrent fn(StoryId) -> Visit) -> Visit {

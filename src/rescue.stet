@@ -22,6 +22,11 @@ pub fn rescue_story(
   patience: Int,
   turn: Turn,
 ) -> Visit {
+  claim honors_withdrawal(story, result.outcome)
+  claim is_published_if_complete(story, result.outcome)
+  claim result.outcome.story == story
+  claim before download.update(_, _, _, _, progress) { progress.turn == turn }
+
   var progress = Progress.new(turn)
   outcome = take_turn(site, archive, story, patience, edit progress)
   can_go_on = outcome.state is :complete(_) | :partial(_, _, _) and not turn.is_time_up()
@@ -36,6 +41,11 @@ pub fn resume_story(
   patience: Int,
   take progress: Progress,
 ) -> Outcome {
+  require earlier.state is not :withdrawn
+  claim honors_withdrawal(earlier.story, result)
+  claim result == earlier or is_published_if_complete(earlier.story, result)
+  claim result.story == earlier.story
+
   if progress.turn.is_time_up() { return conclude(archive, earlier.story, () => earlier) }
 
   progress.begin_second_turn()
@@ -53,9 +63,15 @@ fn take_turn(
   claim is_published_if_complete(story, result)
   claim before download.update(_, _, _, _, _) { Archive.is_withdrawn(story: story) returned false }
 
-  // What's published is read from the archive after the download has ended.
+  // What's published is read from the archive after the download has ended. The download is
+  // only skipped for a story that has no copy when time is up.
   claim before publish(_, published) {
-    published == story and (download.update returned _ or download.update failed _)
+    published == story
+      and (download.update returned _
+        or download.update failed _
+        or (download.update never called
+          and Turn.is_time_up(_) returned true
+          and Archive.has_copy(story: story) returned false))
   }
 
   // A story is only reported with no caveat if its download went through.
@@ -263,8 +279,23 @@ fn publish(archive: Archive, story: StoryId) -> Outcome {
 }
 
 fn partial_state(contents: Contents, held: Holdings) -> State {
+  claim result is :partial(chapters, missing, comments_missing)
+    and chapters == contents.chapters.size
+    and every index, entry in contents.chapters {
+      missing.has(index + 1) == not held.has_text(entry)
+        and comments_missing.has(index + 1)
+          == (held.has_text(entry) and not held.threads.has(entry.id))
+    }
+
   var missing = List<Position>(), comments_missing = List<Position>()
   for index, entry in contents.chapters {
+    invariant every position in missing { position <= index }
+    invariant every position in comments_missing { position <= index }
+    invariant every at, done in contents.chapters[..index] {
+      missing.has(at + 1) == not held.has_text(done)
+        and comments_missing.has(at + 1) == (held.has_text(done) and not held.threads.has(done.id))
+    }
+
     if not held.has_text(entry) {
       missing.push(index + 1)
     } else if not held.threads.has(entry.id) {

@@ -13,6 +13,15 @@ pub fn Turn.is_time_up(self) -> Bool {
 
 // Returns the wants that this turn fetches, in the order that it does.
 pub fn Turn.pick(self, wants: [Want]) -> List<Want> {
+  // A first turn takes just the texts, and any other takes everything.
+  claim every want in result {
+    wants.has(want) and (self is not :first(_) or want.part is :text(_, _))
+  }
+
+  claim every want in wants {
+    result.has(want) or (self is :first(_) and want.part is :thread(_))
+  }
+
   texts = wants.filter(want => want.part is :text(_, _))
   match self {
     :only => wants
