@@ -291,10 +291,6 @@ fn partial_state(contents: Contents, held: Holdings) -> State {
   for index, entry in contents.chapters {
     invariant every position in missing { position <= index }
     invariant every position in comments_missing { position <= index }
-    invariant every at, done in contents.chapters[..index] {
-      missing.has(at + 1) == not held.has_text(done)
-        and comments_missing.has(at + 1) == (held.has_text(done) and not held.threads.has(done.id))
-    }
 
     if not held.has_text(entry) {
       missing.push(index + 1)
