@@ -26,10 +26,11 @@ In half a minute it prints these lines, in the order that the stories finish:
 | `serials report ARCHIVE LIST` | Writes the editions and the list of partial rescues from what's held, without the site. Use it if the last rescue was cut short. |
 | `serials withdraw ARCHIVE STORY` | Removes a story and keeps it from being fetched again, for an author who tells a volunteer. A rescue that's under way drops the story within about a second. |
 
-LIST has a story's number on each line, and `#` begins a comment. `rescue` has three more options:
+LIST has a story's number on each line, and `#` begins a comment. `rescue` has four more options:
 - `--delay 500ms` is the least time from one request to the next, across all stories. A 429 or 503 with a Retry-After pauses them all.
 - `--parallel 4` is the most requests at once.
 - `--patience 20` is how many batches may get a story no closer to complete before it's left as partial.
+- `--stop-after 36h` fetches texts first, and stops in time. See "Racing the closing", below.
 
 A rescue that asked for any text or comments ends by reading once more the contents of each story that has a copy and whose last reading succeeded. A withdrawal there removes the copy and prints a second line for the story, `1: withdrawn, no copy kept`, which is the one that the exit code and the list of partial rescues go by. Any other answer changes nothing.
 
@@ -40,6 +41,16 @@ A partial story's line counts the chapters whose text is held at the listed revi
 A text that's empty, or only spaces, tabs and line breaks (LF or CR), is saved, but is asked for again once in each later rescue. While it's blank, `rescue` and `report` give the caveat `(chapter 2: the text is blank)`, for the first such chapter. But it never replaces an earlier revision's text that isn't blank. That text and any earlier edition are kept, the chapter is `missing`, the rescue gives the same words as its reason, and each later rescue asks once more.
 
 The exit code is 0 if every story is complete or withdrawn, 1 if any is partial or has a caveat, 2 if the command couldn't start, and 3 if a file in the archive couldn't be read, written or removed.
+
+## Racing the closing
+Give `rescue` the option `--stop-after TIME` if you know when the site closes. TIME counts from the start, as in `0s`, `90m` or `3d`. It isn't a time of day, so keep the computer awake.
+
+- **Texts come first.** Each listed story has a turn at its texts alone, in the list's order. Once all have, those that lack comments get a second turn, which also fetches chapters that were added or revised meanwhile. A story prints its line after its last turn. `--patience` counts across both, and a blank or failed text isn't asked for twice. A story that its contents page or patience stopped gets no second turn.
+- **Comments cost less.** A chapter with no comment listed and none held gets an empty thread without a request. Any other thread carries on after its newest held comment, so older ones that the site had hidden aren't sought.
+- **When time is up,** no new batch begins. Those under way finish and are saved, even part of a thread. A story that still lacks anything gets the reason `(time ran out)`, unless it has another. If it lacks only newer comments, it's `complete`, `but may be out of date`. Run it again to carry on.
+- **Consent is still read.** A story whose turn hasn't begun is read and reported as usual if it has a copy. If it has none, it costs no request: `2: partial, nothing rescued (time ran out)`. The last check of consent and the list of partial rescues follow.
+
+**Leave time for that before the site closes.** After TIME, a rescue can still make 17 requests for each of `--parallel`, and two for each story that has a copy. Each takes `--delay`, or the site's time to answer divided by `--parallel` if that's longer. With the defaults and 500 stories, that's 1,068 requests, or about 9 minutes. Retries and pauses that the site asks for come on top, so leave at least twice that. A withdrawal that's still unread when the site closes isn't noticed.
 
 ## The archive
     partial-rescues.txt      each unfinished story, what it lacks and why
@@ -68,6 +79,8 @@ A contents page that leaves a chapter out gets the later ones filed wrongly. So 
 - An edition is put together if and only if every chapter of a listing is held at its listed revision, with its comments. It has exactly those chapters, in that order, each with the text and comments that were filed under it. It has the title of that listing's contents page, and credits all of its authors.
 - A download tries to save each new listing that it reads, provided that it could read the archive. The exceptions are one that's older than the saved listing, and one that has lost, reordered or revised a chapter at the same version. Those are never saved.
 - The edition that's published is made from the listing and pieces that the archive gives back after the download has ended. A story is only called complete once that edition has been written as JSON. That the archive gives back what was saved, and that each file has the right name, is only tested.
+- A listed chapter is counted as `missing` exactly when its text isn't held at the listed revision, and under `comments missing` exactly when it is but has no whole thread. Wording the line is only tested.
+- A download never saves a blank text over a held one that isn't blank. The reason that it gives, and asking again in a later rescue, are only tested.
 - A story's caveat names the first listed chapter whose held text is blank, whenever there is one. That's proved where the story is published. What counts as blank, and that the caveat is printed, are only tested.
 - Every missing text and thread is among the pages that a listing is found to need, at its listed position, and a download that reports no trouble holds them all. That a download succeeds when the site is healthy is only tested.
 
@@ -88,17 +101,23 @@ A contents page that leaves a chapter out gets the later ones filed wrongly. So 
 **Comments**
 - Each thread or fragment that a download saves has every comment that was held on its chapter, unchanged, and adds only comments that were fetched for that chapter. That the site can't cost the archive a comment over several runs, and that they stay in order, is only tested.
 - A chapter's first whole thread is only saved if it reaches the newest comment that was listed before its last stretch, or the one that's listed after.
-- What's saved of a thread that breaks off never makes a story complete. That its new comments are all kept, and that the run says what went wrong, is only tested.
+- An empty thread is only saved without a request in a timed rescue, for a chapter with no comment listed and none held.
+- What's saved of a thread that breaks off, or has more to come, never makes a story complete. That its new comments are all kept, and that the run says what went wrong, is only tested.
 - `report`, or a rescue of a story that's off the list, only calls a story complete with no caveat if each held thread reaches the newest comment in the saved listing.
 
 **The list of partial rescues**
 - Each story on the volunteers' list or in the archive gets an outcome, and the list is written from all that aren't complete or withdrawn. The exit code that's worked out from them is only 0 if each is complete, with no caveat, or withdrawn. Reading the volunteers' list, finding the archive's stories, wording the lines and exiting with that code are only tested.
 
+**Timed rescues**
+- A first turn asks for no comments, and no story is resumed until every listed story's first turn has ended. That `--stop-after` gives each story a first turn, and which stories get a second, are only tested.
+- A batch only begins if the check of the time just before it found some left. Working out the deadline is only tested.
+- The claims above about editions, misfiled pages, consent and comments hold in each turn. These are only tested, on generated sites and deadlines: that a withdrawal before the last text or comment leaves no copy when time runs out, and that repeated timed rescues fetch no page twice and give a plain rescue's editions.
+
 **Politeness**
 - Every request is sent from one function, while it holds a permit. The number of permits and the pace are only tested.
 
 ### Only tested
-Besides what's named above, these are tested by running the whole command against a fake site: generated edits during a download, `--patience`, a deleted chapter's files leaving, retries, resuming, commands that overlap, and kills, power cuts and failing disks and networks. Nothing is proved about a crash, or about the HTML pages. A script runs the built program on a serial of 500 chapters, one of which has 20,000 comments.
+Besides what's named above, these are tested by running the whole command against a fake site: generated edits during a download, `--patience`, a deleted chapter's files leaving, retries, resuming, commands that overlap, and kills, power cuts and failing disks and networks. Nothing is proved about a crash, or about the HTML pages. A script runs the built program on a serial of 500 chapters, one of which has 20,000 comments, and repeats timed rescues of that and 100 other stories.
 
 ### Checked at run time
 The program can connect only to `--site`, and write only inside ARCHIVE. A listing from the site or the disk has at least one chapter, and none twice.
