@@ -1,12 +1,13 @@
 # Notes
 
 ## Open questions
-- **Is a held blank text "another reason", which keeps `(time ran out)` off a line?** It's taken as one only if nothing else is lacking. Otherwise the line has both, as it does with any other trouble.
+- **May a withdrawal change the front page?** Rescues and reports aren't to refresh it, but an entry has a story's title, authors and opening, which rule 3 says must go. So a withdrawal takes out that one entry, whichever command learns of it, and leaves the rest of the page as it was.
+- **Is a line of only no-break spaces blank, for an opening?** It's taken not to be, as for a blank text. So a chapter that begins with one has an opening that can't be seen.
 
 ## What must always hold
 1. A story that's called complete has exactly the chapters of one contents listing, in that order and at those revisions.
 2. No text or comment is ever filed under another chapter, however the chapters move while they're fetched. Once a fuller contents page is believed, nothing that the shorter one misfiled reaches a new edition.
-3. Once any coauthor's withdrawal is known, the story isn't fetched or saved any more, and its copy is removed. Nothing else removes a story. A withdrawal that the site shows before a rescue's last text or comment arrives leaves no copy, provided that the site keeps answering, even when time runs out.
+3. Once any coauthor's withdrawal is known, the story isn't fetched or saved any more, and its copy is removed, along with its entry on the front page. Nothing else removes a story. A withdrawal that the site shows before a rescue's last text or comment arrives leaves no copy, provided that the site keeps answering, even when time runs out.
 4. A chapter that's held isn't fetched again just because it moved, or because the run was stopped. The exception is one that a fuller contents page shifts.
 5. The site never gets requests faster, or more of them at once, than the volunteer allowed.
 6. Every story that isn't complete or withdrawn is on the list of partial rescues.
@@ -15,6 +16,8 @@
 9. A blank text never replaces a held one that isn't blank.
 10. With `--stop-after`, no comments are asked for until every listed story's turn at texts has ended.
 11. On a healthy site that doesn't change, timed rescues that are repeated until done fetch no text or comment twice, and give the same editions as one plain rescue. A blank text is the exception, since each rescue asks for it again.
+12. Every link on a newly written front page opens a page of that entry's own story.
+13. Titles, names and openings show on the front page as written, and never act as markup.
 
 ## Other rules
 - The site serves the three kinds of JSON page that README.md describes. A chapter's page doesn't say which chapter it is, so the contents page has to have a version that goes up at every edit.
@@ -30,6 +33,7 @@
 - A story is complete or partial by the newest listing that was read. If it becomes partial, its earlier complete edition stays. With no saved listing it's partial: "an earlier edition is kept" if edition.json or edition.html is there, and otherwise "nothing rescued", even if held/ has pieces.
 - A chapter whose comments were never fetched keeps its story partial. If only newer comments can't be fetched, the story is "complete, but may be out of date". `report` says that whenever the saved listing names a newer comment than is held, and so does a rescue of a story that's off the list.
 - A blank text's caveat follows any other reason, in parentheses of its own, and is given for a partial story too. A failed request for a text that's held as blank adds no reason.
+- A held blank text only keeps `(time ran out)` off a line if nothing else is lacking. Otherwise the line has both.
 - A blank text that's refused, to keep an earlier revision's, is a reason like a failed request: a line gives only the first of those, at the position that its chapter had then. It's dropped if the chapter is revised or deleted later in the run. `report` doesn't give it, since nothing is saved.
 - A thread is unfinished if one of its pages fails, or if it ends before the newest comment that was listed or held, unless the next listing shows that those comments were deleted. What came of it is still added to the held comments. If it has never come whole, it's shown in partial.html and keeps its story partial, even once the site lists no comments. If it has, there's no caveat unless the run's last listing names a newer comment than is held.
 - Without `--stop-after`, a thread that's under way when a run is stopped, or gives up on its story, starts again in the next run. With it, what each batch gets of a thread is saved.
@@ -41,7 +45,14 @@
 - With `--stop-after`, a failed text is no longer a reason once its chapter has been revised or deleted.
 - A chapter that its author deleted leaves the archive when the next complete edition is saved.
 - A request is tried up to five times, for a minute each, if it's lost or gets a 429, 500, 502, 503 or 504. Redirects aren't followed, and a page may have up to 16 MiB.
-- Only one `rescue` or `report` can use an archive at a time. `withdraw` can run beside either.
+- Only one `rescue`, `report` or `index` can use an archive at a time. `withdraw` can run beside any of them.
+- `index` finishes a withdrawal that was cut short, as `report` does, but even then leaves the list of partial rescues alone. It prints nothing for a withdrawn story, or for one with no saved listing.
+- If a withdrawal is recorded but its entry is still on the front page, after a kill or a disk error, the next `withdraw` of that story takes it off. So does any `rescue`, `report` or `index` that runs to its end.
+- An earlier edition is only linked if its edition.html is there, since edition.json isn't a page.
+- For an opening, a line ends at LF or CR, only spaces and tabs are trimmed, and a character is a code point. Nothing marks the cut, and a blank text has no opening.
+- A blank title's link reads *Untitled*, so that there's something to click. It's sorted and printed as written.
+- In the lines that `index` prints, a control character or direction mark becomes U+FFFD, as in other commands' lines.
+- `index` treats a story whose files can't be read or written like a damaged one. If it can't write index.html, it prints no entries and exits with 3.
 - A run that's cut short leaves no partial-rescues.txt, rather than an outdated one.
 - A damaged file in held/ fails its story and is never overwritten. Delete it, and the next rescue fetches it again.
 - An archive is for one site, since stories are known only by their numbers.
