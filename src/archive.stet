@@ -287,7 +287,7 @@ fn Archive.unfinished(self, outcomes: [Outcome]) -> List<Outcome> {
 }
 
 // So that no volunteer goes looking for the rest of a story that was withdrawn.
-fn Archive.take_off_partial_list(self, story: StoryId) {
+pub fn Archive.take_off_partial_list(self, story: StoryId) {
   on_disk(() => {
     _lock = io.lock("{@root}/")
     list = io.read_text(@partial_list_file()) catch io.Error { reason: :missing, .. } { return }
@@ -325,7 +325,6 @@ pub fn Archive.withdraw(self, story: StoryId) {
   }
 
   @remove_copy(story)
-  @take_off_partial_list(story)
 }
 
 fn Archive.record_withdrawal(self, story: StoryId) {

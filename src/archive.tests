@@ -83,7 +83,7 @@ test "a withdrawal takes only its own story off the list, where each has one lin
     Outcome { story: StoryId(17), state: :not_started },
   ])
 
-  archive.withdraw(story_id)
+  archive.take_off_partial_list(story_id)
   expect io.read_text("out/partial-rescues.txt")
     == "71: partial, nothing rescued\n17: partial, nothing rescued\n"
 }

@@ -271,6 +271,7 @@ fn withdraw(folder: Path, story: StoryId) -> u8 {
   destination = open_archive(folder)
   had_copy = destination.has_copy(story)
   destination.withdraw(story)
+  destination.take_off_partial_list(story)
 
   what_became = if had_copy { "its copy is removed" } else { "there was no copy" }
   Console.print("{Int(story)}: withdrawn, {what_became}")
