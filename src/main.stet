@@ -1,5 +1,6 @@
 // serials rescue ARCHIVE LIST --site URL
 // serials report ARCHIVE LIST
+// serials index ARCHIVE
 // serials withdraw ARCHIVE STORY
 //
 // Copies consenting authors' stories from a closing fiction site.
@@ -12,6 +13,7 @@ import system
 import tasks
 import web
 import ./archive { Archive, DiskError }
+import ./catalog { Card }
 import ./download { Progress }
 import ./outcome { Outcome }
 import ./rescue { Visit }
@@ -90,6 +92,7 @@ claim never uses Archive.publish except [rescue.publish]
 type Command =
   | rescue(archive: cli.File, list: cli.File, Fetching)  // fetch the listed stories, or catch up
   | report(archive: cli.File, list: cli.File)            // publish what's held, without the site
+  | index(archive: cli.File)                             // write the front page, without the site
   | withdraw(archive: cli.File, story: StoryNumber)      // remove a story, and never fetch it again
 
 data Fetching {
@@ -118,6 +121,10 @@ fn read_list(file: cli.File) -> Set<StoryId> {
 
 fn open_archive(folder: Path) -> Archive {
   archive.open(folder) else fail Refusal { reason: "{folder.text()} isn't an archive" }
+}
+
+fn reserve(destination: Archive) -> io.Lock {
+  destination.reserve() else fail Refusal { reason: "another run is using this archive" }
 }
 
 // Visits each story that's listed or already in the archive, then resumes those that paused, and
@@ -154,8 +161,7 @@ fn visit_all(
     }
   }
 
-  _reservation = destination.reserve()
-    else fail Refusal { reason: "another run is using this archive" }
+  _reservation = reserve(destination)
   destination.remove_partial_list()
 
   stories = listed.union(Set.of(destination.stories())).keys()
@@ -267,6 +273,24 @@ fn report(folder: Path, list: cli.File) -> u8 {
   )
 }
 
+fn index_archive(folder: Path) -> u8 {
+  destination = open_archive(folder)
+  _reservation = reserve(destination)
+
+  var cards = List<Card>(), exit_code: u8 = 0
+  for story in Set.of(destination.stories()) {  // Folders named 7 and 007 are one story.
+    found = rescue.make_card(destination, story) catch e {
+      exit_code = report_error(3, "story {Int(story)} is left out: {e.reason}")
+      continue
+    }
+
+    if found is some(card) { cards.push(card) }
+  }
+
+  for card in catalog.in_order(cards) { Console.print(card.line()) }
+  exit_code
+}
+
 fn withdraw(folder: Path, story: StoryId) -> u8 {
   destination = open_archive(folder)
   had_copy = destination.has_copy(story)
@@ -282,6 +306,7 @@ fn run(command: Command) -> u8 {
   match command {
     :rescue(folder, list, options) => rescue_list(folder.path(), list, options)
     :report(folder, list) => report(folder.path(), list)
+    :index(folder) => index_archive(folder.path())
     :withdraw(folder, story) => withdraw(folder.path(), StoryId(story))
   }
 }

@@ -3,9 +3,11 @@ import json
 import sim
 import server/scenarios {
   CommandResult, FakeResponse, PeerRequest, Peers, becomes_true, main_host, peer_address,
-  power_loss, read_file, remove_file, run_command, set_peer, start_command, wait, write_file,
+  power_loss, read_file, remove_file, run_command, set_disk_fault, set_peer, start_command, wait,
+  write_file,
 }
 import ./fake_site { Chapter, Edit, Story, story_of }
+import ./story { ChapterId, Contents, Entry }
 
 with scenarios
 
@@ -1804,5 +1806,170 @@ test "a flaky site never gets a page misfiled" {
     set_peer("site", :ok)
     Peers.plan.clear()
     expect run_rescue().exit_code == 0 and is_up_to_date(1) and is_up_to_date(2)
+  })
+}
+
+// ## The front page
+
+// Writes a story's held/. Its chapters have these texts at revision 1, and no comments.
+fn write_story(
+  story: Int,
+  title: Str,
+  authors: [Text] = ["Ann"],
+  texts: [Str] = ["Words."],
+  listed_revision: Int = 1,
+) {
+  write_held(story, texts.map(text => (text, none, [])))
+  entries = List.filled_by(texts.size, index => {
+    Entry { id: ChapterId(index + 1), revision: listed_revision, title: "Part {index + 1}" }
+  })
+
+  contents = Contents { version: 1, title, authors, chapters: entries }
+  write_file("out/stories/{story}/held/contents.json", json.encode(contents))
+}
+
+fn run_index() -> CommandResult { run_command("index out") }
+
+fn write_winter_and_autumn() {
+  write_story(2, "Winter", ["Cy"], ["Snow fell.", "It lay."])
+  remove_held(2, ["text-2", "comments-2"])
+  write_story(7, "Autumn", ["Ann", "Bo"], ["\n  Leaves fell.  \nThen more."])
+}
+
+const autumn_line = "7: Autumn, by Ann, Bo (complete)\n"
+const winter_line = "2: Winter, by Cy (partial)\n"
+
+test "an index publishes and lists each story, and leaves the list of partial rescues alone" {
+  with_stories([], () => {
+    write_winter_and_autumn()
+    expect run_index() == CommandResult { stdout: autumn_line + winter_line }
+    expect read_file("out/stories/7/edition.html")?.contains("Then more.") == true
+    expect read_file("out/stories/2/partial.html")?.contains("Snow fell.") == true
+    expect partial_list() is none
+
+    write_file("list", "2\n7\n")
+    expect run_command("report out list") == CommandResult {
+      exit_code: 1,
+      stdout: "2: partial, 1 of 2 chapters, missing 2\n7: complete, 1 chapter\n",
+    }
+
+    write_story(2, "Winter", ["Cy"])
+    expect run_index() == CommandResult { stdout: "{autumn_line}2: Winter, by Cy (complete)\n" }
+    expect partial_list() == "2: partial, 1 of 2 chapters, missing 2\n" and Peers.paths.is_empty()
+  })
+}
+
+test "an index is sorted by title, and then by number" {
+  with_stories([], () => {
+    titles: [(Int, Str)] = [
+      (1, "Zinc"),
+      (2, "Été"),
+      (3, "bell"),
+      (9, "apple"),
+      (10, "Apple"),
+      (11, "_draft"),
+      (12, "Apple pie"),
+    ]
+
+    for (story, title) in titles { write_story(story, title) }
+    expect run_index() == CommandResult {
+      stdout: """
+        11: _draft, by Ann (complete)
+        9: apple, by Ann (complete)
+        10: Apple, by Ann (complete)
+        12: Apple pie, by Ann (complete)
+        3: bell, by Ann (complete)
+        1: Zinc, by Ann (complete)
+        2: Été, by Ann (complete)
+
+        """,
+    }
+  })
+}
+
+test "an index calls a story complete or partial as a report would, without caveats" {
+  with_stories([], () => {
+    write_story(1, "Blank", texts: [""])
+    write_story(2, "Outdated", texts: ["Old words."], listed_revision: 2)
+    write_story(3, "Quiet")
+    remove_held(3, ["comments-1"])
+    write_story(4, "<b>Fish & Chips</b>", ["<Di>"])
+    write_held(5, [("Its newest comment wasn't rescued.", 2, [1])])
+    expect run_index() == CommandResult {
+      stdout: """
+        4: <b>Fish & Chips</b>, by <Di> (complete)
+        1: Blank, by Ann (complete)
+        2: Outdated, by Ann (partial)
+        3: Quiet, by Ann (partial)
+        5: Story 5, by Ann (complete)
+
+        """,
+    }
+  })
+}
+
+test "a story with no saved listing has no entry" {
+  with_stories([], () => {
+    write_story(5, "Unlisted")
+    if each(false, true) { expect run_command("report out empty").exit_code == 0 }
+    remove_held(5, ["contents"])
+    expect run_index() == CommandResult {}
+  })
+}
+
+test "a stray folder doesn't give a story a second entry" {
+  with_stories([], () => {
+    write_winter_and_autumn()
+    write_file("out/stories/007/notes.txt", "A volunteer's own.")
+    expect run_index() == CommandResult { stdout: autumn_line + winter_line }
+  })
+}
+
+test "a story with a damaged file is named and left out of the index" {
+  with_stories([], () => {
+    write_story(1, "Broken")
+    write_story(2, "Sound")
+    file = "out/stories/1/held/{each("text-1", "comments-1", "contents")}.json"
+    write_file(file, "\{")
+
+    run = run_index()
+    expect run.exit_code == 3 and run.stdout == "2: Sound, by Ann (complete)\n"
+    expect run.stderr.starts_with("serials: story 1 is left out: {file} is damaged: ")
+    expect run.stderr.lines().size == 1 and read_file(file) == "\{"
+  })
+}
+
+test "an index finishes a withdrawal that was cut short, and doesn't list the story" {
+  with_stories([], () => {
+    write_winter_and_autumn()
+    expect run_command("report out empty").exit_code == 1
+    write_file("out/withdrawn/2", "")
+    expect run_index() == CommandResult { stdout: autumn_line }
+    expect not has_copy(2) and partial_list() == "2: partial, 1 of 2 chapters, missing 2\n"
+  })
+}
+
+test "an index is refused for a folder that isn't an archive, or one that's in use" {
+  with_stories([story_of(1)], () => {
+    write_file("out/notes.txt", "Not an archive.\n")
+    expect run_index() == CommandResult { exit_code: 2, stderr: "serials: out isn't an archive\n" }
+
+    running = start_command(rescue_command())
+    wait(500ms)
+    expect run_index()
+      == CommandResult { exit_code: 2, stderr: "serials: another run is using this archive\n" }
+    expect running.wait_for_exit(1m) == 0 and read_file("out/index.html") is none
+  })
+}
+
+test "an index keeps other runs out" {
+  with_stories([], () => {
+    write_winter_and_autumn()
+    set_disk_fault(:slow(100ms))
+    running = start_command("index out")
+    wait(500ms)
+    expect run_command(each("index out", "report out empty", rescue_command()))
+      == CommandResult { exit_code: 2, stderr: "serials: another run is using this archive\n" }
+    expect running.wait_for_exit(1m) == 0
   })
 }

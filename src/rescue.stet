@@ -1,6 +1,7 @@
 // Takes stories from the site to the archive.
 import tasks
 import ./archive { Archive, DiskError }
+import ./catalog { Card }
 import ./download { Progress }
 import ./edition
 import ./holdings { Holdings }
@@ -121,6 +122,35 @@ pub fn review(archive: Archive, story: StoryId) -> Outcome {
   claim admits_missing_comments(story, result)
 
   visit(archive, story, () => check_comments(archive, story))
+}
+
+// Brings a story's pages up to date as `review` does, and returns its card for the front page. It
+// has none if it's withdrawn or has no saved listing.
+pub fn make_card(archive: Archive, story: StoryId) -> Card? {
+  var card: Card? = none
+  outcome = conclude(archive, story, () => {
+    if archive.is_withdrawn(story) { fail Withdrawn {} }
+    published = publish(archive, story)
+    card = read_card(archive, story, published.state)
+    published
+  })
+
+  match outcome.state {
+    :complete(_) | :partial(_, _, _) => card
+    :not_started | :earlier_edition | :withdrawn => none
+    :disk_failed(reason) => fail DiskError { reason }
+  }
+}
+
+fn read_card(archive: Archive, story: StoryId, state: State) -> Card? {
+  saved = archive.load(story)
+  contents = try saved.contents
+  Card {
+    story,
+    title: contents.title,
+    authors: contents.authors,
+    status: if state is :complete(_) { :complete } else { :partial },
+  }
 }
 
 // Fails with Trouble if the saved listing names a newer comment than a held thread has.
