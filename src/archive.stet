@@ -5,6 +5,7 @@
 import io
 import json { Json }
 import ./alignment { Piece, Thread }
+import ./catalog { Card }
 import ./edition { Edition }
 import ./holdings { Holdings }
 import ./outcome { Outcome, is_line_about }
@@ -108,6 +109,11 @@ pub fn Archive.load(self, story: StoryId) -> Saved {
 
 pub fn Archive.has_edition(self, story: StoryId) -> Bool {
   names_in(@folder(story)).any(name => name == "edition.json" or name == "edition.html")
+}
+
+// A run that was cut short may have left only edition.json, which isn't a page.
+pub fn Archive.has_edition_page(self, story: StoryId) -> Bool {
+  on_disk(() => io.stat("{@folder(story)}/edition.html")) is some(found) and found.kind is :file
 }
 
 // ## Saving
@@ -294,6 +300,14 @@ pub fn Archive.take_off_partial_list(self, story: StoryId) {
     others = list.lines().filter(line => not is_line_about(line, story))
     io.save(@partial_list_file(), others.map(line => "{line}\n").join(""))
   })
+}
+
+// ## The front page
+
+fn Archive.front_page_file(self) -> Path { "{@root}/index.html" }
+
+pub fn Archive.save_front_page(self, cards: [Card]) {
+  on_disk(() => io.save(@front_page_file(), pages.front(cards).text()))
 }
 
 // ## Withdrawing

@@ -53,12 +53,14 @@ claim never uses files except [
   io.sync,
 ]
 
-// Apart from two kinds of record, all that's written goes through the check for a withdrawal.
+// Apart from two kinds of record and the front page, all that's written goes through the check for
+// a withdrawal.
 claim never uses io.save except [
   Archive.save,
   Archive.record_withdrawal,
   Archive.save_partial_list,
   Archive.take_off_partial_list,
+  Archive.save_front_page,
 ]
 
 // A page can only get from the site to the archive by way of a download's rounds.
@@ -287,7 +289,9 @@ fn index_archive(folder: Path) -> u8 {
     if found is some(card) { cards.push(card) }
   }
 
-  for card in catalog.in_order(cards) { Console.print(card.line()) }
+  sorted = catalog.in_order(cards)
+  destination.save_front_page(sorted)
+  for card in sorted { Console.print(card.line()) }
   exit_code
 }
 

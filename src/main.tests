@@ -1,4 +1,5 @@
 // These tests run the real main against a fake site, on a simulated disk, network and clock.
+import html
 import json
 import sim
 import server/scenarios {
@@ -1830,6 +1831,27 @@ fn write_story(
 
 fn run_index() -> CommandResult { run_command("index out") }
 
+// What a reader sees of one entry, and where its links lead.
+data FrontEntry { story: Int, text: Text = "", links: List<Text> = [] }
+
+fn front_page() -> List<FrontEntry> {
+  var entries = List<FrontEntry>()
+  for token in html.tokens(read_file("out/index.html") else panic("there's a front page")) {
+    if token is :start(tag) and tag.name == "article" {
+      story = tag.get("id")?.trim_prefix("story-").to_int() else panic("an entry has its number")
+      entries.push(FrontEntry { story })
+    }
+
+    edit entry = entries.last() else continue
+    if token is :text(text) { entry.text.add(text) }
+    if token is :start(tag) and tag.get("href") is some(link) { entry.links.push(link) }
+  }
+
+  entries.map(entry => FrontEntry { ..entry, text: entry.text.trim() })
+}
+
+fn stories_on_front_page() -> List<Int> { front_page().map(entry => entry.story) }
+
 fn write_winter_and_autumn() {
   write_story(2, "Winter", ["Cy"], ["Snow fell.", "It lay."])
   remove_held(2, ["text-2", "comments-2"])
@@ -1856,6 +1878,122 @@ test "an index publishes and lists each story, and leaves the list of partial re
     write_story(2, "Winter", ["Cy"])
     expect run_index() == CommandResult { stdout: "{autumn_line}2: Winter, by Cy (complete)\n" }
     expect partial_list() == "2: partial, 1 of 2 chapters, missing 2\n" and Peers.paths.is_empty()
+  })
+}
+
+test "the front page links to each story's edition, or else to its partial page" {
+  with_stories([], () => {
+    write_winter_and_autumn()
+    expect run_index().exit_code == 0
+    expect front_page() == [
+      FrontEntry {
+        story: 7,
+        text: "Autumn\nby Ann, Bo · complete",
+        links: ["stories/7/edition.html"],
+      },
+      FrontEntry { story: 2, text: "Winter\nby Cy · partial", links: ["stories/2/partial.html"] },
+    ]
+  })
+}
+
+test "a partial story has a second link to its earlier edition, if that has a page" {
+  with_stories([], () => {
+    write_story(1, "Spring")
+    expect run_index().exit_code == 0
+    write_story(1, "Late Spring", listed_revision: 2)
+    expect run_index().exit_code == 0
+    expect front_page() == [
+      FrontEntry {
+        story: 1,
+        text: "Late Spring\nby Ann · partial · an earlier edition",
+        links: ["stories/1/partial.html", "stories/1/edition.html"],
+      },
+    ]
+
+    remove_file("out/stories/1/edition.html")
+    expect run_index().exit_code == 0 and front_page()[0].links == ["stories/1/partial.html"]
+  })
+}
+
+test "rescues and reports neither write the front page nor refresh it" {
+  with_stories([story_of(1), story_of(1)], () => {
+    Peers.broken = Set.of(["stories/1/chapters/1", "stories/2"])
+    expect run_rescue().exit_code == 1 and read_file("out/index.html") is none
+    expect run_index().exit_code == 0
+    written = read_file("out/index.html")
+
+    Peers.broken.clear()
+    expect run_rescue().exit_code == 0 and run_command("report out list").exit_code == 0
+    expect read_file("out/index.html") == written
+    expect run_index().exit_code == 0 and stories_on_front_page() == [1, 2]
+  })
+}
+
+test "an index that can't write the front page says so, and lists nothing" {
+  with_stories([], () => {
+    write_winter_and_autumn()
+    write_file("out/index.html/notes.txt", "A folder is in the way.")
+    run = run_index()
+    expect run.exit_code == 3 and run.stdout == "" and run.stderr.contains("index.html")
+  })
+}
+
+// Something that has happened to a story's files since they were published.
+type Mishap = revised | lost(StoryFile) | damaged | withdrawn
+type Mishaps = List<(Member, Mishap)> where it.size <= 6
+type Member = Int where 1 <= it <= 3
+
+table StoryFile | path: Str {
+  edition_page  | "edition.html"
+  edition_data  | "edition.json"
+  listing       | "held/contents.json"
+  text          | "held/text-1.json"
+  thread        | "held/comments-1.json"
+}
+
+test "whatever the archive holds, an index agrees with a report, and links to each story's pages" (
+  mishaps: Mishaps,
+) {
+  with_stories([], () => {
+    for story in 1..=3 { write_story(story, "Story {story}") }
+    expect run_command("report out empty").exit_code == 0
+    for (story, mishap) in mishaps {
+      match mishap {
+        :revised => write_story(story, "Story {story}", listed_revision: 2)
+        :lost(file) => {
+          path = "out/stories/{story}/{file.path}"
+          if read_file(path) is not none { remove_file(path) }
+        }
+        :damaged => write_file("out/stories/{story}/held/text-1.json", "\{")
+        :withdrawn => write_file("out/withdrawn/{story}", "")
+      }
+    }
+
+    run = run_index()
+    for entry in front_page() {
+      expect not entry.links.is_empty()
+      for link in entry.links {
+        expect read_file("out/{link}")?.contains("<h1>Story {entry.story}</h1>") == true
+      }
+    }
+
+    reported = run_command("report out empty")
+    var lines = "", listed = List<Int>()
+    for story in 1..=3 {
+      for (begins, status) in [
+        ("complete, 1 chapter", "complete"),
+        ("partial, 0 of", "partial"),
+        ("partial, 1 of", "partial"),
+      ] {
+        if reported.stdout.contains("{story}: {begins}") {
+          lines.add("{story}: Story {story}, by Ann ({status})\n")
+          listed.push(story)
+        }
+      }
+    }
+
+    expect run.stdout == lines and stories_on_front_page() == listed
+    expect run.exit_code == if reported.exit_code == 3 { 3 } else { 0 }
   })
 }
 
@@ -1913,7 +2051,7 @@ test "a story with no saved listing has no entry" {
     write_story(5, "Unlisted")
     if each(false, true) { expect run_command("report out empty").exit_code == 0 }
     remove_held(5, ["contents"])
-    expect run_index() == CommandResult {}
+    expect run_index() == CommandResult {} and front_page().is_empty()
   })
 }
 
@@ -1936,6 +2074,7 @@ test "a story with a damaged file is named and left out of the index" {
     expect run.exit_code == 3 and run.stdout == "2: Sound, by Ann (complete)\n"
     expect run.stderr.starts_with("serials: story 1 is left out: {file} is damaged: ")
     expect run.stderr.lines().size == 1 and read_file(file) == "\{"
+    expect stories_on_front_page() == [2]
   })
 }
 

@@ -1,5 +1,7 @@
-// The copies that people read: one HTML page for each story, which needs no other file.
+// The copies that people read: one HTML page for each story, which needs no other file, and a
+// front page that links to them.
 import markup
+import ./catalog { Card }
 import ./edition { Edition }
 import ./holdings { Holdings }
 import ./story { Comment, Contents, Entry, Position }
@@ -57,16 +59,22 @@ fn page(title: Str, authors: [Text], status: Html, titles: [Text], sections: [Ht
   }
 
   """
+    {heading(title)}
+    <p>by {authors.join(", ")}</p>
+    {status}
+    <nav><ol>{links}</ol></nav>
+    {sections}
+    """
+}
+
+fn heading(title: Str) -> Html {
+  """
     <!doctype html>
     <meta charset="utf-8">
     <meta name="viewport" content="width=device-width, initial-scale=1">
     <title>{title}</title>
     {style}
     <h1>{title}</h1>
-    <p>by {authors.join(", ")}</p>
-    {status}
-    <nav><ol>{links}</ol></nav>
-    {sections}
     """
 }
 
@@ -93,3 +101,37 @@ fn thread(comments: [Comment]) -> Html {
 
   "<details><summary>{comments.size.with_noun("comment", "comments")}</summary>\n{items}</details>\n"
 }
+
+// ## The front page
+
+pub fn front(cards: [Card]) -> Html {
+  "{heading("Rescued stories")}\n{cards.map(card => article(card))}"
+}
+
+fn article(card: Card) -> Html {
+  number = Int(card.story)
+  file = if card.status is :complete { "edition.html" } else { "partial.html" }
+  title: Html = if card.title.is_blank() { "<i>Untitled</i>" } else { verbatim(card.title) }
+  earlier: Html = if card.status is :partial(true) {
+    " · <a href='stories/{number}/edition.html'>an earlier edition</a>"
+  } else {
+    ""
+  }
+
+  var credit: Html = "by "
+  for index, author in card.authors {
+    if index > 0 { credit.add(", ") }
+    credit.add(verbatim(author))
+  }
+
+  """
+    <article id='story-{number}'>
+    <h2><a href='stories/{number}/{file}'>{title}</a></h2>
+    <p>{credit} · {card.status.word()}{earlier}</p>
+    </article>
+
+    """
+}
+
+// Keeps the text's spaces, and stops its direction from reordering the words around it.
+fn verbatim(text: Str) -> Html { "<bdi class='text'>{text}</bdi>" }

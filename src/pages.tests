@@ -1,7 +1,7 @@
 import html
 import ./alignment
 import ./samples { holding, holding_chapters, listing, text_piece, thread_piece }
-import ./story { ChapterId }
+import ./story { ChapterId, StoryId }
 
 // What a reader sees from the heading to the end of the table of contents.
 fn front_matter(source: Html) -> List<Text> {
@@ -100,3 +100,53 @@ test "nothing from the site becomes markup" {
   expect not complete(whole).text().contains("<script")
   expect not partial(contents, held).text().contains("<script")
 }
+
+// ## The front page
+
+fn tag_names(source: Html) -> List<Text> {
+  html.tokens(source.text()).filter_map(token => match token {
+    :start(tag) => some(copy tag.name)
+    :end(name) => some("/{name}")
+    :comment(_) => some("!")
+    :text(_) => none
+  })
+}
+
+fn all_text(source: Html) -> Text {
+  html.tokens(source.text())
+    .map(token => if token is :text(text) { copy text } else { "" })
+    .join("")
+}
+
+fn card_saying(words: Str) -> Card {
+  Card { story: StoryId(7), title: "A{words}", authors: [words, words], status: :partial(true) }
+}
+
+fn expect_shown_as_written(words: Str) {
+  expect tag_names(front([card_saying(words)])) == tag_names(front([card_saying("plain")]))
+
+  read_back = words.replace("\0", "")  // HTML has no way to write a NUL.
+  expect all_text(article(card_saying(words))).trim()
+    == "A{read_back}\nby {read_back}, {read_back} · partial · an earlier edition"
+}
+
+test "markup in a title or a name is shown as written" {
+  expect_shown_as_written(
+    each(
+      "</a></article><script>alert(1)</script>",
+      "&amp; &lt &#65;",
+      "'\" <!--",
+      " two  spaces\n",
+      "\0",
+    )
+  )
+}
+
+test "any title and names are shown as written" (words: Text) { expect_shown_as_written(words) }
+
+test "a blank title still gives a link to click" {
+  card = Card { ..card_saying("Ann"), title: each("", " ", "\u{a0}") }
+  expect texts_in(article(card).text()).first() == "Untitled"
+}
+
+test "the front page has the editions' style" { expect front([]).text().contains(style.text()) }

@@ -149,7 +149,11 @@ fn read_card(archive: Archive, story: StoryId, state: State) -> Card? {
     story,
     title: contents.title,
     authors: contents.authors,
-    status: if state is :complete(_) { :complete } else { :partial },
+    status: if state is :complete(_) {
+      :complete
+    } else {
+      :partial(archive.has_edition_page(story))
+    },
   }
 }
 
