@@ -1888,10 +1888,14 @@ test "the front page links to each story's edition, or else to its partial page"
     expect front_page() == [
       FrontEntry {
         story: 7,
-        text: "Autumn\nby Ann, Bo · complete",
+        text: "Autumn\nby Ann, Bo · complete\nLeaves fell.",
         links: ["stories/7/edition.html"],
       },
-      FrontEntry { story: 2, text: "Winter\nby Cy · partial", links: ["stories/2/partial.html"] },
+      FrontEntry {
+        story: 2,
+        text: "Winter\nby Cy · partial\nSnow fell.",
+        links: ["stories/2/partial.html"],
+      },
     ]
   })
 }

@@ -118,6 +118,8 @@ fn article(card: Card) -> Html {
     ""
   }
 
+  opening: Html = if card.opening is some(line) { prose(line) } else { "" }
+
   var credit: Html = "by "
   for index, author in card.authors {
     if index > 0 { credit.add(", ") }
@@ -128,7 +130,7 @@ fn article(card: Card) -> Html {
     <article id='story-{number}'>
     <h2><a href='stories/{number}/{file}'>{title}</a></h2>
     <p>{credit} · {card.status.word()}{earlier}</p>
-    </article>
+    {opening}</article>
 
     """
 }

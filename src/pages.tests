@@ -119,7 +119,13 @@ fn all_text(source: Html) -> Text {
 }
 
 fn card_saying(words: Str) -> Card {
-  Card { story: StoryId(7), title: "A{words}", authors: [words, words], status: :partial(true) }
+  Card {
+    story: StoryId(7),
+    title: "A{words}",
+    authors: [words, words],
+    status: :partial(true),
+    opening: "{words}.",
+  }
 }
 
 fn expect_shown_as_written(words: Str) {
@@ -127,10 +133,10 @@ fn expect_shown_as_written(words: Str) {
 
   read_back = words.replace("\0", "")  // HTML has no way to write a NUL.
   expect all_text(article(card_saying(words))).trim()
-    == "A{read_back}\nby {read_back}, {read_back} · partial · an earlier edition"
+    == "A{read_back}\nby {read_back}, {read_back} · partial · an earlier edition\n{read_back}."
 }
 
-test "markup in a title or a name is shown as written" {
+test "markup in a title, a name or an opening is shown as written" {
   expect_shown_as_written(
     each(
       "</a></article><script>alert(1)</script>",
@@ -142,7 +148,9 @@ test "markup in a title or a name is shown as written" {
   )
 }
 
-test "any title and names are shown as written" (words: Text) { expect_shown_as_written(words) }
+test "any title, names and opening are shown as written" (words: Text) {
+  expect_shown_as_written(words)
+}
 
 test "a blank title still gives a link to click" {
   card = Card { ..card_saying("Ann"), title: each("", " ", "\u{a0}") }

@@ -154,6 +154,7 @@ fn read_card(archive: Archive, story: StoryId, state: State) -> Card? {
     } else {
       :partial(archive.has_edition_page(story))
     },
+    opening: catalog.opening(contents, saved.held),
   }
 }
 
