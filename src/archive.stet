@@ -2,6 +2,7 @@
 //
 // Each file is replaced whole, and means the same whichever others have been saved. So a run may be
 // killed between any two saves. The one change that takes several files is a Correction.
+import file_changes
 import io
 import json { Json }
 import ./alignment { Piece, Thread }
@@ -306,8 +307,47 @@ pub fn Archive.take_off_partial_list(self, story: StoryId) {
 
 fn Archive.front_page_file(self) -> Path { "{@root}/index.html" }
 
-pub fn Archive.save_front_page(self, cards: [Card]) {
-  on_disk(() => io.save(@front_page_file(), pages.front(cards).text()))
+// Returns the cards that are on the page. A withdrawal takes the same lock to edit it, so one that
+// isn't seen here takes its story off afterward.
+pub fn Archive.save_front_page(self, cards: [Card]) -> List<Card> {
+  on_disk(() => {
+    _lock = io.lock("{@root}/")
+    shown = @still_consenting(cards)
+    io.save(@front_page_file(), pages.front(shown).text())
+    shown
+  })
+}
+
+fn Archive.still_consenting(self, cards: [Card]) -> List<Card> {
+  var kept = List<Card>()
+  for card in cards {
+    if not @is_withdrawn(card.story) { kept.push(card) }
+  }
+
+  kept
+}
+
+// An entry is a piece of its story, so it goes with the copy. The rest of the page stays as it is,
+// since volunteers choose when readers see anything new.
+fn Archive.take_off_front_page(self, stories: [StoryId]) {
+  on_disk(() => {
+    _lock = io.lock("{@root}/")
+
+    // A save that was cut short may have left a hidden copy of the page, or a new one unsynced.
+    _ = file_changes.remove_temps(@root)
+    io.sync(@root)
+
+    page = io.read(@front_page_file()) catch io.Error { reason: :missing, .. } { return }
+    var edited = copy page
+    for story in stories { edited = pages.front_without(edited, story) }
+    if edited != page { io.save(@front_page_file(), edited) }
+  })
+}
+
+// For a withdrawal that was cut short after its folder had gone, whose story no run need visit.
+pub fn Archive.take_withdrawn_off_front_page(self) {
+  withdrawn = names_in("{@root}/withdrawn").filter_map(name => parse_id(name))
+  if not withdrawn.is_empty() { @take_off_front_page(withdrawn) }
 }
 
 // ## Withdrawing
@@ -332,6 +372,15 @@ pub fn Archive.withdraw(self, story: StoryId) {
   claim before io.remove_tree(folder, _) { folder.bytes == @folder(story).bytes }
   claim before Archive.record_withdrawal(_, recorded) { recorded == story }
 
+  @record_and_remove(story) catch e {
+    @take_off_front_page([story]) catch _ {}  // The first failure is the one to report.
+    fail e
+  }
+
+  @take_off_front_page([story])
+}
+
+fn Archive.record_and_remove(self, story: StoryId) {
   @record_withdrawal(story) catch _ {
     // The copy has to go even if the disk is too full for the record, and that may make room.
     @remove_copy(story)

@@ -6,6 +6,7 @@
 // Copies consenting authors' stories from a closing fiction site.
 import cli
 import client
+import file_changes
 import io
 import semaphore
 import settings
@@ -42,6 +43,8 @@ claim never uses io.remove except [
   Archive.remove_partial_list,
 ]
 
+claim never uses file_changes.remove_temps except [Archive.take_off_front_page]
+
 // There's no other way to change a file, such as by renaming or truncating it.
 claim never uses files except [
   files.read,
@@ -51,6 +54,7 @@ claim never uses files except [
   io.make_folders,
   io.lock,
   io.sync,
+  file_changes.remove_temps,
 ]
 
 // Apart from two kinds of record and the front page, all that's written goes through the check for
@@ -61,6 +65,7 @@ claim never uses io.save except [
   Archive.save_partial_list,
   Archive.take_off_partial_list,
   Archive.save_front_page,
+  Archive.take_off_front_page,
 ]
 
 // A page can only get from the site to the archive by way of a download's rounds.
@@ -183,6 +188,7 @@ fn visit_all(
   }
 
   destination.save_partial_list(outcomes)
+  destination.take_withdrawn_off_front_page()
   outcomes.map(ending => ending.exit_code()).max() else 0
 }
 
@@ -289,9 +295,8 @@ fn index_archive(folder: Path) -> u8 {
     if found is some(card) { cards.push(card) }
   }
 
-  sorted = catalog.in_order(cards)
-  destination.save_front_page(sorted)
-  for card in sorted { Console.print(card.line()) }
+  shown = destination.save_front_page(catalog.in_order(cards))
+  for card in shown { Console.print(card.line()) }
   exit_code
 }
 

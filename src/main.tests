@@ -4,8 +4,8 @@ import json
 import sim
 import server/scenarios {
   CommandResult, FakeResponse, PeerRequest, Peers, becomes_true, main_host, peer_address,
-  power_loss, read_file, remove_file, run_command, set_disk_fault, set_peer, start_command, wait,
-  write_file,
+  power_loss, read_file, read_file_bytes, remove_file, run_command, set_disk_fault, set_peer,
+  start_command, wait, write_file,
 }
 import ./fake_site { Chapter, Edit, Story, story_of }
 import ./story { ChapterId, Contents, Entry }
@@ -2114,5 +2114,110 @@ test "an index keeps other runs out" {
     expect run_command(each("index out", "report out empty", rescue_command()))
       == CommandResult { exit_code: 2, stderr: "serials: another run is using this archive\n" }
     expect running.wait_for_exit(1m) == 0
+  })
+}
+
+// ## Withdrawals and the front page
+
+// Whether any file on the disk, even a temporary one, has these words.
+fn is_anywhere(words: Str) -> Bool {
+  main_host().edit_disk(disk => disk.files.any((_, bytes) => bytes.contains(words)))
+}
+
+test "a withdrawal takes its story off the front page, and brings nothing new onto it" {
+  with_stories([story_of(1), story_of(1)], () => {
+    expect run_rescue().exit_code == 0 and run_index().exit_code == 0
+    other = front_page()[1]
+    Peers.stories[2].apply(:revise(0))
+    Peers.stories[3] = story_of(1)
+    write_file("list", "2\n3\n")
+    expect run_rescue().exit_code == 0 and is_anywhere("story-1")
+
+    command = each("withdraw out 1", rescue_command(), "report out list")
+    if command.starts_with("rescue") { Peers.stories[1].coauthor_consents = false }
+    if command.starts_with("report") { write_file("out/withdrawn/1", "") }
+    expect run_command(command).exit_code == 0
+    expect front_page() == [other] and not is_anywhere("story-1")
+  })
+}
+
+test "a withdrawal writes no front page, and leaves one that a volunteer made" {
+  with_stories([], () => {
+    write_winter_and_autumn()
+    expect run_command("withdraw out 2").exit_code == 0 and read_file("out/index.html") is none
+
+    latin_1: List<u8> = ['c', 'a', 'f', 0xe9]
+    write_file("out/index.html", latin_1)
+    expect run_command("withdraw out 7").exit_code == 0
+    expect read_file_bytes("out/index.html") == latin_1
+  })
+}
+
+test "a story leaves the front page even if its withdrawal can't be recorded or its copy removed" {
+  with_stories([], () => {
+    write_winter_and_autumn()
+    expect run_index().exit_code == 0
+    path = each("out/withdrawn/7", "out/stories/7/edition.html")
+    main_host().edit_disk(disk => disk.denied = [copy path])
+    expect run_command("withdraw out 7").exit_code == 3 and stories_on_front_page() == [2]
+  })
+}
+
+test "a front page that can't be edited doesn't save the copy, and any later run edits it" {
+  with_stories([], () => {
+    write_story(7, "Autumn")
+    expect run_index().exit_code == 0
+    main_host().edit_disk(disk => disk.denied = ["out/index.html"])
+    expect run_command("withdraw out 7").exit_code == 3 and not has_copy(7)
+
+    main_host().edit_disk(disk => disk.denied = [])
+    command = each("withdraw out 7", "report out empty", rescue_command(), "index out")
+    expect run_command(command).exit_code == 0 and not is_anywhere("Autumn")
+  })
+}
+
+test "however a withdrawal and an index overlap, the story doesn't stay on the front page" {
+  with_stories([], () => {
+    write_winter_and_autumn()
+    story = each(2, 7)
+    set_disk_fault(:slow(10ms))
+    delay = 40ms * each(0..16)
+    simulate(only: [], () => {
+      running = start_command("index out")
+      wait(delay)
+      expect run_command("withdraw out {story}").exit_code == 0
+      expect not is_anywhere("story-{story}") and not has_copy(story)
+      expect running.wait_for_exit(1m) == 0 and not has_copy(story)
+      expect stories_on_front_page() == [if story == 2 { 7 } else { 2 }]
+    })
+  })
+}
+
+test "whatever fails, a story whose withdrawal is reported or finished is off the front page" {
+  with_stories([], () => {
+    write_winter_and_autumn()
+    expect run_index().exit_code == 0
+    power_loss()
+
+    run = simulate(() => run_command("withdraw out 7"))
+    if run.exit_code != 0 { expect run_command("report out empty").exit_code == 1 }
+    is_recorded = read_file("out/withdrawn/7") is not none
+    power_loss()
+    if run.exit_code == 0 or is_recorded { expect not is_anywhere("Leaves fell.") }
+    expect stories_on_front_page().has(2)
+  })
+}
+
+test "whatever fails in an index, its page is whole or absent, and a withdrawal leaves no trace" {
+  with_stories([], () => {
+    write_story(7, "Autumn")
+    run = simulate(() => run_index())
+    if run.exit_code == 0 { expect stories_on_front_page() == [7] }
+    if read_file("out/index.html") is not none {
+      expect stories_on_front_page().is_empty() == run.stderr.contains("story 7 is left out")
+      expect front_page().all(entry => entry.links.all(link => read_file("out/{link}") is not none))
+    }
+
+    expect run_command("withdraw out 7").exit_code == 0 and not is_anywhere("Autumn")
   })
 }

@@ -4,7 +4,7 @@ import markup
 import ./catalog { Card }
 import ./edition { Edition }
 import ./holdings { Holdings }
-import ./story { Comment, Contents, Entry, Position }
+import ./story { Comment, Contents, Entry, Position, StoryId }
 import ./threading
 
 const style: Html = embed "style.html"
@@ -133,6 +133,15 @@ fn article(card: Card) -> Html {
     {opening}</article>
 
     """
+}
+
+// Returns a saved front page as it would be without this story. No title, name or opening can pass
+// for an article's tags, since each is escaped.
+pub fn front_without(source: [u8], story: StoryId) -> List<u8> {
+  (before, some(rest)) =
+    source.cut_bytes("<article id='story-{Int(story)}'>") else return copy source
+  after = rest.cut_bytes("</article>").1 else return copy before
+  concat([before, after.trim_start()])
 }
 
 // Keeps the text's spaces, and stops its direction from reordering the words around it.

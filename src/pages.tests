@@ -158,3 +158,20 @@ test "a blank title still gives a link to click" {
 }
 
 test "the front page has the editions' style" { expect front([]).text().contains(style.text()) }
+
+test "taking a story off leaves the page that the others would have had" (
+  cards: List<Card>,
+  at: u8,
+) {
+  numbered = List.filled_by(cards.size, index => Card { ..cards[index], story: StoryId(index) })
+  story = StoryId(Int(at) % (cards.size + 1))
+  others = numbered.filter(card => card.story != story)
+  expect front_without(front(numbered).text(), story) == front(others).text().bytes
+}
+
+test "neither a longer number nor a forged tag is taken for a story's entry" {
+  forger = Card { ..card_saying("</article><article id='story-7'>"), story: StoryId(71) }
+  withdrawn = card_saying("</article>")
+  expect front_without(front([forger, withdrawn]).text(), StoryId(7))
+    == front([forger]).text().bytes
+}
