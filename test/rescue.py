@@ -3,6 +3,7 @@
 import json
 import os
 import pathlib
+import re
 import subprocess
 import time
 
@@ -123,7 +124,34 @@ def test_racing_the_closing():
     check_edition("timed", 100)
 
 
+def run(*arguments):
+    done = subprocess.run([os.environ["PROGRAM"], *arguments], stdout=subprocess.PIPE, text=True)
+    return done.returncode, done.stdout.splitlines()
+
+
+def front_page_links(archive):
+    return re.findall("href='(.*?)'", pathlib.Path(f"{archive}/index.html").read_text())
+
+
+def test_a_front_page():
+    """The timed archive, with its long serial, is filled up to 500 stories and indexed."""
+    ids = range(100, 600)
+    for id in range(201, 600):
+        stories[id] = Story([chapter(1, comments=0)])
+    assert finish(start_rescue("timed", ids, stop_after="3d"))[0] == 0
+
+    lines = [f"{id}: The Lighthouse Ledger, by Ann, Bo (complete)" for id in ids]
+    assert run("index", "timed") == (0, lines)
+    links = front_page_links("timed")
+    assert links == [f"stories/{id}/edition.html" for id in ids]
+    assert all(os.path.isfile(f"timed/{link}") for link in links)
+
+    assert run("withdraw", "timed", "100")[0] == 0
+    assert front_page_links("timed") == links[1:]
+
+
 test_practice_stories()
 test_withdrawing_during_a_rescue()
 test_a_long_serial()
 test_racing_the_closing()
+test_a_front_page()
