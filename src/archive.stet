@@ -310,6 +310,14 @@ fn Archive.front_page_file(self) -> Path { "{@root}/index.html" }
 // Returns the cards that are on the page. A withdrawal takes the same lock to edit it, so one that
 // isn't seen here takes its story off afterward.
 pub fn Archive.save_front_page(self, cards: [Card]) -> List<Card> {
+  claim before io.save(_, page, _) {
+    any Archive.still_consenting(_, given) returned shown {
+      given == cards and page == pages.front(shown).text().bytes
+    }
+  }
+
+  claim if succeeds { io.save(_, _, _) returned _ }
+
   on_disk(() => {
     _lock = io.lock("{@root}/")
     shown = @still_consenting(cards)
@@ -319,6 +327,19 @@ pub fn Archive.save_front_page(self, cards: [Card]) -> List<Card> {
 }
 
 fn Archive.still_consenting(self, cards: [Card]) -> List<Card> {
+  // A card is left out exactly when its story has been withdrawn.
+  claim if succeeds {
+    every card in result {
+      cards.has(card) and Archive.is_withdrawn(story: card.story) returned false
+    }
+  }
+
+  claim if succeeds {
+    every card in cards {
+      result.has(card) or Archive.is_withdrawn(story: card.story) returned true
+    }
+  }
+
   var kept = List<Card>()
   for card in cards {
     if not @is_withdrawn(card.story) { kept.push(card) }
@@ -367,6 +388,8 @@ pub fn Archive.is_withdrawn(self, story: StoryId) -> Bool {
 pub fn Archive.withdraw(self, story: StoryId) {
   claim if succeeds { Archive.remove_copy(story: story) returned _ }
   claim if succeeds { Archive.record_withdrawal(story: story) returned _ }
+  claim if succeeds { Archive.take_off_front_page returned _ }
+  claim before Archive.take_off_front_page(_, stories) { stories == [story] }
 
   // No other story is removed, or recorded as withdrawn.
   claim before io.remove_tree(folder, _) { folder.bytes == @folder(story).bytes }

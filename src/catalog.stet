@@ -33,6 +33,11 @@ pub fn Card.line(self) -> Text {
 
 // Returns the first line that isn't blank in the first listed chapter, trimmed and cut short.
 pub fn opening(contents: Contents, held: Holdings) -> Text? {
+  claim if result is some(line) {
+    1 <= line.char_count() <= 200
+      and held.texts.get(contents.chapters[0].id)?.revision == contents.chapters[0].revision
+  }
+
   first = contents.chapters[0]
   if not held.has_text(first) { return none }
 

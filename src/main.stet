@@ -95,6 +95,9 @@ claim never uses Archive.correct_listing except [download.keep_listing]
 claim never uses Archive.finish_correction except [Archive.correct_listing, Archive.load]
 claim never uses Archive.publish except [rescue.publish]
 
+// Only `index` puts stories on the front page.
+claim never uses Archive.save_front_page except [index_archive]
+
 // Copies consenting authors' stories from a closing fiction site.
 type Command =
   | rescue(archive: cli.File, list: cli.File, Fetching)  // fetch the listed stories, or catch up
@@ -282,6 +285,12 @@ fn report(folder: Path, list: cli.File) -> u8 {
 }
 
 fn index_archive(folder: Path) -> u8 {
+  claim never uses network
+  claim never uses Archive.save_partial_list
+  claim never uses Archive.remove_partial_list
+  claim never uses Archive.take_off_partial_list
+  claim if succeeds { Archive.save_front_page returned _ }
+
   destination = open_archive(folder)
   _reservation = reserve(destination)
 

@@ -127,6 +127,15 @@ pub fn review(archive: Archive, story: StoryId) -> Outcome {
 // Brings a story's pages up to date as `review` does, and returns its card for the front page. It
 // has none if it's withdrawn or has no saved listing.
 pub fn make_card(archive: Archive, story: StoryId) -> Card? {
+  // The page that a card links to has just been written, for the card's own story.
+  claim if succeeds and result is some(made) {
+    made.story == story and match made.status {
+      :complete => Archive.publish(story: story) returned _
+      :partial(has_edition) => Archive.publish_partial(story: story) returned _
+        and Archive.has_edition_page(story: story) returned has_edition
+    }
+  }
+
   var card: Card? = none
   outcome = conclude(archive, story, () => {
     if archive.is_withdrawn(story) { fail Withdrawn {} }
@@ -266,6 +275,10 @@ fn wait_for_withdrawal(archive: Archive, story: StoryId) {
 fn publish(archive: Archive, story: StoryId) -> Outcome {
   // A story is only reported as complete once an edition of it has been saved.
   claim if succeeds and result.state is :complete(_) { Archive.publish(story: story) returned _ }
+
+  claim if succeeds and result.state is :partial(_, _, _) {
+    Archive.publish_partial(story: story) returned _
+  }
 
   // That edition is the one of the listing that the archive has now.
   claim before Archive.publish(_, published, whole) {
