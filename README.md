@@ -24,6 +24,7 @@ In half a minute it prints these lines, in the order that the stories finish:
 |-|-|
 | `serials rescue ARCHIVE LIST --site URL` | Fetches the listed stories. Stop it at any time, and run it again to resume or to catch up with edits. |
 | `serials report ARCHIVE LIST` | Writes the editions and the list of partial rescues from what's held, without the site. Use it if the last rescue was cut short. |
+| `serials index ARCHIVE` | Brings each story's pages up to date, without the site, and writes a front page for readers. See "The front page", below. |
 | `serials withdraw ARCHIVE STORY` | Removes a story and keeps it from being fetched again, for an author who tells a volunteer. A rescue that's under way drops the story within about a second. |
 
 LIST has a story's number on each line, and `#` begins a comment. `rescue` has four more options:
@@ -40,7 +41,7 @@ A partial story's line counts the chapters whose text is held at the listed revi
 
 A text that's empty, or only spaces, tabs and line breaks (LF or CR), is saved, but is asked for again once in each later rescue. While it's blank, `rescue` and `report` give the caveat `(chapter 2: the text is blank)`, for the first such chapter. But it never replaces an earlier revision's text that isn't blank. That text and any earlier edition are kept, the chapter is `missing`, the rescue gives the same words as its reason, and each later rescue asks once more.
 
-The exit code is 0 if every story is complete or withdrawn, 1 if any is partial or has a caveat, 2 if the command couldn't start, and 3 if a file in the archive couldn't be read, written or removed.
+The exit code of `rescue` and `report` is 0 if every story is complete or withdrawn, 1 if any is partial or has a caveat, 2 if the command couldn't start, and 3 if a file in the archive couldn't be read, written or removed.
 
 ## Racing the closing
 Give `rescue` the option `--stop-after TIME` if you know when the site closes. TIME counts from the start, as in `0s`, `90m` or `3d`. It isn't a time of day, so keep the computer awake.
@@ -52,7 +53,23 @@ Give `rescue` the option `--stop-after TIME` if you know when the site closes. T
 
 **Leave time for that before the site closes.** After TIME, a rescue can still make 17 requests for each of `--parallel`, and two for each story that has a copy. Each takes `--delay`, or the site's time to answer divided by `--parallel` if that's longer. With the defaults and 500 stories, that's 1,068 requests, or about 9 minutes. Retries and pauses that the site asks for come on top, so leave at least twice that. A withdrawal that's still unread when the site closes isn't noticed.
 
+## The front page
+`serials index ARCHIVE` writes index.html, with an entry for each story that has a saved listing. It leaves the list of partial rescues alone. An entry has:
+- the title, which links to the edition, or else to the partial page. A partial story has a second link to any earlier edition.
+- the authors, and `complete` or `partial`, without caveats.
+- the opening, which is the first line that isn't blank in the first listed chapter, trimmed and cut to 200 characters. There's none unless that text is held at the listed revision.
+
+Entries are sorted by title, in code point order with A to Z taken as lower case, and then by number. They're printed in that order too:
+
+    7: Autumn, by Ann, Bo (complete)
+    2: Winter, by Cy (partial)
+
+**Rescues and reports don't refresh the page.** Run `index` again when readers should see what's new. Until then, the link to a partial story that has since become complete leads nowhere, as its partial.html is gone. **A withdrawal does take its story's entry off at once,** and changes nothing else on the page.
+
+The exit code is 0, even with partial stories or none. It's 2 if ARCHIVE isn't an archive, or a rescue, report or index is using it. A story with a damaged file is left out and named on standard error, the others are still listed, and the exit code is 3.
+
 ## The archive
+    index.html               the front page, once `index` has been run
     partial-rescues.txt      each unfinished story, what it lacks and why
     stories/ID/edition.html  the newest complete edition, to read
     stories/ID/edition.json  the same, to import elsewhere
@@ -95,7 +112,7 @@ A contents page that leaves a chapter out gets the later ones filed wrongly. So 
 - A download starts only after a check that found no recorded withdrawal. It fetches no chapter or comment before it has read a consenting page, or after a reading that didn't confirm consent. That consent is read again every 16 pages, and that a `withdraw` command stops a download that's under way, is only tested.
 - If the site gives a withdrawal, the story's folder is removed and the withdrawal is recorded, or else the story is reported as failed.
 - The reading at the end of a rescue either leaves a story's outcome as it was, or makes it withdrawn or failed. When it's made, and for which stories, is only tested.
-- A story's folder is only removed if the site gave a withdrawal for that story, one was found in withdrawn/, or the volunteer named it to `withdraw`. Single files are only removed in publishing an edition, in finishing a correction and in clearing the list of partial rescues. That those take the right files is only tested, except that the clean-up of held/ spares the edition's own pieces.
+- A story's folder is only removed if the site gave a withdrawal for that story, one was found in withdrawn/, or the volunteer named it to `withdraw`. Single files are only removed in publishing an edition, in finishing a correction, in clearing the list of partial rescues and, for what a killed save left behind, in taking a story off the front page. That those take the right files is only tested, except that the clean-up of held/ spares the edition's own pieces.
 - Each save of a story's file comes after a check that found no withdrawal. That the lock keeps a withdrawal from slipping in between is only tested.
 
 **Comments**
@@ -108,6 +125,13 @@ A contents page that leaves a chapter out gets the later ones filed wrongly. So 
 **The list of partial rescues**
 - Each story on the volunteers' list or in the archive gets an outcome, and the list is written from all that aren't complete or withdrawn. The exit code that's worked out from them is only 0 if each is complete, with no caveat, or withdrawn. Reading the volunteers' list, finding the archive's stories, wording the lines and exiting with that code are only tested.
 
+**The front page**
+- A story only gets an entry once its edition, if it's called complete, or else its partial page has just been published. That the links name those files, and that an earlier edition's page is there, is only tested.
+- An opening has 1 to 200 characters, and is only given if the first listed chapter's text is held at the listed revision. Which line it is, is only tested.
+- The page is written from just those entries whose stories a last check doesn't find withdrawn. A withdrawal only succeeds once the step that takes its story off the page has. That this removes the entry and no other, and that the lock keeps an index from putting it back, is only tested.
+- Only `index` writes a new front page. It uses no network, and calls nothing that writes or removes the list of partial rescues.
+- These are only tested: that each story with a listing gets an entry, the order, the exit code, and that titles, names and openings show as written. The tests read the page with an HTML parser, and not a browser.
+
 **Timed rescues**
 - A first turn asks for no comments, and no story is resumed until every listed story's first turn has ended. That `--stop-after` gives each story a first turn, and which stories get a second, are only tested.
 - A batch only begins if the check of the time just before it found some left. Working out the deadline is only tested.
@@ -117,7 +141,7 @@ A contents page that leaves a chapter out gets the later ones filed wrongly. So 
 - Every request is sent from one function, while it holds a permit. The number of permits and the pace are only tested.
 
 ### Only tested
-Besides what's named above, these are tested by running the whole command against a fake site: generated edits during a download, `--patience`, a deleted chapter's files leaving, retries, resuming, commands that overlap, and kills, power cuts and failing disks and networks. Nothing is proved about a crash, or about the HTML pages. A script runs the built program on a serial of 500 chapters, one of which has 20,000 comments, and repeats timed rescues of that and 100 other stories.
+Besides what's named above, these are tested by running the whole command against a fake site: generated edits during a download, `--patience`, a deleted chapter's files leaving, retries, resuming, commands that overlap, and kills, power cuts and failing disks and networks. Nothing is proved about a crash, or about the pages' HTML. A script runs the built program on a serial of 500 chapters, one of which has 20,000 comments, repeats timed rescues of that and 100 other stories, and indexes 500.
 
 ### Checked at run time
 The program can connect only to `--site`, and write only inside ARCHIVE. A listing from the site or the disk has at least one chapter, and none twice.
