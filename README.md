@@ -92,49 +92,55 @@ A contents page that leaves a chapter out gets the later ones filed wrongly. So 
 
 ## How sure it is
 ### Proved, and where each proof stops
+A *listing* is what one contents page says. A *download* is one story's turn at fetching, and a *thread* is one chapter's comments.
+
+Every rule below leans on four things that are only tested: that the archive gives back what was saved, that each file has the right name, that the HTML pages are written and what they show, and that each printed line says what was worked out.
+
 **Complete editions**
-- An edition is put together if and only if every chapter of a listing is held at its listed revision, with its comments. It has exactly those chapters, in that order, each with the text and comments that were filed under it. It has the title of that listing's contents page, and credits all of its authors.
+- An edition is put together if and only if every chapter of a listing is held at its listed revision, with its comments. It has exactly those chapters, in that order, each with the text and comments that were filed under it. It has that listing's title, and credits all of its authors.
 - A download tries to save each new listing that it reads, provided that it could read the archive. The exceptions are one that's older than the saved listing, and one that has lost, reordered or revised a chapter at the same version. Those are never saved.
-- The edition that's published is made from the listing and pieces that the archive gives back after the download has ended. A story is only called complete once that edition has been written as JSON. That the archive gives back what was saved, and that each file has the right name, is only tested.
-- A listed chapter is counted as `missing` exactly when its text isn't held at the listed revision, and under `comments missing` exactly when it is but has no whole thread. Wording the line is only tested.
+- An edition is made from what the archive holds once the download has ended. A story is only called complete once that edition has been written as JSON.
+- A listed chapter is counted as `missing` exactly when its text isn't held at the listed revision, and under `comments missing` exactly when it is but has no whole thread.
 - A download never saves a blank text over a held one that isn't blank. The reason that it gives, and asking again in a later rescue, are only tested.
-- A story's caveat names the first listed chapter whose held text is blank, whenever there is one. That's proved where the story is published. What counts as blank, and that the caveat is printed, are only tested.
-- Every missing text and thread is among the pages that a listing is found to need, at its listed position, and a download that reports no trouble holds them all. That a download succeeds when the site is healthy is only tested.
+- A story's caveat names the first listed chapter whose held text is blank, whenever there is one. What counts as blank is only tested.
+- A download that reports no trouble holds the text and a thread of every chapter in its last listing. That a download succeeds when the site is healthy is only tested.
 
 **No misfiled pages**
 - A page that's served between two listings is either dropped or labeled with the chapter that it really came from, whatever edits were made. This assumes that the site raises `version` at each edit, lists each chapter at the position where it serves it, and serves no stale page.
-- A fetched page is only saved with that label. It's worked out from the listing that was read last before the page was asked for, the one that was asked for after it arrived, and the position in its address. Filing it touches no other chapter. A long thread is labeled a stretch at a time, and only stretches of one chapter are joined. That none of its pages is skipped is only tested.
-- When a fuller page of the same version is believed, the download drops the text and comments of just the chapters that it shifts, along with any thread of theirs that's under way. The correction is saved before any file is removed, and the new listing only after they all are. That a correction which was cut short is finished before anything is loaded is only tested.
+- A fetched page is only saved with that label, which comes from its position and the listings read just before and after it. Saving it touches no other chapter. A long thread is fetched in several batches, and only those of one chapter are joined. That none of its pages is skipped is only tested.
+- When a fuller page of the same version is believed, the download drops the text and comments of just the chapters that it shifts. **It drops them even if they were rightly filed by an earlier rescue.** This correction is recorded before any file is removed, and the new listing is saved only after they all are. That the next run finishes a correction that was cut short is only tested.
 - A text that's held at the listed revision is never asked for, wherever it has moved, unless it's blank. That a blank one is asked for once in each rescue, and that threads and what an earlier run saved aren't fetched again either, is only tested.
 
 **Consent**
 - A contents page counts as a withdrawal exactly when it's JSON and one of its authors has `"consents": false`, whatever else it holds. It gives a listing only if it has authors, and each says `true`. A withdrawal counts in the final answer, after any retries, whatever its status. A listing needs status 200.
 - A download starts only after a check that found no recorded withdrawal. It fetches no chapter or comment before it has read a consenting page, or after a reading that didn't confirm consent. That consent is read again every 16 pages, and that a `withdraw` command stops a download that's under way, is only tested.
-- If the site gives a withdrawal, the story's folder is removed and the withdrawal is recorded, or else the story is reported as failed.
+- If the site gives a withdrawal, the story's folder is removed and the withdrawal is recorded, or else the story is reported as failed. **If that folder is a link, only the link goes,** and the copy stays where it is.
 - The reading at the end of a rescue either leaves a story's outcome as it was, or makes it withdrawn or failed. When it's made, and for which stories, is only tested.
-- A story's folder is only removed if the site gave a withdrawal for that story, one was found in withdrawn/, or the volunteer named it to `withdraw`. Single files are only removed in publishing an edition, in finishing a correction, in clearing the list of partial rescues and, for what a killed save left behind, in taking a story off the front page. That those take the right files is only tested, except that the clean-up of held/ spares the edition's own pieces.
+- A story's folder is only removed if the site gave a withdrawal for that story, one was found in withdrawn/, or the volunteer named it to `withdraw`. That ARCHIVE really is an archive isn't proved: **any folder with stories/ in it is taken for one.**
+- Single files are only removed in four places: after a new edition, in a correction, in clearing the list of partial rescues, and in clearing up after a killed save. The clean-up of held/ after an edition spares that edition's texts and threads. Otherwise, that the right files go is only tested.
 - Each save of a story's file comes after a check that found no withdrawal. That the lock keeps a withdrawal from slipping in between is only tested.
 
 **Comments**
-- Each thread or fragment that a download saves has every comment that was held on its chapter, unchanged, and adds only comments that were fetched for that chapter. That the site can't cost the archive a comment over several runs, and that they stay in order, is only tested.
-- A chapter's first whole thread is only saved if it reaches the newest comment that was listed before its last stretch, or the one that's listed after.
+- Whenever a download saves a chapter's comments, it keeps all that were held, unchanged, and adds only ones that were fetched for that chapter. That they stay in order, and last over several runs, is only tested. **A contents page that leaves a chapter out can still lose them,** both that chapter's and those of the chapters after it.
+- A chapter's first whole thread is only saved if it reaches the newest comment in one of the two listings around its last batch. So if the site switches comments off just then, what has come so far passes for the whole thread.
 - An empty thread is only saved without a request in a timed rescue, for a chapter with no comment listed and none held.
 - What's saved of a thread that breaks off, or has more to come, never makes a story complete. That its new comments are all kept, and that the run says what went wrong, is only tested.
 - `report`, or a rescue of a story that's off the list, only calls a story complete with no caveat if each held thread reaches the newest comment in the saved listing.
 
 **The list of partial rescues**
-- Each story on the volunteers' list or in the archive gets an outcome, and the list is written from all that aren't complete or withdrawn. The exit code that's worked out from them is only 0 if each is complete, with no caveat, or withdrawn. Reading the volunteers' list, finding the archive's stories, wording the lines and exiting with that code are only tested.
+- Of the stories on the volunteers' list or in the archive, all that aren't complete or withdrawn go on this list. The exit code is only 0 if each story is withdrawn, or complete with no caveat. Reading the volunteers' list, finding the archive's stories and exiting with that code are only tested.
 
 **The front page**
-- A story only gets an entry once its edition, if it's called complete, or else its partial page has just been published. That the links name those files, and that an earlier edition's page is there, is only tested.
-- An opening has 1 to 200 characters, and is only given if the first listed chapter's text is held at the listed revision. Which line it is, is only tested.
-- The page is written from just those entries whose stories a last check doesn't find withdrawn. A withdrawal only succeeds once the step that takes its story off the page has. That this removes the entry and no other, and that the lock keeps an index from putting it back, is only tested.
+- An entry is only made as `complete` if its story's edition has just been written as JSON. **That every link opens a page of its own story is only tested.**
+- An opening has 1 to 200 characters, and there's none unless the first listed chapter's text is held at the listed revision. That it's the right line of that text is only tested.
+- An entry is left off a new page if a check just before the page is written finds its story withdrawn.
+- A withdrawal only succeeds once it has tried, with no error, to take its story off the page. That this removes the entry and no other, and that an `index` running beside it can't put it back, is only tested. On a page that has been reformatted, the entry may stay.
 - Only `index` writes a new front page. It uses no network, and calls nothing that writes or removes the list of partial rescues.
-- These are only tested: that each story with a listing gets an entry, the order, the exit code, and that titles, names and openings show as written. The tests read the page with an HTML parser, and not a browser.
+- These are only tested: that each story with a listing gets an entry, that its status and opening reach the page as they were worked out, the order, the exit code, and that titles, names and openings show as written. The tests read the page with an HTML parser, and not a browser.
 
 **Timed rescues**
-- A first turn asks for no comments, and no story is resumed until every listed story's first turn has ended. That `--stop-after` gives each story a first turn, and which stories get a second, are only tested.
-- A batch only begins if the check of the time just before it found some left. Working out the deadline is only tested.
+- A first turn asks for no comments, and no second turn begins until every listed story's first has ended. That `--stop-after` gives each story a first turn, and which stories get a second, are only tested.
+- A batch only begins if a check just before it found time left. Working out the deadline, and comparing it with the clock, are only tested.
 - The claims above about editions, misfiled pages, consent and comments hold in each turn. These are only tested, on generated sites and deadlines: that a withdrawal before the last text or comment leaves no copy when time runs out, and that repeated timed rescues fetch no page twice and give a plain rescue's editions.
 
 **Politeness**
