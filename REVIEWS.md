@@ -41,3 +41,40 @@ Each of these was tried, and could hurt a user. Most are as README.md or NOTES.m
 - Size, with `--delay 1ms`: 3,000 chapters took 13 s, a chain of 99,000 replies 7 s, 1,000 stories 11 s, and three texts of about 15 MiB 1 s.
 
 There was no browser, so the pages were only read as HTML.
+
+## 2027-01-09, a second review, of 05df942
+Three more bugs, each seen in the built program against a scripted site. The code hasn't changed since the review above, so its bugs and gaps stand, and aren't repeated.
+
+### Bugs, worst first
+**1. A timed rescue spends its time on stories that aren't on the list, and never fetches a listed story's comments.**
+- Input: an archive has 500 complete stories. Just before the closing, a volunteer lists only story 501, which has two chapters of three comments each. Run `rescue` with `--stop-after 4m` and the other options at their defaults, on a healthy site.
+- Right answer: `501: complete, 2 chapters`, as a plain rescue of that list prints after 6 s. README.md says "Each listed story has a turn at its texts alone… Once all have, those that lack comments get a second turn", and the only listed story's turn ended after 5 s. README.md also leaves time after TIME for reading the other stories' consent.
+- What it did: it read the contents of the 500 unlisted stories until time was up, and asked for no comments. It printed `501: partial, 2 of 2 chapters, comments missing on 1-2 (time ran out)`, with exit code 1. With the texts already held it does the same, so "run it again to carry on" gets no further, and the comments go with the site.
+
+**2. With the default options, a story that's being revised is barely rescued while others are being fetched.**
+- Input: list 99 stories of 20 chapters each, with no comments. The author of story 1 revises one chapter every 15 s, going round them in turn. Nothing moves, and the site answers at once. Run `rescue` with no options but `--site`.
+- Right answer: a complete edition. SPEC.md asks for one "even while chapters are being inserted and revised", from a command that downloads in parallel. There's time for over 25 requests between edits, and with `--parallel 1` the same site gives `1: complete, 20 chapters` in 25 s.
+- What it did: after almost 12 minutes, `1: partial, 1 of 20 chapters, missing 2-20 (the story keeps changing)`. In a run scaled to `--delay 20ms`, beside three long stories, an author who only ever revised the last chapter got `0 of 10 chapters`, though the other nine never changed.
+
+**3. A list whose lines end in CR alone loses its stories, with no warning, if it has a comment.**
+- Input: a LIST of `1 # Ann\r2 # Bo\r3\r`, with the line ends of old Mac text.
+- Right answer: all three stories are rescued, or the list is refused with exit code 2, as `1\r2\r` is. By NOTES.md's rule 6, a story that isn't complete is on the list of partial rescues.
+- What it did: `1: complete, 1 chapter`, exit code 0 and an empty partial-rescues.txt. Stories 2 and 3 were never asked for. With `# list\r1\r2\r3\r` it fetched nothing, printed nothing and exited with 0.
+
+### For the owner to decide
+Each of these was tried, and could hurt a user.
+1. **Deleting a damaged file, as NOTES.md advises, can cost the good edition.** With comments-1.json deleted and the site's comments switched off, the next rescue rewrites both editions without their five comments, and exits with 0. With text-1.json deleted and the site serving a blank, the blank replaces the edition's text, with a caveat. With contents.json deleted, `index` leaves the story off the front page without a word, though its edition is whole.
+2. **The wrong `--site` spoils an archive, with exit code 0.** NOTES.md says that an archive is for one site, but nothing checks it. A second site with the same numbers replaced one story, credited another's text to a stranger, and withdrew a third.
+3. **A chapter id that's used again gets the deleted chapter's text and comments.** Between two rescues, chapter 2 was deleted and a new one was given id 2 and revision 1. The edition has the old text under the new title, as `complete` with exit code 0. README.md doesn't say that a site must never reuse an id.
+4. **A plain rescue keeps nothing of a long thread if the site closes partway.** It was served over 18,000 of a chapter's 20,000 comments and saved none, where `--stop-after` saved 18,400. NOTES.md says that such a thread starts again in the next run, but there may be none.
+5. **partial-rescues.txt can be empty while stories still need rescuing.** A story whose every chapter is blank isn't on it, and is `complete` on the front page. A story with nothing rescued drops off it after a rescue of a shorter list.
+
+### Tried, and sound
+- 40 random healthy sites with `--patience 0`, short pages of comments and 150 ms timed rescues repeated until done. No page was fetched twice, and each archive matched a plain rescue's byte for byte.
+- SIGINT, SIGTERM and SIGHUP, the pace after a suspended process resumes, a Retry-After of 0 or of days, and a `withdraw` during such a pause.
+- HTTPS with a trusted and an untrusted certificate, a body cut short, and withdrawals in a gzipped 410, a chunked one after a 103, an HTTP/1.0 answer and a final 429.
+- Odd names for ARCHIVE, links at stories/, withdrawn/, index.html and partial-rescues.txt, the archive moved or held/ removed mid-run, and an edition too large to write. A link at held/ behaves like the first review's bug 3.
+- Markup, JSON, control characters and leading spaces in texts and comments, read back from both editions.
+- Size, with `--delay 1ms`: 5,000 stories took 33 s, and 14 s when half then withdrew. `--parallel 200` worked with 256 file descriptors. Sixteen threads of 5,000 comments took 9 s, or 19 s and 4 GB of writes with `--stop-after`.
+
+The pages were only read as HTML, and file permissions and a really full disk weren't tried.
