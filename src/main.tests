@@ -2221,3 +2221,39 @@ test "whatever fails in an index, its page is whole or absent, and a withdrawal 
     expect run_command("withdraw out 7").exit_code == 0 and not is_anywhere("Autumn")
   })
 }
+
+// ## Folders that aren't archives
+
+// Every file and folder on the disk.
+fn disk_contents() -> (Map<Text, List<u8>>, Set<Text>) {
+  main_host().edit_disk(disk => (disk.files, Set.of(disk.folders.keys())))
+}
+
+fn expect_refusal(command: Str, folder: Str) {
+  before = disk_contents()
+  expect run_command(command)
+    == CommandResult { exit_code: 2, stderr: "serials: {folder} isn't an archive\n" }
+  expect disk_contents() == before and Peers.paths.is_empty()
+}
+
+test "a web site with a folder named stories is refused, and left as it was" {
+  with_stories([], () => {
+    write_file("list", "7\n")
+    write_file("site/index.html", "<h1>My site</h1>\n")
+    write_file("site/stories/7/draft.txt", "My only draft.\n")
+    rescue = "rescue site list --site {peer_address("site")} --stop-after 0s"
+    expect_refusal(each("index site", "withdraw site 7", "report site list", rescue), "site")
+  })
+}
+
+test "the folder above an archive named stories isn't taken for it" {
+  with_stories([], () => {
+    write_file("stories/stories/7/held/text-1.json", "Words.")
+    write_file("stories/withdrawn/3", "")
+    expect_refusal("withdraw . 7", ".")
+
+    expect run_command("withdraw stories 7")
+      == CommandResult { stdout: "7: withdrawn, its copy is removed\n" }
+    expect run_command("index stories") == CommandResult {} and not has_copy(7)
+  })
+}
