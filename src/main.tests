@@ -2257,3 +2257,65 @@ test "the folder above an archive named stories isn't taken for it" {
     expect run_command("index stories") == CommandResult {} and not has_copy(7)
   })
 }
+
+// Something that a folder may have. A path that ends in a slash is an empty folder.
+table Content        | path: Str                     | is_story: Bool {
+  front_page         | "index.html"                  | false
+  partial_list       | "partial-rescues.txt"         | false
+  no_stories         | "stories/"                    | false
+  no_withdrawals     | "withdrawn/"                  | false
+  withdrawal         | "withdrawn/3"                 | false
+  loose_file         | "stories/5"                   | false
+  draft              | "stories/7/draft.txt"         | false
+  edition_page       | "stories/7/edition.html"      | false
+  file_named_held    | "stories/8/held"              | false
+  folder_for_edition | "stories/8/edition.json/"     | false
+  unnumbered_held    | "stories/drafts/held/"        | false
+  unnumbered_edition | "stories/drafts/edition.json" | false
+  inner_archive      | "stories/stories/7/held/"     | false
+  held               | "stories/9/held/"             | true
+  edition            | "stories/10/edition.json"     | true
+}
+
+type Layout = List<Content> where it.size <= 4
+type Verb = rescue | report | index | withdraw
+
+test "whatever a folder has, it's used just if it's an archive, and is otherwise left as it was" (
+  layout: Layout,
+  verb: Verb,
+) {
+  with_stories([], () => {
+    for content in layout {
+      if content.path.strip_suffix("/") is some(folder) {
+        main_host().edit_disk(disk => disk.folders["out/{folder}"] = true)
+      } else {
+        write_file("out/{content.path}", "The volunteer's own.")
+      }
+    }
+
+    command = match verb {
+      :rescue => "rescue out empty --site {peer_address("site")}"
+      :report => "report out empty"
+      :index => "index out"
+      :withdraw => "withdraw out 7"
+    }
+
+    in_stories = layout.filter(content => content.path.starts_with("stories/"))
+    has_withdrawn = layout.any(content => content.path.starts_with("withdrawn/"))
+    is_archive = in_stories.any(content => has_withdrawn or content.is_story)
+    if is_archive or (verb is :rescue and in_stories.all(content => content is :no_stories)) {
+      expect run_command(command).exit_code != 2
+    } else {
+      expect_refusal(command, "out")
+    }
+  })
+}
+
+test "a file named stories or withdrawn doesn't count as that folder" {
+  with_stories([], () => {
+    (file, folder) = each(("stories", "withdrawn"), ("withdrawn", "stories"))
+    write_file("out/{file}", "")
+    write_file("out/{folder}/7", "")
+    expect_refusal(each("withdraw out 7", rescue_command()), "out")
+  })
+}
