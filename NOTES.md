@@ -18,6 +18,7 @@
 11. On a healthy site that doesn't change, timed rescues that are repeated until done fetch no text or comment twice, and give the same editions as one plain rescue. A blank text is the exception, since each rescue asks for it again.
 12. Every link on a newly written front page opens a page of that entry's own story.
 13. Titles, names and openings show on the front page as written, and never act as markup.
+14. A folder that's refused is left exactly as it was.
 
 ## Other rules
 - The site serves the three kinds of JSON page that README.md describes. A chapter's page doesn't say which chapter it is, so the contents page has to have a version that goes up at every edit.
@@ -45,6 +46,7 @@
 - With `--stop-after`, a failed text is no longer a reason once its chapter has been revised or deleted.
 - A chapter that its author deleted leaves the archive when the next complete edition is saved.
 - A request is tried up to five times, for a minute each, if it's lost or gets a 429, 500, 502, 503 or 504. Redirects aren't followed, and a page may have up to 16 MiB.
+- In telling whether a folder is an archive, a link counts as what it leads to. One in stories/ that leaves the folder counts for nothing, and one at stories/ or withdrawn/ itself gives exit code 3.
 - Only one `rescue`, `report` or `index` can use an archive at a time. `withdraw` can run beside any of them.
 - `index` finishes a withdrawal that was cut short, as `report` does, but even then leaves the list of partial rescues alone. It prints nothing for a withdrawn story, or for one with no saved listing.
 - If a withdrawal is recorded but its entry is still on the front page, after a kill or a disk error, the next `withdraw` of that story takes it off. So does any `rescue`, `report` or `index` that runs to its end.

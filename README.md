@@ -77,6 +77,8 @@ The exit code is 0, even with partial stories or none. It's 2 if ARCHIVE isn't a
     stories/ID/held/         the pieces that a later run builds on
     withdrawn/ID             an empty file that records a withdrawal
 
+**A folder is an archive** if it has both stories/ and withdrawn/, or a numbered folder in stories/ with held/ or edition.json. For any other, `report`, `index` and `withdraw` say `site isn't an archive`, exit with 2 and change nothing. So does `rescue`, unless stories/ is missing or empty, when it begins an archive there. Only those names are looked at, so give an archive a folder of its own: once `rescue` has used one, `index` replaces any index.html in it.
+
 A rescued comment stays, as it was first saved, for as long as its chapter does, whatever the site later drops or rewords. **To remove a comment that its writer deleted,** take its entry out of the `comments` list in held/comments-CHAPTER.json and in held/fragment-CHAPTER.json, whichever are there, and run `report`. CHAPTER is the chapter's `id` in edition.json or held/contents.json. If it was the newest comment, the story has a caveat until a rescue reads a listing without it. A partial story's earlier edition isn't rewritten, so edit or delete that too.
 
 ## What the site has to serve
@@ -116,7 +118,7 @@ Every rule below leans on four things that are only tested: that the archive giv
 - A download starts only after a check that found no recorded withdrawal. It fetches no chapter or comment before it has read a consenting page, or after a reading that didn't confirm consent. That consent is read again every 16 pages, and that a `withdraw` command stops a download that's under way, is only tested.
 - If the site gives a withdrawal, the story's folder is removed and the withdrawal is recorded, or else the story is reported as failed. **If that folder is a link, only the link goes,** and the copy stays where it is.
 - The reading at the end of a rescue either leaves a story's outcome as it was, or makes it withdrawn or failed. When it's made, and for which stories, is only tested.
-- A story's folder is only removed if the site gave a withdrawal for that story, one was found in withdrawn/, or the volunteer named it to `withdraw`. That ARCHIVE really is an archive isn't proved: **any folder with stories/ in it is taken for one.**
+- A story's folder is only removed if the site gave a withdrawal for that story, one was found in withdrawn/, or the volunteer named it to `withdraw`.
 - Single files are only removed in four places: after a new edition, in a correction, in clearing the list of partial rescues, and in clearing up after a killed save. The clean-up of held/ after an edition spares that edition's texts and threads. Otherwise, that the right files go is only tested.
 - Each save of a story's file comes after a check that found no withdrawal. That the lock keeps a withdrawal from slipping in between is only tested.
 
@@ -126,6 +128,9 @@ Every rule below leans on four things that are only tested: that the archive giv
 - An empty thread is only saved without a request in a timed rescue, for a chapter with no comment listed and none held.
 - What's saved of a thread that breaks off, or has more to come, never makes a story complete. That its new comments are all kept, and that the run says what went wrong, is only tested.
 - `report`, or a rescue of a story that's off the list, only calls a story complete with no caveat if each held thread reaches the newest comment in the saved listing.
+
+**Other people's folders**
+- No folder is made in one that's refused as not being an archive. Which folders are refused, and that nothing else in them changes, is only tested.
 
 **The list of partial rescues**
 - Of the stories on the volunteers' list or in the archive, all that aren't complete or withdrawn go on this list. The exit code is only 0 if each story is withdrawn, or complete with no caveat. Reading the volunteers' list, finding the archive's stories and exiting with that code are only tested.

@@ -129,9 +129,11 @@ fn read_list(file: cli.File) -> Set<StoryId> {
   }
 }
 
-fn open_archive(folder: Path) -> Archive {
-  archive.open(folder) else fail Refusal { reason: "{folder.text()} isn't an archive" }
+fn not_an_archive(folder: Path) -> Refusal {
+  Refusal { reason: "{folder.text()} isn't an archive" }
 }
+
+fn open_archive(folder: Path) -> Archive { archive.open(folder) else fail not_an_archive(folder) }
 
 fn reserve(destination: Archive) -> io.Lock {
   destination.reserve() else fail Refusal { reason: "another run is using this archive" }
@@ -240,7 +242,7 @@ fn rescue_list(folder: Path, list: cli.File, options: Fetching) -> u8 {
   }
 
   listed = read_list(list)
-  destination = archive.create(folder)
+  destination = archive.open_or_create(folder) else fail not_an_archive(folder)
 
   // Each outcome gives its own reasons, so the client needn't log them too.
   with Http = client.new_pool(quiet: true),

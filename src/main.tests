@@ -1,7 +1,9 @@
 // These tests run the real main against a fake site, on a simulated disk, network and clock.
 import html
+import io
 import json
 import sim
+import system
 import server/scenarios {
   CommandResult, FakeResponse, PeerRequest, Peers, becomes_true, main_host, peer_address,
   power_loss, read_file, read_file_bytes, remove_file, run_command, set_disk_fault, set_peer,
@@ -944,6 +946,7 @@ test "`withdraw` takes just the numbers that the list does" (number: Int) {
   with_stories([], () => {
     write_file("list", "{number}\n")
     write_file("out/stories/{number}/partial.html", "a copy")
+    io.make_folders("out/withdrawn")
     can_be_listed = run_command("report out list").exit_code != 2
     expect (run_command("withdraw out {number}").exit_code == 0) == can_be_listed
     expect has_copy(number) != can_be_listed
@@ -2287,7 +2290,7 @@ test "whatever a folder has, it's used just if it's an archive, and is otherwise
   with_stories([], () => {
     for content in layout {
       if content.path.strip_suffix("/") is some(folder) {
-        main_host().edit_disk(disk => disk.folders["out/{folder}"] = true)
+        io.make_folders(system.any_path("out/{folder}"))
       } else {
         write_file("out/{content.path}", "The volunteer's own.")
       }
