@@ -391,6 +391,26 @@ test "whatever fails as a fuller page is believed, no misfiled piece outlasts th
   })
 }
 
+// Rescues three chapters, the last with five comments. Then the author revises the first, the site
+// drops comments 1 to 3, and its contents page leaves out the second.
+fn rescue_before_a_short_page() {
+  Peers.stories[1].chapters[2].comments = 5
+  expect run_rescue().exit_code == 0
+  Peers.stories[1].apply(:revise(0))
+  Peers.stories[1].first_served = 4
+  Peers.stories[1].unlisted = [2]
+}
+
+test "one short contents page doesn't cost a chapter the comments that an earlier rescue saved" {
+  with_stories([story_of(3)], () => {
+    rescue_before_a_short_page()
+    Peers.lists_all_after = Peers.paths.size + 1
+    expect run_rescue(each("", "--stop-after 1h"))
+      == CommandResult { stdout: "1: complete, 3 chapters\n" }
+    expect is_up_to_date(1)
+  })
+}
+
 // ## A site that's being switched off
 
 const cut_short = "(comments on chapter 1: the site lists newer ones than it gave)"
