@@ -411,6 +411,104 @@ test "one short contents page doesn't cost a chapter the comments that an earlie
   })
 }
 
+// Returns the ids of each chapter's comments in story 1's edition, and checks that they're its own.
+fn threads_in_edition() -> List<List<Int>> {
+  saved = json.parse(read_file("out/stories/1/edition.json") else panic("it's complete"))
+  saved.at("chapters").items().map(item => {
+    chapter = Chapter { id: item.at("id").int(), revision: item.at("revision").int() }
+    expect item.at("text").text() == chapter.text()
+    item.at("comments").items().map(comment => {
+      expect comment.at("text").text() == chapter.comment_text(comment.at("id").int())
+      comment.at("id").int()
+    })
+  })
+}
+
+// A story's second version is shown by three contents pages, each with more chapters than the last.
+// Each chapter is on them from `listed_from`, and was in the first version unless it `is_new`.
+data Fate { comments: FewComments, more_comments: Stage, listed_from: Stage, is_new: Bool }
+type Fates = List<Fate> where 1 <= it.size <= 4
+type FewComments = Int where 4 <= it <= 7
+type Stage = Int where 0 <= it <= 2
+type Oldest = Int where 1 <= it <= 4
+
+test "fuller pages take every misfiled comment, and earlier ones only if they add a new chapter" (
+  drawn: Fates,
+  oldest_served: (Oldest, Oldest),
+  lists_all_after: EarlyRequest?,
+  is_timed: Bool,
+) {
+  fates = drawn + [Fate { comments: 4, more_comments: 2, listed_from: 0, is_new: false }]
+  with_stories([story_of(fates.size)], () => {
+    options = if is_timed { "--delay 1ms --stop-after 1h" } else { "--delay 1ms" }
+    var first = List<Chapter>(), second = List<Chapter>()
+    for index, fate in fates {
+      if not fate.is_new {
+        first.push(Chapter { id: index + 1, comments: fate.comments })
+      }
+
+      second.push(Chapter { id: index + 1, comments: fate.comments + fate.more_comments })
+    }
+
+    Peers.stories[1] = Story { chapters: first, first_served: oldest_served.0 }
+    expect run_rescue(options).exit_code == 0
+
+    Peers.stories[1] = Story { chapters: second, version: 2, first_served: oldest_served.1 }
+    for stage in 0..3 {
+      Peers.stories[1].unlisted =
+        second.map(chapter => chapter.id).filter(id => fates[id - 1].listed_from > stage)
+      if stage == 1 {
+        Peers.lists_all_after = lists_all_after.map(n => Peers.paths.size + 1 + n)
+      }
+
+      run = run_rescue(options)
+      if stage == 2 { expect run.exit_code == 0 }
+    }
+
+    for index, ids in threads_in_edition() {
+      fate = fates[index]
+      newest = second[index].comments
+      expect ids.last() == newest
+      if fate.listed_from > 0 { continue }  // It may have passed for deleted.
+
+      is_in_doubt = [1, 2].any(stage => {
+        fates[..index].any(other => other.listed_from == stage)
+          and fates.any(other => other.listed_from == stage and other.is_new)
+      })
+
+      oldest = if fate.is_new or is_in_doubt {
+        oldest_served.1
+      } else if is_timed or fate.more_comments == 0 {
+        oldest_served.0
+      } else {
+        min(oldest_served.0, oldest_served.1)
+      }
+
+      expect ids == List.filled_by(newest - oldest + 1, n => oldest + n)
+    }
+  })
+}
+
+test "whatever fails under a short page or the fuller one, a chapter ends with just its own comments" {
+  with_stories([story_of(3)], () => {
+    rescue_before_a_short_page()
+    Peers.stories[1].chapters[1].comments = 8
+    Peers.stories[1].chapters[2].comments = 6
+
+    if each(false, true) {
+      _ = simulate(() => run_rescue("--delay 1ms"))
+      Peers.stories[1].unlisted = []
+    } else {
+      expect run_rescue().exit_code == 0
+      Peers.stories[1].unlisted = []
+      _ = simulate(() => run_rescue("--delay 1ms"))
+    }
+
+    expect run_rescue().exit_code == 0
+    expect threads_in_edition() == [[], [4, 5, 6, 7, 8], [1, 2, 3, 4, 5, 6]]
+  })
+}
+
 // ## A site that's being switched off
 
 const cut_short = "(comments on chapter 1: the site lists newer ones than it gave)"
