@@ -6,13 +6,13 @@
 
 ## What must always hold
 1. A story that's called complete has exactly the chapters of one contents listing, in that order and at those revisions.
-2. No text or comment is ever filed under another chapter, however the chapters move while they're fetched. Once a fuller contents page is believed, nothing that the shorter one misfiled reaches a new edition.
+2. No text or comment is ever filed under another chapter, however the chapters move while they're fetched. A fuller contents page that's believed removes every text and comment that the shorter one misfiled.
 3. Once any coauthor's withdrawal is known, the story isn't fetched or saved any more, and its copy is removed, along with its entry on the front page. Nothing else removes a story. A withdrawal that the site shows before a rescue's last text or comment arrives leaves no copy, provided that the site keeps answering, even when time runs out.
 4. A chapter that's held isn't fetched again just because it moved, or because the run was stopped. The exception is one that a fuller contents page shifts.
 5. The site never gets requests faster, or more of them at once, than the volunteer allowed.
 6. Every story that isn't complete or withdrawn is on the list of partial rescues.
 7. A crash, a power cut or a site that has gone never spoils what was rescued before.
-8. A rescued comment is never lost while its chapter stays, unless a fuller contents page shows that it was another's.
+8. A rescued comment is never lost while its chapter stays listed, unless a fuller contents page shifts the chapter. Even then it stays if it was held before that version, and the last listing saved at an earlier version had every chapter that the fuller page adds.
 9. A blank text never replaces a held one that isn't blank.
 10. With `--stop-after`, no comments are asked for until every listed story's turn at texts has ended.
 11. On a healthy site that doesn't change, timed rescues that are repeated until done fetch no text or comment twice, and give the same editions as one plain rescue. A blank text is the exception, since each rescue asks for it again.
@@ -31,6 +31,7 @@
 - One author's `"consents": false` is a withdrawal whatever the page's status and whatever else is wrong with it, as long as it's JSON. An answer that's retried isn't read.
 - A story that's in the archive but off the list is kept as it is. Each rescue still checks its authors' consent, and reports on it.
 - A contents page that doesn't give every author's consent, lists no chapters, lists one twice, is older than one read before, or has lost, reordered or revised a chapter without raising its version ends that story's fetching for the run, and removes nothing.
+- A shifted chapter that keeps its earlier comments has a whole thread only if it had one before that version. Each fuller page is judged by itself, by all the chapters that it adds, even at the end.
 - A story is complete or partial by the newest listing that was read. If it becomes partial, its earlier complete edition stays. With no saved listing it's partial: "an earlier edition is kept" if edition.json or edition.html is there, and otherwise "nothing rescued", even if held/ has pieces.
 - A chapter whose comments were never fetched keeps its story partial. If only newer comments can't be fetched, the story is "complete, but may be out of date". `report` says that whenever the saved listing names a newer comment than is held, and so does a rescue of a story that's off the list.
 - A blank text's caveat follows any other reason, in parentheses of its own, and is given for a partial story too. A failed request for a text that's held as blank adds no reason.

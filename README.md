@@ -90,7 +90,10 @@ A rescued comment stays, as it was first saved, for as long as its chapter does,
 
 `version` has to go up whenever a chapter is inserted, deleted, moved or revised. A chapter keeps its `id`, and gets a new `revision` when its text changes. `last_comment` is the id of the chapter's newest comment. It and `parent` may be null. Another site's format would need changes only in src/site.stet, provided that it has these facts.
 
-A contents page that leaves a chapter out gets the later ones filed wrongly. So a page of the same version that only adds chapters, anywhere, is believed. Each chapter that it shifts loses its held text and comments, which were another's, and is fetched again, even if the run is killed in between. The earlier edition stays until a new one is complete. **That's the only contradiction that's mended.** A page that loses, reorders or revises a chapter at the same version is refused, even if it's the true one. And if the author edits the story before a download has read the fuller page, the mistake can't be seen. In either case, delete the story's held/ and rescue it again, which also drops any comments that the site no longer has.
+A contents page that leaves a chapter out gets the later ones filed wrongly. So a page of the same version that only adds chapters, anywhere, is believed. **Each chapter that it shifts keeps the comments that it held before this version,** if the last listing saved at an earlier version had every chapter that the fuller page adds. Whatever else it holds may be another's, so that goes, with its text, and is fetched again. All of this holds in timed rescues, and across kills and runs. The earlier edition stays until a new one is complete. The limits are these:
+- A shifted chapter keeps nothing if the fuller page adds a chapter that the earlier listing lacked, since that listing may have been short too. Nor does it if the story was first saved at this version, or held/baseline.json, which records what was held before, is missing. Earlier releases didn't write one.
+- A chapter that's left out for a whole rescue passes for deleted. Its text and comments go with the next complete edition.
+- No other contradiction is mended. A page that loses, reorders or revises a chapter at the same version is refused, even if it's the true one. And if the author edits the story before a download has read the fuller page, the mistake can't be seen. In either case, delete the story's held/ and rescue it again, which also drops any comments that the site no longer has.
 
 ## How sure it is
 ### Proved, and where each proof stops

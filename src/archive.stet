@@ -7,6 +7,7 @@ import io
 import json { Json }
 import system
 import ./alignment { Piece, Thread }
+import ./baseline { Baseline }
 import ./catalog { Card }
 import ./edition { Edition }
 import ./holdings { Holdings }
@@ -17,12 +18,12 @@ import ./story { ChapterId, Contents, StoryId, Withdrawn, parse_id }
 pub type Archive { root: Path }
 
 // The newest listing that was read of a story, and all that is held of it.
-pub data Saved { contents: Contents?, held: Holdings }
+pub data Saved { contents: Contents?, held: Holdings, baseline: Baseline? = none }
 
-// A fuller listing of the same version, and the chapters whose held pieces it shows to be
-// another's. It has a file of its own until those are gone, so that a run that's killed can't do
-// just a part.
-data Correction { contents: Contents, misfiled: List<ChapterId> }
+// A fuller listing of the same version, the chapters whose held pieces it puts in doubt, and what
+// they keep in place of those. It has a file of its own until it's carried out, so that a run
+// that's killed can't do just a part.
+data Correction { contents: Contents, misfiled: List<ChapterId>, kept: List<Piece> = [] }
 
 Correction is Json { is_saved = true }
 
@@ -96,6 +97,7 @@ fn Archive.held_folder(self, story: StoryId) -> Path { "{@folder(story)}/held" }
 fn Archive.withdrawal_file(self, story: StoryId) -> Path { "{@root}/withdrawn/{Int(story)}" }
 
 const listing_name = "contents.json"
+const baseline_name = "baseline.json"
 const correction_name = "correction.json"
 
 fn text_name(chapter: ChapterId) -> Text { "text-{Int(chapter)}.json" }
@@ -137,6 +139,7 @@ pub fn Archive.load(self, story: StoryId) -> Saved {
   var saved = Saved { contents: none, held: Holdings.new() }
   for name in names_in(folder) {
     if name == listing_name { saved.contents = read_saved<Contents>("{folder}/{name}") }
+    if name == baseline_name { saved.baseline = read_saved<Baseline>("{folder}/{name}") }
     if is_piece_name(name) { saved.held.add(read_saved<Piece>("{folder}/{name}")) }
   }
 
@@ -181,17 +184,28 @@ pub fn Archive.save_listing(self, story: StoryId, contents: Contents) {
   @save(story, "{@held_folder(story)}/{listing_name}", json.encode(contents))
 }
 
-// Saves a listing, and removes all that's held of the misfiled chapters, as one change.
-pub fn Archive.correct_listing(self, story: StoryId, contents: Contents, misfiled: Set<ChapterId>) {
+pub fn Archive.save_baseline(self, story: StoryId, baseline: Baseline) {
+  @save(story, "{@held_folder(story)}/{baseline_name}", json.encode(baseline))
+}
+
+// Saves a listing, and replaces all that's held of the misfiled chapters by `kept`, as one change.
+pub fn Archive.correct_listing(
+  self,
+  story: StoryId,
+  contents: Contents,
+  misfiled: Set<ChapterId>,
+  kept: [Piece],
+) {
   // Nothing is removed until the whole correction has been saved.
   claim before Archive.finish_correction(_, corrected, correction) {
     corrected == story
       and has_saved(story, correction)
       and correction.contents == contents
       and correction.misfiled == misfiled.keys()
+      and correction.kept == kept
   }
 
-  correction = Correction { contents, misfiled: misfiled.keys() }
+  correction = Correction { contents, misfiled: misfiled.keys(), kept }
   @save(story, "{@held_folder(story)}/{correction_name}", json.encode(correction))
   @finish_correction(story, correction)
 }
@@ -214,6 +228,7 @@ fn Archive.finish_correction(self, story: StoryId, correction: Correction) {
     @remove_held(story, fragment_name(chapter))
   }
 
+  for piece in correction.kept { @save_piece(story, piece) }
   @save_listing(story, correction.contents)
   @remove_held(story, correction_name)
 }

@@ -3,6 +3,7 @@
 import tasks
 import ./alignment { Page, Piece, Thread }
 import ./archive { Archive, Saved }
+import ./baseline { Baseline }
 import ./edition
 import ./holdings { Holdings, Part, Want }
 import ./site { Rest, Site, Stretch, Trouble }
@@ -173,7 +174,10 @@ pub fn update(
   }
 
   claim after read_listing(_, _) returned listing {
-    keep_listing(contents: listing) called or Archive.load failed _
+    keep_listing(contents: listing) called
+      or Archive.absorb_fragments failed _
+      or Archive.load failed _
+      or trim_baseline failed _
   }
 
   // A withdrawal that the site gives ends the download, and only a real one does.
@@ -192,7 +196,9 @@ pub fn update(
 
   // The site is asked before the archive is read, so that a damaged file can't hide a withdrawal.
   var before = read_listing(site, story)
+  archive.absorb_fragments(story)  // A baseline knows of one thread or fragment for each chapter.
   var saved = archive.load(story)
+  trim_baseline(archive, story, saved.held, edit saved.baseline)
   if progress.turn is not :second(_) { progress.again = saved.held.blank_texts() }
   keep_listing(archive, story, before, edit saved, edit progress)
 
@@ -493,12 +499,12 @@ fn keep_listing(
   edit saved: Saved,
   edit progress: Progress,
 ) {
-  claim before Archive.save_listing(_, kept, listing) {
-    kept == story and listing == contents and may_replace(contents, old saved.contents)
+  claim before Archive.save_listing(_, updated, listing) {
+    updated == story and listing == contents and may_replace(contents, old saved.contents)
   }
 
-  claim before Archive.correct_listing(_, kept, listing, _) {
-    kept == story and listing == contents and may_replace(contents, old saved.contents)
+  claim before Archive.correct_listing(_, corrected, listing, _, _) {
+    corrected == story and listing == contents and may_replace(contents, old saved.contents)
   }
 
   claim if succeeds { saved.contents == contents }
@@ -512,13 +518,13 @@ fn keep_listing(
       if is_shifted(id, contents, old saved.contents) {
         saved.held.has_nothing_of(id)
           and not progress.begun.has(id)
-          and any Archive.correct_listing(_, _, _, misfiled) returned _ { misfiled.has(id) }
+          and any Archive.correct_listing(_, _, _, misfiled, _) returned _ { misfiled.has(id) }
       }
     }
   }
 
   // No other chapter loses anything.
-  claim before Archive.correct_listing(_, _, _, misfiled) {
+  claim before Archive.correct_listing(_, _, _, misfiled, _) {
     every id in misfiled { is_shifted(id, contents, old saved.contents) }
   }
 
@@ -528,7 +534,7 @@ fn keep_listing(
 
   if saved.contents == contents { return }
 
-  var misfiled = Set<ChapterId>()
+  var misfiled = Set<ChapterId>(), kept = List<Piece>()
   if saved.contents is some(known) {
     if contents.version < known.version {
       fail Trouble { reason: "contents: the page is older than one that was read before" }
@@ -542,19 +548,42 @@ fn keep_listing(
       }
     }
 
-    // The earlier page left chapters out, so those after them were asked for at others' positions.
-    if contents.version == known.version { misfiled = contents.shifted_from(known) }
+    if contents.version == known.version {
+      // The earlier page left chapters out, so those after them were asked for at others'
+      // positions.
+      misfiled = contents.shifted_from(known)
+      if saved.baseline is some(baseline) and baseline.vouches_for(contents, known) {
+        kept = misfiled.keys().filter_map(id => baseline.earlier_piece(id, saved.held))
+      }
+    } else {
+      // This is saved first, since the listing that it's made from is about to be replaced.
+      baseline = Baseline.new(contents.version, known, saved.held)
+      archive.save_baseline(story, baseline)
+      saved.baseline = baseline
+    }
   }
 
   if misfiled.is_empty() {
     archive.save_listing(story, contents)
   } else {
-    archive.correct_listing(story, contents, misfiled)
+    archive.correct_listing(story, contents, misfiled, kept)
     saved.held.forget(misfiled)
+    for piece in kept { saved.held.add(piece) }
     progress.forget(misfiled)
+    trim_baseline(archive, story, saved.held, edit saved.baseline)
   }
 
   saved.contents = contents
+}
+
+// This has to come between any loss of comments and the next that are saved. They may have gone in
+// a correction, with a chapter that passed for deleted, or at a volunteer's hand.
+fn trim_baseline(archive: Archive, story: StoryId, held: Holdings, edit baseline: Baseline?) {
+  edit known = baseline else return
+  trimmed = known.still_held(held)
+  if trimmed == known { return }
+  archive.save_baseline(story, trimmed)
+  known = trimmed
 }
 
 // Whether an earlier page of the same version had the chapter at a position where this one doesn't.

@@ -77,6 +77,7 @@ claim never uses Archive.save_piece except [
   download.keep_page,
   download.keep_empty_threads,
   Archive.absorb_fragments,
+  Archive.finish_correction,
 ]
 
 claim never uses download.keep_page except [download.run_round]

@@ -509,6 +509,59 @@ test "whatever fails under a short page or the fuller one, a chapter ends with j
   })
 }
 
+test "a fragment that a short page made whole with another chapter's comments is a fragment again" {
+  with_stories([Story { ..story_of(3, comments: 5), max_served: 2 }], () => {
+    expect run_rescue().exit_code == 1
+    fragment = held_file("fragment-3.json")
+    Peers.stories[1] = Story { ..story_of(3, comments: 5), version: 2, unlisted: [2] }
+    expect run_rescue().exit_code == 0 and held_file("fragment-3.json") is none
+
+    Peers.stories[1].unlisted = []
+    _ = run_rescue("--stop-after 0s")
+    expect held_file("fragment-3.json") == fragment
+    expect held_file("comments-3.json") is none and held_file("text-3.json") is none
+    expect run_rescue(each("", "--stop-after 1h")).exit_code == 0 and is_up_to_date(1)
+  })
+}
+
+test "a comment that a volunteer removed isn't brought back by a fuller page, nor another's for it" {
+  with_stories([story_of(3)], () => {
+    rescue_before_a_short_page()
+    expect run_rescue().exit_code == 0
+    thread = held_file("comments-3.json") else panic("it was rescued")
+    deleted = `{"id":2,"author":"Cy","text":"comment 2 on 3"},`
+    write_file("out/stories/1/held/comments-3.json", thread.replace(deleted, ""))
+
+    // The second chapter's comment 2 is now filed under the third.
+    Peers.stories[1].first_served = 1
+    for index in [1, 2] { Peers.stories[1].chapters[index].comments = 6 }
+    expect run_rescue().exit_code == 0
+
+    Peers.stories[1].first_served = 4
+    Peers.stories[1].unlisted = []
+    expect run_rescue().exit_code == 0 and threads_in_edition()[2] == [1, 3, 4, 5, 6]
+  })
+}
+
+test "a shifted chapter keeps nothing if the version before left the same chapter out" {
+  with_stories([Story { ..story_of(3, comments: 2), unlisted: [2] }], () => {
+    expect run_rescue().exit_code == 0
+    Peers.stories[1].apply(:revise(0))
+    expect run_rescue().exit_code == 0
+    Peers.stories[1].unlisted = []
+    expect run_rescue().exit_code == 0 and is_up_to_date(1)
+  })
+}
+
+test "a correction that an earlier release began is finished" {
+  with_stories([story_of(2)], () => {
+    expect run_rescue().exit_code == 0
+    listing = held_file("contents.json") else panic("it was rescued")
+    write_file("out/stories/1/held/correction.json", "\{\"contents\":{listing},\"misfiled\":[2]\}")
+    expect_partial_report("1: partial, 1 of 2 chapters, missing 2\n")
+  })
+}
+
 // ## A site that's being switched off
 
 const cut_short = "(comments on chapter 1: the site lists newer ones than it gave)"
