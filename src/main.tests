@@ -1806,6 +1806,29 @@ test "whenever a fuller page comes in a timed rescue, each chapter ends up with 
   })
 }
 
+test "a chapter that's left out for only a part of a timed rescue keeps its comments" {
+  with_stories([story_of(3, comments: 5)], () => {
+    rescue_before_a_short_page()
+    Peers.stories[1].apply(:comment(2))
+
+    // The first turn takes three requests, and ends with a complete edition.
+    Peers.lists_all_after = each(1..=4)
+    expect run_timed() == CommandResult { stdout: "1: complete, 3 chapters\n" }
+    expect is_up_to_date(1)
+  })
+}
+
+test "a deleted chapter's files go with a timed rescue's last turn" {
+  with_stories([story_of(2)], () => {
+    expect run_rescue().exit_code == 0
+    changes: [Edit] = [:delete(1), :comment(0)]
+    for change in changes { Peers.stories[1].apply(change) }
+    expect run_rescue("--stop-after {each("0s", "1h")}").stdout
+      .starts_with("1: complete, 1 chapter")
+    expect held_file("text-2.json") is none and held_file("comments-2.json") is none
+  })
+}
+
 test "whatever fails in a timed rescue, an edition is whole or absent, and the next finishes it" {
   with_stories([story_of(2)], () => {
     Peers.stories[1].chapters[0].comments = 34
