@@ -45,7 +45,7 @@
 - A story whose first turn begins after time is up has its listing saved and gets its empty threads, like any other, if it has a copy. So it can become partial, or complete.
 - A story that lacks only newer comments when time is up is `complete, 2 chapters, but may be out of date (time ran out)`.
 - With `--stop-after`, a failed text is no longer a reason once its chapter has been revised or deleted.
-- A chapter that its author deleted leaves the archive when the next complete edition is saved.
+- A chapter that its author deleted leaves the archive when the next complete edition is saved, unless the story is then waiting for a second turn. If time runs out before that turn, it leaves in a later run.
 - A request is tried up to five times, for a minute each, if it's lost or gets a 429, 500, 502, 503 or 504. Redirects aren't followed, and a page may have up to 16 MiB.
 - In telling whether a folder is an archive, a link counts as what it leads to. One in stories/ that leaves the folder counts for nothing, and one at stories/ or withdrawn/ itself gives exit code 3.
 - Only one `rescue`, `report` or `index` can use an archive at a time. `withdraw` can run beside any of them.

@@ -272,8 +272,9 @@ pub fn Archive.publish_partial(self, story: StoryId, contents: Contents, held: H
 }
 
 // Replaces the story's edition. The chapters that their author has deleted go only now, so that one
-// which comes back before the story is complete needn't be fetched again.
-pub fn Archive.publish(self, story: StoryId, edition: Edition) {
+// which comes back before the story is complete needn't be fetched again. They wait while the story
+// has a turn left, since its contents page may only have left them out.
+pub fn Archive.publish(self, story: StoryId, edition: Edition, has_turn_left: Bool = false) {
   claim if succeeds { has_saved(story, edition) }
 
   // Nothing goes until both forms of the edition are saved, and none of its own pieces go at all.
@@ -287,6 +288,7 @@ pub fn Archive.publish(self, story: StoryId, edition: Edition) {
   @save(story, "{@folder(story)}/edition.json", json.pretty(json.encode(edition)) + "\n")
   @save(story, "{@folder(story)}/edition.html", pages.complete(edition).text())
   on_disk(() => io.remove("{@folder(story)}/partial.html"))
+  if has_turn_left { return }
 
   var needed = Set<Text>()
   for chapter in edition.chapters {

@@ -25,7 +25,7 @@ pub type Progress {
   pub readonly turn: Turn,
 
   // Whether a first turn ran its course, and left comments to fetch.
-  pub readonly needs_second_turn: Bool = false,
+  needs_second_turn: Bool = false,
 
   batch_size: Int = max_batch_size,
   setbacks: Int = 0,
@@ -49,6 +49,8 @@ pub type Progress {
 }
 
 pub fn Progress.new(turn: Turn) -> Progress { Progress { turn } }
+
+pub fn Progress.has_turn_left(self) -> Bool { @needs_second_turn and not @turn.is_time_up() }
 
 pub fn Progress.begin_second_turn(edit self) {
   :first(deadline) = @turn else panic("only a first turn has a second")

@@ -30,8 +30,8 @@ pub fn rescue_story(
 
   var progress = Progress.new(turn)
   outcome = take_turn(site, archive, story, patience, edit progress)
-  can_go_on = outcome.state is :complete(_) | :partial(_, _, _) and not turn.is_time_up()
-  Visit { outcome, paused: if can_go_on and progress.needs_second_turn { progress } else { none } }
+  can_go_on = outcome.state is :complete(_) | :partial(_, _, _) and progress.has_turn_left()
+  Visit { outcome, paused: if can_go_on { progress } else { none } }
 }
 
 // Gives a story its second turn. If time is up, the first turn's outcome stands.
@@ -66,7 +66,7 @@ fn take_turn(
 
   // What's published is read from the archive after the download has ended. The download is
   // only skipped for a story that has no copy when time is up.
-  claim before publish(_, published) {
+  claim before publish(_, published, _) {
     published == story
       and (download.update returned _
         or download.update failed _
@@ -78,10 +78,14 @@ fn take_turn(
   // A story is only reported with no caveat if its download went through.
   claim if result.state is :complete(_) and result.trouble is none { download.update returned _ }
 
-  visit(archive, story, () => {
-    // A copy's authors can withdraw however late it is, so its contents are still read.
-    if progress.turn.is_time_up() and not archive.has_copy(story) { fail download.time_ran_out }
-    download.update(site, archive, story, patience, edit progress)
+  conclude(archive, story, () => {
+    trouble = fetch_unless_withdrawn(archive, story, () => {
+      // A copy's authors can withdraw however late it is, so its contents are still read.
+      if progress.turn.is_time_up() and not archive.has_copy(story) { fail download.time_ran_out }
+      download.update(site, archive, story, patience, edit progress)
+    })
+
+    Outcome { ..publish(archive, story, progress.has_turn_left()), trouble }
   })
 }
 
@@ -272,7 +276,7 @@ fn wait_for_withdrawal(archive: Archive, story: StoryId) {
 }
 
 // Saves the story's edition if it's complete by its newest listing, or else a partial copy.
-fn publish(archive: Archive, story: StoryId) -> Outcome {
+fn publish(archive: Archive, story: StoryId, has_turn_left: Bool = false) -> Outcome {
   // A story is only reported as complete once an edition of it has been saved.
   claim if succeeds and result.state is :complete(_) { Archive.publish(story: story) returned _ }
 
@@ -281,7 +285,7 @@ fn publish(archive: Archive, story: StoryId) -> Outcome {
   }
 
   // That edition is the one of the listing that the archive has now.
-  claim before Archive.publish(_, published, whole) {
+  claim before Archive.publish(_, published, whole, _) {
     published == story
       and last Archive.load(story: story) returned saved
       and saved.contents is some(contents)
@@ -318,7 +322,7 @@ fn publish(archive: Archive, story: StoryId) -> Outcome {
   blank: Position? =
     contents.chapters.find_where(entry => saved.held.has_blank_text(entry)).map(index => index + 1)
   if edition.assemble(contents, saved.held) is some(complete) {
-    archive.publish(story, complete)
+    archive.publish(story, complete, has_turn_left)
     return Outcome { story, state: :complete(complete.chapters.size), blank }
   }
 
