@@ -1,4 +1,5 @@
 // These tests run the real main against a fake site, on a simulated disk, network and clock.
+import file_details
 import html
 import io
 import json
@@ -2514,5 +2515,46 @@ test "a file named stories or withdrawn doesn't count as that folder" {
     write_file("out/{file}", "")
     write_file("out/{folder}/7", "")
     expect_refusal(each("withdraw out 7", rescue_command()), "out")
+  })
+}
+
+// ## Withdrawals and links
+
+// As a volunteer who's short of room might, this moves a file or folder and leaves a link to it.
+fn move_and_link(from: Str, to: Str) {
+  io.rename(system.any_path(from), system.any_path(to))
+  file_details.make_symlink(
+    system.any_path("../".repeat(from.count("/")) + to),
+    system.any_path(from),
+  )
+}
+
+fn link_line(links: Str) -> Text {
+  "1: failed, a link is left at {links}: delete any copy that it leads to, and then the link\n"
+}
+
+test "a withdrawal that meets a link says so, until the link is gone" {
+  with_stories([story_of(1)], () => {
+    expect run_rescue().exit_code == 0 and run_index().exit_code == 0
+    link = each("out/stories/1", "out/stories/1/held")
+    move_and_link(link, "big")
+
+    Peers.stories[1].coauthor_consents = false
+    failed = CommandResult { exit_code: 3, stdout: link_line(link) }
+    expect run_command(each("withdraw out 1", rescue_command())) == failed
+    expect read_file("out/withdrawn/1") == "" and front_page().is_empty()
+    expect is_anywhere("text 1.1") and not has_copy(1)
+
+    for command in ["withdraw out 1", "report out empty", rescue_command("--stop-after 0s")] {
+      expect run_command(command) == failed
+    }
+
+    index = run_index()
+    expect index.exit_code == 3 and index.stdout == "" and index.stderr.contains(link)
+
+    io.remove(system.any_path(link))
+    expect run_command("report out list")
+      == CommandResult { stdout: "1: withdrawn, no copy kept\n" }
+    expect io.list_names("out/stories").is_empty()
   })
 }
