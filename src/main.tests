@@ -2558,3 +2558,82 @@ test "a withdrawal that meets a link says so, until the link is gone" {
     expect io.list_names("out/stories").is_empty()
   })
 }
+
+table Moved | path: Str {
+  folder    | "out/stories/1"
+  held      | "out/stories/1/held"
+  page      | "out/stories/1/edition.html"
+  text      | "out/stories/1/held/text-1.json"
+  thread    | "out/stories/1/held/comments-1.json"
+}
+
+table Destination | folder: Str {
+  outside         | "."
+  archive         | "out"
+  own_folder      | "out/stories/1"
+  unplugged_disk  | "tmp"  // What's moved here is gone by the time of the withdrawal.
+}
+
+type Moves = List<(Moved, Destination)> where it.size <= 3
+
+fn files_of_stories() -> Map<Text, List<u8>> {
+  var files = disk_contents().0
+  files.retain((name, _) => name.contains("stories/") or name.contains("moved"))
+  files
+}
+
+test "whatever is moved and linked, a withdrawal leaves just the links and their targets, and says so" (
+  moves: Moves,
+  verb: Verb,
+) {
+  with_stories([story_of(1, comments: 1), story_of(1)], () => {
+    expect run_rescue("--delay 1ms").exit_code == 0 and run_index().exit_code == 0
+    io.make_folders("tmp")
+
+    var links = List<Text>()
+    for (moved, destination) in moves {
+      if links.any(link => link.starts_with(moved.path) or moved.path.starts_with(link)) {
+        continue
+      }
+
+      if moved is :folder and destination is :own_folder { continue }
+      move_and_link(moved.path, "{destination.folder}/moved-{moved.name}")
+      links.push(moved.path)
+    }
+
+    io.remove_tree("tmp")
+    var expected = files_of_stories()
+    expected.retain((name, _) => not name.starts_with("out/stories/1/") or name.contains("moved-"))
+
+    Peers.stories[1].coauthor_consents = false
+    if verb is :report | :index { write_file("out/withdrawn/1", "") }
+    run = run_command(match verb {
+      :rescue => rescue_command()
+      :report => "report out list"
+      :index => "index out"
+      :withdraw => "withdraw out 1"
+    })
+
+    expect run.exit_code == if links.is_empty() { 0 } else { 3 }
+    if not links.is_empty() {
+      expect not run.stdout.contains("withdrawn")
+      expect (run.stdout + run.stderr).contains(" {links.sorted().join(", ")}: ")
+    }
+
+    expect files_of_stories() == expected and links.all(link => io.exists(system.any_path(link)))
+    expect read_file("out/withdrawn/1") == "" and stories_on_front_page() == [2]
+  })
+}
+
+test "whatever fails, a withdrawal doesn't remove a link, or succeed beside one" {
+  with_stories([story_of(1)], () => {
+    expect run_rescue().exit_code == 0
+    move_and_link("out/stories/1/held/text-1.json", "out/moved")
+    power_loss()
+
+    expect simulate(() => run_command("withdraw out 1")).exit_code != 0
+    expect io.exists("out/stories/1/held/text-1.json")
+    expect run_command("withdraw out 1").exit_code == 3
+    expect files_of_stories().size == 1 and is_anywhere("text 1.1")
+  })
+}
