@@ -7,7 +7,7 @@
 ## What must always hold
 1. A story that's called complete has exactly the chapters of one contents listing, in that order and at those revisions.
 2. No text or comment is ever filed under another chapter, however the chapters move while they're fetched. A fuller contents page that's believed removes every text and comment that the shorter one misfiled.
-3. Once any coauthor's withdrawal is known, the story isn't fetched or saved any more, and its copy is removed, along with its entry on the front page. Nothing else removes a story. A withdrawal that the site shows before a rescue's last text or comment arrives leaves no copy, provided that the site keeps answering, even when time runs out.
+3. Once any coauthor's withdrawal is known, the story isn't fetched or saved any more, and its copy is removed, along with its entry on the front page. A link in its folder is left, with its target, and the story then fails: a withdrawal never claims to have removed a copy when only a link to it went. Nothing else removes a story. A withdrawal that the site shows before a rescue's last text or comment arrives leaves no copy, provided that the site keeps answering, even when time runs out.
 4. A chapter that's held isn't fetched again just because it moved, or because the run was stopped. The exception is one that a fuller contents page shifts.
 5. The site never gets requests faster, or more of them at once, than the volunteer allowed.
 6. Every story that isn't complete or withdrawn is on the list of partial rescues.
@@ -49,8 +49,9 @@
 - A request is tried up to five times, for a minute each, if it's lost or gets a 429, 500, 502, 503 or 504. Redirects aren't followed, and a page may have up to 16 MiB.
 - In telling whether a folder is an archive, a link counts as what it leads to. One in stories/ that leaves the folder counts for nothing, and one at stories/ or withdrawn/ itself gives exit code 3.
 - Only one `rescue`, `report` or `index` can use an archive at a time. `withdraw` can run beside any of them.
-- `index` finishes a withdrawal that was cut short, as `report` does, but even then leaves the list of partial rescues alone. It prints nothing for a withdrawn story, or for one with no saved listing.
+- `index` finishes a withdrawal that was cut short, as `report` does, but even then leaves the list of partial rescues alone. It prints nothing for a withdrawn story whose copy has gone, or for one with no saved listing.
 - If a withdrawal is recorded but its entry is still on the front page, after a kill or a disk error, the next `withdraw` of that story takes it off. So does any `rescue`, `report` or `index` that runs to its end.
+- A withdrawn story that fails for a link isn't on the list of partial rescues. `withdraw` prints its line as `rescue` does, and `index` names it on standard error. The line names every link.
 - An earlier edition is only linked if its edition.html is there, since edition.json isn't a page.
 - For an opening, a line ends at LF or CR, only spaces and tabs are trimmed, and a character is a code point. Nothing marks the cut, and a blank text has no opening.
 - A blank title's link reads *Untitled*, so that there's something to click. It's sorted and printed as written.

@@ -81,6 +81,12 @@ The exit code is 0, even with partial stories or none. It's 2 if ARCHIVE isn't a
 
 A rescued comment stays, as it was first saved, for as long as its chapter does, whatever the site later drops or rewords. **To remove a comment that its writer deleted,** take its entry out of the `comments` list in held/comments-CHAPTER.json and in held/fragment-CHAPTER.json, whichever are there, and run `report`. CHAPTER is the chapter's `id` in edition.json or held/contents.json. If it was the newest comment, the story has a caveat until a rescue reads a listing without it. A partial story's earlier edition isn't rewritten, so edit or delete that too.
 
+**A withdrawal doesn't follow symbolic links.** If a story's folder is or contains one, the withdrawal is still recorded, and its entry still leaves the front page. The link and its target stay, even a target in the story's own folder, and the rest is removed. The story is reported as failed, with exit code 3:
+
+    1: failed, a link is left at out/stories/1: delete any copy that it leads to, and then the link
+
+So it is in each later `rescue`, `report`, `index` or `withdraw` of it, until the link is gone, even if it leads nowhere. Nothing checks that you deleted the copy too, and a hard link or a copy made elsewhere isn't noticed. A target counts as in the story's folder if the link spells a path through stories/ID/.
+
 ## What the site has to serve
 | GET | JSON |
 |-|-|
@@ -119,7 +125,7 @@ Every rule below leans on four things that are only tested: that the archive giv
 **Consent**
 - A contents page counts as a withdrawal exactly when it's JSON and one of its authors has `"consents": false`, whatever else it holds. It gives a listing only if it has authors, and each says `true`. A withdrawal counts in the final answer, after any retries, whatever its status. A listing needs status 200.
 - A download starts only after a check that found no recorded withdrawal. It fetches no chapter or comment before it has read a consenting page, or after a reading that didn't confirm consent. That consent is read again every 16 pages, and that a `withdraw` command stops a download that's under way, is only tested.
-- If the site gives a withdrawal, the story's folder is removed and the withdrawal is recorded, or else the story is reported as failed. **If that folder is a link, only the link goes,** and the copy stays where it is.
+- If the site gives a withdrawal, the story's folder is removed and the withdrawal is recorded, or else the story is reported as failed.
 - The reading at the end of a rescue either leaves a story's outcome as it was, or makes it withdrawn or failed. When it's made, and for which stories, is only tested.
 - A story's folder is only removed if the site gave a withdrawal for that story, one was found in withdrawn/, or the volunteer named it to `withdraw`.
 - Single files are only removed in four places: after a new edition, in a correction, in clearing the list of partial rescues, and in clearing up after a killed save. The clean-up of held/ after an edition spares that edition's texts and threads. Otherwise, that the right files go is only tested.

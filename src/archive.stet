@@ -13,6 +13,7 @@ import ./edition { Edition }
 import ./holdings { Holdings }
 import ./outcome { Outcome, is_line_about }
 import ./pages
+import ./removal
 import ./story { ChapterId, Contents, StoryId, Withdrawn, parse_id }
 
 pub type Archive { root: Path }
@@ -29,6 +30,10 @@ Correction is Json { is_saved = true }
 
 // A file can't be read, written or understood.
 pub data DiskError { reason: Text }
+
+// A withdrawal has done all else, but the story's folder is or has a link, which may lead to a
+// copy.
+pub data LinkLeft { reason: Text }
 
 // Makes whichever of an archive's folders are missing.
 fn create(root: Path) -> Archive {
@@ -438,27 +443,34 @@ pub fn Archive.is_withdrawn(self, story: StoryId) -> Bool {
 // Records the withdrawal, and removes all that was saved of the story. The record comes first, so
 // that if this is cut short, the next run finishes it.
 pub fn Archive.withdraw(self, story: StoryId) {
-  claim if succeeds { Archive.remove_copy(story: story) returned _ }
+  claim if succeeds {
+    any Archive.remove_copy(_, removed) returned left { removed == story and left.is_empty() }
+  }
+
   claim if succeeds { Archive.record_withdrawal(story: story) returned _ }
   claim if succeeds { Archive.take_off_front_page returned _ }
   claim before Archive.take_off_front_page(_, stories) { stories == [story] }
 
   // No other story is removed, or recorded as withdrawn.
-  claim before io.remove_tree(folder, _) { folder.bytes == @folder(story).bytes }
+  claim before removal.remove_all_but_links(folder, _) { folder.bytes == @folder(story).bytes }
   claim before Archive.record_withdrawal(_, recorded) { recorded == story }
 
-  @record_and_remove(story) catch e {
+  links = @record_and_remove(story) catch e {
     @take_off_front_page([story]) catch _ {}  // The first failure is the one to report.
     fail e
   }
 
   @take_off_front_page([story])
+  if not links.is_empty() {
+    advice = "delete any copy that it leads to, and then the link"
+    fail LinkLeft { reason: "a link is left at {links.join(", ")}: {advice}" }
+  }
 }
 
-fn Archive.record_and_remove(self, story: StoryId) {
+fn Archive.record_and_remove(self, story: StoryId) -> List<Text> {
   @record_withdrawal(story) catch _ {
     // The copy has to go even if the disk is too full for the record, and that may make room.
-    @remove_copy(story)
+    _ = @remove_copy(story)
     @record_withdrawal(story)
   }
 
@@ -474,11 +486,10 @@ fn Archive.record_withdrawal(self, story: StoryId) {
 
 pub fn Archive.has_copy(self, story: StoryId) -> Bool { on_disk(() => io.exists(@folder(story))) }
 
-fn Archive.remove_copy(self, story: StoryId) {
-  claim if succeeds { io.remove_tree(_, _) returned _ }
-
+// Returns the links that are left.
+fn Archive.remove_copy(self, story: StoryId) -> List<Text> {
   on_disk(() => {
     _lock = io.lock("{@root}/")
-    io.remove_tree(@folder(story))
+    removal.remove_all_but_links(@folder(story), "stories/{Int(story)}")
   })
 }

@@ -13,7 +13,7 @@ import settings
 import system
 import tasks
 import web
-import ./archive { Archive, DiskError }
+import ./archive { Archive, DiskError, LinkLeft }
 import ./catalog { Card }
 import ./download { Progress }
 import ./outcome { Outcome }
@@ -54,6 +54,7 @@ claim never uses files except [
   io.make_folders,
   io.lock,
   io.sync,
+  io.sync_tree,
   file_changes.remove_temps,
 ]
 
@@ -315,7 +316,13 @@ fn index_archive(folder: Path) -> u8 {
 fn withdraw(folder: Path, story: StoryId) -> u8 {
   destination = open_archive(folder)
   had_copy = destination.has_copy(story)
-  destination.withdraw(story)
+  destination.withdraw(story) catch LinkLeft(link) {
+    destination.take_off_partial_list(story)
+    failed = Outcome { story, state: :disk_failed(link.reason) }
+    Console.print(failed.line())
+    return failed.exit_code()
+  }
+
   destination.take_off_partial_list(story)
 
   what_became = if had_copy { "its copy is removed" } else { "there was no copy" }

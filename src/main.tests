@@ -2629,11 +2629,22 @@ test "whatever fails, a withdrawal doesn't remove a link, or succeed beside one"
   with_stories([story_of(1)], () => {
     expect run_rescue().exit_code == 0
     move_and_link("out/stories/1/held/text-1.json", "out/moved")
-    power_loss()
+    io.sync("out/stories/1/held")
 
     expect simulate(() => run_command("withdraw out 1")).exit_code != 0
     expect io.exists("out/stories/1/held/text-1.json")
     expect run_command("withdraw out 1").exit_code == 3
     expect files_of_stories().size == 1 and is_anywhere("text 1.1")
+  })
+}
+
+test "a withdrawn story isn't on the list of partial rescues, even while a link is left" {
+  with_stories([story_of(1)], () => {
+    Peers.broken.add("stories/1/chapters/1")
+    expect run_rescue().exit_code == 1
+    move_and_link("out/stories/1", "big")
+    for command in ["withdraw out 1", "report out list"] {
+      expect run_command(command).exit_code == 3 and partial_list() == ""
+    }
   })
 }

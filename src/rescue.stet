@@ -1,6 +1,6 @@
 // Takes stories from the site to the archive.
 import tasks
-import ./archive { Archive, DiskError }
+import ./archive { Archive, DiskError, LinkLeft }
 import ./catalog { Card }
 import ./download { Progress }
 import ./edition
@@ -236,7 +236,12 @@ fn conclude(
     }
   }
 
-  honor_withdrawal(archive, outcome) catch e { Outcome { story, state: :disk_failed(e.reason) } }
+  honor_withdrawal(archive, outcome) catch e {
+    match e {
+      DiskError(error) => Outcome { story, state: :disk_failed(error.reason) }
+      LinkLeft(link) => Outcome { story, state: :disk_failed(link.reason) }
+    }
+  }
 }
 
 // A `withdraw` command may have canceled a request or removed a file under the run, so the record
