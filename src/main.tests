@@ -1685,6 +1685,20 @@ test "a story that's withdrawn while it waits for its second turn prints only th
   })
 }
 
+test "a timed rescue doesn't spend its time on stories that aren't listed" {
+  with_stories(List.filled(20, story_of(1)), () => {
+    expect run_rescue().exit_code == 0
+    Peers.stories[21] = story_of(2, comments: 3)
+    Peers.stories[20].coauthor_consents = false
+    write_file("list", "21\n")
+
+    // The listed story takes 10 requests, and time is up while the others are read.
+    run = run_until_request(12, options: "")
+    expect run.exit_code == 0 and run.stdout.starts_with("21: complete, 2 chapters\n")
+    expect run.stdout.lines().size == 21 and not has_copy(20)
+  })
+}
+
 // ## What every timed rescue has to keep to
 
 // For each story, how many comments each of its chapters has.
