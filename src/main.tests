@@ -1729,6 +1729,30 @@ test "no comments are asked for until every story's turn at texts has ended" (
   })
 }
 
+test "whenever time runs out, unlisted stories are read, but only after every listed one's last turn" (
+  shapes: Shapes,
+  cutoff: RequestCount,
+  at_once: AtOnce,
+) {
+  with_stories([story_of(1), story_of(1)] + stories_of(shapes), () => {
+    write_file("list", "1\n2\n")
+    expect run_timed().exit_code == 0
+    write_file("list", List.filled_by(shapes.size, index => "{index + 3}\n").join(""))
+    run = run_until_request(cutoff + 1, "--parallel {at_once}")
+
+    // All that follows is their own readings, and then any last check of consent.
+    unlisted: List<Text> = ["stories/1", "stories/2"]
+    first = Peers.paths.find_where(path => unlisted.has(path)) else panic("they're read")
+    expect Peers.paths[first..].first_items(2).sorted() == unlisted
+    last_check = Peers.paths[first + 2..]
+    expect last_check.all(
+      path => path.count("/") == 1 and last_check.count(each => each == path) == 1
+    )
+    expect run.stdout.lines()[shapes.size..].sorted()
+      == ["1: complete, 1 chapter", "2: complete, 1 chapter"]
+  })
+}
+
 type Cutoffs = List<RequestCount> where it.size <= 4
 
 test "timed rescues fetch each page once, and end with the editions of a plain one" (
