@@ -47,6 +47,7 @@ The exit code of `rescue` and `report` is 0 if every story is complete or withdr
 Give `rescue` the option `--stop-after TIME` if you know when the site closes. TIME counts from the start, as in `0s`, `90m` or `3d`. It isn't a time of day, so keep the computer awake.
 
 - **Texts come first.** Each listed story has a turn at its texts alone, in the list's order. Once all have, those that lack comments get a second turn, which also fetches chapters that were added or revised meanwhile. A story prints its line after its last turn. `--patience` counts across both, and a blank or failed text isn't asked for twice. A story that its contents page or patience stopped gets no second turn.
+- **Unlisted stories come last.** A story that's in the archive but off the list isn't asked for until every listed story's last turn has ended. Its consent is then read, even if time is up.
 - **Comments cost less.** A chapter with no comment listed and none held gets an empty thread without a request. Any other thread carries on after its newest held comment, so older ones that the site had hidden aren't sought.
 - **When time is up,** no new batch begins. Those under way finish and are saved, even part of a thread. A story that still lacks anything gets the reason `(time ran out)`, unless it has another. If it lacks only newer comments, it's `complete`, `but may be out of date`. Run it again to carry on.
 - **Consent is still read.** A story whose turn hasn't begun is read and reported as usual if it has a copy. If it has none, it costs no request: `2: partial, nothing rescued (time ran out)`. The last check of consent and the list of partial rescues follow.

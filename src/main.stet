@@ -143,10 +143,12 @@ fn reserve(destination: Archive) -> io.Lock {
 
 // Visits each story that's listed or already in the archive, then resumes those that paused, and
 // prints how each ended. Once all have, `revisit` may change that. Then it writes the list of
-// partial rescues, and returns the exit code.
+// partial rescues, and returns the exit code. With `listed_first`, the others wait until each
+// listed story has ended.
 fn visit_all(
   destination: Archive,
   listed: Set<StoryId>,
+  listed_first: Bool,
   at_once: Int,
   visit: concurrent fn(StoryId) -> Visit,
   resume: concurrent fn(Outcome, Progress) -> Outcome,
@@ -164,6 +166,12 @@ fn visit_all(
     every story in listed { visit_one(story: story) returned _ }
   }
 
+  claim before visit_one(visited, _) {
+    if listed_first and not listed.has(visited) {
+      every story in listed { has_ended(story) }
+    }
+  }
+
   claim if succeeds { Archive.save_partial_list returned _ }
   claim if succeeds and result == 0 {
     every Archive.save_partial_list(_, outcomes) returned _ {
@@ -178,7 +186,36 @@ fn visit_all(
   _reservation = reserve(destination)
   destination.remove_partial_list()
 
-  stories = listed.union(Set.of(destination.stories())).keys()
+  unlisted = Set.of(destination.stories()).difference(listed)
+  finished = if listed_first {
+    take_turns(listed.keys(), at_once, visit, resume)
+      + take_turns(unlisted.keys(), at_once, visit, resume)
+  } else {
+    take_turns(listed.keys() + unlisted.keys(), at_once, visit, resume)
+  }
+
+  outcomes = tasks.map(finished, max_tasks: at_once, earlier => revisit_one(earlier, revisit))
+  prove every index, ending in outcomes { revisit_one(earlier: finished[index]) returned ending }
+  prove every earlier in finished { is_revisited(earlier, outcomes) }
+
+  destination.save_partial_list(outcomes)
+  destination.take_withdrawn_off_front_page()
+  outcomes.map(ending => ending.exit_code()).max() else 0
+}
+
+// Returns how each story ended.
+fn take_turns(
+  stories: [StoryId],
+  at_once: Int,
+  visit: concurrent fn(StoryId) -> Visit,
+  resume: concurrent fn(Outcome, Progress) -> Outcome,
+) -> List<Outcome> {
+  claim if succeeds {
+    every story in stories {
+      any ending in result { has_ended_as(story, ending) }
+    }
+  }
+
   visited = tasks.map(stories, max_tasks: at_once, story => visit_one(story, visit))
   prove every index, ending in visited {
     any visit_one(story, _) returned first { story == stories[index] and identical(first, ending) }
@@ -186,17 +223,20 @@ fn visit_all(
 
   finished = tasks.map(visited, max_tasks: at_once, first => finish_one(first, resume))
   prove every index, ending in finished { finish_one(first: visited[index]) returned ending }
-  outcomes = tasks.map(finished, max_tasks: at_once, earlier => revisit_one(earlier, revisit))
-  prove every index, ending in outcomes { revisit_one(earlier: finished[index]) returned ending }
-  prove every earlier in finished { is_revisited(earlier, outcomes) }
-  prove every first in visited { is_finished(first, outcomes) }
-  prove every index, story in stories {
-    is_finished(visited[index], outcomes) and has_outcome(story, outcomes)
-  }
+  prove every index, story in stories { has_ended_as(story, finished[index]) }
+  finished
+}
 
-  destination.save_partial_list(outcomes)
-  destination.take_withdrawn_off_front_page()
-  outcomes.map(ending => ending.exit_code()).max() else 0
+spec fn has_ended(story: StoryId) -> Bool {
+  any visit_one(visited, _) returned first {
+    visited == story and finish_one(first: first) returned _
+  }
+}
+
+spec fn has_ended_as(story: StoryId, ending: Outcome) -> Bool {
+  any visit_one(visited, _) returned first {
+    visited == story and finish_one(first: first) returned ending
+  }
 }
 
 spec fn has_outcome(story: StoryId, outcomes: [Outcome]) -> Bool {
@@ -253,7 +293,8 @@ fn rescue_list(folder: Path, list: cli.File, options: Fetching) -> u8 {
     visit_all(
       destination,
       listed,
-      options.parallel,
+      listed_first: first_turn.is_timed(),
+      at_once: options.parallel,
       story => {
         claim result.outcome.story == story
 
@@ -277,7 +318,8 @@ fn report(folder: Path, list: cli.File) -> u8 {
   visit_all(
     destination,
     listed,
-    1,
+    listed_first: false,
+    at_once: 1,
     story => {
       claim result.outcome.story == story
 
