@@ -1349,6 +1349,21 @@ test "a partial story's line leaves out an empty part, and ends with its reasons
   })
 }
 
+test "a list's lines may end in CR alone" {
+  with_stories([], () => {
+    write_held(1, [("Words.", none, [])])
+    write_file("list", "# Asked in May\r1 # Ann\r2 # Bo\r3\r")
+    expect run_command("report out list") == CommandResult {
+      exit_code: 1,
+      stdout: "1: complete, 1 chapter\n2: partial, nothing rescued\n3: partial, nothing rescued\n",
+    }
+
+    write_file("list", "# Asked in May\r1\r\n\rseven\n")
+    expect run_command("report out list")
+      == CommandResult { exit_code: 2, stderr: "serials: list: line 4 isn't a story's number\n" }
+  })
+}
+
 test "a report has no caveat for a thread that goes further than its listing" {
   with_stories([], () => {
     write_file("list", "1\n")
