@@ -27,7 +27,7 @@ In half a minute it prints these lines, in the order that the stories finish:
 | `serials index ARCHIVE` | Brings each story's pages up to date, without the site, and writes a front page for readers. See "The front page", below. |
 | `serials withdraw ARCHIVE STORY` | Removes a story and keeps it from being fetched again, for an author who tells a volunteer. A rescue that's under way drops the story within about a second. |
 
-LIST has a story's number on each line, and `#` begins a comment. `rescue` has four more options:
+LIST has a story's number on each line, and `#` begins a comment. A line ends at LF, CRLF or CR. `rescue` has four more options:
 - `--delay 500ms` is the least time from one request to the next, across all stories. A 429 or 503 with a Retry-After pauses them all.
 - `--parallel 4` is the most requests at once.
 - `--patience 20` is how many batches may get a story no closer to complete before it's left as partial.

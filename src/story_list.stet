@@ -1,4 +1,5 @@
-// The volunteers' list: a story's number on each line. A # begins a comment.
+// The volunteers' list: a story's number on each line, which ends at LF, CRLF or CR. A # begins a
+// comment.
 import ./story { StoryId, parse_id }
 
 pub data BadLine { number: Int }
@@ -6,7 +7,8 @@ pub data BadLine { number: Int }
 // Returns each story once, in the list's order.
 pub fn parse(list: Str) -> Set<StoryId> {
   var stories = Set<StoryId>()
-  for index, line in list.trim_prefix("\u{feff}").lines() {
+  with_lf = list.trim_prefix("\u{feff}").replace("\r\n", "\n").replace("\r", "\n")
+  for index, line in with_lf.lines() {
     entry = line.cut('#').0.trim()
     if entry.is_empty() { continue }
     stories.add(parse_id(entry) else fail BadLine { number: index + 1 })
