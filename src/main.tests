@@ -202,6 +202,15 @@ test "a position that a deletion has emptied isn't a missing chapter" {
   })
 }
 
+test "a text that got a 404, and was then revised and fetched, leaves no caveat" {
+  with_stories([story_of(20)], () => {
+    Peers.refusals[4] = FakeResponse { status: 404 }  // This is chapter 2's text.
+    Peers.plan = [Planned { after: 20, change: :revise(1) }]
+    expect run_rescue() == CommandResult { stdout: "1: complete, 20 chapters\n" }
+    expect is_up_to_date(1) and Peers.paths[3] == "stories/1/chapters/2"
+  })
+}
+
 test "a later run fetches only what has changed" {
   with_stories([story_of(6, comments: 1)], () => {
     expect run_rescue().exit_code == 0
