@@ -91,6 +91,15 @@ fn Progress.first_trouble(self, held: Holdings, contents: Contents) -> Trouble? 
     }
   }
 
+  // A reason is always about a part that the listing still has, and that isn't held as it says.
+  claim if result is some(reason) {
+    any part, trouble in @troubles {
+      trouble == reason
+        and any entry in contents.chapters { part.is_of(entry) }
+        and not held.has_listed(part, contents)
+    }
+  }
+
   for part, trouble in @troubles {
     can_lapse = @came_blank.has(part) or @turn.is_timed()
     if can_lapse and not contents.chapters.any(entry => part.is_of(entry)) { continue }

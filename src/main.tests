@@ -321,6 +321,19 @@ test "whatever the author does meanwhile, the edition is one that the site liste
   })
 }
 
+test "whichever page fails, and whatever is edited next, there's a reason just if something lacks" {
+  with_stories([story_of(17, comments: 1)], () => {
+    // The page is one of the first batch's, and the edit comes in the second batch.
+    Peers.refusals[each(2, 3)] = FakeResponse { status: 404 }
+    change: Edit = each(:revise(0), :revise(1), :delete(0), :delete(1), :insert(0), :move(0, 9))
+    Peers.plan = [Planned { after: 19, change }]
+
+    run = run_rescue(each("", "--stop-after 1h"))
+    expect run.stdout.contains("404") != is_up_to_date(1)
+    expect (run.exit_code == 0) == is_up_to_date(1)
+  })
+}
+
 type ThreadSize = Int where 0 <= it <= 60
 type ThreadSizes = List<ThreadSize> where 1 <= it.size <= 3
 
