@@ -44,7 +44,7 @@
 - With `--stop-after`, a story's edition or partial.html is written after each of its turns, and its line is printed after the last. A second turn begins by reading the contents, and asks for texts before comments. One that hasn't begun when time is up costs no request.
 - A story whose first turn begins after time is up has its listing saved and gets its empty threads, like any other, if it has a copy. So it can become partial, or complete.
 - A story that lacks only newer comments when time is up is `complete, 2 chapters, but may be out of date (time ran out)`.
-- With `--stop-after`, a failed text is no longer a reason once its chapter has been revised or deleted.
+- A failed text is no longer a reason once its chapter has been revised or deleted, nor are failed comments once it has been deleted.
 - A chapter that its author deleted leaves the archive when the next complete edition is saved, unless the story is then waiting for a second turn. If time runs out before that turn, it leaves in a later run.
 - A request is tried up to five times, for a minute each, if it's lost or gets a 429, 500, 502, 503 or 504. Redirects aren't followed, and a page may have up to 16 MiB.
 - In telling whether a folder is an archive, a link counts as what it leads to. One in stories/ that leaves the folder counts for nothing, and one at stories/ or withdrawn/ itself gives exit code 3.

@@ -37,9 +37,6 @@ pub type Progress {
   // Why each part was given up on, in the order that they were.
   troubles: Map<Part, Trouble> = Map(),
 
-  // The texts that were given up on because they came blank.
-  came_blank: Set<Part> = Set(),
-
   // The comments so far of each thread that has more pages to come.
   begun: Map<ChapterId, List<Comment>> = Map(),
 
@@ -80,8 +77,8 @@ fn Progress.give_up(edit self, part: Part, take trouble: Trouble) {
   @troubles.put(part, trouble)
 }
 
-// Trouble doesn't count if its part turns out to be held as the last listing has it. Nor does a
-// blank text that its author has since revised or deleted, or in a timed rescue any such part.
+// Trouble doesn't count if its part turns out to be held as the last listing has it, or has
+// since been revised or deleted.
 fn Progress.first_trouble(self, held: Holdings, contents: Contents) -> Trouble? {
   claim if result is none and @is_honest(held) {
     every entry in contents.chapters {
@@ -101,8 +98,7 @@ fn Progress.first_trouble(self, held: Holdings, contents: Contents) -> Trouble? 
   }
 
   for part, trouble in @troubles {
-    can_lapse = @came_blank.has(part) or @turn.is_timed()
-    if can_lapse and not contents.chapters.any(entry => part.is_of(entry)) { continue }
+    if not contents.chapters.any(entry => part.is_of(entry)) { continue }
     if not held.has_listed(part, contents) { return trouble }
   }
 
@@ -408,7 +404,6 @@ fn keep_page(
     part = Part.text(text.chapter, text.revision)
     _ = progress.again.swap_remove(part)
     if held.would_blank_out(text) {
-      progress.came_blank.add(part)
       return progress.give_up(part, Trouble { reason: "chapter {position}: the text is blank" })
     }
   }
