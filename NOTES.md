@@ -1,9 +1,5 @@
 # Notes
 
-## Open questions
-- **May a withdrawal change the front page?** Rescues and reports aren't to refresh it, but an entry has a story's title, authors and opening, which rule 3 says must go. So a withdrawal takes out that one entry, whichever command learns of it, and leaves the rest of the page as it was.
-- **Is a line of only no-break spaces blank, for an opening?** It's taken not to be, as for a blank text. So a chapter that begins with one has an opening that can't be seen.
-
 ## What must always hold
 1. A story that's called complete has exactly the chapters of one contents listing, in that order and at those revisions.
 2. No text or comment is ever filed under another chapter, however the chapters move while they're fetched. A fuller contents page that's believed removes every text and comment that the shorter one misfiled.
@@ -50,10 +46,11 @@
 - In telling whether a folder is an archive, a link counts as what it leads to. One in stories/ that leaves the folder counts for nothing, and one at stories/ or withdrawn/ itself gives exit code 3.
 - Only one `rescue`, `report` or `index` can use an archive at a time. `withdraw` can run beside any of them.
 - `index` finishes a withdrawal that was cut short, as `report` does, but even then leaves the list of partial rescues alone. It prints nothing for a withdrawn story whose copy has gone, or for one with no saved listing.
+- A withdrawal takes its story's entry off the front page, whichever command learns of it, and leaves the rest of the page as it was.
 - If a withdrawal is recorded but its entry is still on the front page, after a kill or a disk error, the next `withdraw` of that story takes it off. So does any `rescue`, `report` or `index` that runs to its end.
 - A withdrawn story that fails for a link isn't on the list of partial rescues. `withdraw` prints its line as `rescue` does, and `index` names it on standard error. The line names every link.
 - An earlier edition is only linked if its edition.html is there, since edition.json isn't a page.
-- For an opening, a line ends at LF or CR, only spaces and tabs are trimmed, and a character is a code point. Nothing marks the cut, and a blank text has no opening.
+- For an opening, a line ends at LF or CR, only spaces and tabs are trimmed, and a character is a code point. Nothing marks the cut, and a blank text has no opening. A line of only no-break spaces isn't blank, so it gives an opening that can't be seen.
 - A blank title's link reads *Untitled*, so that there's something to click. It's sorted and printed as written.
 - In the lines that `index` prints, a control character or direction mark becomes U+FFFD, as in other commands' lines.
 - `index` treats a story whose files can't be read or written like a damaged one. If it can't write index.html, it prints no entries and exits with 3.
