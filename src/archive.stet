@@ -225,6 +225,12 @@ fn Archive.finish_correction(self, story: StoryId, correction: Correction) {
     }
   }
 
+  // The correction's own file stays until just what the chapters keep has been saved again.
+  claim before Archive.save_piece(_, kept, piece) { kept == story and correction.kept.has(piece) }
+  claim before Archive.save_listing(_, _, _) {
+    every piece in correction.kept { Archive.save_piece(story: story, piece: piece) returned _ }
+  }
+
   claim if succeeds { Archive.save_listing returned _ }
 
   for chapter in correction.misfiled {
@@ -253,13 +259,15 @@ pub fn Archive.save_piece(self, story: StoryId, piece: Piece) {
 // Earlier releases could save a thread without some comments of its chapter's fragment. This adds
 // them to the thread, since publishing removes the fragment.
 pub fn Archive.absorb_fragments(self, story: StoryId) {
+  // It saves nothing else, apart from a correction that loading finishes.
   claim before Archive.save_piece(_, kept, piece) {
     kept == story
-      and last Archive.load(story: story) returned saved
-      and any chapter, comments in saved.held.fragments {
-        saved.held.threads.has(chapter)
-          and saved.held.salvage(Thread { chapter, comments }) == piece
-      }
+      and (Archive.load never returned _
+        or (last Archive.load(story: story) returned saved
+          and any chapter, comments in saved.held.fragments {
+            saved.held.threads.has(chapter)
+              and saved.held.salvage(Thread { chapter, comments }) == piece
+          }))
   }
 
   if not names_in(@held_folder(story)).any(name => name.starts_with("fragment-")) { return }

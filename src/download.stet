@@ -5,7 +5,7 @@ import ./alignment { Page, Piece, Thread }
 import ./archive { Archive, Saved }
 import ./baseline { Baseline }
 import ./edition
-import ./holdings { Holdings, Part, Want }
+import ./holdings { Holdings, Part, Want, is_comments_on }
 import ./site { Rest, Site, Stretch, Trouble }
 import ./story { ChapterId, Comment, Contents, Entry, Position, StoryId, Withdrawn, only_adds }
 import ./traffic { Traffic }
@@ -107,6 +107,12 @@ fn Progress.first_trouble(self, held: Holdings, contents: Contents) -> Trouble? 
 
 // Starts these chapters afresh.
 fn Progress.forget(edit self, chapters: Set<ChapterId>) {
+  claim every part in @settled {
+    (old @settled).has(part)
+      and not chapters.has(part.chapter())
+      and @troubles.has(part) == (old @troubles).has(part)
+  }
+
   @settled.retain(part => not chapters.has(part.chapter()))
   @troubles.retain((part, _) => not chapters.has(part.chapter()))
   @begun.retain((id, _) => not chapters.has(id))
@@ -181,10 +187,7 @@ pub fn update(
   }
 
   claim after read_listing(_, _) returned listing {
-    keep_listing(contents: listing) called
-      or Archive.absorb_fragments failed _
-      or Archive.load failed _
-      or trim_baseline failed _
+    keep_listing(contents: listing) called or load_for_download failed _
   }
 
   // A withdrawal that the site gives ends the download, and only a real one does.
@@ -203,9 +206,7 @@ pub fn update(
 
   // The site is asked before the archive is read, so that a damaged file can't hide a withdrawal.
   var before = read_listing(site, story)
-  archive.absorb_fragments(story)  // A baseline knows of one thread or fragment for each chapter.
-  var saved = archive.load(story)
-  trim_baseline(archive, story, saved.held, edit saved.baseline)
+  var saved = load_for_download(archive, story)
   if progress.turn is not :second(_) { progress.again = saved.held.blank_texts() }
   keep_listing(archive, story, before, edit saved, edit progress)
 
@@ -238,6 +239,16 @@ pub fn update(
   }
 
   progress.check_nothing_lacks(saved.held, before)
+}
+
+// Returns what's saved of the story, with a baseline that agrees with it.
+fn load_for_download(archive: Archive, story: StoryId) -> Saved {
+  claim if fails Withdrawn { Archive.is_withdrawn(story: story) returned true }
+
+  archive.absorb_fragments(story)  // A baseline knows of one thread or fragment for each chapter.
+  var saved = archive.load(story)
+  trim_baseline(archive, story, saved.held, edit saved.baseline)
+  saved
 }
 
 // Takes the listing's word for each chapter that has no comments, which spares a request.
@@ -518,13 +529,52 @@ fn keep_listing(
   claim if may_replace(contents, old saved.contents) { never fails Trouble }
   claim if (old progress).is_honest(old saved.held) { progress.is_honest(saved.held) }
 
-  // Nothing stays of a chapter that a fuller page shifts, not even a thread that's under way.
+  // A chapter that a fuller page shifts loses its text, and any thread that's under way.
   claim if succeeds {
     every id: ChapterId {
       if is_shifted(id, contents, old saved.contents) {
-        saved.held.has_nothing_of(id)
+        not saved.held.texts.has(id)
+          and (is_vouched_for(contents, old saved) or saved.held.has_nothing_of(id))
           and not progress.begun.has(id)
           and any Archive.correct_listing(_, _, _, misfiled, _) returned _ { misfiled.has(id) }
+      }
+    }
+  }
+
+  // It keeps just the comments that it held before this version, if the baseline vouches for them.
+  claim if succeeds
+      and is_vouched_for(contents, old saved)
+      and old saved.baseline is some(baseline) {
+    every id: ChapterId {
+      if is_shifted(id, contents, old saved.contents) {
+        every comment: Comment {
+          saved.held.comments_on(id).has(comment)
+            == ((old saved.held).comments_on(id).has(comment) and baseline.has(id, comment.id))
+        }
+      }
+    }
+  }
+
+  // The archive is told to keep the same.
+  claim if succeeds {
+    every Archive.correct_listing(_, _, _, misfiled, kept) returned _ {
+      every id in misfiled {
+        saved.held.has_nothing_of(id)
+          or any piece in kept { is_comments_on(id, piece) and saved.held.has_only(id, piece) }
+      }
+        and every piece in kept {
+          piece is :thread(thread) | :fragment(thread)
+            and misfiled.has(thread.chapter)
+            and saved.held.has_only(thread.chapter, piece)
+        }
+    }
+  }
+
+  // No listing of a later version is saved until what's held before it has been noted.
+  claim before Archive.save_listing(_, _, _) {
+    if old saved.contents is some(known) and known.version < contents.version {
+      any Archive.save_baseline(_, noted, baseline) returned _ {
+        noted == story and baseline == Baseline.new(contents.version, known, old saved.held)
       }
     }
   }
@@ -540,7 +590,7 @@ fn keep_listing(
 
   if saved.contents == contents { return }
 
-  var misfiled = Set<ChapterId>(), kept = List<Piece>()
+  var misfiled = Set<ChapterId>(), kept = Map<ChapterId, Piece>()
   if saved.contents is some(known) {
     if contents.version < known.version {
       fail Trouble { reason: "contents: the page is older than one that was read before" }
@@ -559,7 +609,7 @@ fn keep_listing(
       // positions.
       misfiled = contents.shifted_from(known)
       if saved.baseline is some(baseline) and baseline.vouches_for(contents, known) {
-        kept = misfiled.keys().filter_map(id => baseline.earlier_piece(id, saved.held))
+        kept = baseline.earlier_pieces(misfiled, saved.held)
       }
     } else {
       // This is saved first, since the listing that it's made from is about to be replaced.
@@ -572,10 +622,10 @@ fn keep_listing(
   if misfiled.is_empty() {
     archive.save_listing(story, contents)
   } else {
-    archive.correct_listing(story, contents, misfiled, kept)
-    saved.held.forget(misfiled)
-    for piece in kept { saved.held.add(piece) }
+    archive.correct_listing(story, contents, misfiled, kept.values())
+    saved.held.replace(misfiled, kept)
     progress.forget(misfiled)
+    prove if (old progress).is_honest(old saved.held) { progress.is_honest(saved.held) }
     trim_baseline(archive, story, saved.held, edit saved.baseline)
   }
 
@@ -585,6 +635,8 @@ fn keep_listing(
 // This has to come between any loss of comments and the next that are saved. They may have gone in
 // a correction, with a chapter that passed for deleted, or at a volunteer's hand.
 fn trim_baseline(archive: Archive, story: StoryId, held: Holdings, edit baseline: Baseline?) {
+  claim if fails Withdrawn { Archive.is_withdrawn(story: story) returned true }
+
   edit known = baseline else return
   trimmed = known.still_held(held)
   if trimmed == known { return }
@@ -597,6 +649,12 @@ spec fn is_shifted(id: ChapterId, contents: Contents, earlier: Contents?) -> Boo
   earlier is some(known)
     and known.version == contents.version
     and any index, was in known.chapters { was.id == id and contents.chapters.get(index)?.id != id }
+}
+
+spec fn is_vouched_for(fuller: Contents, saved: Saved) -> Bool {
+  saved.baseline is some(baseline)
+    and saved.contents is some(short)
+    and baseline.vouches_for(fuller, short)
 }
 
 // A listed chapter can only be dropped, reordered or revised by a later version of the story.

@@ -59,15 +59,43 @@ pub fn Holdings.add(edit self, take piece: Piece) {
   }
 }
 
-// Drops all that was filed under these chapters.
-pub fn Holdings.forget(edit self, chapters: Set<ChapterId>) {
+// Drops all that was filed under these chapters, and gives each the comments that it keeps, if any.
+pub fn Holdings.replace(edit self, chapters: Set<ChapterId>, kept: Map<ChapterId, Piece>) {
+  proved require every id, piece in kept { chapters.has(id) and is_comments_on(id, piece) }
   claim every id: ChapterId {
-    if chapters.has(id) { @has_nothing_of(id) } else { @has_same_of(id, old self) }
+    if chapters.has(id) { @has_only(id, kept.get(id)) } else { @has_same_of(id, old self) }
   }
 
   @texts.retain((id, _) => not chapters.has(id))
   @threads.retain((id, _) => not chapters.has(id))
   @fragments.retain((id, _) => not chapters.has(id))
+  for _, piece in kept {
+    invariant every id: ChapterId {
+      if not chapters.has(id) {
+        @has_same_of(id, old self)
+      } else if _rest.has(id) {
+        @has_nothing_of(id)
+      } else {
+        @has_only(id, kept.get(id))
+      }
+    }
+
+    @add(piece)
+  }
+}
+
+pub spec fn is_comments_on(id: ChapterId, piece: Piece) -> Bool {
+  piece is :thread(thread) | :fragment(thread) and thread.chapter == id
+}
+
+pub spec fn Holdings.has_only(self, id: ChapterId, piece: Piece?) -> Bool {
+  match piece {
+    some(:thread(kept)) =>
+      @threads.get(id) == kept.comments and not (@texts.has(id) or @fragments.has(id))
+    some(:fragment(kept)) =>
+      @fragments.get(id) == kept.comments and not (@texts.has(id) or @threads.has(id))
+    else => @has_nothing_of(id)
+  }
 }
 
 pub spec fn Holdings.has_nothing_of(self, id: ChapterId) -> Bool {

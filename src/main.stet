@@ -187,11 +187,10 @@ fn visit_all(
   destination.remove_partial_list()
 
   unlisted = Set.of(destination.stories()).difference(listed)
-  finished = if listed_first {
-    take_turns(listed.keys(), at_once, visit, resume)
-      + take_turns(unlisted.keys(), at_once, visit, resume)
-  } else {
-    take_turns(listed.keys() + unlisted.keys(), at_once, visit, resume)
+  ahead = if listed_first { listed.keys() } else { listed.keys() + unlisted.keys() }
+  var finished = take_turns(ahead, at_once, visit, resume)
+  if listed_first {
+    finished += take_turns(unlisted.keys(), at_once, visit, resume)
   }
 
   outcomes = tasks.map(finished, max_tasks: at_once, earlier => revisit_one(earlier, revisit))

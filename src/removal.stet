@@ -7,6 +7,26 @@ import system
 // Returns the paths of the links, which stay along with their targets. If something can't be read
 // or removed, the rest still goes. `folder_name` is how the folder's path ends, as in stories/7.
 pub fn remove_all_but_links(folder: Path, folder_name: Str) -> List<Text> {
+  // It only says that nothing is left once the whole folder has gone.
+  claim if succeeds and result.is_empty() {
+    any io.remove_tree(path, _) returned _ { path.bytes == folder.bytes }
+  }
+
+  // Nothing goes but the folder or what's in it. The folder only goes if it isn't a link and none
+  // was found in it, and no link goes by itself.
+  claim before io.remove_tree(path, _) {
+    last file_details.metadata(_, _) returned found
+      and found?.kind is not :link
+      and ((path.bytes == folder.bytes and every io.walk(_, _, _) returned entries {
+        every entry in entries { entry.stat.kind is not :link }
+      })
+        or any io.walk(walked, _, _) returned entries {
+          walked.bytes == folder.bytes and any entry in entries {
+            entry.path.bytes == path.bytes and entry.stat.kind is not :link
+          }
+        })
+  }
+
   kind = file_details.metadata(folder, follow: false)?.kind
   if kind is :link { return [copy folder.text()] }
 
@@ -28,7 +48,9 @@ pub fn remove_all_but_links(folder: Path, folder_name: Str) -> List<Text> {
     return []
   }
 
-  for link in links {
+  for index, link in links {
+    invariant every done in links[..index] { spared.has(done.name) }
+
     spared.push(link.name)
     target = system.decode_file_name(file_details.link_target(link.path))
     if target_within(folder_name, link.name, target) is some(name) { spared.push(name) }
@@ -45,6 +67,8 @@ pub fn remove_all_but_links(folder: Path, folder_name: Str) -> List<Text> {
 }
 
 fn is_within(name: Str, folder: Str) -> Bool {
+  claim if name == folder { result }
+
   name.strip_prefix(folder) is some(rest) and (rest.is_empty() or rest.starts_with("/"))
 }
 

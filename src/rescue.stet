@@ -25,6 +25,7 @@ pub fn rescue_story(
 ) -> Visit {
   claim honors_withdrawal(story, result.outcome)
   claim is_published_if_complete(story, result.outcome)
+  claim before Archive.withdraw(_, removed) { is_known_withdrawn(removed) }
   claim result.outcome.story == story
   claim before download.update(_, _, _, _, progress) { progress.turn == turn }
 
@@ -44,6 +45,7 @@ pub fn resume_story(
 ) -> Outcome {
   require earlier.state is not :withdrawn
   claim honors_withdrawal(earlier.story, result)
+  claim before Archive.withdraw(_, removed) { is_known_withdrawn(removed) }
   claim result == earlier or is_published_if_complete(earlier.story, result)
   claim result.story == earlier.story
 
@@ -94,6 +96,7 @@ pub fn check_consent(site: Site, archive: Archive, story: StoryId) -> Outcome {
   claim honors_withdrawal(story, result)
   claim is_published_if_complete(story, result)
   claim admits_missing_comments(story, result)
+  claim before Archive.withdraw(_, removed) { is_known_withdrawn(removed) }
 
   visit(archive, story, () => {
     _ = download.read_listing(site, story)
@@ -105,6 +108,7 @@ pub fn check_consent(site: Site, archive: Archive, story: StoryId) -> Outcome {
 // Only a withdrawal changes the outcome.
 pub fn check_consent_again(site: Site, archive: Archive, earlier: Outcome) -> Outcome {
   claim honors_withdrawal(earlier.story, result)
+  claim before Archive.withdraw(_, removed) { is_known_withdrawn(removed) }
   claim result == earlier
     or (result.story == earlier.story and result.state is :withdrawn | :disk_failed(_))
 
@@ -124,6 +128,7 @@ pub fn check_consent_again(site: Site, archive: Archive, earlier: Outcome) -> Ou
 pub fn review(archive: Archive, story: StoryId) -> Outcome {
   claim is_published_if_complete(story, result)
   claim admits_missing_comments(story, result)
+  claim before Archive.withdraw(_, removed) { is_known_withdrawn(removed) }
 
   visit(archive, story, () => check_comments(archive, story))
 }
@@ -131,6 +136,8 @@ pub fn review(archive: Archive, story: StoryId) -> Outcome {
 // Brings a story's pages up to date as `review` does, and returns its card for the front page. It
 // has none if it's withdrawn or has no saved listing.
 pub fn make_card(archive: Archive, story: StoryId) -> Card? {
+  claim before Archive.withdraw(_, removed) { is_known_withdrawn(removed) }
+
   // The page that a card links to has just been written, for the card's own story.
   claim if succeeds and result is some(made) {
     made.story == story and match made.status {
@@ -200,6 +207,11 @@ spec fn admits_missing_comments(story: StoryId, outcome: Outcome) -> Bool {
           }
         }
     }
+}
+
+spec fn is_known_withdrawn(story: StoryId) -> Bool {
+  Site.contents(story: story) returned :withdrawn
+    or Archive.is_withdrawn(story: story) returned true
 }
 
 // If the site said that the story is withdrawn, its removal was at least tried, and a failure to
