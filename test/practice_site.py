@@ -39,6 +39,7 @@ class Story:
         self.chapters = chapters
         self.version = 1
         self.coauthor_consents = True
+        self.unlisted = set()  # The ids of chapters that the contents page leaves out.
         self.requests = 0
         self.pages = 0  # How many of those were for a text or comments.
         self.plan = {}  # What the authors do before the story's request with this number.
@@ -80,6 +81,7 @@ class Story:
                     "last_comment": len(each["comments"]) or None,
                 }
                 for each in self.chapters
+                if each["id"] not in self.unlisted
             ],
         }
 

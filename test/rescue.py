@@ -96,6 +96,15 @@ def test_a_long_serial():
     assert story.requests > 2 * 502
     check_edition("long", 6)
 
+    # The next version's page leaves that chapter out at first. The others keep their comments.
+    story.version += 1
+    story.unlisted = {502}
+    assert finish(start_rescue("long", [6])) == (0, ["6: complete, 501 chapters"])
+    story.unlisted, story.pages = set(), 0
+    assert finish(start_rescue("long", [6])) == (0, ["6: complete, 502 chapters"])
+    assert story.pages == 502 + 1
+    check_edition("long", 6)
+
 
 def test_racing_the_closing():
     """Timed rescues of 100 stories and a long serial are repeated until they're done."""
@@ -150,8 +159,34 @@ def test_a_front_page():
     assert front_page_links("timed") == links[1:]
 
 
+def test_one_listed_story_among_many():
+    """Reading the timed archive's 499 other stories takes longer than the rescue is given."""
+    stories[600] = Story([chapter(1), chapter(2)])
+    running = start_rescue("timed", [600], delay="10ms", stop_after="4s")
+    assert running.stdout.readline() == "600: complete, 2 chapters\n"
+    assert len(running.stdout.readlines()) == 499 and running.wait() == 0
+
+
+def test_withdrawing_through_a_link():
+    """The long serial's held/ is moved out of the archive, where the program may not look."""
+    link = "long/stories/6/held"
+    os.rename(link, "big")
+    os.symlink(os.path.abspath("big"), link)
+    held = os.listdir("big")
+
+    line = f"6: failed, a link is left at {link}: delete any copy that it leads to, and then the link"
+    assert run("withdraw", "long", "6") == (3, [line])
+    assert finish(start_rescue("long", [])) == (3, [line])
+    assert os.listdir("long/stories/6") == ["held"] and os.listdir(link) == held
+
+    os.remove(link)
+    assert finish(start_rescue("long", [])) == (0, ["6: withdrawn, no copy kept"])
+
+
 test_practice_stories()
 test_withdrawing_during_a_rescue()
 test_a_long_serial()
 test_racing_the_closing()
 test_a_front_page()
+test_one_listed_story_among_many()
+test_withdrawing_through_a_link()
