@@ -496,6 +496,8 @@ pub fn Archive.has_copy(self, story: StoryId) -> Bool { on_disk(() => io.exists(
 
 // Returns the links that are left.
 fn Archive.remove_copy(self, story: StoryId) -> List<Text> {
+  claim if succeeds { removal.remove_all_but_links(_, _) returned result }
+
   on_disk(() => {
     _lock = io.lock("{@root}/")
     removal.remove_all_but_links(@folder(story), "stories/{Int(story)}")
