@@ -80,7 +80,7 @@ The exit code is 0, even with partial stories or none. It's 2 if ARCHIVE isn't a
 
 **A folder is an archive** if it has both stories/ and withdrawn/, or a numbered folder in stories/ with held/ or edition.json. For any other, `report`, `index` and `withdraw` say `site isn't an archive`, exit with 2 and change nothing. So does `rescue`, unless stories/ is missing or empty, when it begins an archive there. Only those names are looked at, so give an archive a folder of its own: once `rescue` has used one, `index` replaces any index.html in it.
 
-A rescued comment stays, as it was first saved, for as long as its chapter does, whatever the site later drops or rewords. **To remove a comment that its writer deleted,** take its entry out of the `comments` list in held/comments-CHAPTER.json and in held/fragment-CHAPTER.json, whichever are there, and run `report`. CHAPTER is the chapter's `id` in edition.json or held/contents.json. If it was the newest comment, the story has a caveat until a rescue reads a listing without it. A partial story's earlier edition isn't rewritten, so edit or delete that too.
+A rescued comment stays, as it was first saved, for as long as its chapter does, whatever the site later drops or rewords. The next section has the limits for a contents page that leaves chapters out. **To remove a comment that its writer deleted,** take its entry out of the `comments` list in held/comments-CHAPTER.json and in held/fragment-CHAPTER.json, whichever are there, and run `report`. CHAPTER is the chapter's `id` in edition.json or held/contents.json. If it was the newest comment, the story has a caveat until a rescue reads a listing without it. A partial story's earlier edition isn't rewritten, so edit or delete that too.
 
 **A withdrawal doesn't follow symbolic links.** If a story's folder is or contains one, the withdrawal is still recorded, and its entry still leaves the front page. The link and its target stay, even a target in the story's own folder, and the rest is removed. The story is reported as failed, with exit code 3:
 
@@ -110,30 +110,34 @@ Every rule below leans on four things that are only tested: that the archive giv
 
 **Complete editions**
 - An edition is put together if and only if every chapter of a listing is held at its listed revision, with its comments. It has exactly those chapters, in that order, each with the text and comments that were filed under it. It has that listing's title, and credits all of its authors.
-- A download tries to save each new listing that it reads, provided that it could read the archive. The exceptions are one that's older than the saved listing, and one that has lost, reordered or revised a chapter at the same version. Those are never saved.
+- A download tries to save each new listing that it reads, provided that it could read and write the archive. The exceptions are one that's older than the saved listing, and one that has lost, reordered or revised a chapter at the same version. Those are never saved.
 - An edition is made from what the archive holds once the download has ended. A story is only called complete once that edition has been written as JSON.
 - A listed chapter is counted as `missing` exactly when its text isn't held at the listed revision, and under `comments missing` exactly when it is but has no whole thread.
 - A download never saves a blank text over a held one that isn't blank. The reason that it gives, and asking again in a later rescue, are only tested.
 - A story's caveat names the first listed chapter whose held text is blank, whenever there is one. What counts as blank is only tested.
+- A failed text or thread is only given as a reason while the last listing still has it, at that revision, and it isn't held as listed.
 - A download that reports no trouble holds the text and a thread of every chapter in its last listing. That a download succeeds when the site is healthy is only tested.
 
 **No misfiled pages**
 - A page that's served between two listings is either dropped or labeled with the chapter that it really came from, whatever edits were made. This assumes that the site raises `version` at each edit, lists each chapter at the position where it serves it, and serves no stale page.
 - A fetched page is only saved with that label, which comes from its position and the listings read just before and after it. Saving it touches no other chapter. A long thread is fetched in several batches, and only those of one chapter are joined. That none of its pages is skipped is only tested.
-- When a fuller page of the same version is believed, the download drops the text and comments of just the chapters that it shifts. **It drops them even if they were rightly filed by an earlier rescue.** This correction is recorded before any file is removed, and the new listing is saved only after they all are. That the next run finishes a correction that was cut short is only tested.
+- When a fuller page of the same version is believed, only the chapters that it shifts lose anything. Each loses its text. It keeps exactly the held comments whose ids the baseline has for it, if that's this version's baseline and it lists every added chapter, and otherwise none.
+- The *baseline* has the earlier listing's chapters and the ids of just the comments then held, and is saved before a later version's listing replaces that one. These are only tested: that a later fuller page is judged by it, that a comment which has gone leaves it before another with that id can be misfiled, and that a kept fragment stays a fragment.
+- A correction is recorded before any file is removed, and the new listing is saved only after they all are, and what's kept has been saved again. That the next run finishes a correction that was cut short is only tested.
 - A text that's held at the listed revision is never asked for, wherever it has moved, unless it's blank. That a blank one is asked for once in each rescue, and that threads and what an earlier run saved aren't fetched again either, is only tested.
 
 **Consent**
 - A contents page counts as a withdrawal exactly when it's JSON and one of its authors has `"consents": false`, whatever else it holds. It gives a listing only if it has authors, and each says `true`. A withdrawal counts in the final answer, after any retries, whatever its status. A listing needs status 200.
 - A download starts only after a check that found no recorded withdrawal. It fetches no chapter or comment before it has read a consenting page, or after a reading that didn't confirm consent. That consent is read again every 16 pages, and that a `withdraw` command stops a download that's under way, is only tested.
 - If the site gives a withdrawal, the story's folder is removed and the withdrawal is recorded, or else the story is reported as failed.
+- A withdrawal only succeeds once the story's whole folder has been removed. The folder is only removed if it isn't a link and none was found in it, and no link that was found is removed by itself. These are only tested: that links are found and named, that their targets and the folders above them stay, and that the rest goes.
 - The reading at the end of a rescue either leaves a story's outcome as it was, or makes it withdrawn or failed. When it's made, and for which stories, is only tested.
 - A story's folder is only removed if the site gave a withdrawal for that story, one was found in withdrawn/, or the volunteer named it to `withdraw`.
 - Single files are only removed in four places: after a new edition, in a correction, in clearing the list of partial rescues, and in clearing up after a killed save. The clean-up of held/ after an edition spares that edition's texts and threads. Otherwise, that the right files go is only tested.
 - Each save of a story's file comes after a check that found no withdrawal. That the lock keeps a withdrawal from slipping in between is only tested.
 
 **Comments**
-- Whenever a download saves a chapter's comments, it keeps all that were held, unchanged, and adds only ones that were fetched for that chapter. That they stay in order, and last over several runs, is only tested. **A contents page that leaves a chapter out can still lose them,** both that chapter's and those of the chapters after it.
+- Whenever a download saves a chapter's comments, it keeps all that were held, unchanged, and adds only ones that were fetched for that chapter. That they stay in order, and last over several runs, is only tested. A fuller contents page is covered above. That a chapter which is left out for only a first turn keeps its comments is only tested.
 - A chapter's first whole thread is only saved if it reaches the newest comment in one of the two listings around its last batch. So if the site switches comments off just then, what has come so far passes for the whole thread.
 - An empty thread is only saved without a request in a timed rescue, for a chapter with no comment listed and none held.
 - What's saved of a thread that breaks off, or has more to come, never makes a story complete. That its new comments are all kept, and that the run says what went wrong, is only tested.
@@ -154,7 +158,7 @@ Every rule below leans on four things that are only tested: that the archive giv
 - These are only tested: that each story with a listing gets an entry, that its status and opening reach the page as they were worked out, the order, the exit code, and that titles, names and openings show as written. The tests read the page with an HTML parser, and not a browser.
 
 **Timed rescues**
-- A first turn asks for no comments, and no second turn begins until every listed story's first has ended. That `--stop-after` gives each story a first turn, and which stories get a second, are only tested.
+- A first turn asks for no comments, and no second turn begins until every listed story's first has ended. No unlisted story's turn begins until every listed story's last has ended. That `--stop-after` chooses that order and gives each story a first turn, and which stories get a second, are only tested.
 - A batch only begins if a check just before it found time left. Working out the deadline, and comparing it with the clock, are only tested.
 - The claims above about editions, misfiled pages, consent and comments hold in each turn. These are only tested, on generated sites and deadlines: that a withdrawal before the last text or comment leaves no copy when time runs out, and that repeated timed rescues fetch no page twice and give a plain rescue's editions.
 
@@ -162,7 +166,7 @@ Every rule below leans on four things that are only tested: that the archive giv
 - Every request is sent from one function, while it holds a permit. The number of permits and the pace are only tested.
 
 ### Only tested
-Besides what's named above, these are tested by running the whole command against a fake site: generated edits during a download, `--patience`, a deleted chapter's files leaving, retries, resuming, commands that overlap, and kills, power cuts and failing disks and networks. Nothing is proved about a crash, or about the pages' HTML. A script runs the built program on a serial of 500 chapters, one of which has 20,000 comments, repeats timed rescues of that and 100 other stories, and indexes 500.
+Besides what's named above, these are tested by running the whole command against a fake site: generated edits during a download, `--patience`, a deleted chapter's files leaving, retries, resuming, commands that overlap, and kills, power cuts and failing disks and networks. Nothing is proved about a crash, or about the pages' HTML. A script runs the built program on a serial of 500 chapters, one of which has 20,000 comments, repeats timed rescues of that and 100 other stories, indexes 500, and withdraws one through a real link.
 
 ### Checked at run time
 The program can connect only to `--site`, and write only inside ARCHIVE. A listing from the site or the disk has at least one chapter, and none twice.
