@@ -8,7 +8,7 @@
 5. The site never gets requests faster, or more of them at once, than the volunteer allowed.
 6. Every story that isn't complete or withdrawn is on the list of partial rescues.
 7. A crash, a power cut or a site that has gone never spoils what was rescued before.
-8. A rescued comment is never lost while its chapter stays listed, unless a fuller contents page shifts the chapter. Even then it stays if it was held before that version, and the last listing saved at an earlier version had every chapter that the fuller page adds.
+8. A rescued comment is never lost while its chapter stays, unless the chapter is left out for a whole rescue, which passes for deleted, or a fuller contents page shifts it. A shifted chapter's comment stays if it was held before that version, and the last listing saved at an earlier version had every chapter that the fuller page adds.
 9. A blank text never replaces a held one that isn't blank.
 10. With `--stop-after`, no comments are asked for until every listed story's turn at texts has ended, and no unlisted story until every listed story's last turn has.
 11. On a healthy site that doesn't change, timed rescues that are repeated until done fetch no text or comment twice, and give the same editions as one plain rescue. A blank text is the exception, since each rescue asks for it again.

@@ -99,7 +99,7 @@ So it is in each later `rescue`, `report`, `index` or `withdraw` of it, until th
 
 A contents page that leaves a chapter out gets the later ones filed wrongly. So a page of the same version that only adds chapters, anywhere, is believed. **Each chapter that it shifts keeps the comments that it held before this version,** if the last listing saved at an earlier version had every chapter that the fuller page adds. Whatever else it holds may be another's, so that goes, with its text, and is fetched again. All of this holds in timed rescues, and across kills and runs. The earlier edition stays until a new one is complete. The limits are these:
 - A shifted chapter keeps nothing if the fuller page adds a chapter that the earlier listing lacked, since that listing may have been short too. Nor does it if the story was first saved at this version, or held/baseline.json, which records what was held before, is missing. Earlier releases didn't write one.
-- A chapter that's left out for a whole rescue passes for deleted. Its text and comments go with the next complete edition.
+- A chapter that's left out for a whole rescue passes for deleted, even if that rescue was cut short. Its text and comments go with the next complete edition, which `report` and `index` can write too.
 - No other contradiction is mended. A page that loses, reorders or revises a chapter at the same version is refused, even if it's the true one. And if the author edits the story before a download has read the fuller page, the mistake can't be seen. In either case, delete the story's held/ and rescue it again, which also drops any comments that the site no longer has.
 
 ## How sure it is
