@@ -2,7 +2,7 @@
 import file_details
 import html
 import io
-import json
+import json { Json }
 import sim
 import system
 import server/scenarios {
@@ -84,27 +84,58 @@ fn run_rescue(options: Str = "") -> CommandResult { run_command(rescue_command(o
 
 fn text_requests() -> List<Text> { Peers.paths.filter(path => path.count("/") == 3) }
 
-// Reads the chapters of a story's edition. It checks that both authors are credited, and that each
-// chapter has its own title, text and comments.
-fn edition_of(story: Int) -> List<Chapter>? {
-  saved = json.parse(try read_file("out/stories/{story}/edition.json"))
-  expect saved.at("title").text() == "The Long Way"
-  expect saved.at("authors").decode<List<Text>>() == ["Ann", "Bo"]
+// These spell out edition.json as an importer would, and share nothing with the program's types.
+data PublishedStory { title: Text, authors: List<Text>, chapters: List<PublishedChapter> }
+data PublishedComment { id: Int, text: Text }
 
-  var chapters = List<Chapter>()
-  for item in saved.at("chapters").items() {
-    var chapter = Chapter { id: item.at("id").int(), revision: item.at("revision").int() }
-    expect item.at("title").text() == "Part {chapter.id}"
-    expect item.at("text").text() == chapter.text()
-    for comment in item.at("comments").items() {
-      chapter.comments += 1
-      expect comment.at("text").text() == chapter.comment_text(chapter.comments)
-    }
+data PublishedChapter {
+  id: Int,
+  revision: Int,
+  title: Text,
+  text: Text,
+  comments: List<PublishedComment>,
+}
 
-    chapters.push(chapter)
+PublishedStory is Json
+
+// Reads the chapters of a story's edition, and checks its titles and that both authors are
+// credited.
+fn read_edition(story: Int) -> List<PublishedChapter>? {
+  published = json.decode<PublishedStory>(try read_file("out/stories/{story}/edition.json"))
+  expect published.title == "The Long Way" and published.authors == ["Ann", "Bo"]
+  for chapter in published.chapters { expect chapter.title == "Part {chapter.id}" }
+  published.chapters
+}
+
+// Returns the chapter as the fake site describes it, and checks that its text and comments are its
+// own.
+fn checked_chapter(published: PublishedChapter) -> Chapter {
+  chapter = Chapter {
+    id: published.id,
+    revision: published.revision,
+    comments: published.comments.size,
   }
 
-  chapters
+  expect published.text == chapter.text()
+  for comment in published.comments { expect comment.text == chapter.comment_text(comment.id) }
+  chapter
+}
+
+// Returns a story's edition, and checks that no thread has a gap.
+fn edition_of(story: Int) -> List<Chapter>? {
+  chapters = try read_edition(story)
+  for chapter in chapters {
+    for index, comment in chapter.comments { expect comment.id == index + 1 }
+  }
+
+  chapters.map(chapter => checked_chapter(chapter))
+}
+
+// Returns the ids of each chapter's comments in story 1's edition, for threads that may have gaps.
+fn threads_in_edition() -> List<List<Int>> {
+  chapters = read_edition(1) else panic("it's complete")
+  for chapter in chapters { _ = checked_chapter(chapter) }
+  chapters.map(chapter => chapter.comments.map(comment => comment.id))
 }
 
 fn is_up_to_date(story: Int) -> Bool { edition_of(story) == Peers.stories[story].chapters }
@@ -431,19 +462,6 @@ test "one short contents page doesn't cost a chapter the comments that an earlie
     expect run_rescue(each("", "--stop-after 1h"))
       == CommandResult { stdout: "1: complete, 3 chapters\n" }
     expect is_up_to_date(1)
-  })
-}
-
-// Returns the ids of each chapter's comments in story 1's edition, and checks that they're its own.
-fn threads_in_edition() -> List<List<Int>> {
-  saved = json.parse(read_file("out/stories/1/edition.json") else panic("it's complete"))
-  saved.at("chapters").items().map(item => {
-    chapter = Chapter { id: item.at("id").int(), revision: item.at("revision").int() }
-    expect item.at("text").text() == chapter.text()
-    item.at("comments").items().map(comment => {
-      expect comment.at("text").text() == chapter.comment_text(comment.at("id").int())
-      comment.at("id").int()
-    })
   })
 }
 
@@ -774,7 +792,7 @@ test "a comment that a volunteer takes out of its held file stays out" {
 
     Peers.stories[1] = Story { ..story_of(1, comments: 4), first_served: 3 }
     expect run_rescue().exit_code == 0
-    expect comments_in_edition().map(((id, _)) => id) == [1, 3, 4]
+    expect threads_in_edition() == [[1, 3, 4]]
   })
 }
 
@@ -786,12 +804,6 @@ test "rescued comments stay when the site lists and serves only some of them" {
     expect run_rescue() == CommandResult { stdout: "1: complete, 1 chapter\n" }
     expect edition_of(1) == story_of(1, comments: kept).chapters
   })
-}
-
-fn comments_in_edition() -> List<(Int, Text)> {
-  saved = json.parse(read_file("out/stories/1/edition.json") else panic("it's complete"))
-  chapter = saved.at("chapters").items().first() else panic("it has a chapter")
-  chapter.at("comments").items().map(each => (each.at("id").int(), copy each.at("text").text()))
 }
 
 // In one rescue, the site serves the comments from `first` to `last`, and rewords some.
@@ -826,7 +838,8 @@ test "whichever comments the site has in each rescue, all stay as they were firs
         expect Peers.paths == ["stories/1"]
       }
 
-      expect comments_in_edition() == rescued.map((id, text) => (id, copy text)).sorted()
+      comments = rescued.map((id, text) => PublishedComment { id, text })
+      expect read_edition(1)?.first()?.comments == comments.sorted_by(comment => comment.id)
     }
   })
 }
@@ -943,9 +956,8 @@ test "each blank text, and no other, is asked for once in each rescue and has a 
       expect run_command("rescue out empty --site {peer_address("site")}") == expected
       expect text_requests().sorted() == wanted.map(id => "stories/1/chapters/{id}")
 
-      edition = json.parse(read_file("out/stories/1/edition.json") else panic("it's complete"))
-      expect edition.at("chapters").items().map(each => copy each.at("text").text())
-        == [1, 2, 3].map(id => copy held[id].text)
+      chapters = read_edition(1) else panic("it's complete")
+      expect chapters.map(chapter => chapter.text) == [1, 2, 3].map(id => copy held[id].text)
     }
   })
 }
@@ -1605,7 +1617,7 @@ test "a timed rescue doesn't seek older comments that the site had hidden" {
   with_stories([Story { ..story_of(1, comments: 4), first_served: 3 }], () => {
     expect run_timed().exit_code == 0
     Peers.stories[1] = story_of(1, comments: 5)
-    expect run_timed().exit_code == 0 and comments_in_edition().map(((id, _)) => id) == [3, 4, 5]
+    expect run_timed().exit_code == 0 and threads_in_edition() == [[3, 4, 5]]
   })
 }
 
