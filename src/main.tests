@@ -11,7 +11,6 @@ import server/scenarios {
   start_command, wait, write_file,
 }
 import ./fake_site { Chapter, Edit, Story, story_of }
-import ./story { ChapterId, Contents, Entry }
 
 with scenarios
 
@@ -76,11 +75,22 @@ fn with_stories(stories: [Story], scene: fn()) {
   scenarios.run(main, autostart: false, files: [("list", list), ("empty", "")], scene)
 }
 
-fn rescue_command(options: Str = "") -> Text {
-  "rescue out list --site {peer_address("site")} {options}"
+// The list named "empty" has no stories, so a rescue of it only reads those in the archive.
+fn rescue_command(options: Str = "", list: Str = "list", archive: Str = "out") -> Text {
+  "rescue {archive} {list} --site {peer_address("site")} {options}"
 }
 
-fn run_rescue(options: Str = "") -> CommandResult { run_command(rescue_command(options)) }
+fn run_rescue(options: Str = "", list: Str = "list") -> CommandResult {
+  run_command(rescue_command(options, list))
+}
+
+// How a command ends if any story is partial or has a caveat.
+fn partial_result(lines: Str) -> CommandResult { CommandResult { exit_code: 1, stdout: lines } }
+
+// How a command ends if it can't start.
+fn refused_result(reason: Str) -> CommandResult {
+  CommandResult { exit_code: 2, stderr: "serials: {reason}\n" }
+}
 
 fn text_requests() -> List<Text> { Peers.paths.filter(path => path.count("/") == 3) }
 
@@ -193,14 +203,11 @@ test "a story that has gone from the site keeps its edition" {
 
 test "a mistake in the list or the address is refused before anything is fetched" {
   with_stories([story_of(1)], () => {
-    expect run_command("rescue out list --site ftp://x") == CommandResult {
-      exit_code: 2,
-      stderr: "serials: --site has to be an http or https address\n",
-    }
+    expect run_command("rescue out list --site ftp://x")
+      == refused_result("--site has to be an http or https address")
 
     write_file("list", "1\nThe Long Way\n")
-    expect run_rescue()
-      == CommandResult { exit_code: 2, stderr: "serials: list: line 2 isn't a story's number\n" }
+    expect run_rescue() == refused_result("list: line 2 isn't a story's number")
     expect Peers.paths.is_empty()
   })
 }
@@ -279,10 +286,8 @@ test "a story that never holds still is given up on, and keeps its earlier editi
     Peers.paths.clear()
     Peers.plan = List.filled_by(100, n => Planned { after: n, change: :revise(1) })
 
-    expect run_rescue("--patience 3") == CommandResult {
-      exit_code: 1,
-      stdout: "1: partial, 1 of 2 chapters, missing 2 (the story keeps changing)\n",
-    }
+    expect run_rescue("--patience 3")
+      == partial_result("1: partial, 1 of 2 chapters, missing 2 (the story keeps changing)\n")
 
     expect Peers.paths.size == 10 and edition_of(1) == story_of(2).chapters
   })
@@ -296,10 +301,8 @@ fn plan_two_revisions_at_each_request(after: Int) {
 test "a story that stops holding still in the middle of a long thread is given up on" {
   with_stories([Story { ..story_of(1, comments: 1000), comments_per_page: 20 }], () => {
     plan_two_revisions_at_each_request(after: 20)
-    expect run_rescue() == CommandResult {
-      exit_code: 1,
-      stdout: "1: partial, 0 of 1 chapters, missing 1 (the story keeps changing)\n",
-    }
+    expect run_rescue()
+      == partial_result("1: partial, 0 of 1 chapters, missing 1 (the story keeps changing)\n")
   })
 }
 
@@ -613,10 +616,8 @@ test "a thread that ends before its listed comment doesn't replace the one that'
     Peers.stories[1].apply(:comment(0))
     max_served = each(0, 2, 5)
     Peers.stories[1].max_served = max_served
-    expect run_rescue() == CommandResult {
-      exit_code: 1,
-      stdout: "1: complete, 1 chapter, but may be out of date {cut_short}\n",
-    }
+    expect run_rescue()
+      == partial_result("1: complete, 1 chapter, but may be out of date {cut_short}\n")
 
     expect edition_of(1) == story_of(1, comments: 5).chapters
 
@@ -628,7 +629,7 @@ test "a thread that ends before its listed comment doesn't replace the one that'
 test "a first rescue that gets fewer comments than are listed is partial" {
   with_stories([Story { ..story_of(1, comments: 5), max_served: each(0, 4) }], () => {
     expected = "1: partial, 1 of 1 chapters, comments missing on 1 {cut_short}\n"
-    expect run_rescue() == CommandResult { exit_code: 1, stdout: expected }
+    expect run_rescue() == partial_result(expected)
     expect edition_of(1) is none and partial_list() == expected
   })
 }
@@ -690,11 +691,10 @@ test "a contents page that has lost chapters without an edit doesn't shorten the
   with_stories([story_of(3)], () => {
     expect run_rescue().exit_code == 0
     Peers.stories[1] = story_of(1)
-    expect run_rescue() == CommandResult {
-      exit_code: 1,
-      stdout: "1: complete, 3 chapters, but may be out of date "
-        + "(contents: the page has lost or moved a chapter, though its version is the same)\n",
-    }
+    expect run_rescue() == partial_result(
+      "1: complete, 3 chapters, but may be out of date "
+        + "(contents: the page has lost or moved a chapter, though its version is the same)\n"
+    )
 
     expect edition_of(1) == story_of(3).chapters
 
@@ -733,7 +733,7 @@ test "a site that switches its comments off doesn't empty the threads that are h
     expect edition_of(1) == story_of(2, comments: 5).chapters and Peers.paths == ["stories/1"]
 
     // A volunteer who knows that they were really deleted can let them go.
-    for id in [1, 2] { remove_file("out/stories/1/held/comments-{id}.json") }
+    remove_held(1, ["comments-1", "comments-2"])
     expect run_rescue().exit_code == 0 and is_up_to_date(1)
   })
 }
@@ -853,8 +853,7 @@ fn blank_caveat(position: Int) -> Text {
 test "a blank chapter has a caveat, and is mended once the site recovers" {
   with_stories([story_of(3)], () => {
     Peers.stories[1].wrong_texts[2] = ""
-    expect run_rescue()
-      == CommandResult { exit_code: 1, stdout: "1: complete, 3 chapters{blank_caveat(2)}\n" }
+    expect run_rescue() == partial_result("1: complete, 3 chapters{blank_caveat(2)}\n")
 
     Peers.stories[1].wrong_texts.clear()
     expect run_rescue() == CommandResult { stdout: "1: complete, 3 chapters\n" }
@@ -888,7 +887,7 @@ test "a blank revision leaves the earlier text and edition, and is asked for onc
     Peers.stories[1].wrong_texts[2] = blank
     for _ in 0..2 {
       Peers.paths.clear()
-      expect run_rescue() == CommandResult { exit_code: 1, stdout: blank_revision }
+      expect run_rescue() == partial_result(blank_revision)
       expect text_requests() == ["stories/1/chapters/2"] and partial_list() == blank_revision
       expect edition_of(1) == story_of(3, comments: 1).chapters
       expect read_file("out/stories/1/partial.html")?.contains("text 2.1") == true
@@ -945,7 +944,7 @@ test "each blank text, and no other, is asked for once in each rescue and has a 
       for index, served in serving { Peers.stories[1].wrong_texts[index + 1] = served.text }
 
       expected = if [1, 2, 3].first_where(id => held[id].is_blank) is some(id) {
-        CommandResult { exit_code: 1, stdout: "1: complete, 3 chapters{blank_caveat(id)}\n" }
+        partial_result("1: complete, 3 chapters{blank_caveat(id)}\n")
       } else {
         CommandResult { stdout: "1: complete, 3 chapters\n" }
       }
@@ -953,7 +952,7 @@ test "each blank text, and no other, is asked for once in each rescue and has a 
       Peers.paths.clear()
       expect run_rescue("--patience 0") == expected
       expect run_command("report out list") == expected
-      expect run_command("rescue out empty --site {peer_address("site")}") == expected
+      expect run_rescue(list: "empty") == expected
       expect text_requests().sorted() == wanted.map(id => "stories/1/chapters/{id}")
 
       chapters = read_edition(1) else panic("it's complete")
@@ -1133,8 +1132,7 @@ test "a volunteer can withdraw a story after the site has closed" {
     expect not has_copy(1) and is_up_to_date(2)
     expect run_command("withdraw out 1")
       == CommandResult { stdout: "1: withdrawn, there was no copy\n" }
-    expect run_command("withdraw elsewhere 2")
-      == CommandResult { exit_code: 2, stderr: "serials: elsewhere isn't an archive\n" }
+    expect run_command("withdraw elsewhere 2") == refused_result("elsewhere isn't an archive")
   })
 }
 
@@ -1214,7 +1212,7 @@ test "a story with a damaged file is listed, and doesn't stop the others" {
 
 test "after a run is killed, a report gives the list without the site, and a new run resumes" {
   with_stories([story_of(20)], () => {
-    expect run_command("rescue out empty --site {peer_address("site")}").exit_code == 0
+    expect run_rescue(list: "empty").exit_code == 0
     running = start_command(rescue_command())
     expect becomes_true(1m, () => Peers.paths.size >= 20)
     running.signal(:kill)
@@ -1222,7 +1220,7 @@ test "after a run is killed, a report gives the list without the site, and a new
 
     Peers.paths.clear()
     expected = "1: partial, 8 of 20 chapters, missing 9-20\n"
-    expect run_command("report out list") == CommandResult { exit_code: 1, stdout: expected }
+    expect run_command("report out list") == partial_result(expected)
     expect partial_list() == expected and Peers.paths.is_empty()
 
     expect run_rescue().exit_code == 0 and is_up_to_date(1) and text_requests().size == 12
@@ -1238,25 +1236,24 @@ test "a story whose newest comments weren't rescued keeps its caveat, though not
     Peers.broken.add("stories/1/chapters/2/comments")
     expect run_rescue().exit_code == 1
 
-    command = each("report out list", "rescue out empty --site {peer_address("site")}")
-    expect run_command(command) == CommandResult {
-      exit_code: 1,
-      stdout: "1: complete, 2 chapters, but may be out of date "
-        + "(comments on chapter 2: the newest weren't rescued)\n",
-    }
+    command = each("report out list", rescue_command(list: "empty"))
+    expect run_command(command) == partial_result(
+      "1: complete, 2 chapters, but may be out of date "
+        + "(comments on chapter 2: the newest weren't rescued)\n"
+    )
   })
 }
 
 test "a story that has lost its listing but not its edition isn't said to have nothing rescued" {
   with_stories([story_of(1)], () => {
     expect run_rescue().exit_code == 0
-    remove_file("out/stories/1/held/contents.json")
+    remove_held(1, ["contents"])
     kept = "1: partial, an earlier edition is kept"
-    expect run_command("report out list") == CommandResult { exit_code: 1, stdout: "{kept}\n" }
+    expect run_command("report out list") == partial_result("{kept}\n")
 
     Peers.broken.add("stories/1")
     expected = "{kept} (contents: the site answered 404)\n"
-    expect run_rescue() == CommandResult { exit_code: 1, stdout: expected }
+    expect run_rescue() == partial_result(expected)
     expect partial_list() == expected and is_up_to_date(1)
   })
 }
@@ -1264,15 +1261,15 @@ test "a story that has lost its listing but not its edition isn't said to have n
 test "whichever files are deleted, a story with no listing says whether an edition is left" {
   with_stories([story_of(1)], () => {
     expect run_rescue().exit_code == 0
-    remove_file("out/stories/1/held/contents.json")
+    remove_held(1, ["contents"])
     for name in ["edition.json", "edition.html", "held/text-1.json"] {
       if each(false, true) { remove_file("out/stories/1/{name}") }
     }
 
     is_left = ["json", "html"].any(form => read_file("out/stories/1/edition.{form}") is not none)
     state = if is_left { "an earlier edition is kept" } else { "nothing rescued" }
-    command = each("report out list", "rescue out empty --site {peer_address("site")}")
-    expect run_command(command) == CommandResult { exit_code: 1, stdout: "1: partial, {state}\n" }
+    command = each("report out list", rescue_command(list: "empty"))
+    expect run_command(command) == partial_result("1: partial, {state}\n")
     expect partial_list() == "1: partial, {state}\n"
   })
 }
@@ -1280,12 +1277,20 @@ test "whichever files are deleted, a story with no listing says whether an editi
 // ## Reports on files that are written out here
 
 // Writes a story's held/. Each chapter has its text, its listed newest comment and its held ones.
-fn write_held(story: Int, chapters: [(Str, Int?, List<Int>)]) {
+// The texts are at revision 1, whatever is listed.
+fn write_held(
+  story: Int,
+  chapters: [(Str, Int?, List<Int>)],
+  title: Str = "A Story",
+  authors: [Text] = ["Ann"],
+  listed_revision: Int = 1,
+) {
   folder = "out/stories/{story}/held"
   var entries = List<Text>()
   for index, (text, last_comment, comment_ids) in chapters {
     id = index + 1
-    var entry = json.object().put("id", id).put("revision", 1).put("title", "Part {id}")
+    var entry =
+      json.object().put("id", id).put("revision", listed_revision).put("title", "Part {id}")
     if last_comment is some(newest) { entry = entry.put("last_comment", newest) }
     entries.push(entry.finish())
 
@@ -1299,12 +1304,8 @@ fn write_held(story: Int, chapters: [(Str, Int?, List<Int>)]) {
     write_file("{folder}/comments-{id}.json", "\{\"thread\":{thread}\}")
   }
 
-  write_file(
-    "{folder}/contents.json",
-    """
-      \{"version":1,"title":"Story {story}","authors":["Ann"],"chapters":[{entries.join(",")}]\}
-      """,
-  )
+  listing = json.object().put("version", 1).put("title", title).put("authors", authors)
+  write_file("{folder}/contents.json", listing.raw_list("chapters", entries).finish())
 }
 
 test "a report names each story's first blank chapter" {
@@ -1312,15 +1313,13 @@ test "a report names each story's first blank chapter" {
     write_file("list", "1\n")
     write_held(1, [("One.", none, []), ("", none, [])])
     expect run_command("report out list")
-      == CommandResult { exit_code: 1, stdout: "1: complete, 2 chapters{blank_caveat(2)}\n" }
+      == partial_result("1: complete, 2 chapters{blank_caveat(2)}\n")
 
     write_file("list", "1\n2\n")
     write_held(1, [(" \t\r\n", none, []), ("Two.", none, []), ("", none, [])])
     write_held(2, [("\n.\n", none, [])])
-    expect run_command("report out list") == CommandResult {
-      exit_code: 1,
-      stdout: "1: complete, 3 chapters{blank_caveat(1)}\n2: complete, 1 chapter\n",
-    }
+    expect run_command("report out list")
+      == partial_result("1: complete, 3 chapters{blank_caveat(1)}\n2: complete, 1 chapter\n")
   })
 }
 
@@ -1329,7 +1328,7 @@ fn remove_held(story: Int, names: [Str]) {
 }
 
 fn expect_partial_report(lines: Str) {
-  expect run_command("report out list") == CommandResult { exit_code: 1, stdout: lines }
+  expect run_command("report out list") == partial_result(lines)
   expect partial_list() == lines
 }
 
@@ -1387,14 +1386,12 @@ test "a list's lines may end in CR alone" {
   with_stories([], () => {
     write_held(1, [("Words.", none, [])])
     write_file("list", "# Asked in May\r1 # Ann\r2 # Bo\r3\r")
-    expect run_command("report out list") == CommandResult {
-      exit_code: 1,
-      stdout: "1: complete, 1 chapter\n2: partial, nothing rescued\n3: partial, nothing rescued\n",
-    }
+    expect run_command("report out list") == partial_result(
+      "1: complete, 1 chapter\n2: partial, nothing rescued\n3: partial, nothing rescued\n"
+    )
 
     write_file("list", "# Asked in May\r1\r\n\rseven\n")
-    expect run_command("report out list")
-      == CommandResult { exit_code: 2, stderr: "serials: list: line 4 isn't a story's number\n" }
+    expect run_command("report out list") == refused_result("list: line 4 isn't a story's number")
   })
 }
 
@@ -1417,17 +1414,13 @@ test "an edition with nothing beside it is reported, and can be withdrawn" {
         """,
     )
 
-    expect run_command("report out list") == CommandResult {
-      exit_code: 1,
-      stdout: "1: partial, an earlier edition is kept\n2: partial, nothing rescued\n",
-    }
+    expect run_command("report out list")
+      == partial_result("1: partial, an earlier edition is kept\n2: partial, nothing rescued\n")
 
     expect run_command("withdraw out 1")
       == CommandResult { stdout: "1: withdrawn, its copy is removed\n" }
-    expect run_command("report out list") == CommandResult {
-      exit_code: 1,
-      stdout: "1: withdrawn, no copy kept\n2: partial, nothing rescued\n",
-    }
+    expect run_command("report out list")
+      == partial_result("1: withdrawn, no copy kept\n2: partial, nothing rescued\n")
   })
 }
 
@@ -1452,8 +1445,6 @@ fn run_until_request(number: Int, options: Str = "--parallel 1") -> CommandResul
   Peers.paths.clear()
   run_rescue("--delay 10s --stop-after {10 * number - 5}s {options}")
 }
-
-fn partial_result(lines: Str) -> CommandResult { CommandResult { exit_code: 1, stdout: lines } }
 
 test "--stop-after takes any length of time, and nothing else" {
   with_stories([story_of(1)], () => {
@@ -1831,7 +1822,7 @@ test "timed rescues fetch each page once, and end with the editions of a plain o
 
     expect Peers.pages.size == expected.size and expected.all(page => Peers.pages.has(page))
 
-    expect run_command("rescue plain list --site {peer_address("site")} --delay 1ms").exit_code == 0
+    expect run_command(rescue_command("--delay 1ms", archive: "plain")).exit_code == 0
     for story in 1..=shapes.size {
       for name in ["edition.json", "edition.html"] {
         expect read_file("out/stories/{story}/{name}") == read_file("plain/stories/{story}/{name}")
@@ -2005,15 +1996,14 @@ test "a second rescue of the same archive is refused" {
   with_stories([story_of(1)], () => {
     first = start_command(rescue_command())
     wait(500ms)
-    expect run_rescue()
-      == CommandResult { exit_code: 2, stderr: "serials: another run is using this archive\n" }
+    expect run_rescue() == refused_result("another run is using this archive")
     expect first.wait_for_exit(1m) == 0 and is_up_to_date(1)
   })
 }
 
 test "however a withdrawal and a rescue overlap, no copy is there once it's done" {
   with_stories([story_of(2)], () => {
-    expect run_command("rescue out empty --site {peer_address("site")}").exit_code == 0
+    expect run_rescue(list: "empty").exit_code == 0
     delay = 20ms * each(0..12)
     simulate(only: [], () => {
       running = start_command(rescue_command("--delay 1ms"))
@@ -2026,7 +2016,7 @@ test "however a withdrawal and a rescue overlap, no copy is there once it's done
 
 test "however a withdrawal and a report overlap, the story doesn't stay on the list" {
   with_stories([story_of(1)], () => {
-    expect run_command("rescue out empty --site {peer_address("site")}").exit_code == 0
+    expect run_rescue(list: "empty").exit_code == 0
     delay = 10ms * each(0..8)
     simulate(only: [], () => {
       running = start_command("report out list")
@@ -2097,7 +2087,7 @@ test "a flaky site never gets a page misfiled" {
 
 // ## The front page
 
-// Writes a story's held/. Its chapters have these texts at revision 1, and no comments.
+// Short for `write_held`, for a story with no comments.
 fn write_story(
   story: Int,
   title: Str,
@@ -2105,13 +2095,7 @@ fn write_story(
   texts: [Str] = ["Words."],
   listed_revision: Int = 1,
 ) {
-  write_held(story, texts.map(text => (text, none, [])))
-  entries = List.filled_by(texts.size, index => {
-    Entry { id: ChapterId(index + 1), revision: listed_revision, title: "Part {index + 1}" }
-  })
-
-  contents = Contents { version: 1, title, authors, chapters: entries }
-  write_file("out/stories/{story}/held/contents.json", json.encode(contents))
+  write_held(story, texts.map(text => (text, none, [])), title, authors, listed_revision)
 }
 
 fn run_index() -> CommandResult { run_command("index out") }
@@ -2155,10 +2139,8 @@ test "an index publishes and lists each story, and leaves the list of partial re
     expect partial_list() is none
 
     write_file("list", "2\n7\n")
-    expect run_command("report out list") == CommandResult {
-      exit_code: 1,
-      stdout: "2: partial, 1 of 2 chapters, missing 2\n7: complete, 1 chapter\n",
-    }
+    expect run_command("report out list")
+      == partial_result("2: partial, 1 of 2 chapters, missing 2\n7: complete, 1 chapter\n")
 
     write_story(2, "Winter", ["Cy"])
     expect run_index() == CommandResult { stdout: "{autumn_line}2: Winter, by Cy (complete)\n" }
@@ -2321,7 +2303,7 @@ test "an index calls a story complete or partial as a report would, without cave
     write_story(3, "Quiet")
     remove_held(3, ["comments-1"])
     write_story(4, "<b>Fish & Chips</b>", ["<Di>"])
-    write_held(5, [("Its newest comment wasn't rescued.", 2, [1])])
+    write_held(5, [("Its newest comment wasn't rescued.", 2, [1])], "Story 5")
     expect run_index() == CommandResult {
       stdout: """
         4: <b>Fish & Chips</b>, by <Di> (complete)
@@ -2380,12 +2362,11 @@ test "an index finishes a withdrawal that was cut short, and doesn't list the st
 test "an index is refused for a folder that isn't an archive, or one that's in use" {
   with_stories([story_of(1)], () => {
     write_file("out/notes.txt", "Not an archive.\n")
-    expect run_index() == CommandResult { exit_code: 2, stderr: "serials: out isn't an archive\n" }
+    expect run_index() == refused_result("out isn't an archive")
 
     running = start_command(rescue_command())
     wait(500ms)
-    expect run_index()
-      == CommandResult { exit_code: 2, stderr: "serials: another run is using this archive\n" }
+    expect run_index() == refused_result("another run is using this archive")
     expect running.wait_for_exit(1m) == 0 and read_file("out/index.html") is none
   })
 }
@@ -2397,7 +2378,7 @@ test "an index keeps other runs out" {
     running = start_command("index out")
     wait(500ms)
     expect run_command(each("index out", "report out empty", rescue_command()))
-      == CommandResult { exit_code: 2, stderr: "serials: another run is using this archive\n" }
+      == refused_result("another run is using this archive")
     expect running.wait_for_exit(1m) == 0
   })
 }
@@ -2516,8 +2497,7 @@ fn disk_contents() -> (Map<Text, List<u8>>, Set<Text>) {
 
 fn expect_refusal(command: Str, folder: Str) {
   before = disk_contents()
-  expect run_command(command)
-    == CommandResult { exit_code: 2, stderr: "serials: {folder} isn't an archive\n" }
+  expect run_command(command) == refused_result("{folder} isn't an archive")
   expect disk_contents() == before and Peers.paths.is_empty()
 }
 
@@ -2526,7 +2506,7 @@ test "a web site with a folder named stories is refused, and left as it was" {
     write_file("list", "7\n")
     write_file("site/index.html", "<h1>My site</h1>\n")
     write_file("site/stories/7/draft.txt", "My only draft.\n")
-    rescue = "rescue site list --site {peer_address("site")} --stop-after 0s"
+    rescue = rescue_command("--stop-after 0s", archive: "site")
     expect_refusal(each("index site", "withdraw site 7", "report site list", rescue), "site")
   })
 }
@@ -2579,7 +2559,7 @@ test "whatever a folder has, it's used just if it's an archive, and is otherwise
     }
 
     command = match verb {
-      :rescue => "rescue out empty --site {peer_address("site")}"
+      :rescue => rescue_command(list: "empty")
       :report => "report out empty"
       :index => "index out"
       :withdraw => "withdraw out 7"
