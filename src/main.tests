@@ -1,163 +1,31 @@
 // These tests run the real main against a fake site, on a simulated disk, network and clock.
 import file_details
-import html
 import io
-import json { Json }
+import json
 import sim
 import system
 import server/scenarios {
-  CommandResult, FakeResponse, PeerRequest, Peers, becomes_true, main_host, peer_address,
-  power_loss, read_file, read_file_bytes, remove_file, run_command, set_disk_fault, set_peer,
-  start_command, wait, write_file,
+  CommandResult, FakeResponse, Peers, becomes_true, main_host, power_loss, read_file,
+  read_file_bytes, remove_file, run_command, set_disk_fault, set_peer, start_command, wait,
+  write_file,
 }
 import ./fake_site { Chapter, Edit, Story, story_of }
-
-with scenarios
-
-// An edit that story 1's author makes once the site has answered this many requests.
-data Planned { after: Int, change: Edit }
-
-// `paths` and `times` have every request so far. `broken` has the paths that are answered with 404.
-// `listings` has the chapters of each contents page that was served. Story 1's coauthor withdraws
-// once `withdraws_after` requests have been answered, and all of its chapters are listed once
-// `lists_all_after` have. `pages` has each request for a text or comments, with its `after`.
-shared type FakeSite {
-  stories: Map<Int, Story> = Map(),
-  paths: List<Text> = [],
-  times: List<Moment> = [],
-  pages: List<(Text, Int?)> = [],
-  broken: Set<Text> = Set(),
-  plan: List<Planned> = [],
-  listings: List<List<Chapter>> = [],
-  withdraws_after: Int? = none,
-  lists_all_after: Int? = none,
-  refusals: Map<Int, FakeResponse> = Map(),  // by the request's number, from 1
-  delay_ms: Int = 0,
+import ./scenes/archive_files {
+  FrontEntry, PublishedComment, autumn_line, disk_contents, edition_of, expect_partial_report,
+  front_page, has_copy, held_file, is_anywhere, is_up_to_date, partial_list, read_edition,
+  remove_held, shows_comment, stories_on_front_page, threads_in_edition, was_listed, winter_line,
+  write_held, write_story, write_winter_and_autumn,
+}
+import ./scenes/harness {
+  FakeSite, Planned, blank_caveat, comment_requests, cut_short, partial_result, refused_result,
+  rescue_command, run_index, run_rescue, run_timed, run_until_request, text_requests, with_stories,
+}
+import ./scenes/inputs {
+  AtOnce, EarlyRequest, Edits, RequestCount, Shapes, ThreadSize, ThreadSizes, Verb, plan_edits,
+  stories_of,
 }
 
-FakeSite is Peers {
-  fn respond(edit self, request: PeerRequest) -> FakeResponse {
-    for planned in @plan {
-      if planned.after == @paths.size { @stories[1].apply(planned.change) }
-    }
-
-    if @withdraws_after == @paths.size { @stories[1].coauthor_consents = false }
-    if @lists_all_after == @paths.size { @stories[1].unlisted = [] }
-
-    // A cached page could be older than the listing that was read before it.
-    expect request.header("cache-control") == "no-cache"
-
-    path = request.route[1..].join("/")
-    @paths.push(path)
-    @times.push(request.at)
-    if path.contains("chapters") { @pages.push((path, request.query.get("after")?.to_int())) }
-    if @refusals.get(@paths.size) is some(refusal) { return refusal }
-    if @broken.has(path) { return FakeResponse { status: 404 } }
-
-    id = request.route[2].to_int() else panic("a story's id is a number")
-    story = @stories.get(id) else return FakeResponse { status: 404 }
-    if request.route.size == 3 { @listings.push(story.chapters) }
-    FakeResponse { ..story.respond(request), delay_ms: @delay_ms }
-  }
-}
-
-with Peers = FakeSite {}
-
-// Puts these stories on the site and on the list, numbered from 1.
-fn with_stories(stories: [Story], scene: fn()) {
-  var list = ""
-  for index, story in stories {
-    Peers.stories[index + 1] = story
-    list.add("{index + 1}\n")
-  }
-
-  _ = peer_address("site")
-  scenarios.run(main, autostart: false, files: [("list", list), ("empty", "")], scene)
-}
-
-// The list named "empty" has no stories, so a rescue of it only reads those in the archive.
-fn rescue_command(options: Str = "", list: Str = "list", archive: Str = "out") -> Text {
-  "rescue {archive} {list} --site {peer_address("site")} {options}"
-}
-
-fn run_rescue(options: Str = "", list: Str = "list") -> CommandResult {
-  run_command(rescue_command(options, list))
-}
-
-// How a command ends if any story is partial or has a caveat.
-fn partial_result(lines: Str) -> CommandResult { CommandResult { exit_code: 1, stdout: lines } }
-
-// How a command ends if it can't start.
-fn refused_result(reason: Str) -> CommandResult {
-  CommandResult { exit_code: 2, stderr: "serials: {reason}\n" }
-}
-
-fn text_requests() -> List<Text> { Peers.paths.filter(path => path.count("/") == 3) }
-
-// These spell out edition.json as an importer would, and share nothing with the program's types.
-data PublishedStory { title: Text, authors: List<Text>, chapters: List<PublishedChapter> }
-data PublishedComment { id: Int, text: Text }
-
-data PublishedChapter {
-  id: Int,
-  revision: Int,
-  title: Text,
-  text: Text,
-  comments: List<PublishedComment>,
-}
-
-PublishedStory is Json
-
-// Reads the chapters of a story's edition, and checks its titles and that both authors are
-// credited.
-fn read_edition(story: Int) -> List<PublishedChapter>? {
-  published = json.decode<PublishedStory>(try read_file("out/stories/{story}/edition.json"))
-  expect published.title == "The Long Way" and published.authors == ["Ann", "Bo"]
-  for chapter in published.chapters { expect chapter.title == "Part {chapter.id}" }
-  published.chapters
-}
-
-// Returns the chapter as the fake site describes it, and checks that its text and comments are its
-// own.
-fn checked_chapter(published: PublishedChapter) -> Chapter {
-  chapter = Chapter {
-    id: published.id,
-    revision: published.revision,
-    comments: published.comments.size,
-  }
-
-  expect published.text == chapter.text()
-  for comment in published.comments { expect comment.text == chapter.comment_text(comment.id) }
-  chapter
-}
-
-// Returns a story's edition, and checks that no thread has a gap.
-fn edition_of(story: Int) -> List<Chapter>? {
-  chapters = try read_edition(story)
-  for chapter in chapters {
-    for index, comment in chapter.comments { expect comment.id == index + 1 }
-  }
-
-  chapters.map(chapter => checked_chapter(chapter))
-}
-
-// Returns the ids of each chapter's comments in story 1's edition, for threads that may have gaps.
-fn threads_in_edition() -> List<List<Int>> {
-  chapters = read_edition(1) else panic("it's complete")
-  for chapter in chapters { _ = checked_chapter(chapter) }
-  chapters.map(chapter => chapter.comments.map(comment => comment.id))
-}
-
-fn is_up_to_date(story: Int) -> Bool { edition_of(story) == Peers.stories[story].chapters }
-
-fn revisions(chapters: [Chapter]) -> List<(Int, Int)> {
-  chapters.map(chapter => (chapter.id, chapter.revision))
-}
-
-fn was_listed(edition: List<Chapter>?) -> Bool {
-  edition is some(chapters)
-    and Peers.listings.any(listed => revisions(listed) == revisions(chapters))
-}
+with scenarios, Peers = FakeSite {}
 
 // ## Stories that are left alone
 
@@ -334,17 +202,6 @@ test "a contents page from the past doesn't bring an old edition back" {
   })
 }
 
-type Gap = Int where 0 <= it <= 12
-type Edits = List<(Gap, Edit)> where it.size <= 12
-
-fn plan_edits(edits: Edits) {
-  var after = 0
-  for (gap, change) in edits {
-    after += gap
-    Peers.plan.push(Planned { after, change })
-  }
-}
-
 test "whatever the author does meanwhile, the edition is one that the site listed" (edits: Edits) {
   with_stories([story_of(5, comments: 3)], () => {
     plan_edits(edits)
@@ -367,9 +224,6 @@ test "whichever page fails, and whatever is edited next, there's a reason just i
     expect (run.exit_code == 0) == is_up_to_date(1)
   })
 }
-
-type ThreadSize = Int where 0 <= it <= 60
-type ThreadSizes = List<ThreadSize> where 1 <= it.size <= 3
 
 // That's all that an edit can waste, and all that can follow a withdrawal.
 test "whatever a story's shape, its contents are read every 16 pages" (
@@ -403,11 +257,8 @@ test "a text that a short contents page misfiled is fetched again once a fuller 
   })
 }
 
-fn held_file(name: Str) -> Text? { read_file("out/stories/1/held/{name}") }
-
 // For each chapter but the last, how many comments it has and whether it's left out at first.
 type Omissions = List<(ThreadSize, Bool)> where 1 <= it.size <= 4
-type RequestCount = Int where 0 <= it <= 60
 
 test "whichever chapters were left out, and whenever they're listed, each ends up with its own" (
   omissions: Omissions,
@@ -608,8 +459,6 @@ test "a correction that an earlier release began is finished" {
 
 // ## A site that's being switched off
 
-const cut_short = "(comments on chapter 1: the site lists newer ones than it gave)"
-
 test "a thread that ends before its listed comment doesn't replace the one that's held" {
   with_stories([story_of(1, comments: 5)], () => {
     expect run_rescue().exit_code == 0
@@ -632,10 +481,6 @@ test "a first rescue that gets fewer comments than are listed is partial" {
     expect run_rescue() == partial_result(expected)
     expect edition_of(1) is none and partial_list() == expected
   })
-}
-
-fn shows_comment(page: Str, number: Int) -> Bool {
-  read_file("out/stories/1/{page}")?.contains("comment {number} on 1") == true
 }
 
 test "one comment that the site lists but never serves doesn't cost a chapter the others" {
@@ -846,10 +691,6 @@ test "whichever comments the site has in each rescue, all stay as they were firs
 
 // ## Blank chapters
 
-fn blank_caveat(position: Int) -> Text {
-  ", but may be out of date (chapter {position}: the text is blank)"
-}
-
 test "a blank chapter has a caveat, and is mended once the site recovers" {
   with_stories([story_of(3)], () => {
     Peers.stories[1].wrong_texts[2] = ""
@@ -965,11 +806,6 @@ test "each blank text, and no other, is asked for once in each rescue and has a 
 
 const refusal_page = `{"authors": [{"name": "Bo", "consents": false}]}`
 
-// Whether any file on the disk, even a temporary one, is in the story's folder.
-fn has_copy(story: Int) -> Bool {
-  main_host().edit_disk(disk => disk.files.any((name, _) => name.contains("stories/{story}/")))
-}
-
 test "a withdrawal at any point stops the fetching within a batch, and leaves no copy" {
   with_stories([story_of(20)], () => {
     withdraws_after = each(0, 1, 10, 17, 18, 43)
@@ -1064,8 +900,6 @@ test "any other answer to the last reading changes nothing" {
 
 type Circumstance = new | up_to_date | off_the_list | partial | damaged | contradicted
 type Status = Int where 200 <= it <= 599 and it != 204 and it != 205 and it != 304
-type EarlyRequest = Int where 0 <= it <= 24
-type AtOnce = Int where 1 <= it <= 3
 
 // Leaves story 1 in this state for the next rescue, which has all of story 2 to fetch.
 fn arrange(circumstance: Circumstance) {
@@ -1180,8 +1014,6 @@ test "a rescue stops fetching once it can't tell whether the story has been with
 
 // ## The list of partial rescues
 
-fn partial_list() -> Text? { read_file("out/partial-rescues.txt") }
-
 test "the list has every story that's neither complete nor withdrawn" {
   withdrawn = Story { ..story_of(1), coauthor_consents: false }
   with_stories([story_of(3), story_of(1), withdrawn, story_of(1)], () => {
@@ -1276,38 +1108,6 @@ test "whichever files are deleted, a story with no listing says whether an editi
 
 // ## Reports on files that are written out here
 
-// Writes a story's held/. Each chapter has its text, its listed newest comment and its held ones.
-// The texts are at revision 1, whatever is listed.
-fn write_held(
-  story: Int,
-  chapters: [(Str, Int?, List<Int>)],
-  title: Str = "A Story",
-  authors: [Text] = ["Ann"],
-  listed_revision: Int = 1,
-) {
-  folder = "out/stories/{story}/held"
-  var entries = List<Text>()
-  for index, (text, last_comment, comment_ids) in chapters {
-    id = index + 1
-    var entry =
-      json.object().put("id", id).put("revision", listed_revision).put("title", "Part {id}")
-    if last_comment is some(newest) { entry = entry.put("last_comment", newest) }
-    entries.push(entry.finish())
-
-    held_text = json.object().put("chapter", id).put("revision", 1).put("text", text).finish()
-    write_file("{folder}/text-{id}.json", "\{\"text\":{held_text}\}")
-    comments = comment_ids.map(number => {
-      json.object().put("id", number).put("author", "Cy").put("text", "Comment {number}").finish()
-    })
-
-    thread = json.object().put("chapter", id).raw_list("comments", comments).finish()
-    write_file("{folder}/comments-{id}.json", "\{\"thread\":{thread}\}")
-  }
-
-  listing = json.object().put("version", 1).put("title", title).put("authors", authors)
-  write_file("{folder}/contents.json", listing.raw_list("chapters", entries).finish())
-}
-
 test "a report names each story's first blank chapter" {
   with_stories([], () => {
     write_file("list", "1\n")
@@ -1321,15 +1121,6 @@ test "a report names each story's first blank chapter" {
     expect run_command("report out list")
       == partial_result("1: complete, 3 chapters{blank_caveat(1)}\n2: complete, 1 chapter\n")
   })
-}
-
-fn remove_held(story: Int, names: [Str]) {
-  for name in names { remove_file("out/stories/{story}/held/{name}.json") }
-}
-
-fn expect_partial_report(lines: Str) {
-  expect run_command("report out list") == partial_result(lines)
-  expect partial_list() == lines
 }
 
 test "a chapter that lacks only its comments is counted, and named by its position" {
@@ -1440,12 +1231,6 @@ test "a deleted chapter's fragment leaves with the next complete edition" {
 
 // ## Against the clock
 
-// Requests are 10 s apart, so time is up between the one with this number and the next.
-fn run_until_request(number: Int, options: Str = "--parallel 1") -> CommandResult {
-  Peers.paths.clear()
-  run_rescue("--delay 10s --stop-after {10 * number - 5}s {options}")
-}
-
 test "--stop-after takes any length of time, and nothing else" {
   with_stories([story_of(1)], () => {
     refused = run_rescue("--stop-after {each("soon", "-1s", "10", "")}")
@@ -1514,13 +1299,6 @@ test "that time ran out is only given where there's no other reason" {
     expect run_until_request(2).stdout.ends_with("-40 (chapter 2: the site answered 404)\n")
   })
 }
-
-fn run_timed(options: Str = "--parallel 1") -> CommandResult {
-  Peers.paths.clear()
-  run_rescue("--delay 1ms --stop-after 72h {options}")
-}
-
-fn comment_requests() -> List<Text> { Peers.paths.filter(path => path.ends_with("/comments")) }
 
 test "a timed rescue doesn't ask for a thread that the listing says is empty" {
   with_stories([story_of(3)], () => {
@@ -1740,18 +1518,6 @@ test "a timed rescue doesn't spend its time on stories that aren't listed" {
 }
 
 // ## What every timed rescue has to keep to
-
-// For each story, how many comments each of its chapters has.
-type Shapes = List<ThreadSizes> where 1 <= it.size <= 3
-
-fn stories_of(shapes: [List<ThreadSize>]) -> List<Story> {
-  shapes.map(sizes => Story {
-    chapters: List.filled_by(sizes.size, index => Chapter {
-      id: index + 1,
-      comments: sizes[index],
-    }),
-  })
-}
 
 test "no comments are asked for until every story's turn at texts has ended" (
   shapes: Shapes,
@@ -2087,49 +1853,6 @@ test "a flaky site never gets a page misfiled" {
 
 // ## The front page
 
-// Short for `write_held`, for a story with no comments.
-fn write_story(
-  story: Int,
-  title: Str,
-  authors: [Text] = ["Ann"],
-  texts: [Str] = ["Words."],
-  listed_revision: Int = 1,
-) {
-  write_held(story, texts.map(text => (text, none, [])), title, authors, listed_revision)
-}
-
-fn run_index() -> CommandResult { run_command("index out") }
-
-// What a reader sees of one entry, and where its links lead.
-data FrontEntry { story: Int, text: Text = "", links: List<Text> = [] }
-
-fn front_page() -> List<FrontEntry> {
-  var entries = List<FrontEntry>()
-  for token in html.tokens(read_file("out/index.html") else panic("there's a front page")) {
-    if token is :start(tag) and tag.name == "article" {
-      story = tag.get("id")?.trim_prefix("story-").to_int() else panic("an entry has its number")
-      entries.push(FrontEntry { story })
-    }
-
-    edit entry = entries.last() else continue
-    if token is :text(text) { entry.text.add(text) }
-    if token is :start(tag) and tag.get("href") is some(link) { entry.links.push(link) }
-  }
-
-  entries.map(entry => FrontEntry { ..entry, text: entry.text.trim() })
-}
-
-fn stories_on_front_page() -> List<Int> { front_page().map(entry => entry.story) }
-
-fn write_winter_and_autumn() {
-  write_story(2, "Winter", ["Cy"], ["Snow fell.", "It lay."])
-  remove_held(2, ["text-2", "comments-2"])
-  write_story(7, "Autumn", ["Ann", "Bo"], ["\n  Leaves fell.  \nThen more."])
-}
-
-const autumn_line = "7: Autumn, by Ann, Bo (complete)\n"
-const winter_line = "2: Winter, by Cy (partial)\n"
-
 test "an index publishes and lists each story, and leaves the list of partial rescues alone" {
   with_stories([], () => {
     write_winter_and_autumn()
@@ -2385,11 +2108,6 @@ test "an index keeps other runs out" {
 
 // ## Withdrawals and the front page
 
-// Whether any file on the disk, even a temporary one, has these words.
-fn is_anywhere(words: Str) -> Bool {
-  main_host().edit_disk(disk => disk.files.any((_, bytes) => bytes.contains(words)))
-}
-
 test "a withdrawal takes its story off the front page, and brings nothing new onto it" {
   with_stories([story_of(1), story_of(1)], () => {
     expect run_rescue().exit_code == 0 and run_index().exit_code == 0
@@ -2490,11 +2208,6 @@ test "whatever fails in an index, its page is whole or absent, and a withdrawal 
 
 // ## Folders that aren't archives
 
-// Every file and folder on the disk.
-fn disk_contents() -> (Map<Text, List<u8>>, Set<Text>) {
-  main_host().edit_disk(disk => (disk.files, Set.of(disk.folders.keys())))
-}
-
 fn expect_refusal(command: Str, folder: Str) {
   before = disk_contents()
   expect run_command(command) == refused_result("{folder} isn't an archive")
@@ -2543,7 +2256,6 @@ table Content        | path: Str                     | is_story: Bool {
 }
 
 type Layout = List<Content> where it.size <= 4
-type Verb = rescue | report | index | withdraw
 
 test "whatever a folder has, it's used just if it's an archive, and is otherwise left as it was" (
   layout: Layout,
