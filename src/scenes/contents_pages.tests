@@ -4,7 +4,8 @@ import json
 import server/scenarios { CommandResult, Peers, write_file }
 import ../fake_site { Chapter, Edit, Story, story_of }
 import ./archive_files {
-  edition_of, expect_partial_report, held_file, is_up_to_date, threads_in_edition,
+  edition_of, expect_partial_report, held_file, is_up_to_date, threads_in_edition, remove_held,
+  write_held,
 }
 import ./harness { FakeSite, partial_result, run_rescue, run_timed, text_requests, with_stories }
 import ./inputs { EarlyRequest, RequestCount, ThreadSize, stories_of }
@@ -131,6 +132,29 @@ test "a correction that an earlier release began is finished" {
     listing = held_file("contents.json") else panic("it was rescued")
     write_file("out/stories/1/held/correction.json", "\{\"contents\":{listing},\"misfiled\":[2]\}")
     expect_partial_report("1: partial, 1 of 2 chapters, missing 2\n")
+  })
+}
+
+test "a report finishes a correction that was cut short, with the comments that it keeps" {
+  with_stories([], () => {
+    write_file("list", "1\n")
+    write_held(1, [("One.", none, []), ("Two.", 9, [9]), ("Two.", 3, [1, 2, 9])])
+    fuller = held_file("contents.json") else panic("it was just written")
+    write_held(1, [("One.", none, [])])
+    remove_held(1, ["text-2", "comments-2"])
+
+    comments = [1, 2].map(id => "\{\"id\":{id},\"author\":\"Cy\",\"text\":\"Comment {id}\"\}")
+    kept = `{"thread":{"chapter":3,"comments":[` + comments.join(",") + "]}}"
+    write_file(
+      "out/stories/1/held/correction.json",
+      "\{\"contents\":{fuller},\"misfiled\":[3],\"kept\":[{kept}]\}",
+    )
+
+    expect_partial_report(
+      "1: partial, 1 of 3 chapters, missing 2-3 "
+        + "(comments on chapter 3: the newest weren't rescued)\n"
+    )
+    expect held_file("comments-3.json") == kept and held_file("correction.json") is none
   })
 }
 

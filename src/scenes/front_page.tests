@@ -2,8 +2,8 @@
 import server/scenarios { CommandResult, Peers, read_file, remove_file, run_command, write_file }
 import ../fake_site { Story, story_of }
 import ./archive_files {
-  FrontEntry, autumn_line, front_page, is_anywhere, partial_list, remove_held,
-  stories_on_front_page, winter_line, write_held, write_story, write_winter_and_autumn,
+  FrontEntry, autumn_line, front_page, held_file, is_anywhere, partial_list, remove_held,
+  stories_on_front_page, held_file, winter_line, write_held, write_story, write_winter_and_autumn,
 }
 import ./harness { FakeSite, partial_result, run_index, run_rescue, with_stories }
 
@@ -92,6 +92,32 @@ test "an index is sorted by title, and then by number" {
 
         """,
     }
+  })
+}
+
+test "an index prints an empty title as it is, and a line break as U+FFFD" {
+  with_stories([], () => {
+    write_story(1, "Two\nlines")
+    write_story(2, "Gone")
+    write_story(3, "")
+    write_file("out/withdrawn/2", "")
+    expect run_index() == CommandResult {
+      stdout: "3: , by Ann (complete)\n1: Two\u{fffd}lines, by Ann (complete)\n",
+    }
+
+    expect run_command("withdraw out 2")
+      == CommandResult { stdout: "2: withdrawn, there was no copy\n" }
+  })
+}
+
+test "an opening doesn't come from a backup that the index has just removed from held/" {
+  with_stories([], () => {
+    write_story(1, "Spring", texts: ["Old words."])
+    backup = held_file("text-1.json") else panic("it was just written")
+    write_story(1, "Spring", texts: ["New words."])
+    write_file("out/stories/1/held/text-1.old.json", backup)
+    expect run_index().exit_code == 0 and held_file("text-1.old.json") is none
+    expect front_page()[0].text.ends_with("New words.")
   })
 }
 

@@ -38,6 +38,20 @@ test "a story with a damaged file is listed, and doesn't stop the others" {
   })
 }
 
+test "a report goes by the list's order, and then by the other stories' numbers" {
+  with_stories([], () => {
+    write_file("list", "\u{feff}012 # Ann\r\n\r\n  3\n12\n")
+    for story in [12, 10, 9] { write_held(story, [("Words.", none, [])]) }
+    expect run_command("report out list") == partial_result("""
+      12: complete, 1 chapter
+      3: partial, nothing rescued
+      9: complete, 1 chapter
+      10: complete, 1 chapter
+
+      """)
+  })
+}
+
 // ## A partial story's line
 
 test "a chapter that lacks only its comments is counted, and named by its position" {
@@ -114,6 +128,19 @@ test "a report has no caveat for a thread that goes further than its listing" {
     write_file("list", "1\n")
     write_held(1, [("One.", 2, [1, 2, 3]), ("Two.", none, [4])])
     expect run_command("report out list") == CommandResult { stdout: "1: complete, 2 chapters\n" }
+  })
+}
+
+test "a thread is judged before it takes in a fragment that an earlier release left beside it" {
+  with_stories([], () => {
+    write_held(1, [("One.", 2, [1])])
+    write_file(
+      "out/stories/1/held/fragment-1.json",
+      `{"fragment":{"chapter":1,"comments":[{"id":2,"author":"Cy","text":"Comment 2"}]}}`,
+    )
+
+    expect run_command("report out empty").stdout.ends_with("the newest weren't rescued)\n")
+    expect run_command("report out empty") == CommandResult { stdout: "1: complete, 1 chapter\n" }
   })
 }
 

@@ -12,8 +12,8 @@ import ./archive_files {
   partial_list, stories_on_front_page, write_story, write_winter_and_autumn,
 }
 import ./harness {
-  FakeSite, Planned, comment_requests, refused_result, rescue_command, run_index, run_rescue,
-  run_until_request, with_stories,
+  FakeSite, Planned, comment_requests, partial_result, refused_result, rescue_command, run_index,
+  run_rescue, run_until_request, with_stories,
 }
 import ./inputs { AtOnce, EarlyRequest, RequestCount, Verb }
 
@@ -199,6 +199,19 @@ test "a volunteer can withdraw a story after the site has closed" {
     expect run_command("withdraw out 1")
       == CommandResult { stdout: "1: withdrawn, there was no copy\n" }
     expect run_command("withdraw elsewhere 2") == refused_result("elsewhere isn't an archive")
+  })
+}
+
+test "a story that has no copy yet can be withdrawn, and then costs no request" {
+  with_stories([], () => {
+    write_file("list", "5\n")
+    write_file("out/notes.txt", "A volunteer's own.\n")
+    expect run_rescue("--parallel 1 --stop-after 0s")
+      == partial_result("5: partial, nothing rescued (time ran out)\n")
+    expect run_command("withdraw out 5")
+      == CommandResult { stdout: "5: withdrawn, there was no copy\n" }
+    expect run_rescue() == CommandResult { stdout: "5: withdrawn, no copy kept\n" }
+    expect Peers.paths.is_empty()
   })
 }
 
