@@ -7,9 +7,10 @@ import ./baseline { Baseline }
 import ./edition
 import ./holdings { Holdings, Part, Want, is_comments_on }
 import ./site { Rest, Site, Stretch, Trouble }
-import ./story { ChapterId, Comment, Contents, Entry, Position, StoryId, Withdrawn, only_adds }
+import ./story { ChapterId, Comment, Contents, Position, StoryId, Withdrawn, newest_id, only_adds }
 import ./traffic { Traffic }
 import ./turn { Turn }
+import ./wholeness { is_safe_to_keep, why_unfinished }
 
 // This counts pages, so a long thread takes several rounds. A larger batch reads the contents less
 // often, but loses more to an edit, and is slower to notice a withdrawal.
@@ -60,7 +61,7 @@ fn Progress.comments_begun(self) -> Int { @begun.map((_, comments) => comments.s
 // Returns the id after which the chapter's comments are to be asked for.
 fn Progress.thread_start(self, chapter: ChapterId, held: Holdings) -> Int {
   if @begun.get(chapter)?.last() is some(newest) { return newest.id }
-  if @turn.is_timed() { held.comments_on(chapter).last()?.id else 0 } else { 0 }
+  if @turn.is_timed() { newest_id(held.comments_on(chapter)) } else { 0 }
 }
 
 // The piece, after the comments that earlier rounds fetched of the same chapter.
@@ -381,11 +382,7 @@ fn keep_page(
 
   claim before Archive.save_piece(_, _, piece) {
     if piece is :thread(thread) {
-      (old held).is_safe_to_keep(
-        thread,
-        before.chapters[position - 1],
-        after.chapters[position - 1],
-      )
+      is_safe_to_keep(old held, thread, before.chapters[position - 1], after.chapters[position - 1])
         or ((old held).threads.get(thread.chapter) is some(rescued)
           and every each in rescued { thread.comments.has(each) })
     }
@@ -439,27 +436,6 @@ fn keep_page(
 
   archive.save_piece(story, piece)
   held.add(piece)
-}
-
-// Returns none if a thread that has stopped coming can be taken as its chapter's whole thread.
-fn why_unfinished(
-  held: Holdings,
-  thread: Thread,
-  rest: Rest,
-  was: Entry,
-  now: Entry,
-  carries_on: Bool,
-) -> Text? {
-  if rest is :failed(trouble) { return trouble.reason }
-
-  // One that carries on has come as far as the held comments, even if it has none of its own.
-  so_far = if carries_on { held.merge(thread) } else { thread }
-  if held.is_cut_short(so_far, was, now) { return "the site lists newer ones than it gave" }
-  if held.is_switched_off(thread, now) {
-    return "the site has none now, so the saved ones are kept"
-  }
-
-  none
 }
 
 spec fn was_served(story: StoryId, position: Position, page: Page, rest: Rest) -> Bool {

@@ -1,7 +1,7 @@
 // All that has been rescued of one story. It's kept by chapter and never by position, so
 // realigning it with a new listing is only a matter of looking each entry up.
 import ./alignment { ChapterText, Piece, Thread }
-import ./story { ChapterId, Comment, Contents, Entry, Position }
+import ./story { ChapterId, Comment, Contents, Entry, Position, newest_id }
 
 pub type Holdings {
   pub readonly texts: Map<ChapterId, ChapterText> = Map(),
@@ -179,8 +179,7 @@ pub fn Holdings.blank_texts(self) -> Set<Part> {
 
 // Whether the chapter's whole thread is held, and its entry names no newer comment.
 pub fn Holdings.has_newest_comment(self, entry: Entry) -> Bool {
-  @threads.get(entry.id) is some(comments)
-    and (comments.last()?.id else 0) >= (entry.last_comment else 0)
+  @threads.get(entry.id) is some(comments) and newest_id(comments) >= entry.newest_id()
 }
 
 pub spec fn Holdings.has(self, part: Part) -> Bool {
@@ -194,47 +193,12 @@ pub spec fn Holdings.has(self, part: Part) -> Bool {
 pub fn Holdings.has_listed(self, part: Part, contents: Contents) -> Bool {
   claim if result { @has(part) }
 
-  contents.chapters.any(entry => match part {
-    :text(id, revision) => id == entry.id and revision == entry.revision and @has_text(entry)
-    :thread(id) => id == entry.id and @has_newest_comment(entry)
-  })
-}
-
-// Whether a fetched thread ends too soon, as it may on a site that's being switched off. `was` and
-// `now` are its chapter's entries from before and after the fetch. It needn't have a comment that
-// was posted meanwhile, or one that has since been deleted.
-pub fn Holdings.is_cut_short(self, thread: Thread, was: Entry, now: Entry) -> Bool {
-  // A thread that ends where the site says that it does is always accepted.
-  claim if thread.comments.last()?.id == now.last_comment { not result }
-  claim if not result { @is_safe_to_keep(thread, was, now) }
-
-  known = max(was.last_comment else 0, @comments_on(thread.chapter).last()?.id else 0)
-  (thread.comments.last()?.id else 0) < min(known, now.last_comment else 0)
-}
-
-// Whether a fetched thread falls short of the held comments, on a site that now has none for the
-// chapter. That may have begun between two of the thread's pages.
-pub fn Holdings.is_switched_off(self, thread: Thread, now: Entry) -> Bool {
-  rescued = @comments_on(thread.chapter).last() else return false
-  newest = thread.comments.last() else return (now.last_comment else 0) <= 0
-  now.last_comment is none and newest.id < rescued.id
-}
-
-// The thread gets as far as one of the two listings says that it should. And if it ends before the
-// held one, the site no longer lists the later comments.
-pub spec fn Holdings.is_safe_to_keep(self, thread: Thread, was: Entry, now: Entry) -> Bool {
-  held_last = @threads.get(thread.chapter)?.last()?.id
-  reaches(thread, now.last_comment)
-    or (reaches(thread, was.last_comment) and reaches(thread, held_last))
-}
-
-// The site's comment ids are above 0.
-spec fn reaches(thread: Thread, comment: Int?) -> Bool {
-  if comment is some(id) and id > 0 {
-    any each in thread.comments { each.id >= id }
-  } else {
-    true
-  }
+  contents.chapters.any(
+    entry => part.is_of(entry) and match part {
+      :text(_, _) => @has_text(entry)
+      :thread(_) => @has_newest_comment(entry)
+    }
+  )
 }
 
 // Returns what is missing or out of date by this listing, in the order of its chapters. A thread

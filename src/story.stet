@@ -32,6 +32,12 @@ pub Comment is Json
 
 pub fn parse_id(text: Str) -> StoryId? { text.parse_digits(10).map(number => StoryId(number)) }
 
+// The site's comment ids start above 0, so in these two, 0 stands for no comment and is older than
+// any. A thread's comments are in the order of their ids.
+pub fn newest_id(comments: [Comment]) -> Int { comments.last()?.id else 0 }
+
+pub fn Entry.newest_id(self) -> Int { @last_comment else 0 }
+
 fn has_distinct_ids(chapters: [Entry]) -> Bool {
   Set.of(chapters.map(entry => entry.id)).size == chapters.size
 }
