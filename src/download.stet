@@ -6,6 +6,7 @@ import ./archive { Archive, Saved }
 import ./baseline { Baseline }
 import ./edition
 import ./holdings { Holdings, Part, Want, is_comments_on }
+import ./patience { Backlog, Patience }
 import ./site { Rest, Site, Stretch, Trouble }
 import ./story { ChapterId, Comment, Contents, Position, StoryId, Withdrawn, newest_id, only_adds }
 import ./traffic { Traffic }
@@ -29,7 +30,7 @@ pub type Progress {
   needs_second_turn: Bool = false,
 
   batch_size: Int = max_batch_size,
-  setbacks: Int = 0,
+  patience: Patience,
 
   // Parts that aren't asked for again in this run: those that the site can't give, and threads that
   // were fetched, since readers may never stop commenting.
@@ -46,7 +47,9 @@ pub type Progress {
   again: Set<Part> = Set(),
 }
 
-pub fn Progress.new(turn: Turn) -> Progress { Progress { turn } }
+pub fn Progress.new(turn: Turn, patience: Int) -> Progress {
+  Progress { turn, patience: Patience.new(patience) }
+}
 
 pub fn Progress.has_turn_left(self) -> Bool { @needs_second_turn and not @turn.is_time_up() }
 
@@ -54,9 +57,14 @@ pub fn Progress.begin_second_turn(edit self) {
   :first(deadline) = @turn else panic("only a first turn has a second")
   @turn = :second(deadline)
   @needs_second_turn = false
+  @patience.begin_second_turn()
 }
 
-fn Progress.comments_begun(self) -> Int { @begun.map((_, comments) => comments.size).sum() }
+// Fails with Trouble once too many batches have got the story no closer to complete.
+fn Progress.check_patience(edit self, due: [Want]) {
+  comments_begun = @begun.map((_, comments) => comments.size).sum()
+  @patience.check(Backlog { parts_due: due.size, comments_begun })
+}
 
 // Returns the id after which the chapter's comments are to be asked for.
 fn Progress.thread_start(self, chapter: ChapterId, held: Holdings) -> Int {
@@ -144,16 +152,9 @@ fn Progress.check_nothing_lacks(self, held: Holdings, contents: Contents) {
 }
 
 // Fails with Trouble if the site left anything missing or out of date. All that was rescued
-// until then is saved. `patience` is how many rounds may get the story no closer to complete.
-// No round begins once time is up. What a first turn leaves for the second is reported as lacking
-// for want of time, since there may be no time for that turn.
-pub fn update(
-  site: Site,
-  archive: Archive,
-  story: StoryId,
-  patience: Int,
-  edit progress: Progress,
-) {
+// until then is saved. No round begins once time is up. What a first turn leaves for the second is
+// reported as lacking for want of time, since there may be no time for that turn.
+pub fn update(site: Site, archive: Archive, story: StoryId, edit progress: Progress) {
   // No earlier turn has fetched a thread, so all that it settled had trouble.
   require progress.settled.all(part => progress.troubles.has(part))
 
@@ -211,7 +212,6 @@ pub fn update(
   if progress.turn is not :second(_) { progress.again = saved.held.blank_texts() }
   keep_listing(archive, story, before, edit saved, edit progress)
 
-  var wanted_before: Int? = none, begun_before = 0
   loop {
     invariant progress.is_honest(saved.held)
     invariant progress.turn == (old progress).turn
@@ -225,15 +225,8 @@ pub fn update(
       break
     }
 
-    begun = progress.comments_begun()
-    if wanted_before is some(count) and due.size >= count and begun <= begun_before {
-      progress.setbacks += 1
-    }
-
-    if progress.setbacks > patience { fail Trouble { reason: "the story keeps changing" } }
+    progress.check_patience(due)
     if progress.turn.is_time_up() { break }
-    wanted_before = due.size
-    begun_before = begun
 
     batch = due.first_items(progress.batch_size)
     before = run_round(site, archive, story, before, batch, edit saved, edit progress)

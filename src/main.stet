@@ -303,9 +303,7 @@ fn rescue_list(folder: Path, list: cli.File, options: Fetching) -> u8 {
           Visit { outcome: rescue.check_consent(source, destination, story) }
         }
       },
-      (earlier, progress) => rescue.resume_story(
-        source, destination, earlier, options.patience, progress,
-      ),
+      (earlier, progress) => rescue.resume_story(source, destination, earlier, progress),
       earlier => rescue.check_consent_again(source, destination, earlier),
     )
   }

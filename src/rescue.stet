@@ -27,10 +27,10 @@ pub fn rescue_story(
   claim is_published_if_complete(story, result.outcome)
   claim before Archive.withdraw(_, removed) { is_known_withdrawn(removed) }
   claim result.outcome.story == story
-  claim before download.update(_, _, _, _, progress) { progress.turn == turn }
+  claim before download.update(_, _, _, progress) { progress.turn == turn }
 
-  var progress = Progress.new(turn)
-  outcome = take_turn(site, archive, story, patience, edit progress)
+  var progress = Progress.new(turn, patience)
+  outcome = take_turn(site, archive, story, edit progress)
   can_go_on = outcome.state is :complete(_) | :partial(_, _, _) and progress.has_turn_left()
   Visit { outcome, paused: if can_go_on { progress } else { none } }
 }
@@ -40,7 +40,6 @@ pub fn resume_story(
   site: Site,
   archive: Archive,
   earlier: Outcome,
-  patience: Int,
   take progress: Progress,
 ) -> Outcome {
   require earlier.state is not :withdrawn
@@ -52,19 +51,13 @@ pub fn resume_story(
   if progress.turn.is_time_up() { return conclude(archive, earlier.story, () => earlier) }
 
   progress.begin_second_turn()
-  take_turn(site, archive, earlier.story, patience, edit progress)
+  take_turn(site, archive, earlier.story, edit progress)
 }
 
-fn take_turn(
-  site: Site,
-  archive: Archive,
-  story: StoryId,
-  patience: Int,
-  edit progress: Progress,
-) -> Outcome {
+fn take_turn(site: Site, archive: Archive, story: StoryId, edit progress: Progress) -> Outcome {
   claim honors_withdrawal(story, result)
   claim is_published_if_complete(story, result)
-  claim before download.update(_, _, _, _, _) { Archive.is_withdrawn(story: story) returned false }
+  claim before download.update(_, _, _, _) { Archive.is_withdrawn(story: story) returned false }
 
   // What's published is read from the archive after the download has ended. The download is
   // only skipped for a story that has no copy when time is up.
@@ -84,7 +77,7 @@ fn take_turn(
     trouble = fetch_unless_withdrawn(archive, story, () => {
       // A copy's authors can withdraw however late it is, so its contents are still read.
       if progress.turn.is_time_up() and not archive.has_copy(story) { fail download.time_ran_out }
-      download.update(site, archive, story, patience, edit progress)
+      download.update(site, archive, story, edit progress)
     })
 
     Outcome { ..publish(archive, story, progress.has_turn_left()), trouble }
