@@ -42,9 +42,12 @@ pub type Progress {
   // The comments so far of each thread that has more pages to come.
   begun: Map<ChapterId, List<Comment>> = Map(),
 
-  // Parts that are asked for even if they're held: texts that an earlier run found blank, and
-  // threads that have begun, whose new comments would be lost if the site stopped listing them.
-  again: Set<Part> = Set(),
+  // Texts that an earlier run found blank, until this one has asked for them again.
+  blank_texts: Set<Part> = Set(),
+
+  // Threads that have taken more than one round. They stay wanted whatever the listing says, since
+  // their new comments would be lost if the site stopped listing them.
+  long_threads: Set<ChapterId> = Set(),
 }
 
 pub fn Progress.new(turn: Turn, patience: Int) -> Progress {
@@ -136,7 +139,7 @@ spec fn Progress.is_honest(self, held: Holdings) -> Bool {
 
 // Returns what's still to be fetched in this run.
 fn Progress.wants(self, held: Holdings, contents: Contents) -> List<Want> {
-  held.wants(contents, @again).filter(want => not @settled.has(want.part))
+  held.wants(contents, @blank_texts, @long_threads).filter(want => not @settled.has(want.part))
 }
 
 // Fails unless all that the listing names is held. What was never asked for lacks for want of time.
@@ -209,7 +212,7 @@ pub fn update(site: Site, archive: Archive, story: StoryId, edit progress: Progr
   // The site is asked before the archive is read, so that a damaged file can't hide a withdrawal.
   var before = read_listing(site, story)
   var saved = load_for_download(archive, story)
-  if progress.turn is not :second(_) { progress.again = saved.held.blank_texts() }
+  if progress.turn is not :second(_) { progress.blank_texts = saved.held.blank_texts() }
   keep_listing(archive, story, before, edit saved, edit progress)
 
   loop {
@@ -403,7 +406,7 @@ fn keep_page(
   var piece = alignment.identify(before, after, position, page) else return
   if piece is :text(text) {
     part = Part.text(text.chapter, text.revision)
-    _ = progress.again.swap_remove(part)
+    _ = progress.blank_texts.swap_remove(part)
     if held.would_blank_out(text) {
       return progress.give_up(part, Trouble { reason: "chapter {position}: the text is blank" })
     }
@@ -413,7 +416,7 @@ fn keep_page(
     thread.comments = (progress.begun.swap_remove(thread.chapter) else []) + thread.comments
     (was, now) = (before.chapters[position - 1], after.chapters[position - 1])
     if rest is :more {
-      progress.again.add(:thread(thread.chapter))
+      progress.long_threads.add(thread.chapter)
       progress.begun.put(thread.chapter, thread.comments)
       if not progress.turn.is_timed() { return }
       piece = held.salvage(thread) else return

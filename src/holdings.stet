@@ -201,18 +201,21 @@ pub fn Holdings.has_listed(self, part: Part, contents: Contents) -> Bool {
   )
 }
 
-// Returns what is missing or out of date by this listing, in the order of its chapters. A thread
-// or a blank text that's in `again` is wanted even though it's held.
-pub fn Holdings.wants(self, contents: Contents, again: Set<Part> = Set()) -> List<Want> {
+// Returns what is missing or out of date by this listing, in the order of its chapters. These blank
+// texts, and these chapters' threads, are wanted even though they're held.
+pub fn Holdings.wants(
+  self,
+  contents: Contents,
+  blank_texts: Set<Part> = Set(),
+  threads: Set<ChapterId> = Set(),
+) -> List<Want> {
   // Unless it's blank, a text that's held is never asked for again, wherever its chapter has moved.
   claim every want in result { @is_worth_fetching(want.part) }
   claim every want in result { want.is_listed_in(contents) }
 
   // Nor is a whole thread, unless the listing names a newer comment than it has.
   claim every want in result {
-    if want.part is :thread(id)
-        and @threads.get(id) is some(comments)
-        and not again.has(want.part) {
+    if want.part is :thread(id) and @threads.get(id) is some(comments) and not threads.has(id) {
       (comments.last()?.id else 0) < (contents.chapters[want.position - 1].last_comment else 0)
     }
   }
@@ -224,11 +227,11 @@ pub fn Holdings.wants(self, contents: Contents, again: Set<Part> = Set()) -> Lis
   for index, entry in contents.chapters {
     position = index + 1
     text = Part.text(entry.id, entry.revision)
-    if not @has_text(entry) or (again.has(text) and @has_blank_text(entry)) {
+    if not @has_text(entry) or (blank_texts.has(text) and @has_blank_text(entry)) {
       wants.push(Want { position, part: text })
     }
 
-    if not @has_newest_comment(entry) or again.has(:thread(entry.id)) {
+    if not @has_newest_comment(entry) or threads.has(entry.id) {
       wants.push(Want { position, part: :thread(entry.id) })
     }
   }
