@@ -6,153 +6,14 @@ import ./archive { Archive, Saved }
 import ./baseline { Baseline }
 import ./edition
 import ./holdings { Holdings, Part, Want, is_comments_on }
-import ./patience { Backlog, Patience }
+import ./progress { Progress }
 import ./site { Rest, Site, Stretch, Trouble }
 import ./story { ChapterId, Comment, Contents, Position, StoryId, Withdrawn, newest_id, only_adds }
 import ./traffic { Traffic }
 import ./turn { Turn }
 import ./wholeness { is_safe_to_keep, why_unfinished }
 
-// This counts pages, so a long thread takes several rounds. A larger batch reads the contents less
-// often, but loses more to an edit, and is slower to notice a withdrawal.
-const max_batch_size = 16
-
-pub const time_ran_out = Trouble { reason: "time ran out" }
-
 type Fetched = page(Page, Rest) | failed(Trouble)
-
-// What one run remembers about a story between rounds, and between turns.
-pub type Progress {
-  // In a timed turn, threads carry on from the held comments, and are saved a round at a time.
-  pub readonly turn: Turn,
-
-  // Whether a first turn ran its course, and left comments to fetch.
-  needs_second_turn: Bool = false,
-
-  batch_size: Int = max_batch_size,
-  patience: Patience,
-
-  // Parts that aren't asked for again in this run: those that the site can't give, and threads that
-  // were fetched, since readers may never stop commenting.
-  settled: Set<Part> = Set(),
-
-  // Why each part was given up on, in the order that they were.
-  troubles: Map<Part, Trouble> = Map(),
-
-  // The comments so far of each thread that has more pages to come.
-  begun: Map<ChapterId, List<Comment>> = Map(),
-
-  // Texts that an earlier run found blank, until this one has asked for them again.
-  blank_texts: Set<Part> = Set(),
-
-  // Threads that have taken more than one round. They stay wanted whatever the listing says, since
-  // their new comments would be lost if the site stopped listing them.
-  long_threads: Set<ChapterId> = Set(),
-}
-
-pub fn Progress.new(turn: Turn, patience: Int) -> Progress {
-  Progress { turn, patience: Patience.new(patience) }
-}
-
-pub fn Progress.has_turn_left(self) -> Bool { @needs_second_turn and not @turn.is_time_up() }
-
-pub fn Progress.begin_second_turn(edit self) {
-  :first(deadline) = @turn else panic("only a first turn has a second")
-  @turn = :second(deadline)
-  @needs_second_turn = false
-  @patience.begin_second_turn()
-}
-
-// Fails with Trouble once too many batches have got the story no closer to complete.
-fn Progress.check_patience(edit self, due: [Want]) {
-  comments_begun = @begun.map((_, comments) => comments.size).sum()
-  @patience.check(Backlog { parts_due: due.size, comments_begun })
-}
-
-// Returns the id after which the chapter's comments are to be asked for.
-fn Progress.thread_start(self, chapter: ChapterId, held: Holdings) -> Int {
-  if @begun.get(chapter)?.last() is some(newest) { return newest.id }
-  if @turn.is_timed() { newest_id(held.comments_on(chapter)) } else { 0 }
-}
-
-// The piece, after the comments that earlier rounds fetched of the same chapter.
-spec fn Progress.joined(self, piece: Piece) -> Piece {
-  match piece {
-    :text(_) | :fragment(_) => piece
-    :thread(thread) =>
-      :thread(Thread { ..thread, comments: (@begun.get(thread.chapter) else []) + thread.comments })
-  }
-}
-
-fn Progress.give_up(edit self, part: Part, take trouble: Trouble) {
-  @settled.add(part)
-  @troubles.put(part, trouble)
-}
-
-// Trouble doesn't count if its part turns out to be held as the last listing has it, or has
-// since been revised or deleted.
-fn Progress.first_trouble(self, held: Holdings, contents: Contents) -> Trouble? {
-  claim if result is none and @is_honest(held) {
-    every entry in contents.chapters {
-      every part in @settled {
-        if part.is_of(entry) { held.has(part) }
-      }
-    }
-  }
-
-  // A reason is always about a part that the listing still has, and that isn't held as it says.
-  claim if result is some(reason) {
-    any part, trouble in @troubles {
-      trouble == reason
-        and any entry in contents.chapters { part.is_of(entry) }
-        and not held.has_listed(part, contents)
-    }
-  }
-
-  for part, trouble in @troubles {
-    if not contents.chapters.any(entry => part.is_of(entry)) { continue }
-    if not held.has_listed(part, contents) { return trouble }
-  }
-
-  none
-}
-
-// Starts these chapters afresh.
-fn Progress.forget(edit self, chapters: Set<ChapterId>) {
-  claim every part in @settled {
-    (old @settled).has(part)
-      and not chapters.has(part.chapter())
-      and @troubles.has(part) == (old @troubles).has(part)
-  }
-
-  @settled.retain(part => not chapters.has(part.chapter()))
-  @troubles.retain((part, _) => not chapters.has(part.chapter()))
-  @begun.retain((id, _) => not chapters.has(id))
-}
-
-// Nothing is given up on silently: each part that's settled has trouble to report, or is held.
-spec fn Progress.is_honest(self, held: Holdings) -> Bool {
-  every part in @settled {
-    @troubles.has(part) or (part is :thread(id) and held.threads.has(id))
-  }
-}
-
-// Returns what's still to be fetched in this run.
-fn Progress.wants(self, held: Holdings, contents: Contents) -> List<Want> {
-  held.wants(contents, @blank_texts, @long_threads).filter(want => not @settled.has(want.part))
-}
-
-// Fails unless all that the listing names is held. What was never asked for lacks for want of time.
-fn Progress.check_nothing_lacks(self, held: Holdings, contents: Contents) {
-  claim if succeeds and @is_honest(held) {
-    every entry in contents.chapters { edition.is_held(entry, held) }
-  }
-
-  if @first_trouble(held, contents) is some(trouble) { fail trouble }
-  if @wants(held, contents).any(want => not held.has_listed(want.part, contents)) {
-    fail time_ran_out
-  }
-}
 
 // Fails with Trouble if the site left anything missing or out of date. All that was rescued
 // until then is saved. No round begins once time is up. What a first turn leaves for the second is
@@ -212,7 +73,7 @@ pub fn update(site: Site, archive: Archive, story: StoryId, edit progress: Progr
   // The site is asked before the archive is read, so that a damaged file can't hide a withdrawal.
   var before = read_listing(site, story)
   var saved = load_for_download(archive, story)
-  if progress.turn is not :second(_) { progress.blank_texts = saved.held.blank_texts() }
+  progress.note_blank_texts(saved.held)
   keep_listing(archive, story, before, edit saved, edit progress)
 
   loop {
@@ -224,7 +85,7 @@ pub fn update(site: Site, archive: Archive, story: StoryId, edit progress: Progr
     wants = progress.wants(saved.held, before)
     due = progress.turn.pick(wants)
     if due.is_empty() {
-      progress.needs_second_turn = not wants.is_empty()
+      progress.end_turn(left_over: wants)
       break
     }
 
@@ -336,13 +197,7 @@ fn run_round(
     }
   }
 
-  // A small batch can fit between the edits of a busy author.
-  progress.batch_size = if after.version == before.version {
-    min(progress.batch_size * 2, max_batch_size)
-  } else {
-    max(batch.size * pages_each / 2, 1)
-  }
-
+  progress.resize_batch(batch.size * pages_each, was_edited: after.version != before.version)
   after
 }
 
@@ -406,18 +261,17 @@ fn keep_page(
   var piece = alignment.identify(before, after, position, page) else return
   if piece is :text(text) {
     part = Part.text(text.chapter, text.revision)
-    _ = progress.blank_texts.swap_remove(part)
+    progress.note_text_came(part)
     if held.would_blank_out(text) {
       return progress.give_up(part, Trouble { reason: "chapter {position}: the text is blank" })
     }
   }
 
   if edit piece is :thread(thread) {
-    thread.comments = (progress.begun.swap_remove(thread.chapter) else []) + thread.comments
+    thread = progress.join(thread)
     (was, now) = (before.chapters[position - 1], after.chapters[position - 1])
     if rest is :more {
-      progress.long_threads.add(thread.chapter)
-      progress.begun.put(thread.chapter, thread.comments)
+      progress.set_aside(thread)
       if not progress.turn.is_timed() { return }
       piece = held.salvage(thread) else return
     } else if why_unfinished(held, thread, rest, was, now, progress.turn.is_timed()) is some(why) {
@@ -425,7 +279,7 @@ fn keep_page(
       progress.give_up(:thread(thread.chapter), Trouble { reason })
       piece = held.salvage(thread) else return
     } else {
-      progress.settled.add(:thread(thread.chapter))
+      progress.finish_thread(thread.chapter)
       thread = held.merge(thread)
     }
   }

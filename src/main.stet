@@ -15,8 +15,9 @@ import tasks
 import web
 import ./archive { Archive, DiskError, LinkLeft }
 import ./catalog { Card }
-import ./download { Progress }
+import ./download
 import ./outcome { Outcome }
+import ./progress { Progress }
 import ./rescue { Visit }
 import ./site { Site }
 import ./story { StoryId }

@@ -2,10 +2,11 @@
 import tasks
 import ./archive { Archive, DiskError, LinkLeft }
 import ./catalog { Card }
-import ./download { Progress }
+import ./download
 import ./edition
 import ./holdings { Holdings }
 import ./outcome { Outcome, State }
+import ./progress { Progress, time_ran_out }
 import ./site { Site, Trouble }
 import ./story { Contents, Position, StoryId, Withdrawn }
 import ./traffic { Traffic }
@@ -76,7 +77,7 @@ fn take_turn(site: Site, archive: Archive, story: StoryId, edit progress: Progre
   conclude(archive, story, () => {
     trouble = fetch_unless_withdrawn(archive, story, () => {
       // A copy's authors can withdraw however late it is, so its contents are still read.
-      if progress.turn.is_time_up() and not archive.has_copy(story) { fail download.time_ran_out }
+      if progress.turn.is_time_up() and not archive.has_copy(story) { fail time_ran_out }
       download.update(site, archive, story, edit progress)
     })
 
