@@ -6,6 +6,7 @@ import ./archive { Archive, Saved }
 import ./baseline { Baseline }
 import ./edition
 import ./holdings { Holdings, Part, Want, is_comments_on }
+import ./pieces { Listings, Served, keep_empty_threads, keep_page }
 import ./progress { Progress }
 import ./site { Rest, Site, Stretch, Trouble }
 import ./story { ChapterId, Comment, Contents, Position, StoryId, Withdrawn, newest_id, only_adds }
@@ -13,7 +14,7 @@ import ./traffic { Traffic }
 import ./turn { Turn }
 import ./wholeness { is_safe_to_keep, why_unfinished }
 
-type Fetched = page(Page, Rest) | failed(Trouble)
+type Fetched = page(Served) | failed(Trouble)
 
 // Fails with Trouble if the site left anything missing or out of date. All that was rescued
 // until then is saved. No round begins once time is up. What a first turn leaves for the second is
@@ -109,33 +110,6 @@ fn load_for_download(archive: Archive, story: StoryId) -> Saved {
   saved
 }
 
-// Takes the listing's word for each chapter that has no comments, which spares a request.
-fn keep_empty_threads(archive: Archive, story: StoryId, contents: Contents, edit held: Holdings) {
-  // It saves only empty threads, of chapters that have no comment listed and none held.
-  claim before Archive.save_piece(_, kept, piece) {
-    kept == story
-      and piece is :thread(thread)
-      and thread.comments.is_empty()
-      and (old held).comments_on(thread.chapter).is_empty()
-      and any entry in contents.chapters {
-        entry.id == thread.chapter and entry.last_comment is none
-      }
-  }
-
-  claim every id, _ in (old held).threads { held.threads.has(id) }
-
-  for entry in contents.chapters {
-    invariant every id: ChapterId { held.comments_on(id) == (old held).comments_on(id) }
-
-    if entry.last_comment is not none or held.threads.has(entry.id) { continue }
-    if not held.comments_on(entry.id).is_empty() { continue }
-
-    piece = Piece.thread(Thread { chapter: entry.id, comments: [] })
-    archive.save_piece(story, piece)
-    held.add(piece)
-  }
-}
-
 // Returns the listing that was read after the batch.
 fn run_round(
   site: Site,
@@ -155,12 +129,12 @@ fn run_round(
   claim if succeeds { last read_listing(story: story) returned result }
 
   // Each page is judged by those two listings, at the position that it was fetched from.
-  claim before keep_page(_, kept, first, second, position, page, rest, _, _) {
+  claim before keep_page(_, kept, around, served, _, _) {
     kept == story
-      and first == before
-      and read_listing(story: story) returned second
-      and any fetch(_, fetched, want, _, _) returned :page(served, left) {
-        fetched == story and want.position == position and served == page and left == rest
+      and around.before == before
+      and read_listing(story: story) returned around.after
+      and any fetch(_, fetched, want, _, _) returned :page(page) {
+        fetched == story and want.position == served.position and page == served
       }
   }
 
@@ -175,20 +149,11 @@ fn run_round(
   after = read_listing(site, story)
   keep_listing(archive, story, after, edit saved, edit progress)
 
+  around = Listings { before, after }
   for index, fetched in take results {
     want = batch[index]
     match take fetched {
-      :page(page, rest) => keep_page(
-        archive,
-        story,
-        before,
-        after,
-        want.position,
-        page,
-        rest,
-        edit saved.held,
-        edit progress,
-      )
+      :page(served) => keep_page(archive, story, around, served, edit saved.held, edit progress)
 
       // If the chapter moved, the failure may have been another's, or that of an empty position.
       :failed(trouble) => if alignment.steady_chapter(before, after, want.position) is not none {
@@ -201,105 +166,18 @@ fn run_round(
   after
 }
 
-// Saves a page that was fetched between the two listings, unless its chapter is in doubt. A thread
-// waits for its last page unless it can carry on, and can only add to the comments that are held.
-fn keep_page(
-  archive: Archive,
-  story: StoryId,
-  before: Contents,
-  after: Contents,
-  position: Position,
-  take page: Page,
-  rest: Rest,
-  edit held: Holdings,
-  edit progress: Progress,
-) {
-  claim before Archive.save_piece(_, kept, piece) {
-    kept == story
-      and alignment.identify(before, after, position, page) is some(served)
-      and match (old progress).joined(served) {
-        :thread(thread) => (rest is :nothing and piece == :thread((old held).merge(thread)))
-          or (old held).salvage(thread) == piece
-        other => piece == other
-      }
-  }
-
-  // Comments are only set aside for a later round under their own chapter.
-  claim every chapter, comments in progress.begun {
-    (old progress).begun.get(chapter) == comments
-      or (alignment.identify(before, after, position, page) is some(served)
-        and (old progress).joined(served) == :thread(Thread { chapter, comments }))
-  }
-
-  claim before Archive.save_piece(_, _, piece) {
-    if piece is :thread(thread) {
-      is_safe_to_keep(old held, thread, before.chapters[position - 1], after.chapters[position - 1])
-        or ((old held).threads.get(thread.chapter) is some(rescued)
-          and every each in rescued { thread.comments.has(each) })
-    }
-  }
-
-  // No rescued comment is lost or changed.
-  claim before Archive.save_piece(_, _, piece) {
-    if piece is :thread(kept) | :fragment(kept) {
-      every each in (old held).comments_on(kept.chapter) { kept.comments.has(each) }
-    }
-  }
-
-  // Nor is a text lost to a blank one.
-  claim before Archive.save_piece(_, _, piece) {
-    if piece is :text(kept) and (old held).texts.get(kept.chapter) is some(earlier) {
-      earlier.is_blank() or not kept.is_blank()
-    }
-  }
-
-  // A piece counts as held exactly when it has been saved.
-  claim before Holdings.add(_, piece) { Archive.save_piece(piece: piece) returned _ }
-  claim after Archive.save_piece(_, _, piece) returned _ { Holdings.add(piece: piece) called }
-  claim if succeeds and (old progress).is_honest(old held) { progress.is_honest(held) }
-
-  var piece = alignment.identify(before, after, position, page) else return
-  if piece is :text(text) {
-    part = Part.text(text.chapter, text.revision)
-    progress.note_text_came(part)
-    if held.would_blank_out(text) {
-      return progress.give_up(part, Trouble { reason: "chapter {position}: the text is blank" })
-    }
-  }
-
-  if edit piece is :thread(thread) {
-    thread = progress.join(thread)
-    (was, now) = (before.chapters[position - 1], after.chapters[position - 1])
-    if rest is :more {
-      progress.set_aside(thread)
-      if not progress.turn.is_timed() { return }
-      piece = held.salvage(thread) else return
-    } else if why_unfinished(held, thread, rest, was, now, progress.turn.is_timed()) is some(why) {
-      reason = "comments on chapter {position}: {why}"
-      progress.give_up(:thread(thread.chapter), Trouble { reason })
-      piece = held.salvage(thread) else return
-    } else {
-      progress.finish_thread(thread.chapter)
-      thread = held.merge(thread)
-    }
-  }
-
-  archive.save_piece(story, piece)
-  held.add(piece)
-}
-
-spec fn was_served(story: StoryId, position: Position, page: Page, rest: Rest) -> Bool {
-  match page {
+spec fn was_served(story: StoryId, position: Position, served: Served) -> Bool {
+  served.position == position and match served.page {
     :text(text) => Site.text(story: story, position: position) returned text
     :comments(comments) => any Site.comments(_, asked, at, _, _) returned stretch {
-      asked == story and at == position and stretch == Stretch { comments, rest }
+      asked == story and at == position and stretch == Stretch { comments, rest: served.rest }
     }
   }
 }
 
 // Of a thread, this asks only for the comments whose ids are above `after`.
 fn fetch(site: Site, story: StoryId, want: Want, after: Int, max_pages: Int) -> Fetched {
-  claim if result is :page(page, rest) { was_served(story, want.position, page, rest) }
+  claim if result is :page(served) { was_served(story, want.position, served) }
   claim before Site.comments(_, _, _, start, _) { want.part is :thread(_) and start == after }
   claim before Site.text(_, _, position) { want.part is :text(_, _) and position == want.position }
 
@@ -310,11 +188,11 @@ fn fetch(site: Site, story: StoryId, want: Want, after: Int, max_pages: Int) -> 
         return :failed(Trouble { reason: "chapter {want.position}: {e.reason}" })
       }
 
-      :page(:text(text), :nothing)
+      :page(Served { position: want.position, page: :text(text), rest: :nothing })
     }
     :thread(_) => {
       Stretch { comments, rest } = site.comments(story, want.position, after, max_pages)
-      :page(:comments(comments), rest)
+      :page(Served { position: want.position, page: :comments(comments), rest })
     }
   }
 }

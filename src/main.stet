@@ -17,6 +17,7 @@ import ./archive { Archive, DiskError, LinkLeft }
 import ./catalog { Card }
 import ./download
 import ./outcome { Outcome }
+import ./pieces
 import ./progress { Progress }
 import ./rescue { Visit }
 import ./site { Site }
@@ -76,13 +77,13 @@ claim never uses Site.comments except [download.fetch]
 claim never uses download.fetch except [download.run_round]
 
 claim never uses Archive.save_piece except [
-  download.keep_page,
-  download.keep_empty_threads,
+  pieces.keep_page,
+  pieces.keep_empty_threads,
   Archive.absorb_fragments,
   Archive.finish_correction,
 ]
 
-claim never uses download.keep_page except [download.run_round]
+claim never uses pieces.keep_page except [download.run_round]
 claim never uses download.run_round except [download.update]
 
 // A second turn only begins where a story is resumed.

@@ -118,9 +118,9 @@ pub spec fn Progress.joined(self, piece: Piece) -> Piece {
 }
 
 // Returns the thread so far, given its latest pages. It's no longer set aside.
-pub fn Progress.join(edit self, latest: Thread) -> Thread {
+pub fn Progress.join(edit self, take latest: Thread) -> Thread {
   earlier = @begun.swap_remove(latest.chapter) else []
-  Thread { chapter: latest.chapter, comments: earlier + latest.comments }
+  Thread { chapter: latest.chapter, comments: earlier + take latest.comments }
 }
 
 // For a thread that has more pages to come in a later round.
