@@ -16,6 +16,7 @@ import web
 import ./archive { Archive, DiskError, LinkLeft }
 import ./catalog { Card }
 import ./download
+import ./listings
 import ./outcome { Outcome }
 import ./pieces
 import ./progress { Progress }
@@ -94,8 +95,8 @@ claim never uses network except [Site.get]
 claim before web.Client.send(_, _, _) inside semaphore.with_permit { true }
 
 // Listings and editions are each chosen in one place.
-claim never uses Archive.save_listing except [download.keep_listing, Archive.finish_correction]
-claim never uses Archive.correct_listing except [download.keep_listing]
+claim never uses Archive.save_listing except [listings.keep_listing, Archive.finish_correction]
+claim never uses Archive.correct_listing except [listings.keep_listing]
 claim never uses Archive.finish_correction except [Archive.correct_listing, Archive.load]
 claim never uses Archive.publish except [rescue.publish]
 
