@@ -1,19 +1,17 @@
 // Brings what's held of one story up to date. It works in rounds: it fetches a batch of pages,
 // reads the contents again, and keeps the pages whose chapters stayed put.
 import tasks
-import ./alignment { Page, Piece, Thread }
+import ./alignment
 import ./archive { Archive, Saved }
-import ./baseline { Baseline }
 import ./edition
-import ./holdings { Holdings, Part, Want, is_comments_on }
+import ./holdings { Want }
 import ./listings { keep_listing, load_for_download }
-import ./pieces { Listings, Served, keep_empty_threads, keep_page }
+import ./pieces { Readings, Served, keep_empty_threads, keep_page }
 import ./progress { Progress }
-import ./site { Rest, Site, Stretch, Trouble }
-import ./story { ChapterId, Comment, Contents, Position, StoryId, Withdrawn, newest_id, only_adds }
+import ./site { Site, Stretch, Trouble }
+import ./story { Contents, Position, StoryId, Withdrawn }
 import ./traffic { Traffic }
 import ./turn { Turn }
-import ./wholeness { is_safe_to_keep, why_unfinished }
 
 type Fetched = page(Served) | failed(Trouble)
 
@@ -140,7 +138,7 @@ fn run_round(
   after = read_listing(site, story)
   keep_listing(archive, story, after, edit saved, edit progress)
 
-  around = Listings { before, after }
+  around = Readings { before, after }
   for index, fetched in take results {
     want = batch[index]
     match take fetched {

@@ -153,11 +153,12 @@ fn correct(
   edit saved: Saved,
   edit progress: Progress,
 ) {
+  claim if (old progress).is_honest(old saved.held) { progress.is_honest(saved.held) }
+
   kept = vouched_comments(fuller, misfiled, saved)
   archive.correct_listing(story, fuller, misfiled, kept.values())
   saved.held.replace(misfiled, kept)
   progress.forget(misfiled)
-  prove if (old progress).is_honest(old saved.held) { progress.is_honest(saved.held) }
   trim_baseline(archive, story, saved.held, edit saved.baseline)
 }
 
@@ -191,8 +192,7 @@ spec fn is_vouched_for(fuller: Contents, saved: Saved) -> Bool {
 
 // ## The baseline
 //
-// A new one begins with each version. It's trimmed when a download loads it, and after a
-// correction.
+// Each version begins a new one, which is trimmed whenever it's loaded and after each correction.
 
 // This has to come before the new version's listing is saved, since that replaces `earlier`.
 fn begin_baseline(

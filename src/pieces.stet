@@ -8,12 +8,12 @@ import ./story { ChapterId, Contents, Position, StoryId }
 import ./wholeness { is_safe_to_keep, why_unfinished }
 
 // The listings that were read just before and just after a batch.
-pub data Listings { before: read Contents, after: read Contents }
+pub data Readings { before: read Contents, after: read Contents }
 
 // What the site served for a position. For comments, `rest` says whether more are to come.
 pub data Served { position: Position, page: Page, rest: Rest }
 
-spec fn Served.label(self, around: Listings) -> Piece? {
+spec fn Served.label(self, around: Readings) -> Piece? {
   alignment.identify(around.before, around.after, @position, @page)
 }
 
@@ -21,7 +21,7 @@ spec fn Served.label(self, around: Listings) -> Piece? {
 pub fn keep_page(
   archive: Archive,
   story: StoryId,
-  around: Listings,
+  around: Readings,
   take served: Served,
   edit held: Holdings,
   edit progress: Progress,
@@ -109,7 +109,7 @@ fn comments_to_save(
   take latest: Thread,
   rest: Rest,
   position: Position,
-  around: Listings,
+  around: Readings,
   held: Holdings,
   edit progress: Progress,
 ) -> Piece? {
