@@ -79,7 +79,7 @@ pub fn update(site: Site, archive: Archive, story: StoryId, edit progress: Progr
   loop {
     invariant progress.is_honest(saved.held)
     invariant progress.turn == (old progress).turn
-    invariant last read_listing(story: story) returned before
+    invariant last read_listing(story: story) returned before and read_listing never failed
 
     if progress.turn.is_timed() { keep_empty_threads(archive, story, before, edit saved.held) }
     wants = progress.wants(saved.held, before)
@@ -114,8 +114,13 @@ fn run_round(
     every want in batch { fetch(want: want) returned _ }
   }
 
-  claim before fetch(_, _, want, _, _) { batch.has(want) and read_listing never called }
-  claim if succeeds { last read_listing(story: story) returned result }
+  claim before fetch(_, fetched, want, _, _) {
+    fetched == story and batch.has(want) and read_listing never called
+  }
+
+  claim if succeeds {
+    last read_listing(story: story) returned result and read_listing never failed
+  }
 
   // Each page is judged by those two listings, at the position that it was fetched from.
   claim before keep_page(_, kept, around, served, _, _) {
@@ -128,6 +133,14 @@ fn run_round(
   }
 
   claim if succeeds and (old progress).is_honest(old saved.held) { progress.is_honest(saved.held) }
+
+  // `update` relies on these. Without them its proof reads through every helper, and takes minutes.
+  claim progress.turn == (old progress).turn
+  claim if Site.contents(story: story) returned :withdrawn { fails Withdrawn }
+  claim if fails Withdrawn {
+    Site.contents(story: story) returned :withdrawn
+      or Archive.is_withdrawn(story: story) returned true
+  }
 
   pages_each = progress.batch_size / batch.size
   results = tasks.map(batch, want => {

@@ -27,6 +27,7 @@ pub fn keep_listing(
   claim if succeeds { saved.contents == contents }
   claim if succeeds and old saved.contents != contents { Archive.save_listing returned _ }
   claim if may_replace(contents, old saved.contents) { never fails Trouble }
+  claim if fails Withdrawn { Archive.is_withdrawn(story: story) returned true }
   claim if (old progress).is_honest(old saved.held) { progress.is_honest(saved.held) }
 
   // A chapter that a fuller page shifts loses its text, and any thread that's under way.
@@ -154,6 +155,9 @@ fn correct(
   edit progress: Progress,
 ) {
   claim if (old progress).is_honest(old saved.held) { progress.is_honest(saved.held) }
+  claim if succeeds {
+    every id in misfiled { not progress.begun.has(id) }
+  }
 
   kept = vouched_comments(fuller, misfiled, saved)
   archive.correct_listing(story, fuller, misfiled, kept.values())

@@ -4,7 +4,7 @@ import ./archive { Archive }
 import ./holdings { Holdings, Part }
 import ./progress { Progress }
 import ./site { Rest, Trouble }
-import ./story { ChapterId, Contents, Position, StoryId }
+import ./story { ChapterId, Contents, Position, StoryId, Withdrawn }
 import ./wholeness { is_safe_to_keep, why_unfinished }
 
 // The listings that were read just before and just after a batch.
@@ -74,6 +74,7 @@ pub fn keep_page(
   claim before Holdings.add(_, piece) { Archive.save_piece(piece: piece) returned _ }
   claim after Archive.save_piece(_, _, piece) returned _ { Holdings.add(piece: piece) called }
   claim if succeeds and (old progress).is_honest(old held) { progress.is_honest(held) }
+  claim if fails Withdrawn { Archive.is_withdrawn(story: story) returned true }
 
   Served { position, page, rest } = take served
   labeled = alignment.identify(around.before, around.after, position, page) else return
@@ -151,6 +152,7 @@ pub fn keep_empty_threads(
   }
 
   claim every id, _ in (old held).threads { held.threads.has(id) }
+  claim if fails Withdrawn { Archive.is_withdrawn(story: story) returned true }
 
   for entry in contents.chapters {
     invariant every id: ChapterId { held.comments_on(id) == (old held).comments_on(id) }
