@@ -84,13 +84,6 @@ fn kind_inside(root: Path, name: Str) -> system.FileKind? {
   on_disk(() => io.stat(path) catch io.Error { reason: :denied | :invalid, .. } { none })?.kind
 }
 
-// Keeps other runs out until the result is dropped, or returns none if one is under way. Two at
-// once would double the load on the site, and could replace a listing with an older one. A
-// withdrawal doesn't need this, and so needn't wait for a run to end.
-pub fn Archive.reserve(self) -> io.Lock? {
-  on_disk(() => io.lock("{@root}/stories/", 0s) catch io.Error { reason: :busy, .. } { none })
-}
-
 fn on_disk<T, E>(work: fn() -> T fails E | io.Error) -> T {
   work() catch io.Error(e) { fail DiskError { reason: e.unquoted() } }
 }
@@ -116,11 +109,25 @@ fn is_piece_name(name: Str) -> Bool {
     and name.ends_with(".json")
 }
 
-// ## Reading
-
 fn names_in(folder: Path) -> List<Text> {
   on_disk(() => io.list_names(folder) catch io.Error { reason: :missing, .. } { [] })
 }
+
+// ## The two locks
+
+// Keeps other runs out until the result is dropped, or returns none if one is under way. Two at
+// once would double the load on the site, and could replace a listing with an older one. A
+// withdrawal doesn't need this, and so needn't wait for a run to end.
+pub fn Archive.reserve(self) -> io.Lock? {
+  on_disk(() => io.lock("{@root}/stories/", 0s) catch io.Error { reason: :busy, .. } { none })
+}
+
+// Waits until no other command is writing, and keeps them waiting until the result is dropped. It's
+// held for one write at a time, so that a withdrawal can't come between a check for one and the
+// write that relies on that check.
+fn Archive.lock_writes(self) -> io.Lock { io.lock("{@root}/") }
+
+// ## Reading
 
 fn read_saved<T: Json + Owned>(file: Path) -> T {
   bytes = on_disk(() => io.read(file))
@@ -162,8 +169,8 @@ pub fn Archive.has_edition_page(self, story: StoryId) -> Bool {
 
 // ## Saving
 
-// Every file of a story is written here. `withdraw` takes the same lock, so a save either ends
-// before the copy is removed, or sees the withdrawal.
+// Every file of a story is written here. Under the lock, a save either ends before a withdrawal
+// removes the copy, or sees that withdrawal.
 fn Archive.save(self, story: StoryId, file: Path, text: Str) {
   claim before io.save(_, _, _) { last Archive.is_withdrawn(story: story) returned false }
   claim if succeeds {
@@ -171,7 +178,7 @@ fn Archive.save(self, story: StoryId, file: Path, text: Str) {
   }
 
   on_disk(() => {
-    _lock = io.lock("{@root}/")
+    _lock = @lock_writes()
     if @is_withdrawn(story) { fail Withdrawn {} }
     io.make_folders(@held_folder(story))
     io.save(file, text)
@@ -335,7 +342,7 @@ pub fn Archive.save_partial_list(self, outcomes: [Outcome]) {
   claim if succeeds { io.save(_, _, _) returned _ }
 
   on_disk(() => {
-    _lock = io.lock("{@root}/")
+    _lock = @lock_writes()
     io.save(@partial_list_file(), outcome.lines(@unfinished(outcomes)))
   })
 }
@@ -361,7 +368,7 @@ fn Archive.unfinished(self, outcomes: [Outcome]) -> List<Outcome> {
 // So that no volunteer goes looking for the rest of a story that was withdrawn.
 pub fn Archive.take_off_partial_list(self, story: StoryId) {
   on_disk(() => {
-    _lock = io.lock("{@root}/")
+    _lock = @lock_writes()
     list = io.read_text(@partial_list_file()) catch io.Error { reason: :missing, .. } { return }
     others = list.lines().filter(line => not is_line_about(line, story))
     io.save(@partial_list_file(), others.map(line => "{line}\n").join(""))
@@ -384,7 +391,7 @@ pub fn Archive.save_front_page(self, cards: [Card]) -> List<Card> {
   claim if succeeds { io.save(_, _, _) returned _ }
 
   on_disk(() => {
-    _lock = io.lock("{@root}/")
+    _lock = @lock_writes()
     shown = @still_consenting(cards)
     io.save(@front_page_file(), pages.front(shown).text())
     shown
@@ -417,7 +424,7 @@ fn Archive.still_consenting(self, cards: [Card]) -> List<Card> {
 // since volunteers choose when readers see anything new.
 fn Archive.take_off_front_page(self, stories: [StoryId]) {
   on_disk(() => {
-    _lock = io.lock("{@root}/")
+    _lock = @lock_writes()
 
     // A save that was cut short may have left a hidden copy of the page, or a new one unsynced.
     _ = file_changes.remove_temps(@root)
@@ -499,7 +506,7 @@ fn Archive.remove_copy(self, story: StoryId) -> List<Text> {
   claim if succeeds { removal.remove_all_but_links(_, _) returned result }
 
   on_disk(() => {
-    _lock = io.lock("{@root}/")
+    _lock = @lock_writes()
     removal.remove_all_but_links(@folder(story), "stories/{Int(story)}")
   })
 }
