@@ -17,6 +17,7 @@ import ./edition { Edition }
 import ./holdings { Holdings }
 import ./outcome { Outcome, is_line_about }
 import ./pages
+import ./published { Published }
 import ./removal
 import ./story { ChapterId, Contents, StoryId, Withdrawn, parse_id }
 

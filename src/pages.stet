@@ -4,6 +4,7 @@ import markup
 import ./catalog { Card }
 import ./edition { Edition }
 import ./holdings { Holdings }
+import ./published { Published }
 import ./story { Comment, Contents, Entry, Position, StoryId }
 import ./threading
 
@@ -110,10 +111,10 @@ pub fn front(cards: [Card]) -> Html {
 
 fn article(card: Card) -> Html {
   number = Int(card.story)
-  file = if card.status is :complete { "edition.html" } else { "partial.html" }
+  file: Published = if card.status is :complete { :edition_page } else { :partial_page }
   title: Html = if card.title.is_blank() { "<i>Untitled</i>" } else { verbatim(card.title) }
   earlier: Html = if card.status is :partial(true) {
-    " · <a href='stories/{number}/edition.html'>an earlier edition</a>"
+    " · <a href='stories/{number}/{Published.edition_page.file_name}'>an earlier edition</a>"
   } else {
     ""
   }
@@ -128,7 +129,7 @@ fn article(card: Card) -> Html {
 
   """
     <article id='story-{number}'>
-    <h2><a href='stories/{number}/{file}'>{title}</a></h2>
+    <h2><a href='stories/{number}/{file.file_name}'>{title}</a></h2>
     <p>{credit} · {card.status.word()}{earlier}</p>
     {opening}</article>
 

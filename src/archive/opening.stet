@@ -36,7 +36,9 @@ fn is_archive(root: Path) -> Bool {
   for name in names_in("{root}/stories") {
     if parse_id(name) is none { continue }
     if kind_inside(root, "stories/{name}/held") is :folder { return true }
-    if kind_inside(root, "stories/{name}/edition.json") is :file { return true }
+    if kind_inside(root, "stories/{name}/{Published.edition_json.file_name}") is :file {
+      return true
+    }
   }
 
   false

@@ -18,6 +18,8 @@ Correction is Json { is_saved = true }
 
 fn Archive.held_folder(self, story: StoryId) -> Path { "{@folder(story)}/held" }
 
+fn Archive.path_of(self, story: StoryId, file: Published) -> Path { file.path_in(@folder(story)) }
+
 const listing_name = "contents.json"
 const baseline_name = "baseline.json"
 const correction_name = "correction.json"
@@ -67,12 +69,13 @@ pub fn Archive.load(self, story: StoryId) -> Saved {
 pub fn Archive.has_copy(self, story: StoryId) -> Bool { on_disk(() => io.exists(@folder(story))) }
 
 pub fn Archive.has_edition(self, story: StoryId) -> Bool {
-  names_in(@folder(story)).any(name => name == "edition.json" or name == "edition.html")
+  names = names_in(@folder(story))
+  names.has(Published.edition_json.file_name) or names.has(Published.edition_page.file_name)
 }
 
 // A run that was cut short may have left only edition.json, which isn't a page.
 pub fn Archive.has_edition_page(self, story: StoryId) -> Bool {
-  on_disk(() => io.stat("{@folder(story)}/edition.html")) is some(found) and found.kind is :file
+  on_disk(() => io.stat(@path_of(story, :edition_page))) is some(found) and found.kind is :file
 }
 
 // ## Saving
@@ -196,7 +199,7 @@ pub fn Archive.absorb_fragments(self, story: StoryId) {
 
 // An edition of an earlier listing stays, since it's still a coherent one.
 pub fn Archive.publish_partial(self, story: StoryId, contents: Contents, held: Holdings) {
-  @save(story, "{@folder(story)}/partial.html", pages.partial(contents, held).text())
+  @save(story, @path_of(story, :partial_page), pages.partial(contents, held).text())
 }
 
 // Replaces the story's edition. The chapters that their author has deleted go only now, so that one
@@ -213,9 +216,9 @@ pub fn Archive.publish(self, story: StoryId, edition: Edition, has_turn_left: Bo
     }
   }
 
-  @save(story, "{@folder(story)}/edition.json", json.pretty(json.encode(edition)) + "\n")
-  @save(story, "{@folder(story)}/edition.html", pages.complete(edition).text())
-  on_disk(() => io.remove("{@folder(story)}/partial.html"))
+  @save(story, @path_of(story, :edition_json), json.pretty(json.encode(edition)) + "\n")
+  @save(story, @path_of(story, :edition_page), pages.complete(edition).text())
+  on_disk(() => io.remove(@path_of(story, :partial_page)))
   if has_turn_left { return }
 
   var needed = Set<Text>()
