@@ -45,25 +45,29 @@ test "a damaged file is reported, and isn't taken for a missing one" {
   expect archive.load(story_id) fails DiskError { .. }
 }
 
-test "publishing drops the chapters that the edition doesn't have" {
+test "pruning drops the chapters that the edition doesn't have" {
   contents = listing(2, [(20, 1)])
   pieces = [text_piece(10, 1), thread_piece(10, []), text_piece(20, 1), thread_piece(20, [])]
   archive = archive_with(contents, pieces)
 
-  archive.publish(story_id, edition.assemble(contents, holding(pieces)) else panic("it's all held"))
+  complete = edition.assemble(contents, holding(pieces)) else panic("it's all held")
+  archive.publish(story_id, complete)
+  _ = archive.prune(story_id, complete)
   expect io.read_text("out/stories/7/edition.json").contains("text 20.1")
   expect io.list_names("out/stories/7/held")
     == ["comments-20.json", "contents.json", "text-20.json"]
 }
 
-test "whatever else was held, publishing leaves just the listing and the edition's pieces" (
+test "whatever else was held, pruning leaves just the listing and the edition's pieces" (
   others: Pieces,
 ) {
   contents = listing(2, [(20, 1)])
   pieces = [text_piece(20, 1), thread_piece(20, [])]
   archive = archive_with(contents, others + pieces)
 
-  archive.publish(story_id, edition.assemble(contents, holding(pieces)) else panic("it's all held"))
+  complete = edition.assemble(contents, holding(pieces)) else panic("it's all held")
+  archive.publish(story_id, complete)
+  _ = archive.prune(story_id, complete)
   expect io.list_names("out/stories/7/held")
     == ["comments-20.json", "contents.json", "text-20.json"]
 }

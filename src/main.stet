@@ -42,6 +42,7 @@ claim never uses Archive.record_withdrawal except [Archive.withdraw]
 
 claim never uses io.remove except [
   Archive.publish,
+  Archive.prune,
   Archive.finish_correction,
   Archive.remove_partial_list,
 ]
@@ -99,6 +100,11 @@ claim never uses Archive.save_listing except [listings.keep_listing, Archive.fin
 claim never uses Archive.correct_listing except [listings.keep_listing]
 claim never uses Archive.finish_correction except [Archive.correct_listing, Archive.load]
 claim never uses Archive.publish except [rescue.publish]
+
+// What's held is only pruned to fit an edition that has been published.
+claim before Archive.prune(_, story, edition) {
+  Archive.publish(story: story, edition: edition) returned _
+}
 
 // Only `index` puts stories on the front page.
 claim never uses Archive.save_front_page except [index_archive]

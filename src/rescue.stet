@@ -3,7 +3,7 @@ import tasks
 import ./archive { Archive, DiskError, LinkLeft }
 import ./catalog { Card }
 import ./download
-import ./edition
+import ./edition { Edition }
 import ./holdings { Holdings }
 import ./outcome { Outcome, State }
 import ./progress { Progress, time_ran_out }
@@ -62,7 +62,7 @@ fn take_turn(site: Site, archive: Archive, story: StoryId, edit progress: Progre
 
   // What's published is read from the archive after the download has ended. The download is
   // only skipped for a story that has no copy when time is up.
-  claim before publish(_, published, _) {
+  claim before publish(_, published) {
     published == story
       and (download.update returned _
         or download.update failed _
@@ -81,7 +81,11 @@ fn take_turn(site: Site, archive: Archive, story: StoryId, edit progress: Progre
       download.update(site, archive, story, edit progress)
     })
 
-    Outcome { ..publish(archive, story, progress.has_turn_left()), trouble }
+    // A chapter that a first turn's listing only left out may be back in the second.
+    is_last_turn = not progress.has_turn_left()
+    published = publish(archive, story)
+    if is_last_turn { _ = prune(archive, published) }
+    Outcome { ..published.outcome, trouble }
   })
 }
 
@@ -145,8 +149,9 @@ pub fn make_card(archive: Archive, story: StoryId) -> Card? {
   outcome = conclude(archive, story, () => {
     if archive.is_withdrawn(story) { fail Withdrawn {} }
     published = publish(archive, story)
-    card = read_card(archive, story, published.state)
-    published
+    _ = prune(archive, published)
+    card = read_card(archive, story, published.outcome.state)
+    published.outcome
   })
 
   match outcome.state {
@@ -224,7 +229,9 @@ fn visit(
 ) -> Outcome {
   conclude(archive, story, () => {
     trouble = fetch_unless_withdrawn(archive, story, fetch)
-    Outcome { ..publish(archive, story), trouble }
+    published = publish(archive, story)
+    _ = prune(archive, published)
+    Outcome { ..published.outcome, trouble }
   })
 }
 
@@ -286,17 +293,29 @@ fn wait_for_withdrawal(archive: Archive, story: StoryId) {
   }
 }
 
-// Saves the story's edition if it's complete by its newest listing, or else a partial copy.
-fn publish(archive: Archive, story: StoryId, has_turn_left: Bool = false) -> Outcome {
-  // A story is only reported as complete once an edition of it has been saved.
-  claim if succeeds and result.state is :complete(_) { Archive.publish(story: story) returned _ }
+// `edition` is the one that was written, if the story is complete.
+data Publication { outcome: Outcome, edition: Edition? = none }
 
-  claim if succeeds and result.state is :partial(_, _, _) {
+// Saves the story's edition if it's complete by its newest listing, or else a partial copy.
+fn publish(archive: Archive, story: StoryId) -> Publication {
+  // A story is only reported as complete once an edition of it has been saved.
+  claim if succeeds and result.outcome.state is :complete(_) {
+    Archive.publish(story: story) returned _
+  }
+
+  claim if succeeds and result.outcome.state is :partial(_, _, _) {
     Archive.publish_partial(story: story) returned _
   }
 
+  claim if succeeds {
+    result.outcome.story == story
+      and if result.edition is some(whole) {
+        Archive.publish(story: story, edition: whole) returned _
+      }
+  }
+
   // That edition is the one of the listing that the archive has now.
-  claim before Archive.publish(_, published, whole, _) {
+  claim before Archive.publish(_, published, whole) {
     published == story
       and last Archive.load(story: story) returned saved
       and saved.contents is some(contents)
@@ -305,7 +324,7 @@ fn publish(archive: Archive, story: StoryId, has_turn_left: Bool = false) -> Out
 
   claim if succeeds {
     last Archive.load(story: story) returned saved
-      and (result.state is :complete(_))
+      and (result.outcome.state is :complete(_))
         == (saved.contents is some(contents)
           and every entry in contents.chapters { edition.is_held(entry, saved.held) })
   }
@@ -315,9 +334,11 @@ fn publish(archive: Archive, story: StoryId, has_turn_left: Bool = false) -> Out
     last Archive.load(story: story) returned saved
       and if saved.contents is some(contents) {
         every index, entry in contents.chapters {
-          if saved.held.has_blank_text(entry) { result.blank is some(first) and first <= index + 1 }
+          if saved.held.has_blank_text(entry) {
+            result.outcome.blank is some(first) and first <= index + 1
+          }
         }
-          and if result.blank is some(first) {
+          and if result.outcome.blank is some(first) {
             contents.entry_at(first) is some(entry) and saved.held.has_blank_text(entry)
           }
       }
@@ -325,20 +346,26 @@ fn publish(archive: Archive, story: StoryId, has_turn_left: Bool = false) -> Out
 
   archive.absorb_fragments(story)
   saved = archive.load(story)
-  contents = saved.contents else return Outcome {
-    story,
-    state: if archive.has_edition(story) { :earlier_edition } else { :not_started },
+  contents = saved.contents else {
+    state: State = if archive.has_edition(story) { :earlier_edition } else { :not_started }
+    return Publication { outcome: Outcome { story, state } }
   }
 
   blank: Position? =
     contents.chapters.find_where(entry => saved.held.has_blank_text(entry)).map(index => index + 1)
   if edition.assemble(contents, saved.held) is some(complete) {
-    archive.publish(story, complete, has_turn_left)
-    return Outcome { story, state: :complete(complete.chapters.size), blank }
+    archive.publish(story, complete)
+    outcome = Outcome { story, state: :complete(complete.chapters.size), blank }
+    return Publication { outcome, edition: complete }
   }
 
   archive.publish_partial(story, contents, saved.held)
-  Outcome { story, state: partial_state(contents, saved.held), blank }
+  Publication { outcome: Outcome { story, state: partial_state(contents, saved.held), blank } }
+}
+
+// Returns whether any held file was removed, which none is unless an edition was written.
+fn prune(archive: Archive, published: Publication) -> Bool {
+  published.edition is some(complete) and archive.prune(published.outcome.story, complete)
 }
 
 fn partial_state(contents: Contents, held: Holdings) -> State {

@@ -202,24 +202,28 @@ pub fn Archive.publish_partial(self, story: StoryId, contents: Contents, held: H
   @save(story, @path_of(story, :partial_page), pages.partial(contents, held).text())
 }
 
-// Replaces the story's edition. The chapters that their author has deleted go only now, so that one
-// which comes back before the story is complete needn't be fetched again. They wait while the story
-// has a turn left, since its contents page may only have left them out.
-pub fn Archive.publish(self, story: StoryId, edition: Edition, has_turn_left: Bool = false) {
+// Replaces the story's edition.
+pub fn Archive.publish(self, story: StoryId, edition: Edition) {
   claim if succeeds { has_saved(story, edition) }
 
-  // Nothing goes until both forms of the edition are saved, and none of its own pieces go at all.
+  // The partial page only goes once both forms of the edition are saved.
   claim before io.remove(_, _) { Archive.save.calls.size >= 2 and Archive.save never failed }
+  claim if succeeds { Archive.save.calls.size >= 2 and Archive.save never failed }
+
+  @save(story, @path_of(story, :edition_json), json.pretty(json.encode(edition)) + "\n")
+  @save(story, @path_of(story, :edition_page), pages.complete(edition).text())
+  on_disk(() => io.remove(@path_of(story, :partial_page)))
+}
+
+// Removes the held pieces that a published edition has no use for, and returns whether there were
+// any. A deleted chapter goes only now, so that one which comes back before the story is complete
+// needn't be fetched again.
+pub fn Archive.prune(self, story: StoryId, edition: Edition) -> Bool {
   claim before Archive.remove_held(_, _, name) {
     every chapter in edition.chapters {
       name != text_name(chapter.id) and name != thread_name(chapter.id)
     }
   }
-
-  @save(story, @path_of(story, :edition_json), json.pretty(json.encode(edition)) + "\n")
-  @save(story, @path_of(story, :edition_page), pages.complete(edition).text())
-  on_disk(() => io.remove(@path_of(story, :partial_page)))
-  if has_turn_left { return }
 
   var needed = Set<Text>()
   for chapter in edition.chapters {
@@ -227,9 +231,15 @@ pub fn Archive.publish(self, story: StoryId, edition: Edition, has_turn_left: Bo
     needed.add(thread_name(chapter.id))
   }
 
+  var has_removed = false
   for name in names_in(@held_folder(story)) {
-    if is_piece_name(name) and not needed.has(name) { @remove_held(story, name) }
+    if is_piece_name(name) and not needed.has(name) {
+      @remove_held(story, name)
+      has_removed = true
+    }
   }
+
+  has_removed
 }
 
 fn Archive.remove_held(self, story: StoryId, name: Str) {
