@@ -349,7 +349,12 @@ fn index_archive(folder: Path) -> u8 {
   var cards = List<Card>(), exit_code: u8 = 0
   for story in Set.of(destination.stories()) {  // Folders named 7 and 007 are one story.
     found = rescue.make_card(destination, story) catch e {
-      exit_code = report_error(3, "story {Int(story)} is left out: {e.reason}")
+      reason = match e {
+        DiskError(error) => error.reason
+        LinkLeft(link) => link.reason
+      }
+
+      exit_code = report_error(3, "story {Int(story)} is left out: {reason}")
       continue
     }
 
@@ -364,14 +369,12 @@ fn index_archive(folder: Path) -> u8 {
 fn withdraw(folder: Path, story: StoryId) -> u8 {
   destination = open_archive(folder)
   had_copy = destination.has_copy(story)
-  destination.withdraw(story) catch LinkLeft(link) {
-    destination.take_off_partial_list(story)
-    failed = Outcome { story, state: :disk_failed(link.reason) }
-    Console.print(failed.line())
-    return failed.exit_code()
-  }
-
+  outcome = rescue.withdraw(destination, story)
   destination.take_off_partial_list(story)
+  if outcome.state is not :withdrawn {
+    Console.print(outcome.line())
+    return outcome.exit_code()
+  }
 
   what_became = if had_copy { "its copy is removed" } else { "there was no copy" }
   Console.print("{Int(story)}: withdrawn, {what_became}")

@@ -14,6 +14,7 @@ pub type State =
   | not_started
   | earlier_edition  // no listing is saved, but an edition is
   | withdrawn
+  | link_left(reason: Text)  // it's withdrawn, but a link may still lead to a copy
   | disk_failed(reason: Text)
 
 fn Outcome.has_caveat(self) -> Bool { @trouble is not none or @blank is not none }
@@ -25,7 +26,7 @@ pub fn Outcome.exit_code(self) -> u8 {
   match @state {
     :complete(_) | :withdrawn => if @has_caveat() { 1 } else { 0 }
     :partial(_, _, _) | :not_started | :earlier_edition => 1
-    :disk_failed(_) => 3
+    :link_left(_) | :disk_failed(_) => 3
   }
 }
 
@@ -47,7 +48,7 @@ pub fn Outcome.line(self) -> Text {
     :not_started => "partial, nothing rescued"
     :earlier_edition => "partial, an earlier edition is kept"
     :withdrawn => "withdrawn, no copy kept"
-    :disk_failed(reason) => "failed, {reason}"
+    :link_left(reason) | :disk_failed(reason) => "failed, {reason}"
   }
 
   why = if @trouble is some(reason) { " ({reason})" } else { "" }

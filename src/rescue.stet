@@ -25,7 +25,7 @@ pub fn rescue_story(
   turn: Turn,
 ) -> Visit {
   claim honors_withdrawal(story, result.outcome)
-  claim is_published_if_complete(story, result.outcome)
+  claim is_carried_out(story, result.outcome)
   claim before Archive.withdraw(_, removed) { is_known_withdrawn(removed) }
   claim result.outcome.story == story
   claim before download.update(_, _, _, progress) { progress.turn == turn }
@@ -46,7 +46,7 @@ pub fn resume_story(
   require earlier.state is not :withdrawn
   claim honors_withdrawal(earlier.story, result)
   claim before Archive.withdraw(_, removed) { is_known_withdrawn(removed) }
-  claim result == earlier or is_published_if_complete(earlier.story, result)
+  claim result == earlier or is_carried_out(earlier.story, result)
   claim result.story == earlier.story
 
   if progress.turn.is_time_up() { return conclude(archive, earlier.story, () => earlier) }
@@ -57,7 +57,7 @@ pub fn resume_story(
 
 fn take_turn(site: Site, archive: Archive, story: StoryId, edit progress: Progress) -> Outcome {
   claim honors_withdrawal(story, result)
-  claim is_published_if_complete(story, result)
+  claim is_carried_out(story, result)
   claim before download.update(_, _, _, _) { Archive.is_withdrawn(story: story) returned false }
 
   // What's published is read from the archive after the download has ended. The download is
@@ -92,7 +92,7 @@ fn take_turn(site: Site, archive: Archive, story: StoryId, edit progress: Progre
 // For a story that's in the archive but no longer on the list. Its authors can still withdraw.
 pub fn check_consent(site: Site, archive: Archive, story: StoryId) -> Outcome {
   claim honors_withdrawal(story, result)
-  claim is_published_if_complete(story, result)
+  claim is_carried_out(story, result)
   claim admits_missing_comments(story, result)
   claim before Archive.withdraw(_, removed) { is_known_withdrawn(removed) }
 
@@ -108,7 +108,9 @@ pub fn check_consent_again(site: Site, archive: Archive, earlier: Outcome) -> Ou
   claim honors_withdrawal(earlier.story, result)
   claim before Archive.withdraw(_, removed) { is_known_withdrawn(removed) }
   claim result == earlier
-    or (result.story == earlier.story and result.state is :withdrawn | :disk_failed(_))
+    or (result.story == earlier.story
+      and result.state is :withdrawn | :link_left(_) | :disk_failed(_))
+  claim result == earlier or is_carried_out(earlier.story, result)
 
   if earlier.state is :withdrawn { return earlier }
 
@@ -124,7 +126,7 @@ pub fn check_consent_again(site: Site, archive: Archive, earlier: Outcome) -> Ou
 
 // Makes what it can of what's already held, without asking the site.
 pub fn review(archive: Archive, story: StoryId) -> Outcome {
-  claim is_published_if_complete(story, result)
+  claim is_carried_out(story, result)
   claim admits_missing_comments(story, result)
   claim before Archive.withdraw(_, removed) { is_known_withdrawn(removed) }
 
@@ -145,19 +147,14 @@ pub fn make_card(archive: Archive, story: StoryId) -> Card? {
     }
   }
 
-  var card: Card? = none
-  outcome = conclude(archive, story, () => {
-    if archive.is_withdrawn(story) { fail Withdrawn {} }
+  unless_withdrawn(archive, story, () => {
+    stop_if_withdrawn(archive, story)
     published = publish(archive, story)
     _ = prune(archive, published)
-    card = read_card(archive, story, published.outcome.state)
-    published.outcome
-  })
-
-  match outcome.state {
-    :complete(_) | :partial(_, _, _) => card
-    :not_started | :earlier_edition | :withdrawn => none
-    :disk_failed(reason) => fail DiskError { reason }
+    read_card(archive, story, published.outcome.state)
+  }) catch Withdrawn(_) {
+    archive.withdraw(story)
+    none
   }
 }
 
@@ -188,8 +185,11 @@ fn check_comments(archive: Archive, story: StoryId) {
   }
 }
 
-spec fn is_published_if_complete(story: StoryId, outcome: Outcome) -> Bool {
-  outcome.state is not :complete(_) or Archive.publish(story: story) returned _
+// A story is only reported as complete once its edition has been saved, and as withdrawn once its
+// copy has been removed.
+spec fn is_carried_out(story: StoryId, outcome: Outcome) -> Bool {
+  (outcome.state is not :complete(_) or Archive.publish(story: story) returned _)
+    and (outcome.state is not :withdrawn or Archive.withdraw(story: story) returned _)
 }
 
 // A story is only complete with no caveat if each thread gets as far as its saved listing says.
@@ -218,7 +218,8 @@ spec fn is_known_withdrawn(story: StoryId) -> Bool {
 spec fn honors_withdrawal(story: StoryId, outcome: Outcome) -> Bool {
   Site.contents(story: story) never returned :withdrawn
     or (Archive.withdraw(story: story) returned _ and outcome.state is :withdrawn)
-    or (Archive.withdraw(story: story) failed _ and outcome.state is :disk_failed(_))
+    or (Archive.withdraw(story: story) failed _
+      and outcome.state is :link_left(_) | :disk_failed(_))
 }
 
 // Runs `fetch`, and then publishes the story or removes it.
@@ -242,32 +243,44 @@ fn conclude(
   story: StoryId,
   work: fn() -> Outcome fails Withdrawn | DiskError,
 ) -> Outcome {
-  outcome = work() catch e {
-    match e {
-      Withdrawn(_) => Outcome { story, state: :withdrawn }
-      DiskError(error) => Outcome { story, state: :disk_failed(error.reason) }
-    }
-  }
-
-  honor_withdrawal(archive, outcome) catch e {
-    match e {
-      DiskError(error) => Outcome { story, state: :disk_failed(error.reason) }
-      LinkLeft(link) => Outcome { story, state: :disk_failed(link.reason) }
-    }
+  {
+    unless_withdrawn(archive, story, work) catch Withdrawn(_) { withdraw(archive, story) }
+  } catch DiskError(error) {
+    Outcome { story, state: :disk_failed(error.reason) }
   }
 }
 
-// A `withdraw` command may have canceled a request or removed a file under the run, so the record
-// of a withdrawal overrules any other outcome.
-fn honor_withdrawal(archive: Archive, take outcome: Outcome) -> Outcome {
-  // A story is only reported as withdrawn once its copy has been removed.
+// Removes the story. It fails only with DiskError, since a link that's left is an outcome.
+pub fn withdraw(archive: Archive, story: StoryId) -> Outcome {
   claim if succeeds and result.state is :withdrawn {
     Archive.withdraw(story: result.story) returned _
   }
 
-  if outcome.state is not :withdrawn and not archive.is_withdrawn(outcome.story) { return outcome }
-  archive.withdraw(outcome.story)
-  Outcome { story: outcome.story, state: :withdrawn }
+  archive.withdraw(story) catch LinkLeft(link) {
+    return Outcome { story, state: :link_left(link.reason) }
+  }
+
+  Outcome { story, state: :withdrawn }
+}
+
+// Runs `work`, and then fails with Withdrawn if a withdrawal is recorded. That overrules any result
+// or DiskError, since a `withdraw` command may have canceled a request or removed a file under it.
+fn unless_withdrawn<T>(
+  archive: Archive,
+  story: StoryId,
+  work: fn() -> T fails Withdrawn | DiskError,
+) -> T {
+  done = work() catch DiskError(error) {
+    stop_if_withdrawn(archive, story)
+    fail error
+  }
+
+  stop_if_withdrawn(archive, story)
+  done
+}
+
+fn stop_if_withdrawn(archive: Archive, story: StoryId) {
+  if archive.is_withdrawn(story) { fail Withdrawn {} }
 }
 
 // Returns why `fetch` couldn't finish, if the site gave it trouble.
@@ -276,8 +289,7 @@ fn fetch_unless_withdrawn(
   story: StoryId,
   fetch: fn() fails Trouble | Withdrawn | DiskError,
 ) -> Text? {
-  if archive.is_withdrawn(story) { fail Withdrawn {} }
-
+  stop_if_withdrawn(archive, story)
   tasks.cancel_when(fetch, () => wait_for_withdrawal(archive, story)) catch Trouble(e) {
     return e.reason
   }
