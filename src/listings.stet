@@ -215,8 +215,8 @@ fn begin_baseline(
 pub fn load_for_download(archive: Archive, story: StoryId) -> Saved {
   claim if fails Withdrawn { Archive.is_withdrawn(story: story) returned true }
 
-  archive.absorb_fragments(story)  // A baseline knows of one thread or fragment for each chapter.
-  var saved = archive.load(story)
+  // A baseline knows of one thread or fragment for each chapter.
+  var saved = archive.load_absorbed(story)
   trim_baseline(archive, story, saved.held, edit saved.baseline)
   saved
 }

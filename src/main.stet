@@ -81,7 +81,7 @@ claim never uses download.fetch except [download.run_round]
 claim never uses Archive.save_piece except [
   pieces.keep_page,
   pieces.keep_empty_threads,
-  Archive.absorb_fragments,
+  Archive.extend_threads,
   Archive.finish_correction,
 ]
 

@@ -1,6 +1,6 @@
 // Takes stories from the site to the archive.
 import tasks
-import ./archive { Archive, DiskError, LinkLeft }
+import ./archive { Archive, DiskError, LinkLeft, Saved }
 import ./catalog { Card }
 import ./download
 import ./edition { Edition }
@@ -62,8 +62,9 @@ fn take_turn(site: Site, archive: Archive, story: StoryId, edit progress: Progre
 
   // What's published is read from the archive after the download has ended. The download is
   // only skipped for a story that has no copy when time is up.
-  claim before publish(_, published) {
+  claim before publish(_, published, saved) {
     published == story
+      and is_as_loaded(story, saved)
       and (download.update returned _
         or download.update failed _
         or (download.update never called
@@ -83,7 +84,7 @@ fn take_turn(site: Site, archive: Archive, story: StoryId, edit progress: Progre
 
     // A chapter that a first turn's listing only left out may be back in the second.
     is_last_turn = not progress.has_turn_left()
-    published = publish(archive, story)
+    published = publish(archive, story, archive.load_absorbed(story))
     if is_last_turn { _ = prune(archive, published) }
     Outcome { ..published.outcome, trouble }
   })
@@ -96,9 +97,11 @@ pub fn check_consent(site: Site, archive: Archive, story: StoryId) -> Outcome {
   claim admits_missing_comments(story, result)
   claim before Archive.withdraw(_, removed) { is_known_withdrawn(removed) }
 
-  visit(archive, story, () => {
-    _ = download.read_listing(site, story)
-    check_comments(archive, story)
+  conclude(archive, story, () => {
+    trouble =
+      fetch_unless_withdrawn(archive, story, () => { _ = download.read_listing(site, story) })
+    held = publish_held(archive, story)
+    Outcome { ..held, trouble: trouble else held.trouble }
   })
 }
 
@@ -130,13 +133,18 @@ pub fn review(archive: Archive, story: StoryId) -> Outcome {
   claim admits_missing_comments(story, result)
   claim before Archive.withdraw(_, removed) { is_known_withdrawn(removed) }
 
-  visit(archive, story, () => check_comments(archive, story))
+  conclude(archive, story, () => {
+    stop_if_withdrawn(archive, story)
+    publish_held(archive, story)
+  })
 }
 
 // Brings a story's pages up to date as `review` does, and returns its card for the front page. It
 // has none if it's withdrawn or has no saved listing.
 pub fn make_card(archive: Archive, story: StoryId) -> Card? {
   claim before Archive.withdraw(_, removed) { is_known_withdrawn(removed) }
+
+  claim before publish(_, published, saved) { published == story and is_as_loaded(story, saved) }
 
   // The page that a card links to has just been written, for the card's own story.
   claim if succeeds and result is some(made) {
@@ -149,17 +157,19 @@ pub fn make_card(archive: Archive, story: StoryId) -> Card? {
 
   unless_withdrawn(archive, story, () => {
     stop_if_withdrawn(archive, story)
-    published = publish(archive, story)
-    _ = prune(archive, published)
-    read_card(archive, story, published.outcome.state)
+    var saved = archive.load_absorbed(story)
+    published = publish(archive, story, saved)
+
+    // A file that's pruned, such as a backup, may have been read in place of the first text.
+    if prune(archive, published) { saved = archive.load(story) }
+    card_of(archive, story, saved, published.outcome.state)
   }) catch Withdrawn(_) {
     archive.withdraw(story)
     none
   }
 }
 
-fn read_card(archive: Archive, story: StoryId, state: State) -> Card? {
-  saved = archive.load(story)
+fn card_of(archive: Archive, story: StoryId, saved: Saved, state: State) -> Card? {
   contents = try saved.contents
   Card {
     story,
@@ -174,15 +184,34 @@ fn read_card(archive: Archive, story: StoryId, state: State) -> Card? {
   }
 }
 
-// Fails with Trouble if the saved listing names a newer comment than a held thread has.
-fn check_comments(archive: Archive, story: StoryId) {
-  saved = archive.load(story)
-  contents = saved.contents else return
+// Publishes a story that has had no download to say what it lacks.
+fn publish_held(archive: Archive, story: StoryId) -> Outcome {
+  claim before publish(_, published, saved) { published == story and is_as_loaded(story, saved) }
+
+  claim if succeeds { admits_missing_comments(story, result) }
+
+  loaded = archive.load(story)
+  trouble = why_out_of_date(loaded)
+  published = publish(archive, story, archive.absorb_fragments(story, loaded))
+  _ = prune(archive, published)
+  Outcome { ..published.outcome, trouble }
+}
+
+// Returns a reason if the saved listing names a newer comment than a held thread has.
+fn why_out_of_date(saved: Saved) -> Text? {
+  contents = try saved.contents
   for index, entry in contents.chapters {
     if saved.held.threads.has(entry.id) and not saved.held.has_newest_comment(entry) {
-      fail Trouble { reason: "comments on chapter {index + 1}: the newest weren't rescued" }
+      return "comments on chapter {index + 1}: the newest weren't rescued"
     }
   }
+
+  none
+}
+
+// What's published is what the archive has now.
+spec fn is_as_loaded(story: StoryId, saved: Saved) -> Bool {
+  last Archive.load(story: story) returned loaded and identical(loaded, saved)
 }
 
 // A story is only reported as complete once its edition has been saved, and as withdrawn once its
@@ -220,20 +249,6 @@ spec fn honors_withdrawal(story: StoryId, outcome: Outcome) -> Bool {
     or (Archive.withdraw(story: story) returned _ and outcome.state is :withdrawn)
     or (Archive.withdraw(story: story) failed _
       and outcome.state is :link_left(_) | :disk_failed(_))
-}
-
-// Runs `fetch`, and then publishes the story or removes it.
-fn visit(
-  archive: Archive,
-  story: StoryId,
-  fetch: fn() fails Trouble | Withdrawn | DiskError,
-) -> Outcome {
-  conclude(archive, story, () => {
-    trouble = fetch_unless_withdrawn(archive, story, fetch)
-    published = publish(archive, story)
-    _ = prune(archive, published)
-    Outcome { ..published.outcome, trouble }
-  })
 }
 
 // Runs `work`, and removes the story if it turns out to be withdrawn. Whatever goes wrong is part
@@ -309,7 +324,7 @@ fn wait_for_withdrawal(archive: Archive, story: StoryId) {
 data Publication { outcome: Outcome, edition: Edition? = none }
 
 // Saves the story's edition if it's complete by its newest listing, or else a partial copy.
-fn publish(archive: Archive, story: StoryId) -> Publication {
+fn publish(archive: Archive, story: StoryId, saved: Saved) -> Publication {
   // A story is only reported as complete once an edition of it has been saved.
   claim if succeeds and result.outcome.state is :complete(_) {
     Archive.publish(story: story) returned _
@@ -326,38 +341,33 @@ fn publish(archive: Archive, story: StoryId) -> Publication {
       }
   }
 
-  // That edition is the one of the listing that the archive has now.
+  // That edition is the one of the saved listing.
   claim before Archive.publish(_, published, whole) {
     published == story
-      and last Archive.load(story: story) returned saved
       and saved.contents is some(contents)
       and edition.is_edition_of(whole, contents, saved.held)
   }
 
   claim if succeeds {
-    last Archive.load(story: story) returned saved
-      and (result.outcome.state is :complete(_))
-        == (saved.contents is some(contents)
-          and every entry in contents.chapters { edition.is_held(entry, saved.held) })
+    (result.outcome.state is :complete(_))
+      == (saved.contents is some(contents)
+        and every entry in contents.chapters { edition.is_held(entry, saved.held) })
   }
 
   // It has a caveat exactly when a listed chapter's text is blank, and that names the first.
   claim if succeeds {
-    last Archive.load(story: story) returned saved
-      and if saved.contents is some(contents) {
-        every index, entry in contents.chapters {
-          if saved.held.has_blank_text(entry) {
-            result.outcome.blank is some(first) and first <= index + 1
-          }
+    if saved.contents is some(contents) {
+      every index, entry in contents.chapters {
+        if saved.held.has_blank_text(entry) {
+          result.outcome.blank is some(first) and first <= index + 1
         }
-          and if result.outcome.blank is some(first) {
-            contents.entry_at(first) is some(entry) and saved.held.has_blank_text(entry)
-          }
       }
+        and if result.outcome.blank is some(first) {
+          contents.entry_at(first) is some(entry) and saved.held.has_blank_text(entry)
+        }
+    }
   }
 
-  archive.absorb_fragments(story)
-  saved = archive.load(story)
   contents = saved.contents else {
     state: State = if archive.has_edition(story) { :earlier_edition } else { :not_started }
     return Publication { outcome: Outcome { story, state } }

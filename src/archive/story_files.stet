@@ -175,26 +175,34 @@ pub fn Archive.save_piece(self, story: StoryId, piece: Piece) {
 }
 
 // Earlier releases could save a thread without some comments of its chapter's fragment. This adds
-// them to the thread, since publishing removes the fragment.
-pub fn Archive.absorb_fragments(self, story: StoryId) {
-  // It saves nothing else, apart from a correction that loading finishes.
+// them to the thread, since pruning removes the fragment, and returns the story as it's then saved.
+pub fn Archive.absorb_fragments(self, story: StoryId, take loaded: Saved) -> Saved {
+  has_fragments = names_in(@held_folder(story)).any(name => name.starts_with("fragment-"))
+  if has_fragments and @extend_threads(story, loaded.held) { @load(story) } else { loaded }
+}
+
+// As `load`, but no thread lacks a comment of its chapter's fragment.
+pub fn Archive.load_absorbed(self, story: StoryId) -> Saved {
+  @absorb_fragments(story, @load(story))
+}
+
+// Saves each thread again that its fragment adds to, and returns whether there were any.
+fn Archive.extend_threads(self, story: StoryId, held: Holdings) -> Bool {
   claim before Archive.save_piece(_, kept, piece) {
-    kept == story
-      and (Archive.load never returned _
-        or (last Archive.load(story: story) returned saved
-          and any chapter, comments in saved.held.fragments {
-            saved.held.threads.has(chapter)
-              and saved.held.salvage(Thread { chapter, comments }) == piece
-          }))
+    kept == story and any chapter, comments in held.fragments {
+      held.threads.has(chapter) and held.salvage(Thread { chapter, comments }) == piece
+    }
   }
 
-  if not names_in(@held_folder(story)).any(name => name.starts_with("fragment-")) { return }
-  held = @load(story).held
+  var has_saved_any = false
   for chapter, comments in held.fragments {
     if held.threads.has(chapter) and held.salvage(Thread { chapter, comments }) is some(piece) {
       @save_piece(story, piece)
+      has_saved_any = true
     }
   }
+
+  has_saved_any
 }
 
 // An edition of an earlier listing stays, since it's still a coherent one.
