@@ -11,7 +11,6 @@ import io
 import semaphore
 import settings
 import system
-import tasks
 import web
 import ./archive { Archive, DiskError, LinkLeft }
 import ./catalog { Card }
@@ -20,7 +19,8 @@ import ./listings
 import ./outcome { Outcome }
 import ./pieces
 import ./progress { Progress }
-import ./rescue { Visit }
+import ./rescue
+import ./schedule { Plan }
 import ./site { Site }
 import ./story { StoryId }
 import ./story_list
@@ -88,8 +88,8 @@ claim never uses Archive.save_piece except [
 claim never uses pieces.keep_page except [download.run_round]
 claim never uses download.run_round except [download.update]
 
-// A second turn only begins where a story is resumed.
-claim never uses Progress.begin_second_turn except [rescue.resume_story]
+// A second turn only begins where the schedule gives one.
+claim never uses Progress.begin_second_turn except [rescue.take_second_turn]
 
 // Every request is sent from one place, while it holds a permit.
 claim never uses network except [Site.get]
@@ -105,6 +105,9 @@ claim never uses Archive.publish except [rescue.publish]
 claim before Archive.prune(_, story, edition) {
   Archive.publish(story: story, edition: edition) returned _
 }
+
+// The list of partial rescues is only written whole at the end of a run.
+claim never uses Archive.save_partial_list except [end_run]
 
 // Only `index` puts stories on the front page.
 claim never uses Archive.save_front_page except [index_archive]
@@ -133,152 +136,19 @@ Fetching is cli.Cli { site as "--site URL", stop_after as "--stop-after TIME" }
 // The command can't start, because of its arguments, its list or another run.
 data Refusal { reason: Text }
 
-fn read_list(file: cli.File) -> Set<StoryId> {
-  text = io.read_text(file.path()) catch e { fail Refusal { reason: e.unquoted() } }
-  story_list.parse(text) catch e {
-    fail Refusal { reason: "{file.text()}: line {e.number} isn't a story's number" }
-  }
-}
-
-fn not_an_archive(folder: Path) -> Refusal {
-  Refusal { reason: "{folder.text()} isn't an archive" }
-}
-
-fn open_archive(folder: Path) -> Archive { archive.open(folder) else fail not_an_archive(folder) }
-
-fn reserve(destination: Archive) -> io.Lock {
-  destination.reserve() else fail Refusal { reason: "another run is using this archive" }
-}
-
-// Visits each story that's listed or already in the archive, then resumes those that paused, and
-// prints how each ended. Once all have, `revisit` may change that. Then it writes the list of
-// partial rescues, and returns the exit code. With `listed_first`, the others wait until each
-// listed story has ended.
-fn visit_all(
-  destination: Archive,
-  listed: Set<StoryId>,
-  listed_first: Bool,
-  at_once: Int,
-  visit: concurrent fn(StoryId) -> Visit,
-  resume: concurrent fn(Outcome, Progress) -> Outcome,
-  revisit: concurrent fn(Outcome) -> Outcome,
-) -> u8 {
-  claim before Archive.save_partial_list(_, outcomes) {
-    every story in listed { has_outcome(story, outcomes) }
-      and any Archive.stories(_) returned held {
-        every story in held { has_outcome(story, outcomes) }
-      }
-  }
-
-  // No story is resumed until every listed one has had its first turn.
-  claim before finish_one(_, _) {
-    every story in listed { visit_one(story: story) returned _ }
-  }
-
-  claim before visit_one(visited, _) {
-    if listed_first and not listed.has(visited) {
-      every story in listed { has_ended(story) }
-    }
-  }
-
-  claim if succeeds { Archive.save_partial_list returned _ }
-  claim if succeeds and result == 0 {
-    every Archive.save_partial_list(_, outcomes) returned _ {
-      every ending in outcomes {
-        ending.state is :complete(_) | :withdrawn
-          and ending.trouble is none
-          and ending.blank is none
-      }
-    }
-  }
-
-  _reservation = reserve(destination)
-  destination.remove_partial_list()
-
-  unlisted = Set.of(destination.stories()).difference(listed)
-  ahead = if listed_first { listed.keys() } else { listed.keys() + unlisted.keys() }
-  var finished = take_turns(ahead, at_once, visit, resume)
-  if listed_first {
-    finished += take_turns(unlisted.keys(), at_once, visit, resume)
-  }
-
-  outcomes = tasks.map(finished, max_tasks: at_once, earlier => revisit_one(earlier, revisit))
-  prove every index, ending in outcomes { revisit_one(earlier: finished[index]) returned ending }
-  prove every earlier in finished { is_revisited(earlier, outcomes) }
-
-  destination.save_partial_list(outcomes)
-  destination.take_withdrawn_off_front_page()
-  outcomes.map(ending => ending.exit_code()).max() else 0
-}
-
-// Returns how each story ended.
-fn take_turns(
-  stories: [StoryId],
-  at_once: Int,
-  visit: concurrent fn(StoryId) -> Visit,
-  resume: concurrent fn(Outcome, Progress) -> Outcome,
-) -> List<Outcome> {
-  claim if succeeds {
-    every story in stories {
-      any ending in result { has_ended_as(story, ending) }
-    }
-  }
-
-  visited = tasks.map(stories, max_tasks: at_once, story => visit_one(story, visit))
-  prove every index, ending in visited {
-    any visit_one(story, _) returned first { story == stories[index] and identical(first, ending) }
-  }
-
-  finished = tasks.map(visited, max_tasks: at_once, first => finish_one(first, resume))
-  prove every index, ending in finished { finish_one(first: visited[index]) returned ending }
-  prove every index, story in stories { has_ended_as(story, finished[index]) }
-  finished
-}
-
-spec fn has_ended(story: StoryId) -> Bool {
-  any visit_one(visited, _) returned first {
-    visited == story and finish_one(first: first) returned _
-  }
-}
-
-spec fn has_ended_as(story: StoryId, ending: Outcome) -> Bool {
-  any visit_one(visited, _) returned first {
-    visited == story and finish_one(first: first) returned ending
-  }
-}
-
-spec fn has_outcome(story: StoryId, outcomes: [Outcome]) -> Bool {
-  any visit_one(visited, _) returned first { visited == story and is_finished(first, outcomes) }
-}
-
-spec fn is_finished(first: Visit, outcomes: [Outcome]) -> Bool {
-  any finish_one(given, _) returned earlier { given == first and is_revisited(earlier, outcomes) }
-}
-
-spec fn is_revisited(earlier: Outcome, outcomes: [Outcome]) -> Bool {
-  any ending in outcomes { revisit_one(earlier: earlier) returned ending }
-}
-
-fn visit_one(story: StoryId, visit: concurrent fn(StoryId) -> Visit) -> Visit {
-  first = visit(story)
-  if first.paused is none { Console.print(first.outcome.line()) }
-  first
-}
-
-fn finish_one(first: Visit, resume: concurrent fn(Outcome, Progress) -> Outcome) -> Outcome {
-  progress = first.paused else return first.outcome
-  ending = resume(first.outcome, progress)
-  Console.print(ending.line())
-  ending
-}
-
-fn revisit_one(earlier: Outcome, revisit: concurrent fn(Outcome) -> Outcome) -> Outcome {
-  ending = revisit(earlier)
-  if ending != earlier { Console.print(ending.line()) }
-  ending
-}
+// ## The four commands
 
 fn rescue_list(folder: Path, list: cli.File, options: Fetching) -> u8 {
+  claim if succeeds { end_run returned result }
+  claim before end_run(_, outcomes) {
+    any read_list(_) returned listed {
+      every story in listed { schedule.is_reported(story, outcomes) }
+    }
+      and any Archive.stories(_) returned held {
+        every story in held { schedule.is_reported(story, outcomes) }
+      }
+  }
+
   first_turn: Turn = if options.stop_after is some(time) {
     :first(Clock.monotonic() + time)
   } else {
@@ -293,47 +163,55 @@ fn rescue_list(folder: Path, list: cli.File, options: Fetching) -> u8 {
 
   listed = read_list(list)
   destination = archive.open_or_create(folder) else fail not_an_archive(folder)
+  _reservation = begin_run(destination)
+  plan = Plan {
+    listed,
+    unlisted: unlisted_stories(destination, listed),
+    first_turn,
+    patience: options.patience,
+    at_once: options.parallel,
+  }
 
   // Each outcome gives its own reasons, so the client needn't log them too.
   with Http = client.new_pool(quiet: true),
       site.Connections = semaphore.Semaphore.new(options.parallel),
       traffic.Traffic = traffic.Ledger.new() {
-    visit_all(
-      destination,
-      listed,
-      listed_first: first_turn.is_timed(),
-      at_once: options.parallel,
-      story => {
-        claim result.outcome.story == story
-
-        if listed.has(story) {
-          rescue.rescue_story(source, destination, story, options.patience, first_turn)
-        } else {
-          Visit { outcome: rescue.check_consent(source, destination, story) }
-        }
-      },
-      (earlier, progress) => rescue.resume_story(source, destination, earlier, progress),
-      earlier => rescue.check_consent_again(source, destination, earlier),
-    )
+    end_run(destination, schedule.run(source, destination, plan))
   }
 }
 
 fn report(folder: Path, list: cli.File) -> u8 {
+  claim if succeeds { end_run returned result }
+  claim before end_run(_, outcomes) {
+    any read_list(_) returned listed {
+      every story in listed { has_report(story, outcomes) }
+    }
+      and any Archive.stories(_) returned held {
+        every story in held { has_report(story, outcomes) }
+      }
+  }
+
   listed = read_list(list)
   destination = open_archive(folder)
-  visit_all(
-    destination,
-    listed,
-    listed_first: false,
-    at_once: 1,
-    story => {
-      claim result.outcome.story == story
+  _reservation = begin_run(destination)
 
-      Visit { outcome: rescue.review(destination, story) }
-    },
-    (earlier, _) => earlier,
-    earlier => earlier,
-  )
+  var outcomes = List<Outcome>()
+  stories = listed.keys() + unlisted_stories(destination, listed).keys()
+  for index, story in stories {
+    invariant every done in stories[..index] { has_report(done, outcomes) }
+
+    outcome = rescue.report(destination, story)
+    Console.print(outcome.line())
+    outcomes.push(outcome)
+  }
+
+  end_run(destination, outcomes)
+}
+
+spec fn has_report(story: StoryId, outcomes: [Outcome]) -> Bool {
+  any ending in outcomes {
+    ending.story == story and rescue.report(story: story) returned ending
+  }
 }
 
 fn index_archive(folder: Path) -> u8 {
@@ -379,6 +257,51 @@ fn withdraw(folder: Path, story: StoryId) -> u8 {
   what_became = if had_copy { "its copy is removed" } else { "there was no copy" }
   Console.print("{Int(story)}: withdrawn, {what_became}")
   0
+}
+
+// ## What they share
+
+fn read_list(file: cli.File) -> Set<StoryId> {
+  text = io.read_text(file.path()) catch e { fail Refusal { reason: e.unquoted() } }
+  story_list.parse(text) catch e {
+    fail Refusal { reason: "{file.text()}: line {e.number} isn't a story's number" }
+  }
+}
+
+fn not_an_archive(folder: Path) -> Refusal {
+  Refusal { reason: "{folder.text()} isn't an archive" }
+}
+
+fn open_archive(folder: Path) -> Archive { archive.open(folder) else fail not_an_archive(folder) }
+
+fn reserve(destination: Archive) -> io.Lock {
+  destination.reserve() else fail Refusal { reason: "another run is using this archive" }
+}
+
+fn unlisted_stories(destination: Archive, listed: Set<StoryId>) -> Set<StoryId> {
+  Set.of(destination.stories()).difference(listed)
+}
+
+// Begins a rescue or a report, which has the archive to itself until the result is dropped.
+fn begin_run(destination: Archive) -> io.Lock {
+  reservation = reserve(destination)
+  destination.remove_partial_list()
+  reservation
+}
+
+// Writes the list of partial rescues, and returns the exit code.
+fn end_run(destination: Archive, outcomes: [Outcome]) -> u8 {
+  claim before Archive.save_partial_list(_, given) { given == outcomes }
+  claim if succeeds { Archive.save_partial_list returned _ }
+  claim if succeeds and result == 0 {
+    every ending in outcomes {
+      ending.state is :complete(_) | :withdrawn and ending.trouble is none and ending.blank is none
+    }
+  }
+
+  destination.save_partial_list(outcomes)
+  destination.take_withdrawn_off_front_page()
+  outcomes.map(ending => ending.exit_code()).max() else 0
 }
 
 fn run(command: Command) -> u8 {

@@ -12,18 +12,17 @@ import ./story { Contents, Position, StoryId, Withdrawn }
 import ./traffic { Traffic }
 import ./turn { Turn }
 
-// How a story's first turn ended. `paused` is what its second turn starts from, if it's to have
-// one.
-pub data Visit { outcome: Outcome, paused: Progress? = none }
+// `for_second_turn` is what the story's second turn starts from, if it's due one.
+pub data AfterFirstTurn { outcome: Outcome, for_second_turn: Progress? = none }
 
-// Gives a listed story its first turn, or its only one.
-pub fn rescue_story(
+// A listed story's first turn, which in a plain rescue is its only one.
+pub fn take_first_turn(
   site: Site,
   archive: Archive,
   story: StoryId,
   patience: Int,
   turn: Turn,
-) -> Visit {
+) -> AfterFirstTurn {
   claim honors_withdrawal(story, result.outcome)
   claim is_carried_out(story, result.outcome)
   claim before Archive.withdraw(_, removed) { is_known_withdrawn(removed) }
@@ -33,11 +32,11 @@ pub fn rescue_story(
   var progress = Progress.new(turn, patience)
   outcome = take_turn(site, archive, story, edit progress)
   can_go_on = outcome.state is :complete(_) | :partial(_, _, _) and progress.has_turn_left()
-  Visit { outcome, paused: if can_go_on { progress } else { none } }
+  AfterFirstTurn { outcome, for_second_turn: if can_go_on { progress } else { none } }
 }
 
-// Gives a story its second turn. If time is up, the first turn's outcome stands.
-pub fn resume_story(
+// If time is up, the first turn's outcome stands.
+pub fn take_second_turn(
   site: Site,
   archive: Archive,
   earlier: Outcome,
@@ -65,6 +64,8 @@ fn take_turn(site: Site, archive: Archive, story: StoryId, edit progress: Progre
   claim before publish(_, published, saved) {
     published == story
       and is_as_loaded(story, saved)
+      and after download.update(_, _, _, _) returned _ { Archive.load(story: story) returned _ }
+      and after download.update(_, _, _, _) failed _ { Archive.load(story: story) returned _ }
       and (download.update returned _
         or download.update failed _
         or (download.update never called
@@ -91,10 +92,11 @@ fn take_turn(site: Site, archive: Archive, story: StoryId, edit progress: Progre
 }
 
 // For a story that's in the archive but no longer on the list. Its authors can still withdraw.
-pub fn check_consent(site: Site, archive: Archive, story: StoryId) -> Outcome {
+pub fn check_unlisted(site: Site, archive: Archive, story: StoryId) -> Outcome {
   claim honors_withdrawal(story, result)
   claim is_carried_out(story, result)
   claim admits_missing_comments(story, result)
+  claim result.story == story
   claim before Archive.withdraw(_, removed) { is_known_withdrawn(removed) }
 
   conclude(archive, story, () => {
@@ -105,9 +107,9 @@ pub fn check_consent(site: Site, archive: Archive, story: StoryId) -> Outcome {
   })
 }
 
-// For the end of a rescue, since an author may have withdrawn while other stories were fetched.
+// The last check of consent, since an author may have withdrawn while other stories were fetched.
 // Only a withdrawal changes the outcome.
-pub fn check_consent_again(site: Site, archive: Archive, earlier: Outcome) -> Outcome {
+pub fn take_last_check(site: Site, archive: Archive, earlier: Outcome) -> Outcome {
   claim honors_withdrawal(earlier.story, result)
   claim before Archive.withdraw(_, removed) { is_known_withdrawn(removed) }
   claim result == earlier
@@ -128,9 +130,10 @@ pub fn check_consent_again(site: Site, archive: Archive, earlier: Outcome) -> Ou
 }
 
 // Makes what it can of what's already held, without asking the site.
-pub fn review(archive: Archive, story: StoryId) -> Outcome {
+pub fn report(archive: Archive, story: StoryId) -> Outcome {
   claim is_carried_out(story, result)
   claim admits_missing_comments(story, result)
+  claim result.story == story
   claim before Archive.withdraw(_, removed) { is_known_withdrawn(removed) }
 
   conclude(archive, story, () => {
@@ -139,7 +142,7 @@ pub fn review(archive: Archive, story: StoryId) -> Outcome {
   })
 }
 
-// Brings a story's pages up to date as `review` does, and returns its card for the front page. It
+// Brings a story's pages up to date as `report` does, and returns its card for the front page. It
 // has none if it's withdrawn or has no saved listing.
 pub fn make_card(archive: Archive, story: StoryId) -> Card? {
   claim before Archive.withdraw(_, removed) { is_known_withdrawn(removed) }
