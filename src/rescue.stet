@@ -25,7 +25,6 @@ pub fn take_first_turn(
 ) -> AfterFirstTurn {
   claim honors_withdrawal(story, result.outcome)
   claim is_carried_out(story, result.outcome)
-  claim before Archive.withdraw(_, removed) { is_known_withdrawn(removed) }
   claim result.outcome.story == story
   claim before download.update(_, _, _, progress) { progress.turn == turn }
 
@@ -44,7 +43,6 @@ pub fn take_second_turn(
 ) -> Outcome {
   require earlier.state is not :withdrawn
   claim honors_withdrawal(earlier.story, result)
-  claim before Archive.withdraw(_, removed) { is_known_withdrawn(removed) }
   claim result == earlier or is_carried_out(earlier.story, result)
   claim result.story == earlier.story
 
@@ -97,7 +95,6 @@ pub fn check_unlisted(site: Site, archive: Archive, story: StoryId) -> Outcome {
   claim is_carried_out(story, result)
   claim admits_missing_comments(story, result)
   claim result.story == story
-  claim before Archive.withdraw(_, removed) { is_known_withdrawn(removed) }
 
   conclude(archive, story, () => {
     trouble =
@@ -111,7 +108,6 @@ pub fn check_unlisted(site: Site, archive: Archive, story: StoryId) -> Outcome {
 // Only a withdrawal changes the outcome.
 pub fn take_last_check(site: Site, archive: Archive, earlier: Outcome) -> Outcome {
   claim honors_withdrawal(earlier.story, result)
-  claim before Archive.withdraw(_, removed) { is_known_withdrawn(removed) }
   claim result == earlier
     or (result.story == earlier.story
       and result.state is :withdrawn | :link_left(_) | :disk_failed(_))
@@ -134,7 +130,6 @@ pub fn report(archive: Archive, story: StoryId) -> Outcome {
   claim is_carried_out(story, result)
   claim admits_missing_comments(story, result)
   claim result.story == story
-  claim before Archive.withdraw(_, removed) { is_known_withdrawn(removed) }
 
   conclude(archive, story, () => {
     stop_if_withdrawn(archive, story)
@@ -145,8 +140,6 @@ pub fn report(archive: Archive, story: StoryId) -> Outcome {
 // Brings a story's pages up to date as `report` does, and returns its card for the front page. It
 // has none if it's withdrawn or has no saved listing.
 pub fn make_card(archive: Archive, story: StoryId) -> Card? {
-  claim before Archive.withdraw(_, removed) { is_known_withdrawn(removed) }
-
   claim before publish(_, published, saved) { published == story and is_as_loaded(story, saved) }
 
   // The page that a card links to has just been written, for the card's own story.
@@ -238,11 +231,6 @@ spec fn admits_missing_comments(story: StoryId, outcome: Outcome) -> Bool {
           }
         }
     }
-}
-
-spec fn is_known_withdrawn(story: StoryId) -> Bool {
-  Site.contents(story: story) returned :withdrawn
-    or Archive.is_withdrawn(story: story) returned true
 }
 
 // If the site said that the story is withdrawn, its removal was at least tried, and a failure to

@@ -35,6 +35,13 @@ pub fn run(site: Site, archive: Archive, plan: Plan) -> List<Outcome> {
     }
   }
 
+  // main.stet has this rule for the whole program. Proving a rescue's share of it here, where the
+  // `withdraw` command is out of reach, saves that proof about a minute.
+  claim before Archive.withdraw(_, story) {
+    Site.contents(story: story) returned :withdrawn
+      or Archive.is_withdrawn(story: story) returned true
+  }
+
   (listed, unlisted) = (plan.listed.keys(), plan.unlisted.keys())
   ended = if plan.first_turn.is_timed() {
     give_turns(site, archive, plan, listed) + give_turns(site, archive, plan, unlisted)
