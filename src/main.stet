@@ -304,6 +304,8 @@ fn end_run(destination: Archive, outcomes: [Outcome]) -> u8 {
   outcomes.map(ending => ending.exit_code()).max() else 0
 }
 
+// ## Starting and ending
+
 fn run(command: Command) -> u8 {
   match command {
     :rescue(folder, list, options) => rescue_list(folder.path(), list, options)

@@ -1,4 +1,4 @@
-// Takes stories from the site to the archive.
+// What each command does with one story. schedule.stet says when a rescue takes each step.
 import tasks
 import ./archive { Archive, DiskError, LinkLeft, Saved }
 import ./catalog { Card }
@@ -14,6 +14,8 @@ import ./turn { Turn }
 
 // `for_second_turn` is what the story's second turn starts from, if it's due one.
 pub data AfterFirstTurn { outcome: Outcome, for_second_turn: Progress? = none }
+
+// ## The steps of a rescue
 
 // A listed story's first turn, which in a plain rescue is its only one.
 pub fn take_first_turn(
@@ -125,6 +127,8 @@ pub fn take_last_check(site: Site, archive: Archive, earlier: Outcome) -> Outcom
   })
 }
 
+// ## Without the site
+
 // Makes what it can of what's already held, without asking the site.
 pub fn report(archive: Archive, story: StoryId) -> Outcome {
   claim is_carried_out(story, result)
@@ -180,67 +184,7 @@ fn card_of(archive: Archive, story: StoryId, saved: Saved, state: State) -> Card
   }
 }
 
-// Publishes a story that has had no download to say what it lacks.
-fn publish_held(archive: Archive, story: StoryId) -> Outcome {
-  claim before publish(_, published, saved) { published == story and is_as_loaded(story, saved) }
-
-  claim if succeeds { admits_missing_comments(story, result) }
-
-  loaded = archive.load(story)
-  trouble = why_out_of_date(loaded)
-  published = publish(archive, story, archive.absorb_fragments(story, loaded))
-  _ = prune(archive, published)
-  Outcome { ..published.outcome, trouble }
-}
-
-// Returns a reason if the saved listing names a newer comment than a held thread has.
-fn why_out_of_date(saved: Saved) -> Text? {
-  contents = try saved.contents
-  for index, entry in contents.chapters {
-    if saved.held.threads.has(entry.id) and not saved.held.has_newest_comment(entry) {
-      return "comments on chapter {index + 1}: the newest weren't rescued"
-    }
-  }
-
-  none
-}
-
-// What's published is what the archive has now.
-spec fn is_as_loaded(story: StoryId, saved: Saved) -> Bool {
-  last Archive.load(story: story) returned loaded and identical(loaded, saved)
-}
-
-// A story is only reported as complete once its edition has been saved, and as withdrawn once its
-// copy has been removed.
-spec fn is_carried_out(story: StoryId, outcome: Outcome) -> Bool {
-  (outcome.state is not :complete(_) or Archive.publish(story: story) returned _)
-    and (outcome.state is not :withdrawn or Archive.withdraw(story: story) returned _)
-}
-
-// A story is only complete with no caveat if each thread gets as far as its saved listing says.
-spec fn admits_missing_comments(story: StoryId, outcome: Outcome) -> Bool {
-  outcome.state is not :complete(_)
-    or outcome.trouble is not none
-    or any Archive.load(_, loaded) returned saved {
-      loaded == story
-        and if saved.contents is some(contents) {
-          every entry in contents.chapters {
-            if saved.held.threads.get(entry.id) is some(comments) {
-              (comments.last()?.id else 0) >= (entry.last_comment else 0)
-            }
-          }
-        }
-    }
-}
-
-// If the site said that the story is withdrawn, its removal was at least tried, and a failure to
-// remove it is reported.
-spec fn honors_withdrawal(story: StoryId, outcome: Outcome) -> Bool {
-  Site.contents(story: story) never returned :withdrawn
-    or (Archive.withdraw(story: story) returned _ and outcome.state is :withdrawn)
-    or (Archive.withdraw(story: story) failed _
-      and outcome.state is :link_left(_) | :disk_failed(_))
-}
+// ## Withdrawals
 
 // Runs `work`, and removes the story if it turns out to be withdrawn. Whatever goes wrong is part
 // of the outcome, so that one story never stops another.
@@ -309,6 +253,32 @@ fn wait_for_withdrawal(archive: Archive, story: StoryId) {
   while tasks.sleep(1s) is :woke {
     if archive.is_withdrawn(story) catch _ { true } { return }
   }
+}
+
+// ## Publishing
+
+// Publishes a story that has had no download to say what it lacks.
+fn publish_held(archive: Archive, story: StoryId) -> Outcome {
+  claim before publish(_, published, saved) { published == story and is_as_loaded(story, saved) }
+  claim if succeeds { admits_missing_comments(story, result) }
+
+  loaded = archive.load(story)
+  trouble = why_out_of_date(loaded)
+  published = publish(archive, story, archive.absorb_fragments(story, loaded))
+  _ = prune(archive, published)
+  Outcome { ..published.outcome, trouble }
+}
+
+// Returns a reason if the saved listing names a newer comment than a held thread has.
+fn why_out_of_date(saved: Saved) -> Text? {
+  contents = try saved.contents
+  for index, entry in contents.chapters {
+    if saved.held.threads.has(entry.id) and not saved.held.has_newest_comment(entry) {
+      return "comments on chapter {index + 1}: the newest weren't rescued"
+    }
+  }
+
+  none
 }
 
 // `edition` is the one that was written, if the story is complete.
@@ -403,4 +373,43 @@ fn partial_state(contents: Contents, held: Holdings) -> State {
   }
 
   :partial(contents.chapters.size, missing, comments_missing)
+}
+
+// ## What the claims mean
+
+// What's published is what the archive has now.
+spec fn is_as_loaded(story: StoryId, saved: Saved) -> Bool {
+  last Archive.load(story: story) returned loaded and identical(loaded, saved)
+}
+
+// A story is only reported as complete once its edition has been saved, and as withdrawn once its
+// copy has been removed.
+spec fn is_carried_out(story: StoryId, outcome: Outcome) -> Bool {
+  (outcome.state is not :complete(_) or Archive.publish(story: story) returned _)
+    and (outcome.state is not :withdrawn or Archive.withdraw(story: story) returned _)
+}
+
+// A story is only complete with no caveat if each thread gets as far as its saved listing says.
+spec fn admits_missing_comments(story: StoryId, outcome: Outcome) -> Bool {
+  outcome.state is not :complete(_)
+    or outcome.trouble is not none
+    or any Archive.load(_, loaded) returned saved {
+      loaded == story
+        and if saved.contents is some(contents) {
+          every entry in contents.chapters {
+            if saved.held.threads.get(entry.id) is some(comments) {
+              (comments.last()?.id else 0) >= (entry.last_comment else 0)
+            }
+          }
+        }
+    }
+}
+
+// If the site said that the story is withdrawn, its removal was at least tried, and a failure to
+// remove it is reported.
+spec fn honors_withdrawal(story: StoryId, outcome: Outcome) -> Bool {
+  Site.contents(story: story) never returned :withdrawn
+    or (Archive.withdraw(story: story) returned _ and outcome.state is :withdrawn)
+    or (Archive.withdraw(story: story) failed _
+      and outcome.state is :link_left(_) | :disk_failed(_))
 }
