@@ -101,6 +101,9 @@ claim never uses Archive.correct_listing except [listings.keep_listing]
 claim never uses Archive.finish_correction except [Archive.correct_listing, Archive.load]
 claim never uses Archive.publish except [rescue.publish]
 
+// Each of these claims that it publishes what the archive has now.
+claim never uses rescue.publish except [rescue.take_turn, rescue.publish_held, rescue.make_card]
+
 // What's held is only pruned to fit an edition that has been published.
 claim before Archive.prune(_, story, edition) {
   Archive.publish(story: story, edition: edition) returned _
