@@ -1,4 +1,4 @@
-// What a rescue has asked of the site so far. That decides whose consent it reads again at its end.
+// What a rescue has asked of the site so far. That decides which stories get the last check.
 import ./story { StoryId }
 
 pub shared port Traffic = Ledger { note_fetch, note_reading, calls_for_last_check }
