@@ -61,7 +61,6 @@ pub fn Contents.has_chapters_of(self, other: Contents) -> Bool {
 
   var found = 0
   for index, now in @chapters {
-    invariant 0 <= found <= other.chapters.size
     invariant every count in 0..=other.chapters.size {
       only_adds(@chapters[..index], other.chapters[..count]) == (count <= found)
     }
